@@ -1,0 +1,10 @@
+// The flat is a rectangle of cells, numbered in rows from the land down to the sea. The last row is
+// the sea boundary.
+
+pub data Grid { columns: Int, rows: Int } where 3 <= columns <= 4096 and 3 <= rows <= 4096
+
+pub fn Grid.size(self) -> Int { @columns * @rows }
+
+pub fn Grid.cell(self, column: Int, row: Int) -> Int { row * @columns + column }
+
+pub fn Grid.first_sea_cell(self) -> Int { @size() - @columns }
