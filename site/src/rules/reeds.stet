@@ -1,0 +1,77 @@
+// Reeds, which live only where the tide covers them for neither too long nor too short a time.
+import shading { random }
+import ./grid { Grid }
+import ./tide_log { TideLog }
+
+// Their range of flooding, in quarters of an hour in each tide.
+pub const least_flooding = 2
+pub const most_flooding = 30
+
+pub const full_stand = 1000
+const seedling = 100
+
+// A current faster than this tears out `torn_stems` in each quarter of an hour.
+const tearing_speed = 0.13
+const torn_stems = 60
+
+// The chance in each quarter of an hour that runners reach a cell with full stands all round it.
+const spreading = 0.018
+
+pub type Stems = Int where 0 <= it <= full_stand
+
+// The reeds of one cell, and the record of when that cell was under water.
+pub type Stand { pub readonly stems: Stems, pub readonly flooding: TideLog }
+  // Reeds survive only where the last tide covered them for half an hour to seven and a half hours.
+  claim @stems == 0 or 30 <= @flooding.quarters() * 15 <= 450
+
+pub fn Stand.bare(flooding: TideLog) -> Stand { Stand { stems: 0, flooding } }
+
+pub fn Stand.is_habitable(self) -> Bool { least_flooding <= @flooding.quarters() <= most_flooding }
+
+// How thick the stand is, from 0 to 1.
+pub fn Stand.cover(self) -> F32 { F32(@stems) / full_stand }
+
+// A stand thins out as it nears drowning, which gives the player some warning.
+fn Stand.room(self) -> Stems {
+  if not @is_habitable() { return 0 }
+  min((most_flooding + 1 - @flooding.quarters()) * 250, full_stand)
+}
+
+// Brings the stand up to this many stems, or as many as there's room for.
+pub fn Stand.plant(edit self, stems: Stems) {
+  claim if @is_habitable() and stems > 0 { @stems > 0 }
+  claim @stems >= old @stems and @flooding == old @flooding
+
+  @stems = max(@stems, min(stems, @room()))
+}
+
+pub fn Stand.clear(edit self) { @stems = 0 }
+
+// Takes the stand through a quarter of an hour.
+pub fn Stand.grow(edit self, is_flooded: Bool, is_torn: Bool) {
+  // Nothing kills reeds but the wrong flooding or a tearing current.
+  claim if old @stems > 0 and @is_habitable() and not is_torn { @stems > 0 }
+
+  @flooding.record(is_flooded)
+  if @stems == 0 { return }
+  growth = 1 + @stems * (full_stand - @stems) / 25_000
+  @stems = (@stems + growth - (if is_torn { torn_stems } else { 0 })).clamp(0, @room())
+}
+
+// Water any shallower than this is only a puddle, which reeds don't mind.
+pub const flood_depth = 0.15
+
+// Takes every stand through a quarter of an hour, and lets them spread to their neighbors.
+pub fn grow_all(edit stands: [Stand], grid: Grid, depth: [F32], speed: [F32], seed: Int) {
+  for cell in 0..stands.size {
+    stands[cell].grow(depth[cell] > flood_depth, speed[cell] > tearing_speed)
+  }
+
+  for cell in grid.columns..grid.first_sea_cell() {
+    if stands[cell].stems > 0 { continue }
+    beside = stands[cell - 1].cover() + stands[cell + 1].cover()
+    above_and_below = stands[cell - grid.columns].cover() + stands[cell + grid.columns].cover()
+    chance = spreading * (beside + above_and_below) / 4
+    if chance > 0 and random(seed *% stands.size +% cell) < chance { stands[cell].plant(seedling) }
+  }
+}

@@ -1,0 +1,46 @@
+fn pass_tide(edit stand: Stand, flooded_quarters: Int, is_torn: Bool = false) {
+  for quarter in 0..48 { stand.grow(quarter < flooded_quarters, is_torn) }
+}
+
+fn planted(flooded_quarters: Int, stems: Stems = 300) -> Stand {
+  var stand = Stand.bare(TideLog())
+  pass_tide(edit stand, flooded_quarters)
+  stand.plant(stems)
+  stand
+}
+
+test "reeds take root only within their range of flooding" {
+  quarters = each(0..49)
+  expect (planted(quarters).stems > 0) == (2 <= quarters <= 30)
+}
+
+test "cuttings thicken into a full stand in a few tides" {
+  var stand = planted(16)
+  for _ in 0..4 { pass_tide(edit stand, 16) }
+  expect stand.stems == 1000
+}
+
+test "a stand that's drowned or left dry is dead within a tide" {
+  var stand = planted(16)
+  pass_tide(edit stand, each(0, 1, 31, 48))
+  expect stand.stems == 0
+}
+
+test "a fast current tears reeds out" {
+  var stand = planted(16)
+  pass_tide(edit stand, 16, is_torn: true)
+  expect stand.stems == 0
+}
+
+test "reeds spread from a stand, and never come from nowhere" {
+  (grid, stems) = (Grid { columns: 5, rows: 5 }, each(0, 300))
+  var stands = List.filled(25, planted(16, stems: 0))
+  stands[12].plant(stems)
+  for quarter in 0..480 {
+    depth: F32 = if quarter % 48 < 16 { 1 } else { 0 }
+    grow_all(edit stands, grid, [depth; 25], [0; 25], quarter)
+  }
+
+  living = stands.count(stand => stand.stems > 0)
+  expect if stems == 0 { living == 0 } else { living > 3 }
+}
