@@ -26,15 +26,20 @@ pub type Stand { pub readonly stems: Stems, pub readonly flooding: TideLog }
 
 pub fn Stand.bare(flooding: TideLog) -> Stand { Stand { stems: 0, flooding } }
 
-pub fn Stand.is_habitable(self) -> Bool { least_flooding <= @flooding.quarters() <= most_flooding }
+pub fn Stand.is_habitable(self) -> Bool {
+  claim result == (30 <= @flooding.quarters() * 15 <= 450)
+
+  room(@flooding) > 0
+}
 
 // How thick the stand is, from 0 to 1.
 pub fn Stand.cover(self) -> F32 { F32(@stems) / full_stand }
 
 // A stand thins out as it nears drowning, which gives the player some warning.
-fn Stand.room(self) -> Stems {
-  if not @is_habitable() { return 0 }
-  min((most_flooding + 1 - @flooding.quarters()) * 250, full_stand)
+fn room(flooding: TideLog) -> Stems {
+  quarters = flooding.quarters()
+  if quarters < least_flooding or quarters > most_flooding { return 0 }
+  min((most_flooding + 1 - quarters) * 250, full_stand)
 }
 
 // Brings the stand up to this many stems, or as many as there's room for.
@@ -42,7 +47,7 @@ pub fn Stand.plant(edit self, stems: Stems) {
   claim if @is_habitable() and stems > 0 { @stems > 0 }
   claim @stems >= old @stems and @flooding == old @flooding
 
-  @stems = max(@stems, min(stems, @room()))
+  @stems = max(@stems, min(stems, room(@flooding)))
 }
 
 pub fn Stand.clear(edit self) { @stems = 0 }
@@ -55,7 +60,7 @@ pub fn Stand.grow(edit self, is_flooded: Bool, is_torn: Bool) {
   @flooding.record(is_flooded)
   if @stems == 0 { return }
   growth = 1 + @stems * (full_stand - @stems) / 25_000
-  @stems = (@stems + growth - (if is_torn { torn_stems } else { 0 })).clamp(0, @room())
+  @stems = (@stems + growth - (if is_torn { torn_stems } else { 0 })).clamp(0, room(@flooding))
 }
 
 // Water any shallower than this is only a puddle, which reeds don't mind.
