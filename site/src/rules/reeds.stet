@@ -64,7 +64,7 @@ pub fn Stand.grow(edit self, is_flooded: Bool, is_torn: Bool) {
 }
 
 // Water any shallower than this is only a puddle, which reeds don't mind.
-pub const flood_depth = 0.15
+pub const flood_depth = 0.25
 
 // Takes every stand through a quarter of an hour, and lets them spread to their neighbors.
 pub fn grow_all(edit stands: [Stand], grid: Grid, depth: [F32], speed: [F32], seed: Int) {

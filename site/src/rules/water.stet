@@ -16,7 +16,10 @@ const deepest_flow = 2.0
 // The push comes from where the surface is about to be, which calms ripples of a cell or two.
 const foresight = 0.8
 
-// Drag is reckoned as if still water crept at this speed, so that sloshing dies away.
+// The share of its momentum that water keeps in a step. With all of it, a bay sloshes like a bath.
+const momentum_kept = 0.997
+
+// Drag is reckoned as if still water crept at this speed.
 const creep = 0.01
 
 // What passes through one side of every cell. `volume` is the depth of water that crosses in a
@@ -82,7 +85,8 @@ simd fn push(edit velocity: [F32], edit volume: [F32], cells: Cells, stride: Int
     fall = near_level - far_level + foresight * (near.rise[k] - far.rise[k])
     speed = creep + larger(velocity[k].abs(), (near.speed[k] + far.speed[k]) * 0.5)
     resistance = (near.drag[k] + far.drag[k]) * 0.5 * speed
-    wanted = (velocity[k] + gravity * fall) * opening * opening / (opening + resistance)
+    pushed = velocity[k] * momentum_kept + gravity * fall
+    wanted = pushed * opening * opening / (opening + resistance)
 
     // Each of a cell's four sides may take a quarter of its water, so it's never overdrawn.
     allowed = larger(smaller(wanted, near.depth[k] * 0.25), far.depth[k] * -0.25)

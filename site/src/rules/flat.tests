@@ -1,0 +1,53 @@
+const beach = Grid { columns: 21, rows: 60 }
+
+// A level flat that shelves into the sea.
+fn bare_beach() -> Flat {
+  Flat(beach, List.filled_by(beach.size(), cell => min(F32(45 - cell / beach.columns) * 0.13, 0)))
+}
+
+// The same with two beds of reeds, and a lane between them from column 9 to column 11.
+fn beach_with_lane() -> Flat {
+  var flat = bare_beach()
+  for cell in 0..beach.cell(0, 42) {
+    if cell % beach.columns is not 9..=11 { flat.plant(cell, 1000) }
+  }
+
+  flat
+}
+
+fn after_tides(take flat: Flat, tides: Int) -> Flat {
+  for _ in 0..tides * tide.ticks_per_tide { flat.tick() }
+  flat
+}
+
+test "reeds gather mud, and the water between them cuts a creek that a bare flat doesn't get" {
+  set_time_limit(120s)
+  (bare, planted) = (after_tides(bare_beach(), 3), after_tides(beach_with_lane(), 3))
+  (lane, bank) = (beach.cell(10, 34), beach.cell(4, 34))
+  expect (bare.ground[lane] - bare.ground[bank]).abs() < 0.03
+  expect planted.ground[bank] > max(bare.ground[bank], 0) + 0.05
+  expect planted.ground[lane] < min(bare.ground[lane], 0) - 0.4
+  expect planted.stands[bank].stems == 1000 and planted.stands[lane].stems == 0
+}
+
+test "the ebb is slower in reeds than on bare mud, and faster between them" {
+  var bare = bare_beach(), planted = beach_with_lane()
+  for _ in 0..1080 {
+    bare.tick()
+    planted.tick()
+  }
+
+  (lane, bank) = (beach.cell(10, 34), beach.cell(2, 34))
+  expect planted.water.speed[bank] < bare.water.speed[bank] * 0.6
+  expect planted.water.speed[lane] > bare.water.speed[lane] * 1.3
+}
+
+test "the tide brings mud and takes it away, and the ground stands as high as the ledger says" {
+  set_time_limit(120s)
+  flat = after_tides(bare_beach(), 1)
+  expect flat.mud.from_sea > 0 and flat.mud.to_sea > 0
+
+  raised = flat.ground.sum(height => F64(height)) - bare_beach().ground.sum(height => F64(height))
+  kept = flat.mud.from_sea - flat.mud.to_sea - flat.mud.afloat.sum()
+  expect (raised - F64(kept) / 1e6).abs() < 0.01
+}

@@ -1,0 +1,91 @@
+// How much mud the water carries, drops and scours away. The ledger does the moving.
+import shading { smoothstep }
+import ./grid { Grid }
+import ./mud { Mud, grains_per_meter }
+import ./water { Water, larger, smaller, steps_per_tick }
+
+// The meters of mud in each meter of sea water. Like the rates below it's far more than nature's,
+// so that a creek takes days to form and not decades.
+const sea_muddiness = 0.09
+
+// The rates are for one tick.
+const sinking_speed = 0.004
+const trapping = 2.0
+const current_scour = 0.04
+const wave_scour = 0.0002
+const bare_slumping = 0.0003
+const wave_slumping = 0.001
+const rooted_slumping = 0.00005
+
+// The bed bears this much stress unharmed, and any more than the most does no further harm.
+const bearable_stress = 0.0016
+const most_stress = 0.02
+
+// What the bed is like, and what's happening to it. `cover` runs from 0 for bare mud to 1 for thick
+// reeds or brush, and `exposure` is the share of the sea's waves that arrives.
+pub data Conditions { ground: [F32], cover: [F32], exposure: [F32], mean_level: F32, is_ebb: Bool }
+
+pub inline fn grains(amount: F32) -> Size { amount.to_int_clamped(0, 1_000_000_000) }
+
+// Moves the mud that's afloat along with a tick's worth of water.
+pub fn drift(edit mud: Mud, grid: Grid, water: Water) {
+  for cell in 0..grid.first_sea_cell() {
+    carry(edit mud, water.depth, cell, cell + 1, water.east.volume[cell])
+    carry(edit mud, water.depth, cell, cell + grid.columns, water.south.volume[cell])
+  }
+
+  for cell in grid.first_sea_cell()..grid.size() {
+    mud.trade_with_sea(cell, grains(water.depth[cell] * sea_muddiness * grains_per_meter))
+  }
+}
+
+inline fn carry(edit mud: Mud, depth: [F32], near: Int, far: Int, volume: F32) {
+  if volume == 0 { return }
+  (from, to) = if volume > 0 { (near, far) } else { (far, near) }
+  share = volume.abs() * steps_per_tick / larger(depth[from], 0.01)
+  mud.carry(from, to, grains(F32(mud.afloat[from]) * share))
+}
+
+// Settles, scours and slumps the bed wherever it's wet, by this many ticks' worth.
+pub fn reshape(edit mud: Mud, grid: Grid, water: Water, bed: Conditions, ticks: F32) {
+  for cell in 0..grid.first_sea_cell() {
+    depth = water.depth[cell]
+    if depth < 0.01 { continue }
+    settled = F32(mud.afloat[cell]) * settling_share(depth, bed.cover[cell])
+    scoured = bed.scour(cell, depth, water.speed[cell]) * grains_per_meter
+    mud.settle(cell, grains(settled * ticks))
+    mud.lift(cell, grains(scoured * ticks))
+    slump(edit mud, bed, cell, cell + grid.columns, ticks)
+    if (cell + 1) % grid.columns != 0 { slump(edit mud, bed, cell, cell + 1, ticks) }
+  }
+}
+
+// Cover traps mud. Little settles from thin water, so a marsh levels off short of high tide.
+inline fn settling_share(depth: F32, cover: F32) -> F32 {
+  sinking_speed * (1 + trapping * cover) * smoothstep(0.32, 0.7, depth) / depth
+}
+
+// The meters of bed that the current and the waves lift in a tick.
+inline fn Conditions.scour(self, cell: Int, depth: F32, speed: F32) -> F32 {
+  // As in a real marsh, it's the ebb that does most of the cutting.
+  stress = speed * speed * (1 + 0.5 / (depth + 0.1)) * (if @is_ebb { 1 } else { 0.3 })
+  by_current = current_scour * smaller(larger(stress - bearable_stress, 0), most_stress)
+  by_waves = wave_scour * @exposure[cell] * @exposure[cell] / (0.5 + depth)
+
+  // Roots bind the surface, and the mud is packed harder the deeper it lies.
+  looseness = (1 - 0.9 * @cover[cell]) * smoothstep(-2.4, -0.6, @ground[cell] - @mean_level)
+  (by_current + by_waves) * looseness * smoothstep(0.005, 0.05, depth)
+}
+
+// Mud creeps downhill, and waves smooth it flat. Only roots can hold up the steep bank of a creek.
+inline fn slump(edit mud: Mud, bed: Conditions, near: Int, far: Int, ticks: F32) {
+  roots = larger(bed.cover[near], bed.cover[far])
+  bare = bare_slumping + wave_slumping * bed.exposure[near] * bed.exposure[near]
+  rate = bare * (1 - roots) + rooted_slumping * roots
+  drop = bed.ground[near] - bed.ground[far]
+  (from, to) = if drop > 0 { (near, far) } else { (far, near) }
+
+  // Turf holds the land that's above the tides.
+  if bed.ground[from] > bed.mean_level + 1.2 { return }
+  mud.slide(from, to, grains(drop.abs() * rate * ticks * grains_per_meter))
+}
