@@ -8,3 +8,8 @@ pub fn Grid.size(self) -> Int { @columns * @rows }
 pub fn Grid.cell(self, column: Int, row: Int) -> Int { row * @columns + column }
 
 pub fn Grid.first_sea_cell(self) -> Int { @size() - @columns }
+
+// Whether two cells share a side.
+pub fn Grid.are_neighbors(self, a: Int, b: Int) -> Bool {
+  (a - b).abs() == @columns or ((a - b).abs() == 1 and a / @columns == b / @columns)
+}
