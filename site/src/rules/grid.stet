@@ -1,5 +1,6 @@
 // The flat is a rectangle of cells, numbered in rows from the land down to the sea. The last row is
 // the sea boundary.
+import shading { Vec2, vec2 }
 
 pub data Grid { columns: Int, rows: Int } where 3 <= columns <= 4096 and 3 <= rows <= 4096
 
@@ -12,4 +13,13 @@ pub fn Grid.first_sea_cell(self) -> Int { @size() - @columns }
 // Whether two cells share a side.
 pub fn Grid.are_neighbors(self, a: Int, b: Int) -> Bool {
   (a - b).abs() == @columns or ((a - b).abs() == 1 and a / @columns == b / @columns)
+}
+
+// Places on the map are measured in cells from its top left corner.
+pub fn Grid.center(self, cell: Int) -> Vec2 {
+  vec2(F32(cell % @columns) + 0.5, F32(cell / @columns) + 0.5)
+}
+
+pub fn Grid.nearest_cell(self, at: Vec2) -> Int {
+  @cell(at.x.to_int_clamped(0, @columns - 1), at.y.to_int_clamped(0, @rows - 1))
 }

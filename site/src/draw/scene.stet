@@ -1,0 +1,27 @@
+// Draws one frame of the map, from the ground up.
+import browser
+import graphics { Frame }
+import shading { Camera2d, Rgb, Vec2, black, vec2 }
+import ../rules/tide
+import ../world { Report }
+import ./fields { Fields }
+import ./ground
+import ./sea
+import ./sky { Sky }
+
+pub fn draw(canvas: HTMLCanvasElement, camera: Camera2d, report: Report, cells: [F32], time: F32) {
+  var frame = Frame.new(canvas)
+  fields = Fields.new(edit frame, cells)
+  sky = Sky.new(report.now, time, camera.size.y / F32(frame.height))
+  sea_level = tide.mean_level(report.now)
+  frame.render_to_screen(black, (edit pass) => {
+    pass.camera = camera
+    pass.fill(pixel => landscape(pixel.position_2d(), fields, sea_level, sky))
+  })
+}
+
+fn landscape(at: Vec2, fields: Fields, sea_level: F32, sky: Sky) -> Rgb {
+  (bed, sunward) = (fields.smooth_bed(at), fields.smooth_bed(at - vec2(0.6, 0.6)))
+  dry = ground.color_at(at, bed, sunward, sea_level)
+  sea.color_at(at, dry, bed.depth, fields.flow(at), sky) * sky.light
+}

@@ -1,0 +1,20 @@
+// The light of the moment. Everything is colored by it, which makes the parts look like one place.
+import math { tau }
+import shading { Rgb, cos, rgb, smoothstep }
+import ../rules/tide
+
+// `time` is in seconds, for ripples and swaying. `pixel` is the width of one pixel, in cells.
+pub data Sky { time: F32, pixel: F32, light: Rgb, night: F32 }
+
+pub fn Sky.new(now: Int, time: F32, pixel: F32) -> Sky {
+  // It's high summer, and the nights are short and moonlit.
+  sun = 0.62 - cos(F32(now.floor_mod(tide.ticks_per_day)) / tide.ticks_per_day * tau)
+  (day, night) = (smoothstep(0.1, 0.7, sun), smoothstep(0.15, -0.25, sun))
+  light = rgb(1.05, 0.74, 0.6).mix(rgb(1.04, 1, 0.95), day).mix(rgb(0.24, 0.34, 0.58), night)
+  Sky { time, pixel, light, night }
+}
+
+// How much of a pixel a shape covers, given the distance to its outline, which is negative inside.
+pub fn Sky.coverage(self, distance: F32) -> F32 {
+  smoothstep(@pixel * 0.7, @pixel * -0.7, distance)
+}

@@ -1,0 +1,40 @@
+// Which part of the map the window shows.
+import shading { Camera2d, Vec2, vec2 }
+import extra/gestures { Motion }
+import extra/zoomable/zoom { Extent, Zoom, drawn_at, point_at }
+import ./rules/bay
+
+pub const most_zoom = 6.0
+
+// The window's size is in CSS pixels.
+pub data Viewport { width: F64 = 1.0, height: F64 = 1.0, zoom: Zoom = Zoom.new() }
+
+// When it isn't zoomed in, the whole bay just fits.
+fn Viewport.extents(self) -> (Extent, Extent) {
+  (columns, rows) = (F64(bay.grid.columns), F64(bay.grid.rows))
+  cell = min(@width / columns, @height / rows)
+  (Extent.new(@width, columns * cell), Extent.new(@height, rows * cell))
+}
+
+pub fn Viewport.follow(edit self, motion: Motion) {
+  (across, down) = @extents()
+  @zoom.follow(motion, across, down, most_zoom)
+}
+
+// The place on the map that's under a pixel of the window.
+pub fn Viewport.place_at(self, x: F64, y: F64) -> Vec2 {
+  (across, down) = @extents()
+  (u, v) = (point_at(x, @zoom.x, @zoom.scale, across), point_at(y, @zoom.y, @zoom.scale, down))
+  vec2(F32(u), F32(v)) * bay.size
+}
+
+pub fn Viewport.pixel_of(self, place: Vec2) -> (F64, F64) {
+  (across, down) = @extents()
+  uv = (place / bay.size).to_f64()
+  (drawn_at(uv.x, @zoom.x, @zoom.scale, across), drawn_at(uv.y, @zoom.y, @zoom.scale, down))
+}
+
+pub fn Viewport.camera(self) -> Camera2d {
+  top_left = @place_at(0.0, 0.0)
+  Camera2d { top_left, size: @place_at(@width, @height) - top_left }
+}
