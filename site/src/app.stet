@@ -3,6 +3,7 @@ import browser
 import gpu
 import graphics
 import site
+import ./draw/plants { Plants }
 import ./draw/scene
 import ./viewport { Viewport }
 import ./world
@@ -28,7 +29,7 @@ task find_gpu {
 task play {
   run while @screen is some(canvas)
 
-  var marsh = world.new(1)
+  var marsh = world.new(1), greenery: Plants? = none
   var last_frame = await Window.next_frame(), unspent = 0.0
   loop {
     now = await Window.next_frame()
@@ -36,11 +37,17 @@ task play {
     last_frame = now
     ticks = unspent.to_int_clamped(0, 1000)
     unspent -= F64(ticks)
-    if @has_gpu != true { continue }
+    if @has_gpu != true {
+      greenery = none
+      continue
+    }
+
+    if greenery is none { greenery = Plants() }
+    ready = greenery else continue
     marsh.advance(ticks)
     graphics.resize_to_display(canvas)
     window = Viewport { width: F64(canvas.client_width), height: F64(canvas.client_height) }
-    scene.draw(canvas, window.camera(), marsh.report(), marsh.survey(), F32(now / 1000.0))
+    scene.draw(canvas, ready, window.camera(), marsh.report(), marsh.survey(), F32(now / 1000.0))
   }
 }
 

@@ -38,6 +38,21 @@ test "the tide comes in over the mud" {
   expect is_water(color(tab, 84.0, 50.0))
 }
 
+// How many of 25 points, a cell apart round this one, have a color of this kind.
+fn count_near(tab: BrowserTab, column: F64, row: F64, is_kind: fn(TestColor) -> Bool) -> Int {
+  var count = 0
+  for k in 0..25 {
+    count += Int(is_kind(color(tab, column + F64(k % 5 - 2), row + F64(k / 5 - 2))))
+  }
+
+  count
+}
+
+test "there are woods on the shore" {
+  set_time_limit(120s)
+  expect count_near(open_marsh(), 8.0, 8.0, seen => seen.r < 50 and seen.g > seen.r + 20) > 2
+}
+
 test "a browser with no GPU is told so" {
   expect open_tab("/").is_visible("This page needs WebGPU.")
 }

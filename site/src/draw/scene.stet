@@ -6,10 +6,18 @@ import ../rules/tide
 import ../world { Report }
 import ./fields { Fields }
 import ./ground
+import ./plants { Plants }
 import ./sea
 import ./sky { Sky }
 
-pub fn draw(canvas: HTMLCanvasElement, camera: Camera2d, report: Report, cells: [F32], time: F32) {
+pub fn draw(
+  canvas: HTMLCanvasElement,
+  plants: Plants,
+  camera: Camera2d,
+  report: Report,
+  cells: [F32],
+  time: F32,
+) {
   var frame = Frame.new(canvas)
   fields = Fields.new(edit frame, cells)
   sky = Sky.new(report.now, time, camera.size.y / F32(frame.height))
@@ -17,6 +25,7 @@ pub fn draw(canvas: HTMLCanvasElement, camera: Camera2d, report: Report, cells: 
   frame.render_to_screen(black, (edit pass) => {
     pass.camera = camera
     pass.fill(pixel => landscape(pixel.position_2d(), fields, sea_level, sky))
+    plants.draw(edit pass, fields, sky)
   })
 }
 
