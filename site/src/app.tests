@@ -9,7 +9,8 @@ fn open_marsh() -> BrowserTab {
   tab.resize(960, 600)
   tab.set_frame_rate(10)
   tab.visit("/")
-  pass(tab, 100ms)
+  tab.set_gpu_drawing(false)
+  wait(500ms)
   tab
 }
 
@@ -17,8 +18,12 @@ fn open_marsh() -> BrowserTab {
 fn pass(tab: BrowserTab, time: Duration) {
   tab.set_gpu_drawing(false)
   wait(time)
+  look(tab)
+}
+
+fn look(tab: BrowserTab) {
   tab.set_gpu_drawing(true)
-  wait(200ms)
+  wait(100ms)
 }
 
 fn color(tab: BrowserTab, column: F64, row: F64) -> TestColor {
@@ -32,10 +37,10 @@ fn is_mud(seen: TestColor) -> Bool { seen.r > seen.g > seen.b }
 test "the tide comes in over the mud" {
   set_time_limit(120s)
   tab = open_marsh()
-  pass(tab, 8s)
-  expect is_water(color(tab, 60.0, 117.0)) and is_mud(color(tab, 84.0, 50.0))
-  pass(tab, 10s)
-  expect is_water(color(tab, 84.0, 50.0))
+  look(tab)
+  expect is_water(color(tab, 60.0, 117.0)) and count_near(tab, 60.0, 45.0, is_mud) > 10
+  pass(tab, 11s)
+  expect count_near(tab, 60.0, 45.0, is_water) > 20
 }
 
 // How many of 25 points, a cell apart round this one, have a color of this kind.
@@ -50,7 +55,51 @@ fn count_near(tab: BrowserTab, column: F64, row: F64, is_kind: fn(TestColor) -> 
 
 test "there are woods on the shore" {
   set_time_limit(120s)
-  expect count_near(open_marsh(), 8.0, 8.0, seen => seen.r < 50 and seen.g > seen.r + 20) > 2
+  tab = open_marsh()
+  look(tab)
+  expect count_near(tab, 8.0, 8.0, seen => seen.r < 50 and seen.g > seen.r + 20) > 2
+}
+
+fn text(tab: BrowserTab, selector: Str) -> Text { tab.texts(css(selector)).join("|") }
+
+test "the clock runs, pauses and hurries, and the ledger adds up" {
+  set_time_limit(120s)
+  tab = open_marsh()
+  tab.click("Pause")
+  wait(3s)
+  expect text(tab, ".clock") == "Day 1, 07:00 · flood"
+  tab.click("Hurry")
+  wait(3200ms)  // This is eight hours.
+  expect text(tab, ".clock") == "Day 1, 15:00 · ebb"
+  expect text(tab, ".rise") == "The sea has risen 1 cm"
+
+  volumes = tab.texts(css(".ledger dd"))
+    .filter_map(shown => shown.replace(",", "").replace(" m³", "").to_int())
+  expect volumes.size == 4 and volumes[0] > 1000 and (volumes[0] - volumes[1..].sum()).abs() < 3
+}
+
+test "the marsh outlasts a lost GPU, and a new bay starts the clock again" {
+  set_time_limit(120s)
+  tab = open_marsh()
+  wait(4s)
+  tab.lose_gpu(missing_for: 1s)
+  pass(tab, 2500ms)
+  expect text(tab, ".clock") == "Day 1, 09:00 · flood" and is_water(color(tab, 60.0, 117.0))
+
+  tab.click("New bay")
+  tab.click("Start again")
+  pass(tab, 300ms)
+  expect text(tab, ".clock") == "Day 1, 07:00 · flood"
+}
+
+test "the wheel zooms in on the middle of the flat" {
+  set_time_limit(120s)
+  tab = open_marsh()
+  for _ in 0..4 { tab.scroll_by(css("canvas"), 0.0, -200.0) }
+  look(tab)
+
+  // The bottom of the window was all sea.
+  expect [20.0, 60.0, 100.0, 140.0].any(column => is_mud(color(tab, column, 117.0)))
 }
 
 test "a browser with no GPU is told so" {

@@ -1,11 +1,12 @@
 // The whole world, and all that the page can ask of it. This module and its rules run as Wasm.
 import ./rules/bay
 import ./rules/flat { Flat }
+import ./rules/mud { Mud }
 import ./rules/tide
 import ./survey
 
 // The world runs for a tide before anyone sees it, so that the first gullies have formed.
-const opening_tick = 1180
+const opening_tick = 150
 
 pub unique type World { flat: Flat }
 
@@ -22,6 +23,20 @@ export fn World.advance(edit self, ticks: Int) {
 export fn World.survey(self) -> List<F32> { survey.of(@flat) }
 
 // What the page shows, apart from the cells.
-pub data Report { now: Int }
+pub data Report { now: Int, mud: MudTotals }
 
-export fn World.report(self) -> Report { Report { now: @flat.now } }
+// In grains. The first is the sum of the other three.
+pub data MudTotals { from_sea: Int, to_sea: Int, afloat: Int, added_to_bed: Int }
+
+export fn World.report(self) -> Report { Report { now: @flat.now, mud: totals_of(@flat.mud) } }
+
+fn totals_of(ledger: Mud) -> MudTotals {
+  claim result.from_sea == result.to_sea + result.afloat + result.added_to_bed
+
+  MudTotals {
+    from_sea: ledger.from_sea,
+    to_sea: ledger.to_sea,
+    afloat: ledger.afloat.sum(),
+    added_to_bed: ledger.bed.sum() - ledger.at_start,
+  }
+}

@@ -5,7 +5,7 @@ import ./fields { Bed }
 const wet_mud = rgb(0.15, 0.115, 0.09)
 const dry_mud = rgb(0.5, 0.38, 0.24)
 const sand = rgb(0.72, 0.6, 0.38)
-const marsh_floor = rgb(0.1, 0.17, 0.035)
+const marsh_floor = rgb(0.07, 0.17, 0.035)
 
 // `sunward` is the bed a little way toward the sun, and `sea_level` is the sea's mean level.
 pub fn color_at(at: Vec2, bed: Bed, sunward: Bed, sea_level: F32) -> Rgb {

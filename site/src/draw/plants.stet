@@ -51,14 +51,14 @@ fn gust(at: Vec2, sky: Sky) -> F32 { noise(at * 0.09 + vec2(-0.5, 0.4) * sky.tim
 
 fn tuft_quad(spot: Spot, fields: Fields, sky: Sky) -> Quad {
   bed = fields.bed(spot.at)
-  if bed.reeds < 0.04 + spot.luck * 0.2 { return Quad.square(spot.at, 0) }
+  if bed.reeds < 0.08 + spot.luck * 0.45 { return Quad.square(spot.at, 0) }
 
   // The tide hides the lower part of each stem.
   above_water = 1 - smoothstep(0.2, 1.6, bed.depth) * 0.4
-  height = (0.45 + bed.reeds * 0.6) * (0.8 + spot.luck * 0.4) * above_water
+  height = (0.4 + bed.reeds * 0.45) * (0.8 + spot.luck * 0.4) * above_water
   lean = gust(spot.at, sky) * 0.7 - 0.2 + sin(sky.time * 2.5 + spot.luck * 40) * 0.05
   up = vec2(lean, -1) * height
-  Quad { center: spot.at + vec2(0, 0.6) + up, across: vec2(0.85, 0), down: up * -1 }
+  Quad { center: spot.at + vec2(0, 0.6) + up, across: vec2(0.7, 0), down: up * -1 }
 }
 
 fn tuft_color(uv: Vec2, spot: Spot, fields: Fields, sky: Sky) -> Rgba {
@@ -72,7 +72,7 @@ fn tuft_color(uv: Vec2, spot: Spot, fields: Fields, sky: Sky) -> Rgba {
   }
 
   ripeness = smoothstep(0.6, 1, fields.bed(spot.at).reeds) * noise(spot.at.rotate(vec2(0.13, 0.08)))
-  tips = rgb(0.26, 0.52, 0.07).mix(rgb(0.68, 0.56, 0.16), ripeness * (0.6 + spot.luck * 0.4))
+  tips = rgb(0.17, 0.44, 0.07).mix(rgb(0.68, 0.56, 0.16), ripeness * (0.6 + spot.luck * 0.4))
   color =
     rgb(0.045, 0.13, 0.03).mix(tips, smoothstep(0, 0.75, up)) * (0.8 + gust(spot.at, sky) * 0.45)
   (color * sky.light).with_alpha(sky.coverage(distance) * smoothstep(0, 0.15, up))

@@ -1,7 +1,7 @@
 // Draws one frame of the map, from the ground up.
 import browser
 import graphics { Frame }
-import shading { Camera2d, Rgb, Vec2, black, vec2 }
+import shading { Camera2d, Rgb, Vec2, black, smoothstep, vec2 }
 import ../rules/tide
 import ../world { Report }
 import ./fields { Fields }
@@ -10,9 +10,14 @@ import ./plants { Plants }
 import ./sea
 import ./sky { Sky }
 
-pub fn draw(
+// What stays on the GPU from one frame to the next.
+pub type Scene { plants: Plants }
+
+pub fn Scene.new() -> Scene { Scene { plants: Plants() } }
+
+pub fn Scene.draw(
+  self,
   canvas: HTMLCanvasElement,
-  plants: Plants,
   camera: Camera2d,
   report: Report,
   cells: [F32],
@@ -25,12 +30,15 @@ pub fn draw(
   frame.render_to_screen(black, (edit pass) => {
     pass.camera = camera
     pass.fill(pixel => landscape(pixel.position_2d(), fields, sea_level, sky))
-    plants.draw(edit pass, fields, sky)
+    @plants.draw(edit pass, fields, sky)
   })
 }
 
 fn landscape(at: Vec2, fields: Fields, sea_level: F32, sky: Sky) -> Rgb {
   (bed, sunward) = (fields.smooth_bed(at), fields.smooth_bed(at - vec2(0.6, 0.6)))
   dry = ground.color_at(at, bed, sunward, sea_level)
-  sea.color_at(at, dry, bed.depth, fields.flow(at), sky) * sky.light
+  wet = sea.color_at(at, dry, bed.depth, fields.flow(at), sky)
+
+  // Little of the water shows between thick reeds.
+  wet.mix(dry, smoothstep(0.3, 1, bed.reeds) * 0.6) * sky.light
 }

@@ -4,20 +4,23 @@ import ../rules/bay
 import ./fields { Flow }
 import ./sky { Sky }
 
-const shallows = rgb(0.13, 0.46, 0.44)
-const deeps = rgb(0.012, 0.13, 0.25)
+const shallows = rgb(0.08, 0.46, 0.47)
+const deeps = rgb(0.008, 0.11, 0.24)
 const silty = rgb(0.36, 0.38, 0.25)
 const foam = rgb(0.9, 0.95, 0.92)
 
 // How ground of this color looks through the water that's over it.
 pub fn color_at(at: Vec2, ground: Rgb, depth_on_map: F32, flow: Flow, sky: Sky) -> Rgb {
-  depth = mix(depth_on_map, 3.2, smoothstep(-13, 3, at.y - bay.size.y))
-  sheen = ground.mix(rgb(0.3, 0.36, 0.36), smoothstep(0.005, 0.1, depth) * 0.22)
+  // The sea floor falls away beyond the map.
+  offshore = at.y - bay.size.y
+  depth =
+    depth_on_map * (1 + smoothstep(-24, 0, offshore)) + smoothstep(-10, 20, offshore) * 3 - 0.06
+  sheen = ground.mix(rgb(0.3, 0.36, 0.36), smoothstep(-0.055, 0.08, depth) * 0.22)
   if depth < 0.06 { return sheen }
 
   water =
-    deeps.mix(shallows, exp(-depth * 0.75)).mix(silty, smoothstep(0.06, 0.5, flow.muddiness) * 0.55)
-  body = (ground * rgb(0.6, 0.95, 1.1)).mix(water, 1 - 0.62 * exp(-depth * 1.9))
+    deeps.mix(shallows, exp(-depth * 0.75)).mix(silty, smoothstep(0.12, 0.9, flow.muddiness) * 0.4)
+  body = (ground * rgb(0.6, 0.95, 1.1)).mix(water, 1 - 0.7 * exp(-depth * 1.7))
 
   ripples = carried_ripples(at, flow.velocity, sky.time)
   streaks = smoothstep(0.6, 0.85, ripples) * smoothstep(0.02, 0.3, flow.velocity.length())
@@ -29,7 +32,7 @@ pub fn color_at(at: Vec2, ground: Rgb, depth_on_map: F32, flow: Flow, sky: Sky) 
     smoothstep(0.17, 0.08, depth + (ripples - 0.5) * 0.08) * saturate(0.12 - flow.velocity.y * 7)
   lit = body * (0.95 + ripples * 0.1 + swell * 0.09)
   sheen.mix(
-    lit.mix(foam, saturate(streaks * 0.17 + crests + froth * 0.7)),
+    lit.mix(foam, saturate(streaks * 0.07 + crests + froth * 0.7)),
     smoothstep(0.06, 0.1, depth),
   )
 }

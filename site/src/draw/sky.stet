@@ -8,9 +8,10 @@ pub data Sky { time: F32, pixel: F32, light: Rgb, night: F32 }
 
 pub fn Sky.new(now: Int, time: F32, pixel: F32) -> Sky {
   // It's high summer, and the nights are short and moonlit.
-  sun = 0.62 - cos(F32(now.floor_mod(tide.ticks_per_day)) / tide.ticks_per_day * tau)
-  (day, night) = (smoothstep(0.1, 0.7, sun), smoothstep(0.15, -0.25, sun))
-  light = rgb(1.05, 0.74, 0.6).mix(rgb(1.04, 1, 0.95), day).mix(rgb(0.24, 0.34, 0.58), night)
+  hour = F32(tide.minutes_since_first_midnight(now) % (24 * 60)) / 60
+  sun = 0.62 + cos((hour - 13) / 24 * tau)
+  (day, night) = (smoothstep(0.1, 0.55, sun), smoothstep(0.15, -0.25, sun))
+  light = rgb(1.05, 0.74, 0.6).mix(rgb(1.04, 1, 0.95), day).mix(rgb(0.26, 0.38, 0.72), night)
   Sky { time, pixel, light, night }
 }
 

@@ -1,6 +1,6 @@
 // The lie of the land at the start: a muddy bay between wooded shores, open to the sea in the
 // south.
-import shading { Vec2, mix, noise, random, smoothstep, vec2 }
+import shading { Vec2, fract, mix, noise, random, smoothstep, vec2 }
 import ./flat { Flat }
 import ./grid as grids { Grid }
 
@@ -30,14 +30,20 @@ fn height(at: Vec2, shift: Vec2) -> F32 {
   spot = at + shift
   seaward = at.y + (noise(vec2(spot.x / 25, 3)) - 0.5) * 14
   bumps = noise(spot / 19) * 0.3 + noise(spot / 7) * 0.14 + noise(spot / 3) * 0.06 - 0.25
-  mud = 0.4 - seaward * 0.004 - 1.9 * smoothstep(88, 122, seaward) + bumps
+  mud = 0.4 - seaward * 0.004 - 1.9 * smoothstep(88, 122, seaward) + bumps - swale(at, shift)
 
   coves = noise(spot / 17) * 0.11 + noise(spot / 6) * 0.03
   land = smoothstep(0.95, 1.06, remoteness(at) + coves) * smoothstep(108, 88, seaward)
   mix(mud, land_height, land)
 }
 
+// The depth of the shallow, winding hollows along which the first ebbs drain.
+fn swale(at: Vec2, shift: Vec2) -> F32 {
+  across = at.x + noise((at + shift) / vec2(34, 17)) * 30
+  smoothstep(0.13, 0, (fract(across / 37) - 0.5).abs()) * smoothstep(10, 50, at.y) * 0.4
+}
+
 fn has_wild_reeds(at: Vec2, shift: Vec2) -> Bool {
-  clumps = noise((at - shift).rotate(vec2(0.16, 0.12)))
-  at.y < 88 and clumps > 0.86 - 0.5 * smoothstep(0.5, 0.9, remoteness(at))
+  clumps = noise((at - shift).rotate(vec2(0.2, 0.15)))
+  at.y < 88 and clumps > 0.87 - 0.33 * smoothstep(0.4, 0.8, remoteness(at))
 }

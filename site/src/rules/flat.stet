@@ -11,7 +11,7 @@ import ./waves
 // The level of the rock that the mud lies on.
 const bedrock = -4.0
 
-const bare_drag = 0.01
+const bare_drag = 0.007
 const reed_drag = 1.0
 
 // The bed changes slowly, so it needn't be worked out on every tick.

@@ -12,14 +12,18 @@ const sea_muddiness = 0.09
 const sinking_speed = 0.004
 const trapping = 2.0
 const current_scour = 0.04
-const wave_scour = 0.0002
+const wave_scour = 0.0003
 const bare_slumping = 0.0003
-const wave_slumping = 0.001
+const wave_slumping = 0.003
 const rooted_slumping = 0.00005
 
 // The bed bears this much stress unharmed, and any more than the most does no further harm.
-const bearable_stress = 0.0016
+const bearable_stress = 0.0007
 const most_stress = 0.02
+
+// The bed is sandier toward the sea, and bears this much more for the square of its row. Without
+// that the tide would strip the whole mouth of the bay, and not just cut where it's squeezed.
+const sandiness = 0.000003
 
 // What the bed is like, and what's happening to it. `cover` runs from 0 for bare mud to 1 for thick
 // reeds or brush, and `exposure` is the share of the sea's waves that arrives.
@@ -52,7 +56,10 @@ pub fn reshape(edit mud: Mud, grid: Grid, water: Water, bed: Conditions, ticks: 
     depth = water.depth[cell]
     if depth < 0.01 { continue }
     settled = F32(mud.afloat[cell]) * settling_share(depth, bed.cover[cell])
-    scoured = bed.scour(cell, depth, water.speed[cell]) * grains_per_meter
+    row = F32(cell) / F32(grid.columns)
+    force = current_force(depth, water.speed[cell], row, bed.is_ebb)
+      + wave_force(depth, bed.exposure[cell], F32(grid.rows) - row)
+    scoured = force * bed.looseness(cell) * smoothstep(0.005, 0.05, depth) * grains_per_meter
     mud.settle(cell, grains(settled * ticks))
     mud.lift(cell, grains(scoured * ticks))
     slump(edit mud, bed, cell, cell + grid.columns, ticks)
@@ -65,16 +72,23 @@ inline fn settling_share(depth: F32, cover: F32) -> F32 {
   sinking_speed * (1 + trapping * cover) * smoothstep(0.32, 0.7, depth) / depth
 }
 
-// The meters of bed that the current and the waves lift in a tick.
-inline fn Conditions.scour(self, cell: Int, depth: F32, speed: F32) -> F32 {
+// The meters of loose mud that the current lifts in a tick.
+inline fn current_force(depth: F32, speed: F32, row: F32, is_ebb: Bool) -> F32 {
   // As in a real marsh, it's the ebb that does most of the cutting.
-  stress = speed * speed * (1 + 0.5 / (depth + 0.1)) * (if @is_ebb { 1 } else { 0.3 })
-  by_current = current_scour * smaller(larger(stress - bearable_stress, 0), most_stress)
-  by_waves = wave_scour * @exposure[cell] * @exposure[cell] / (0.5 + depth)
+  stress = speed * speed * (1 + 0.5 / (depth + 0.1)) * (if is_ebb { 1 } else { 0.3 })
+  excess = stress - bearable_stress - sandiness * row * row
+  current_scour * smaller(larger(excess, 0), most_stress)
+}
 
-  // Roots bind the surface, and the mud is packed harder the deeper it lies.
-  looseness = (1 - 0.9 * @cover[cell]) * smoothstep(-2.4, -0.6, @ground[cell] - @mean_level)
-  (by_current + by_waves) * looseness * smoothstep(0.005, 0.05, depth)
+// The same for waves. The surf near the open sea keeps the bay's mouth from silting up.
+inline fn wave_force(depth: F32, exposure: F32, rows_from_sea: F32) -> F32 {
+  surf = 1 + 4 * smoothstep(26, 4, rows_from_sea)
+  wave_scour * surf * exposure * exposure / (0.5 + depth)
+}
+
+// Roots bind the surface, and the mud is packed harder the deeper it lies.
+inline fn Conditions.looseness(self, cell: Int) -> F32 {
+  (1 - 0.85 * @cover[cell]) * smoothstep(-2.4, -0.6, @ground[cell] - @mean_level)
 }
 
 // Mud creeps downhill, and waves smooth it flat. Only roots can hold up the steep bank of a creek.

@@ -15,6 +15,9 @@ pub fn mean_level(tick: Int) -> F32 { F32(rise_per_day * F64(tick) / ticks_per_d
 // How far the tide has got, from 0 at one low water to 1 at the next.
 pub fn phase(tick: Int) -> F32 { F32(tick.floor_mod(ticks_per_tide)) / ticks_per_tide }
 
+// The first tick is at six in the morning.
+pub fn minutes_since_first_midnight(tick: Int) -> Int { 6 * 60 + tick / 2 }
+
 pub fn level(tick: Int) -> F32 { mean_level(tick) - amplitude * (phase(tick) * tau).cos() }
 
 test "high water comes twice a day" {

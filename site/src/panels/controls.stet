@@ -1,0 +1,41 @@
+// The buttons.
+import icons { Icon }
+import widgets/dialog
+import ../session { Pace }
+
+table pace_icon(pace: Pace) -> icons.Drawing {
+  :paused => icons.pause
+  :normal => icons.play
+  :fast   => icons.fast_forward
+}
+
+pub view TimeControls() {
+  <div class="panel time-controls" role="group" aria-label="Time">
+    for pace in Pace.all {
+      <button
+        class="ghost icon"
+        aria-label={pace.label}
+        data-tip={pace.label}
+        aria-pressed={session.pace == pace}
+        on.click={session.set_pace(pace)}
+      >
+        <Icon name={pace_icon(pace)}/>
+      </button>
+    }
+    <button class="ghost icon" aria-label="New bay" data-tip="New bay" on.click={ask_for_new_bay()}>
+      <Icon name={icons.rotate_ccw}/>
+    </button>
+  </div>
+}
+
+action ask_for_new_bay() {
+  skip if running
+
+  if await dialog.confirm(
+    "Start again in a new bay?",
+    detail: "This marsh will be lost.",
+    accept: "Start again",
+  ) {
+    session.start_new_bay()
+  }
+}

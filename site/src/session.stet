@@ -1,0 +1,84 @@
+// The running game: it moves the world on as time passes, and draws it on each frame.
+import browser
+import gpu
+import graphics
+import extra/gestures { Motion }
+import ./draw/scene { Scene }
+import ./viewport { Viewport }
+import ./world { Report, World }
+
+pub table Pace | label: Str | ticks_a_second: F64 {
+  paused       | "Pause"    | 0.0
+  normal       | "Play"     | 60.0
+  fast         | "Hurry"    | 300.0
+}
+
+// A hidden tab gets no frames, and a slow device gets few. The world doesn't make up for more.
+const longest_frame_seconds = 0.1
+
+var screen: HTMLCanvasElement? = none
+var seed = 1
+pub var has_gpu: Bool? = none
+pub var pace = Pace.normal
+pub var window = Viewport {}
+pub var report: Report? = none
+
+pub fn show_on(canvas: HTMLCanvasElement) { @screen = canvas }
+
+pub fn set_pace(chosen: Pace) { @pace = chosen }
+
+pub fn move_map(motion: Motion) { @window.follow(motion) }
+
+pub fn start_new_bay() { @seed += 1 + Random.below(1_000_000) }
+
+// A browser may take its GPU away, as after a long sleep, and then have none for a while.
+task find_gpu {
+  loop {
+    @has_gpu = await gpu.start()
+    if @has_gpu == true {
+      await gpu.lost()
+      @has_gpu = none
+    }
+
+    await sleep(2s)
+  }
+}
+
+// The world isn't kept on the GPU, so while there's none it just waits.
+task play {
+  run while @screen is some(canvas)
+  restart on @seed
+
+  var marsh = world.new(@seed)
+  loop {
+    _ = await Window.next_frame()
+    if @has_gpu == true { await play_until_gpu_is_lost(edit marsh, canvas) }
+  }
+}
+
+fn play_until_gpu_is_lost(edit marsh: World, canvas: HTMLCanvasElement) {
+  picture = Scene()
+  var last_frame = await Window.next_frame(), ticks_due = 0.0, seconds_played = 0.0
+  loop {
+    now = await Window.next_frame()
+    if @has_gpu != true { return }
+    seconds = min((now - last_frame) / 1000.0, longest_frame_seconds)
+    last_frame = now
+    if @pace != :paused { seconds_played += seconds }
+
+    ticks_due += seconds * @pace.ticks_a_second
+    ticks = ticks_due.to_int_clamped()
+    ticks_due -= F64(ticks)
+    marsh.advance(ticks)
+    show(marsh, picture, canvas, F32(seconds_played))
+  }
+}
+
+fn show(marsh: World, picture: Scene, canvas: HTMLCanvasElement, time: F32) {
+  graphics.resize_to_display(canvas)
+  (width, height) = (F64(max(canvas.client_width, 1)), F64(max(canvas.client_height, 1)))
+  @window = Viewport { ..@window, width, height }
+  latest = marsh.report()
+  picture.draw(canvas, @window.camera(), latest, marsh.survey(), time)
+  @report = latest
+}
