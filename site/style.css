@@ -33,3 +33,10 @@ canvas { position: fixed; inset: 0; width: 100%; height: 100%; touch-action: non
 .ledger div { display: flex; justify-content: space-between; }
 .ledger div:first-child { border-bottom: 1px solid rgb(255 255 255 / 0.2); }
 .ledger dt, .ledger dd { margin: 0; font: inherit; }
+
+.toolbar { bottom: 10px; right: 10px; padding: 5px; width: min(31.5rem, 100vw - 20px); }
+.toolbar [role="group"] { display: flex; gap: 2px; align-items: center; }
+.toolbar button { padding-inline: 0.6rem; }
+.toolbar .bundles { flex: 1; font-size: 0.68rem; line-height: 1.1; text-align: center; }
+.bundles b { display: block; font-size: 0.95rem; color: #ecd389; }
+.toolbar .hint { padding: 3px 6px 0; font-size: 0.74rem; text-align: center; }

@@ -5,6 +5,7 @@ import widgets/tooltips
 import ./panels/almanac { Almanac, MudLedger }
 import ./panels/controls { TimeControls }
 import ./panels/map { MapCanvas }
+import ./panels/toolbar { Toolbar }
 import ./session
 
 const config = site.Config { wasm: ["site/src/world"] }
@@ -15,6 +16,7 @@ view Page() {
     if session.report is some(report) {
       <Almanac now={report.now}/>
       <TimeControls/>
+      <Toolbar bundles={report.bundles}/>
       <MudLedger mud={report.mud}/>
     }
     if session.has_gpu == false { <p class="panel no-gpu">"This page needs WebGPU."</p> }

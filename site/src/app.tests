@@ -102,6 +102,31 @@ test "the wheel zooms in on the middle of the flat" {
   expect [20.0, 60.0, 100.0, 140.0].any(column => is_mud(color(tab, column, 117.0)))
 }
 
+fn drag(tab: BrowserTab, from_column: F64, to_column: F64, row: F64) {
+  tab.point_at(css("canvas"), from_column * 5.0, row * 5.0)
+  tab.pointer_down()
+  tab.point_at(css("canvas"), to_column * 5.0, row * 5.0)
+  tab.pointer_up()
+}
+
+fn is_green(seen: TestColor) -> Bool { seen.g > seen.r + 10 and seen.g > seen.b + 30 }
+
+test "reeds appear where they're planted, at a cost, and go where they're cut" {
+  set_time_limit(120s)
+  tab = open_marsh()
+  drag(tab, 56.0, 64.0, 45.0)
+  look(tab)
+  expect count_near(tab, 60.0, 45.0, is_green) > 20 and not is_green(color(tab, 60.0, 52.5))
+  expect text(tab, ".bundles") == "2,420 bundles"
+  expect color(tab, 67.2, 45.0).r > 200  // This is on the cursor's ring.
+
+  tab.click("Sickle")
+  expect text(tab, ".hint") == "Drag to clear a way. Grown reeds give bundles back."
+  drag(tab, 54.0, 66.0, 45.0)
+  look(tab)
+  expect is_mud(color(tab, 60.0, 44.5))
+}
+
 test "a browser with no GPU is told so" {
   expect open_tab("/").is_visible("This page needs WebGPU.")
 }

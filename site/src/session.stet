@@ -3,7 +3,10 @@ import browser
 import gpu
 import graphics
 import extra/gestures { Motion }
+import shading { Vec2 }
+import ./draw/cursor { Cursor }
 import ./draw/scene { Scene }
+import ./rules/tools { Stroke, Tool }
 import ./viewport { Viewport }
 import ./world { Report, World }
 
@@ -18,6 +21,9 @@ const longest_frame_seconds = 0.1
 
 var screen: HTMLCanvasElement? = none
 var seed = 1
+var aimed_at: Vec2? = none
+var strokes: List<Stroke> = []
+pub var tool: Tool? = Tool.reeds
 pub var has_gpu: Bool? = none
 pub var pace = Pace.normal
 pub var window = Viewport {}
@@ -26,6 +32,16 @@ pub var report: Report? = none
 pub fn show_on(canvas: HTMLCanvasElement) { @screen = canvas }
 
 pub fn set_pace(chosen: Pace) { @pace = chosen }
+
+// With no tool, a drag moves the map.
+pub fn choose(chosen: Tool?) { @tool = chosen }
+
+pub fn aim(at: Vec2?) { @aimed_at = at }
+
+// The stroke is made at the next frame.
+pub fn use_tool(from: Vec2, to: Vec2) {
+  if @tool is some(tool) and @has_gpu == true { @strokes.push(Stroke { tool, from, to }) }
+}
 
 pub fn move_map(motion: Motion) { @window.follow(motion) }
 
@@ -69,6 +85,7 @@ fn play_until_gpu_is_lost(edit marsh: World, canvas: HTMLCanvasElement) {
     ticks_due += seconds * @pace.ticks_a_second
     ticks = ticks_due.to_int_clamped()
     ticks_due -= F64(ticks)
+    for stroke in replace(edit @strokes, []) { marsh.apply(stroke) }
     marsh.advance(ticks)
     show(marsh, picture, canvas, F32(seconds_played))
   }
@@ -79,6 +96,11 @@ fn show(marsh: World, picture: Scene, canvas: HTMLCanvasElement, time: F32) {
   (width, height) = (F64(max(canvas.client_width, 1)), F64(max(canvas.client_height, 1)))
   @window = Viewport { ..@window, width, height }
   latest = marsh.report()
-  picture.draw(canvas, @window.camera(), latest, marsh.survey(), time)
+  picture.draw(canvas, @window.camera(), latest, marsh.survey(), tool_cursor(), time)
   @report = latest
+}
+
+fn tool_cursor() -> Cursor? {
+  held = try @tool
+  Cursor { at: try @aimed_at, radius: held.radius, shows_habitat: held == :reeds }
 }

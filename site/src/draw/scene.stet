@@ -4,6 +4,7 @@ import graphics { Frame }
 import shading { Camera2d, Rgb, Vec2, black, smoothstep, vec2 }
 import ../rules/tide
 import ../world { Report }
+import ./cursor { Cursor }
 import ./fields { Fields }
 import ./ground
 import ./plants { Plants }
@@ -21,6 +22,7 @@ pub fn Scene.draw(
   camera: Camera2d,
   report: Report,
   cells: [F32],
+  pointer: Cursor?,
   time: F32,
 ) {
   var frame = Frame.new(canvas)
@@ -31,6 +33,7 @@ pub fn Scene.draw(
     pass.camera = camera
     pass.fill(pixel => landscape(pixel.position_2d(), fields, sea_level, sky))
     @plants.draw(edit pass, fields, sky)
+    if pointer is some(ring) { ring.draw(edit pass, fields, sky) }
   })
 }
 

@@ -1,9 +1,14 @@
 // The canvas, and what the pointer does on it.
 import browser
 import extra/gestures
+import shading { Vec2 }
 import ../session
 
+// A drag is cut into strokes of at least this many cells.
+const shortest_stroke = 1.5
+
 var pointers = gestures.Pointers.new()
+var stroke_start: Vec2? = none
 
 pub view MapCanvas() {
   <canvas
@@ -15,6 +20,8 @@ pub view MapCanvas() {
     on.pointermove={move(event)}
     on.pointerup={lift(event)}
     on.pointercancel={cancel(event)}
+    on.pointerleave={session.aim(none)}
+    on.contextmenu={event.prevent_default()}
     on.wheel.prevent={session.move_map(gestures.wheel(event, always_zooms: true))}
     on.keydown={
       motion = gestures.key(event, session.window.width, session.window.height) else return
@@ -23,12 +30,38 @@ pub view MapCanvas() {
   ></canvas>
 }
 
-fn press(event: PointerEvent) { @pointers.press(event) }
+fn place_of(event: PointerEvent) -> Vec2 { session.window.place_at(event.x, event.y) }
 
-fn move(event: PointerEvent) {
-  if @pointers.move(event) is some(motion) { session.move_map(motion) }
+// One finger or the main button uses the tool. Any other button, or a second finger, moves the map.
+fn press(event: PointerEvent) {
+  @pointers.press(event)
+  uses_tool = session.tool is not none and event.button == 0 and @pointers.count() == 1
+  @stroke_start = if uses_tool { place_of(event) } else { none }
 }
 
-fn lift(event: PointerEvent) { @pointers.lift(event) }
+fn move(event: PointerEvent) {
+  here = place_of(event)
+  session.aim(here)
+  motion = @pointers.move(event) else return
+  if @stroke_start is some(start) {
+    if (here - start).length() < shortest_stroke { return }
+    session.use_tool(start, here)
+    @stroke_start = here
+  } else {
+    session.move_map(motion)
+  }
+}
 
-fn cancel(event: PointerEvent) { @pointers.cancel(event) }
+fn lift(event: PointerEvent) {
+  (is_tap, here) = (@pointers.lift(event), place_of(event))
+  if @stroke_start is some(start) and (is_tap or (here - start).length() > shortest_stroke / 2) {
+    session.use_tool(start, here)
+  }
+
+  @stroke_start = none
+}
+
+fn cancel(event: PointerEvent) {
+  @pointers.cancel(event)
+  @stroke_start = none
+}

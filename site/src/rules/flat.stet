@@ -78,7 +78,7 @@ fn Flat.reshape(edit self) {
   }
 
   silt.reshape(edit @mud, @grid, @water, conditions, ticks_per_reshaping)
-  for cell, grains in @mud.bed { @ground[cell] = bedrock + F32(grains) / grains_per_meter }
+  for cell, grains in @mud.bed { @ground[cell] = height_of(grains) }
 }
 
 fn Flat.grow(edit self) {
@@ -90,3 +90,15 @@ fn Flat.grow(edit self) {
 }
 
 pub fn Flat.plant(edit self, cell: Int, stems: Stems) { @stands[cell].plant(stems) }
+
+pub fn Flat.mow(edit self, cell: Int) { @stands[cell].clear() }
+
+// Loosens mud for the tide to carry off, along with any reeds in it. Dry land is too hard.
+pub fn Flat.stir_up(edit self, cell: Int, grains: Size) {
+  if @ground[cell] > tide.mean_level(@now) + tide.amplitude { return }
+  @mow(cell)
+  @mud.lift(cell, grains)
+  @ground[cell] = height_of(@mud.bed[cell])
+}
+
+fn height_of(bed: Size) -> F32 { bedrock + F32(bed) / grains_per_meter }

@@ -1,0 +1,45 @@
+// The player's tools.
+import icons { Icon }
+import ../rules/tools { Tool }
+import ../session
+
+pub table tool_name(tool: Tool) -> Str {
+  :reeds  => "Reeds"
+  :sickle => "Sickle"
+  :rake   => "Rake"
+}
+
+table tool_icon(tool: Tool) -> icons.Drawing {
+  :reeds  => icons.sprout
+  :sickle => icons.scissors
+  :rake   => icons.shovel
+}
+
+table advice(tool: Tool) -> Str {
+  :reeds  => "Drag to plant reeds. Leave lanes between them for the tide to cut into creeks."
+  :sickle => "Drag to clear a way. Grown reeds give bundles back."
+  :rake   => "Drag to stir up mud. Do it on the ebb, which carries it out to sea."
+}
+
+fn hint(chosen: Tool?, bundles: Int) -> Str {
+  tool = chosen else return "Drag to move the map. Scroll or pinch to zoom."
+  if bundles == 0 and tool == :reeds { return "You're out of bundles." }
+  advice(tool)
+}
+
+pub view Toolbar(bundles: Int) {
+  <div class="panel toolbar">
+    <div role="group" aria-label="Tools">
+      for tool in Tool.all {
+        <button class="ghost" aria-pressed={session.tool == tool} on.click={session.choose(tool)}>
+          <Icon name={tool_icon(tool)}/>{tool_name(tool)}
+        </button>
+      }
+      <button class="ghost" aria-pressed={session.tool is none} on.click={session.choose(none)}>
+        <Icon name={icons.hand}/>"Move"
+      </button>
+      <p class="bundles"><b>{bundles.with_commas()}</b>" bundles"</p>
+    </div>
+    <p class="hint">{hint(session.tool, bundles)}</p>
+  </div>
+}
