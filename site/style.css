@@ -40,3 +40,18 @@ canvas { position: fixed; inset: 0; width: 100%; height: 100%; touch-action: non
 .toolbar .bundles { flex: 1; font-size: 0.68rem; line-height: 1.1; text-align: center; }
 .bundles b { display: block; font-size: 0.95rem; color: #ecd389; }
 .toolbar .hint { padding: 3px 6px 0; font-size: 0.74rem; text-align: center; }
+
+.label {
+  position: fixed;
+  translate: -50%;
+  margin: 0;
+  padding: 0 0.45rem;
+  border-radius: 1rem;
+  font-size: 0.74rem;
+  white-space: nowrap;
+  color: #f4efdf;
+  background: rgb(12 32 36 / 0.72);
+  pointer-events: none;
+  user-select: none;
+}
+.label b { color: #ffd966; }

@@ -4,6 +4,7 @@ import widgets/dialog
 import widgets/tooltips
 import ./panels/almanac { Almanac, MudLedger }
 import ./panels/controls { TimeControls }
+import ./panels/labels { Labels }
 import ./panels/map { MapCanvas }
 import ./panels/toolbar { Toolbar }
 import ./session
@@ -14,6 +15,7 @@ view Page() {
   <main class="dark">
     <MapCanvas/>
     if session.report is some(report) {
+      <Labels homes={report.homes}/>
       <Almanac now={report.now}/>
       <TimeControls/>
       <Toolbar bundles={report.bundles}/>

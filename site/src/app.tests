@@ -127,6 +127,25 @@ test "reeds appear where they're planted, at a cost, and go where they're cut" {
   expect is_mud(color(tab, 60.0, 44.5))
 }
 
+fn is_gold(seen: TestColor) -> Bool { seen.r > 225 and seen.g > 195 and seen.b < seen.r - 40 }
+
+test "the map shows the houses, their hours and their routes, and the market" {
+  set_time_limit(120s)
+  tab = open_marsh()
+  pass(tab, 10s)
+  expect text(tab, ".label")
+    == "Heron 5½ h|Bittern 3 h|Curlew 5½ h|Teal 4¾ h|Avocet 5½ h|Snipe 4½ h|Egret 4 h|Market"
+
+  (roof, awning) = (color(tab, 71.0, 66.4), color(tab, 78.0, 112.6))
+  expect roof.r > roof.g > roof.b + 40 and awning.r > awning.g + 100
+
+  // Curlew's dial is lit at high water, which is at its top, and not at low water.
+  expect is_gold(color(tab, 69.0, 62.7)) and not is_gold(color(tab, 69.0, 73.2))
+
+  // The routes come together at the market.
+  expect [73.0, 78.0, 83.0].sum(column => count_near(tab, column + 0.5, 106.5, is_gold)) > 0
+}
+
 test "a browser with no GPU is told so" {
   expect open_tab("/").is_visible("This page needs WebGPU.")
 }

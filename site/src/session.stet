@@ -6,9 +6,10 @@ import extra/gestures { Motion }
 import shading { Vec2 }
 import ./draw/cursor { Cursor }
 import ./draw/scene { Scene }
+import ./report as reports { Report }
 import ./rules/tools { Stroke, Tool }
 import ./viewport { Viewport }
-import ./world { Report, World }
+import ./world { World }
 
 pub table Pace | label: Str | ticks_a_second: F64 {
   paused       | "Pause"    | 0.0

@@ -2,12 +2,15 @@
 import browser
 import graphics { Frame }
 import shading { Camera2d, Rgb, Vec2, black, smoothstep, vec2 }
+import ../report { Report }
 import ../rules/tide
-import ../world { Report }
 import ./cursor { Cursor }
 import ./fields { Fields }
 import ./ground
+import ./huts
+import ./marks { Mark }
 import ./plants { Plants }
+import ./reach
 import ./sea
 import ./sky { Sky }
 
@@ -33,8 +36,17 @@ pub fn Scene.draw(
     pass.camera = camera
     pass.fill(pixel => landscape(pixel.position_2d(), fields, sea_level, sky))
     @plants.draw(edit pass, fields, sky)
+    marks.draw(edit pass, small_things(report), sky)
+    huts.draw(edit pass, report.homes, sky)
     if pointer is some(ring) { ring.draw(edit pass, fields, sky) }
   })
+}
+
+fn small_things(report: Report) -> List<Mark> {
+  var all = List<Mark>()
+  for home in report.homes { reach.add_trail(edit all, home) }
+  for home in report.homes { reach.add_dial(edit all, home, report.now) }
+  all
 }
 
 fn landscape(at: Vec2, fields: Fields, sea_level: F32, sky: Sky) -> Rgb {

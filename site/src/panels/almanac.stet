@@ -1,6 +1,6 @@
 // The time, the tide, and where the mud has got to.
+import ../report { MudTotals }
 import ../rules/tide
-import ../world { MudTotals }
 
 pub view Almanac(now: Int) {
   minutes = tide.minutes_since_first_midnight(now)
@@ -21,7 +21,7 @@ pub view Almanac(now: Int) {
 }
 
 fn tide_name(now: Int) -> Str {
-  match now % tide.ticks_per_tide / tide.ticks_per_quarter {
+  match tide.quarter(now) {
     4..=19 => "flood"
     20..=27 => "high water"
     28..=43 => "ebb"

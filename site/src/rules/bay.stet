@@ -3,9 +3,22 @@
 import shading { Vec2, fract, mix, noise, random, smoothstep, vec2 }
 import ./flat { Flat }
 import ./grid as grids { Grid }
+import ./village { Site }
 
 pub const grid = Grid { columns: 192, rows: 120 }
 pub const size = vec2(F32(grid.columns), F32(grid.rows))
+
+pub const market = vec2(78, 110)
+
+pub const sites: List<Site> = [
+  Site { name: "Heron", at: vec2(42, 60) },
+  Site { name: "Bittern", at: vec2(62, 30) },
+  Site { name: "Curlew", at: vec2(71, 68) },
+  Site { name: "Teal", at: vec2(94, 44) },
+  Site { name: "Avocet", at: vec2(119, 71) },
+  Site { name: "Snipe", at: vec2(128, 36) },
+  Site { name: "Egret", at: vec2(147, 60) },
+]
 
 const land_height = 3.5
 

@@ -18,6 +18,9 @@ pub fn phase(tick: Int) -> F32 { F32(tick.floor_mod(ticks_per_tide)) / ticks_per
 // The first tick is at six in the morning.
 pub fn minutes_since_first_midnight(tick: Int) -> Int { 6 * 60 + tick / 2 }
 
+// Which quarter of an hour of its tide a tick is in.
+pub fn quarter(tick: Int) -> Int { tick.floor_mod(ticks_per_tide) / ticks_per_quarter }
+
 pub fn level(tick: Int) -> F32 { mean_level(tick) - amplitude * (phase(tick) * tau).cos() }
 
 test "high water comes twice a day" {

@@ -1,0 +1,27 @@
+// The names on the map. Each house's has the time in the last tide that it could reach the market.
+import shading { Vec2, vec2 }
+import ../report { Home }
+import ../rules/bay
+import ../session
+
+const fractions: List<Text> = ["", "¼", "½", "¾"]
+
+fn hours(quarters: Int) -> Text {
+  if 0 < quarters < 4 { return "{fractions[quarters]} h" }
+  "{quarters / 4}{fractions[quarters % 4]} h"
+}
+
+expect [0, 1, 4, 23, 48].map(hours) == ["0 h", "¼ h", "1 h", "5¾ h", "12 h"]
+
+pub view Labels(homes: List<Home>) {
+  for home in homes {
+    <Label at={home.at + vec2(0, 6.2)}>"{home.name} "<b>{hours(home.quarters())}</b></Label>
+  }
+  <Label at={bay.market + vec2(-14.5, 0.5)}>"Market"</Label>
+}
+
+view Label(at: Vec2, children: view()) {
+  (x, y) = session.window.pixel_of(at)
+
+  <p class="label" style.left="{x}px" style.top="{y}px">children()</p>
+}

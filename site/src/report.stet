@@ -1,0 +1,61 @@
+// What the page shows of the world, apart from its cells.
+import shading { Vec2 }
+import ./rules/flat { Flat }
+import ./rules/grid { Grid }
+import ./rules/mud { Mud }
+import ./rules/tide { quarters_per_tide }
+import ./rules/village { House, Village }
+
+pub data Report { now: Int, bundles: Int, mud: MudTotals, homes: List<Home> }
+
+// In grains.
+pub data MudTotals { from_sea: Int, to_sea: Int, afloat: Int, added_to_bed: Int }
+
+// `dial` says whether the market could be reached in each quarter of an hour, from low water round
+// to low water. `trail` has points along the route that's open now.
+pub data Home { key name: Text, at: Vec2, dial: List<Bool>, trail: List<Vec2> }
+
+pub fn Home.quarters(self) -> Int { @dial.count(was_open => was_open) }
+
+pub fn of(flat: Flat, village: Village, bundles: Int) -> Report {
+  Report {
+    now: flat.now,
+    bundles,
+    mud: totals_of(flat.mud),
+    homes: village.houses.map(house => home_of(house, flat.grid, flat.now)),
+  }
+}
+
+fn totals_of(ledger: Mud) -> MudTotals {
+  claim result.from_sea == result.to_sea + result.afloat + result.added_to_bed
+
+  MudTotals {
+    from_sea: ledger.from_sea,
+    to_sea: ledger.to_sea,
+    afloat: ledger.afloat.sum(),
+    added_to_bed: ledger.bed.sum() - ledger.at_start,
+  }
+}
+
+fn home_of(house: House, grid: Grid, now: Int) -> Home {
+  dial = List.filled_by(quarters_per_tide, quarter => {
+    house.reach.was((tide.quarter(now) - quarter).floor_mod(quarters_per_tide))
+  })
+
+  Home { name: house.site.name, at: house.site.at, dial, trail: trail_of(house.route, grid) }
+}
+
+// Averaging each few cells smooths out a route's steps.
+fn trail_of(route: [Int], grid: Grid) -> List<Vec2> {
+  List.filled_by(route.size / 3, k => {
+    first = route.size % 3 + k * 3
+    (grid.center(route[first]) + grid.center(route[first + 1]) + grid.center(route[first + 2])) / 3
+  })
+}
+
+test "a dial puts each answer at its own time of tide" {
+  var house = House { site: village.Site { name: "Teal", at: Vec2.zero() } }
+  for answer in [true, false, false, true, false] { house.reach.record(answer) }
+  dial = home_of(house, Grid { columns: 3, rows: 3 }, 1440 + 60).dial
+  expect dial[46] and dial[1] and dial.count(was_open => was_open) == 2
+}

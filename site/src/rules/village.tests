@@ -1,0 +1,35 @@
+import shading { vec2 }
+
+const channel = Grid { columns: 3, rows: 20 }
+
+fn hamlet() -> Village {
+  Village(vec2(1.5, 19.5), [
+    Site { name: "Far", at: vec2(1.5, 0.5) },
+    Site { name: "Near", at: vec2(1.5, 15.5) },
+  ])
+}
+
+// Deep water, apart from a bar of this depth that lies between the two houses.
+fn with_bar(bar: F32) -> List<F32> {
+  List.filled_by(channel.size(), cell => if cell / 3 == 10 { bar } else { 1 })
+}
+
+fn run(edit village: Village, from: Int, to: Int, bar: F32) {
+  depth = with_bar(bar)
+  for now in from..to { village.tick(Waters { now, grid: channel, depth }) }
+}
+
+test "a house behind a bar reaches the market only while the bar is covered" {
+  var village = hamlet()
+  run(edit village, 0, 360, 0.5)
+  run(edit village, 360, 1440, 0.3)
+  expect village.houses.map(house => house.reach.quarters()) == [12, 48]
+}
+
+test "a route closes on the very tick that it dries" {
+  var village = hamlet()
+  run(edit village, 0, 5, 0.5)
+  expect village.houses[0].route.size == 20
+  run(edit village, 5, 6, 0.3)
+  expect village.houses[0].route.is_empty()
+}
