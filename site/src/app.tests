@@ -127,6 +127,16 @@ test "reeds appear where they're planted, at a cost, and go where they're cut" {
   expect is_mud(color(tab, 60.0, 44.5))
 }
 
+test "a screen appears where it's set" {
+  set_time_limit(120s)
+  tab = open_marsh()
+  tab.click("Screen")
+  drag(tab, 55.0, 65.0, 45.0)
+  look(tab)
+  expect color(tab, 60.0, 44.9).b < 70 and color(tab, 60.0, 48.0).b > 90
+  expect text(tab, ".bundles") == "2,440 bundles"
+}
+
 fn is_gold(seen: TestColor) -> Bool { seen.r > 225 and seen.g > 195 and seen.b < seen.r - 40 }
 
 test "the map shows the houses, their hours and their routes, and the market" {

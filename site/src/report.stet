@@ -3,10 +3,11 @@ import shading { Vec2 }
 import ./rules/flat { Flat }
 import ./rules/grid { Grid }
 import ./rules/mud { Mud }
+import ./rules/screens { Screen }
 import ./rules/tide { quarters_per_tide }
 import ./rules/village { House, Village }
 
-pub data Report { now: Int, bundles: Int, mud: MudTotals, homes: List<Home> }
+pub data Report { now: Int, bundles: Int, mud: MudTotals, homes: List<Home>, screens: List<Screen> }
 
 // In grains.
 pub data MudTotals { from_sea: Int, to_sea: Int, afloat: Int, added_to_bed: Int }
@@ -23,6 +24,7 @@ pub fn of(flat: Flat, village: Village, bundles: Int) -> Report {
     bundles,
     mud: totals_of(flat.mud),
     homes: village.houses.map(house => home_of(house, flat.grid, flat.now)),
+    screens: flat.screens,
   }
 }
 

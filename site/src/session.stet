@@ -2,8 +2,8 @@
 import browser
 import gpu
 import graphics
-import extra/gestures { Motion }
 import shading { Vec2 }
+import extra/gestures { Motion }
 import ./draw/cursor { Cursor }
 import ./draw/scene { Scene }
 import ./report as reports { Report }

@@ -13,7 +13,11 @@ const opening_tick = 150
 pub unique type World { flat: Flat, village: Village, bundles: Bundles = 2500 }
 
 export fn new(seed: Int) -> World {
-  var world = World { flat: bay.new(seed, opening_tick - tide.ticks_per_tide), village: Village(bay.market, bay.sites) }
+  var world = World {
+    flat: bay.new(seed, opening_tick - tide.ticks_per_tide),
+    village: Village(bay.market, bay.sites),
+  }
+
   world.advance(tide.ticks_per_tide)
   world
 }

@@ -34,7 +34,8 @@ fn Hut.color_at(self, at: Vec2, sky: Sky) -> Rgba {
 
   stilts = box(vec2(abs(abs(at.x) - 1.55) - 0.78, at.y - 2.3), 0.15, 1)
   color = paint(color, timber, stilts, sky)
-  color = paint(color, planks * (0.8 + 0.3 * fract(at.x * 1.8)), box(at - vec2(0, 0.3), 2, 1.1), sky)
+  color =
+    paint(color, planks * (0.8 + 0.3 * fract(at.x * 1.8)), box(at - vec2(0, 0.3), 2, 1.1), sky)
   color = paint(color, planks * 1.6, box(at - vec2(0, 1.55), 3, 0.22), sky)
 
   doorway = box(at - vec2(0, 0.7), if @is_stall { 1.6 } else { 0.45 }, 0.62)
@@ -48,7 +49,10 @@ fn Hut.roof_color(self, at: Vec2) -> Rgb {
   // Straws and stripes spread out from the ridge to the eaves.
   across = at.x / max(3.2 + at.y * 0.62, 0.1)
   sunlit = 0.9 - across * 0.25
-  if @is_stall { return @roof.mix(rgb(0.95, 0.9, 0.78), step(0.5, fract(across * 2.25 + 0.25))) * sunlit }
+  if @is_stall {
+    return @roof.mix(rgb(0.95, 0.9, 0.78), step(0.5, fract(across * 2.25 + 0.25))) * sunlit
+  }
+
   straws = noise(vec2(across * 13, at.y * 1.2) + @at)
   @roof * (sunlit * (0.62 + straws * 0.35 + fract(at.y * 1.1 + 0.27) * 0.3))
 }

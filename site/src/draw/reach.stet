@@ -15,11 +15,13 @@ pub fn add_trail(edit all: List<Mark>, home: Home) {
 pub fn add_dial(edit all: List<Mark>, home: Home, now: Int) {
   for quarter, was_open in home.dial {
     (from, to) = (on_dial(home, F32(quarter) / 48), on_dial(home, F32(quarter + 1) / 48))
-    all.push(if was_open {
-      line(from, to, 0.3, rgba(1, 0.72, 0.12, 1))
-    } else {
-      dot(from, 0.17, rgba(0.01, 0.03, 0.04, 0.7))
-    })
+    all.push(
+      if was_open {
+        line(from, to, 0.3, rgba(1, 0.72, 0.12, 1))
+      } else {
+        dot(from, 0.17, rgba(0.01, 0.03, 0.04, 0.7))
+      }
+    )
   }
 
   present = on_dial(home, tide.phase(now))

@@ -4,6 +4,7 @@ import graphics { Frame }
 import shading { Camera2d, Rgb, Vec2, black, smoothstep, vec2 }
 import ../report { Report }
 import ../rules/tide
+import ./brushwood
 import ./cursor { Cursor }
 import ./fields { Fields }
 import ./ground
@@ -36,14 +37,15 @@ pub fn Scene.draw(
     pass.camera = camera
     pass.fill(pixel => landscape(pixel.position_2d(), fields, sea_level, sky))
     @plants.draw(edit pass, fields, sky)
-    marks.draw(edit pass, small_things(report), sky)
+    marks.draw(edit pass, small_things(report, sky), sky)
     huts.draw(edit pass, report.homes, sky)
     if pointer is some(ring) { ring.draw(edit pass, fields, sky) }
   })
 }
 
-fn small_things(report: Report) -> List<Mark> {
+fn small_things(report: Report, sky: Sky) -> List<Mark> {
   var all = List<Mark>()
+  for screen in report.screens { brushwood.add_screen(edit all, screen, report.now, sky) }
   for home in report.homes { reach.add_trail(edit all, home) }
   for home in report.homes { reach.add_dial(edit all, home, report.now) }
   all

@@ -1,7 +1,7 @@
 // The canvas, and what the pointer does on it.
 import browser
-import extra/gestures
 import shading { Vec2 }
+import extra/gestures
 import ../session
 
 // A drag is cut into strokes of at least this many cells.

@@ -5,25 +5,32 @@ import ../session
 
 pub table tool_name(tool: Tool) -> Str {
   :reeds  => "Reeds"
+  :screen => "Screen"
   :sickle => "Sickle"
   :rake   => "Rake"
 }
 
 table tool_icon(tool: Tool) -> icons.Drawing {
   :reeds  => icons.sprout
+  :screen => icons.fence
   :sickle => icons.scissors
   :rake   => icons.shovel
 }
 
 table advice(tool: Tool) -> Str {
   :reeds  => "Drag to plant reeds. Leave lanes between them for the tide to cut into creeks."
+  :screen => "Drag to set a brush screen. It steers the tide and breaks waves until it rots."
   :sickle => "Drag to clear a way. Grown reeds give bundles back."
   :rake   => "Drag to stir up mud. Do it on the ebb, which carries it out to sea."
 }
 
 fn hint(chosen: Tool?, bundles: Int) -> Str {
   tool = chosen else return "Drag to move the map. Scroll or pinch to zoom."
-  if bundles == 0 and tool == :reeds { return "You're out of bundles." }
+  if (tool == :reeds and bundles == 0)
+      or (tool == :screen and bundles < tools.bundles_in_a_screen) {
+    return "You're out of bundles."
+  }
+
   advice(tool)
 }
 

@@ -1,7 +1,9 @@
 // The tidal flat, where the water, the mud, the waves and the reeds act on one another.
-import ./grid { Grid }
+import shading { Vec2 }
+import ./grid { Grid, distance_to_line }
 import ./mud { Mud, grains_per_meter }
 import ./reeds { Stand, Stems }
+import ./screens { Screen }
 import ./silt { Conditions }
 import ./tide
 import ./tide_log { TideLog }
@@ -13,20 +15,26 @@ const bedrock = -4.0
 
 const bare_drag = 0.007
 const reed_drag = 1.0
+const brush_drag = 3.0
+
+// A screen breaks waves as well as this many times its thickness of reeds.
+const brush_shelter = 2.6
 
 // The bed changes slowly, so it needn't be worked out on every tick.
 const ticks_per_reshaping = 5
 
-// `ground`, `cover` and `drag` are worked out from the mud and the reeds.
+// `ground`, `cover`, `shelter` and `drag` are worked out from the mud, the reeds and the screens.
 pub type Flat {
   pub readonly grid: Grid,
   pub readonly now: Int,
   pub readonly mud: Mud,
   pub readonly water: Water,
   pub readonly stands: List<Stand>,
+  pub readonly screens: List<Screen> = [],
   pub readonly exposure: List<F32>,
   pub readonly ground: List<F32>,
   cover: List<F32>,
+  shelter: List<F32>,
   drag: List<F32>,
 }
 
@@ -42,6 +50,7 @@ pub fn Flat.new(grid: Grid, ground: [F32], now: Int = 0) -> Flat {
     exposure: List.filled(grid.size(), 0),
     ground,
     cover: List.filled(grid.size(), 0),
+    shelter: List.filled(grid.size(), 0),
     drag: List.filled(grid.size(), bare_drag),
   }
 }
@@ -68,7 +77,7 @@ pub fn Flat.tick(edit self) {
 }
 
 fn Flat.reshape(edit self) {
-  waves.roll_in(edit @exposure, @grid, @water.depth, @cover)
+  waves.roll_in(edit @exposure, @grid, @water.depth, @shelter)
   conditions = Conditions {
     ground: @ground,
     cover: @cover,
@@ -83,9 +92,12 @@ fn Flat.reshape(edit self) {
 
 fn Flat.grow(edit self) {
   reeds.grow_all(edit @stands, @grid, @water.depth, @water.speed, @now)
+  @screens.retain(screen => screen.strength(@now) > 0)
+  brush = screens.brush(@screens, @grid, @now)
   for cell, stand in @stands {
-    @cover[cell] = stand.cover()
-    @drag[cell] = bare_drag + reed_drag * stand.cover()
+    @cover[cell] = max(stand.cover(), brush[cell])
+    @shelter[cell] = stand.cover() + brush_shelter * brush[cell]
+    @drag[cell] = bare_drag + reed_drag * stand.cover() + brush_drag * brush[cell]
   }
 }
 
@@ -95,10 +107,27 @@ pub fn Flat.mow(edit self, cell: Int) { @stands[cell].clear() }
 
 // Loosens mud for the tide to carry off, along with any reeds in it. Dry land is too hard.
 pub fn Flat.stir_up(edit self, cell: Int, grains: Size) {
-  if @ground[cell] > tide.mean_level(@now) + tide.amplitude { return }
+  if @is_dry_land(cell) { return }
   @mow(cell)
   @mud.lift(cell, grains)
   @ground[cell] = height_of(@mud.bed[cell])
+}
+
+// Returns false if the screen's middle is on dry land or off the map.
+pub fn Flat.set_screen(edit self, from: Vec2, to: Vec2) -> Bool {
+  middle = from.mix(to, 0.5)
+  cell = @grid.nearest_cell(middle)
+  if @is_dry_land(cell) or (@grid.center(cell) - middle).length() > 1 { return false }
+  @screens.push(Screen { from, to, set_at: @now })
+  true
+}
+
+pub fn Flat.pull_screens(edit self, from: Vec2, to: Vec2, radius: F32) {
+  @screens.retain(screen => distance_to_line(screen.from.mix(screen.to, 0.5), from, to) > radius)
+}
+
+fn Flat.is_dry_land(self, cell: Int) -> Bool {
+  @ground[cell] > tide.mean_level(@now) + tide.amplitude
 }
 
 fn height_of(bed: Size) -> F32 { bedrock + F32(bed) / grains_per_meter }

@@ -51,3 +51,18 @@ test "the tide brings mud and takes it away, and the ground stands as high as th
   kept = flat.mud.from_sea - flat.mud.to_sea - flat.mud.afloat.sum()
   expect (raised - F64(kept) / 1e6).abs() < 0.01
 }
+
+test "a screen calms the water behind it, until it rots away" {
+  set_time_limit(120s)
+  var open = bare_beach(), screened = bare_beach()
+  expect screened.set_screen(Vec2 { x: 0, y: 40 }, Vec2 { x: 12, y: 40 })
+  for _ in 0..600 {
+    open.tick()
+    screened.tick()
+  }
+
+  lee = beach.cell(4, 37)
+  expect screened.exposure[lee] < open.exposure[lee] * 0.3
+  expect screened.water.speed[lee] < open.water.speed[lee] * 0.8
+  expect after_tides(screened, 16).screens.is_empty()
+}

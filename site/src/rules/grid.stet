@@ -1,6 +1,6 @@
 // The flat is a rectangle of cells, numbered in rows from the land down to the sea. The last row is
 // the sea boundary.
-import shading { Vec2, vec2 }
+import shading { Vec2, saturate, vec2 }
 
 pub data Grid { columns: Int, rows: Int } where 3 <= columns <= 4096 and 3 <= rows <= 4096
 
@@ -22,4 +22,24 @@ pub fn Grid.center(self, cell: Int) -> Vec2 {
 
 pub fn Grid.nearest_cell(self, at: Vec2) -> Int {
   @cell(at.x.to_int_clamped(0, @columns - 1), at.y.to_int_clamped(0, @rows - 1))
+}
+
+// The cells whose centers are within `radius` of a line.
+pub fn Grid.cells_near(self, from: Vec2, to: Vec2, radius: F32) -> List<Int> {
+  first = @nearest_cell(vec2(min(from.x, to.x), min(from.y, to.y)) - radius)
+  last = @nearest_cell(vec2(max(from.x, to.x), max(from.y, to.y)) + radius)
+  var cells = List<Int>()
+  for row in first / @columns..=last / @columns {
+    for column in first % @columns..=last % @columns {
+      cell = @cell(column, row)
+      if distance_to_line(@center(cell), from, to) <= radius { cells.push(cell) }
+    }
+  }
+
+  cells
+}
+
+pub fn distance_to_line(at: Vec2, from: Vec2, to: Vec2) -> F32 {
+  along = saturate((at - from).dot(to - from) / max((to - from).length_squared(), 0.000001))
+  (at - from.mix(to, along)).length()
 }

@@ -1,11 +1,11 @@
 // What the player can do to the flat, and what it costs.
-import shading { Vec2, saturate, vec2 }
+import shading { Vec2, vec2 }
 import ./flat { Flat }
-import ./grid { Grid }
 
 // `radius` is how far a tool reaches, in cells.
 pub table Tool | radius: F32 {
   reeds        | 3.2
+  screen       | 1.0
   sickle       | 2.4
   rake         | 1.7
 }
@@ -20,18 +20,24 @@ const ripe_stems = 900
 // A pass of the rake stirs this many grains from each cell's bed into its water.
 const raked_grains = 150_000
 
+const screen_length = 2.0
+pub const bundles_in_a_screen = 12
+
 pub const most_bundles = 4000
 
 // The village's store of cuttings and brushwood. A bundle plants one cell.
 pub type Bundles = Int where 0 <= it <= most_bundles
 
 pub fn Stroke.apply(self, edit flat: Flat, edit bundles: Bundles) {
-  for cell in @cells(flat.grid) {
-    match @tool {
-      :reeds => plant(edit flat, cell, edit bundles)
-      :sickle => mow(edit flat, cell, edit bundles)
-      :rake => flat.stir_up(cell, raked_grains)
+  cells = flat.grid.cells_near(@from, @to, @tool.radius)
+  match @tool {
+    :reeds => for cell in cells { plant(edit flat, cell, edit bundles) }
+    :screen => set_screens(edit flat, @from, @to, edit bundles)
+    :sickle => {
+      for cell in cells { mow(edit flat, cell, edit bundles) }
+      flat.pull_screens(@from, @to, @tool.radius)
     }
+    :rake => for cell in cells { flat.stir_up(cell, raked_grains) }
   }
 }
 
@@ -46,19 +52,14 @@ fn mow(edit flat: Flat, cell: Int, edit bundles: Bundles) {
   flat.mow(cell)
 }
 
-fn Stroke.reaches(self, at: Vec2) -> Bool {
-  span = @to - @from
-  along = saturate((at - @from).dot(span) / max(span.length_squared(), 0.0001))
-  (at - @from.mix(@to, along)).length() <= @tool.radius
-}
-
-fn Stroke.cells(self, grid: Grid) -> List<Int> {
-  first = grid.nearest_cell(vec2(0, min(@from.y, @to.y) - @tool.radius))
-  last = grid.nearest_cell(vec2(F32(grid.columns), max(@from.y, @to.y) + @tool.radius))
-  var cells = List<Int>()
-  for cell in first..=last {
-    if @reaches(grid.center(cell)) { cells.push(cell) }
+// A long stroke is set as a row of short screens, and a tap as one that faces the sea.
+fn set_screens(edit flat: Flat, from: Vec2, to: Vec2, edit bundles: Bundles) {
+  is_tap = (to - from).length() < 0.7
+  (start, end) = if is_tap { (from - vec2(1, 0), from + vec2(1, 0)) } else { (from, to) }
+  count = ((end - start).length() / screen_length).round().to_int_clamped(1, 1000)
+  for k in 0..count {
+    if bundles < bundles_in_a_screen { return }
+    (near, far) = (start.mix(end, F32(k) / F32(count)), start.mix(end, F32(k + 1) / F32(count)))
+    if flat.set_screen(near, far) { bundles -= bundles_in_a_screen }
   }
-
-  cells
 }

@@ -1,4 +1,6 @@
-const shore = Grid { columns: 20, rows: 30 }
+import ./grid
+
+const shore = grid.Grid { columns: 20, rows: 30 }
 
 // Ten rows of dry land, ten of mud at mid tide, and ten of sea.
 fn new_shore() -> Flat {
@@ -45,4 +47,20 @@ test "the rake puts mud from the bed into the water, and can't dig dry land" {
   dab(:rake, 5, 15).apply(edit flat, edit bundles)
   expect flat.mud.afloat[shore.cell(5, 15)] == 150_000
   expect (flat.ground[shore.cell(5, 15)] + 0.15).abs() < 0.001
+}
+
+test "screens are set where the tide reaches, for as long as the bundles last" {
+  var flat = new_shore(), bundles: Bundles = 100
+  Stroke { tool: :screen, from: vec2(5, -10), to: vec2(5, 20) }.apply(edit flat, edit bundles)
+  expect (flat.screens.size, bundles) == (5, 40)
+  Stroke { tool: :screen, from: vec2(-10, 25), to: vec2(20, 25) }.apply(edit flat, edit bundles)
+  expect (flat.screens.size, bundles) == (8, 4)
+  expect flat.screens.all(screen => screen.from.x > -0.1)
+}
+
+test "the sickle pulls up only the screens that it touches" {
+  var flat = new_shore(), bundles: Bundles = 100
+  for x in [5, 15] { dab(:screen, F32(x), 15).apply(edit flat, edit bundles) }
+  dab(:sickle, 5, 15).apply(edit flat, edit bundles)
+  expect flat.screens.map(screen => screen.from.x) == [14]
 }

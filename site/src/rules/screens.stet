@@ -1,0 +1,30 @@
+// Brush screens: rows of stakes woven with brushwood. They hold back water and break waves wherever
+// they're set, even where reeds would drown, but they rot.
+import shading { Vec2, saturate }
+import ./grid { Grid }
+import ./tide
+
+const lifetime = 8 * tide.ticks_per_day
+const rotting_time = 3 * tide.ticks_per_day
+
+// A screen thickens the cells that are this near it, which leaves no gaps at their corners.
+pub const half_width = 0.9
+
+pub data Screen { from: Vec2, to: Vec2, set_at: Int }
+
+// This is 1 until the screen starts to rot, and 0 once it's gone.
+pub fn Screen.strength(self, now: Int) -> F32 {
+  saturate(F32(@set_at + lifetime - now) / rotting_time)
+}
+
+// How thick the brush is in each cell, from 0 to 1.
+pub fn brush(screens: [Screen], grid: Grid, now: Int) -> List<F32> {
+  var thickness = List.filled(grid.size(), F32(0))
+  for screen in screens {
+    for cell in grid.cells_near(screen.from, screen.to, half_width) {
+      thickness[cell] = max(thickness[cell], screen.strength(now))
+    }
+  }
+
+  thickness
+}
