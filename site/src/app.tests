@@ -1,4 +1,4 @@
-import test_tabs { BrowserTab, TestColor, css, open_blank_tab, open_tab, wait }
+import test_tabs { BrowserTab, TestColor, becomes_true, css, open_blank_tab, open_tab, wait }
 
 with test_tabs
 
@@ -154,6 +154,20 @@ test "the map shows the houses, their hours and their routes, and the market" {
 
   // The routes come together at the market.
   expect [73.0, 78.0, 83.0].sum(column => count_near(tab, column + 0.5, 106.5, is_gold)) > 0
+}
+
+fn is_red(seen: TestColor) -> Bool { seen.r > seen.g + 70 }
+
+test "a canoe leaves its mooring on the flood, and canoes bring bundles home" {
+  set_time_limit(120s)
+  tab = open_marsh()
+  look(tab)
+  expect is_red(color(tab, 72.9, 71.8))
+  pass(tab, 9s)
+  expect not is_red(color(tab, 72.9, 71.8))
+  tab.set_gpu_drawing(false)
+  tab.click("Hurry")
+  expect becomes_true(10s, () => text(tab, ".bundles") == "2,580 bundles")
 }
 
 test "a browser with no GPU is told so" {

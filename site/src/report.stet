@@ -1,5 +1,6 @@
 // What the page shows of the world, apart from its cells.
-import shading { Vec2 }
+import shading { Vec2, vec2 }
+import ./rules/canoe { Canoe, Errand }
 import ./rules/flat { Flat }
 import ./rules/grid { Grid }
 import ./rules/mud { Mud }
@@ -14,7 +15,9 @@ pub data MudTotals { from_sea: Int, to_sea: Int, afloat: Int, added_to_bed: Int 
 
 // `dial` says whether the market could be reached in each quarter of an hour, from low water round
 // to low water. `trail` has points along the route that's open now.
-pub data Home { key name: Text, at: Vec2, dial: List<Bool>, trail: List<Vec2> }
+pub data Home { key name: Text, at: Vec2, dial: List<Bool>, trail: List<Vec2>, boat: Boat }
+
+pub data Boat { at: Vec2, heading: Vec2, errand: Errand, is_under_way: Bool }
 
 pub fn Home.quarters(self) -> Int { @dial.count(was_open => was_open) }
 
@@ -44,7 +47,24 @@ fn home_of(house: House, grid: Grid, now: Int) -> Home {
     house.reach.was((tide.quarter(now) - quarter).floor_mod(quarters_per_tide))
   })
 
-  Home { name: house.site.name, at: house.site.at, dial, trail: trail_of(house.route, grid) }
+  Home {
+    name: house.site.name,
+    at: house.site.at,
+    dial,
+    trail: trail_of(house.route, grid),
+    boat: boat_of(house.canoe),
+  }
+}
+
+// A canoe that's at home is shown tied up in front of its house, and not hidden under it.
+fn boat_of(canoe: Canoe) -> Boat {
+  (at, heading) = if canoe.errand == :at_home {
+    (canoe.at + vec2(-0.5, 3.3), vec2(1, 0))
+  } else {
+    (canoe.at, canoe.heading)
+  }
+
+  Boat { at, heading, errand: canoe.errand, is_under_way: canoe.is_under_way() }
 }
 
 // Averaging each few cells smooths out a route's steps.
@@ -56,8 +76,9 @@ fn trail_of(route: [Int], grid: Grid) -> List<Vec2> {
 }
 
 test "a dial puts each answer at its own time of tide" {
-  var house = House { site: village.Site { name: "Teal", at: Vec2.zero() } }
+  pond = Grid { columns: 3, rows: 3 }
+  var house = House(village.Site { name: "Teal", at: Vec2.zero() }, pond)
   for answer in [true, false, false, true, false] { house.reach.record(answer) }
-  dial = home_of(house, Grid { columns: 3, rows: 3 }, 1440 + 60).dial
+  dial = home_of(house, pond, 1440 + 60).dial
   expect dial[46] and dial[1] and dial.count(was_open => was_open) == 2
 }

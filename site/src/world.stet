@@ -2,20 +2,23 @@
 import ./report { Report }
 import ./rules/bay
 import ./rules/flat { Flat }
+import ./rules/routes { Waters }
 import ./rules/tide
 import ./rules/tools { Bundles, Stroke }
-import ./rules/village { Village, Waters }
+import ./rules/village { Village }
 import ./survey
 
 // The world runs for a tide before anyone sees it, so that the first gullies have formed.
 const opening_tick = 150
+
+const bundles_in_a_cargo = 80
 
 pub unique type World { flat: Flat, village: Village, bundles: Bundles = 2500 }
 
 export fn new(seed: Int) -> World {
   var world = World {
     flat: bay.new(seed, opening_tick - tide.ticks_per_tide),
-    village: Village(bay.market, bay.sites),
+    village: Village(bay.grid, bay.market, bay.sites),
   }
 
   world.advance(tide.ticks_per_tide)
@@ -25,7 +28,8 @@ export fn new(seed: Int) -> World {
 export fn World.advance(edit self, ticks: Int) {
   for _ in 0..ticks {
     @flat.tick()
-    @village.tick(Waters { now: @flat.now, grid: @flat.grid, depth: @flat.water.depth })
+    cargoes = @village.tick(Waters { now: @flat.now, grid: @flat.grid, depth: @flat.water.depth })
+    @bundles = min(@bundles + cargoes * bundles_in_a_cargo, tools.most_bundles)
   }
 }
 

@@ -4,6 +4,7 @@ import graphics { Frame }
 import shading { Camera2d, Rgb, Vec2, black, smoothstep, vec2 }
 import ../report { Report }
 import ../rules/tide
+import ./boats
 import ./brushwood
 import ./cursor { Cursor }
 import ./fields { Fields }
@@ -48,6 +49,7 @@ fn small_things(report: Report, sky: Sky) -> List<Mark> {
   for screen in report.screens { brushwood.add_screen(edit all, screen, report.now, sky) }
   for home in report.homes { reach.add_trail(edit all, home) }
   for home in report.homes { reach.add_dial(edit all, home, report.now) }
+  for home in report.homes { boats.add_boat(edit all, home.boat, sky) }
   all
 }
 

@@ -28,7 +28,7 @@ fn hint(chosen: Tool?, bundles: Int) -> Str {
   tool = chosen else return "Drag to move the map. Scroll or pinch to zoom."
   if (tool == :reeds and bundles == 0)
       or (tool == :screen and bundles < tools.bundles_in_a_screen) {
-    return "You're out of bundles."
+    return "You're out of bundles. Canoes bring more from the market."
   }
 
   advice(tool)

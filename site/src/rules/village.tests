@@ -3,7 +3,7 @@ import shading { vec2 }
 const channel = Grid { columns: 3, rows: 20 }
 
 fn hamlet() -> Village {
-  Village(vec2(1.5, 19.5), [
+  Village(channel, vec2(1.5, 19.5), [
     Site { name: "Far", at: vec2(1.5, 0.5) },
     Site { name: "Near", at: vec2(1.5, 15.5) },
   ])
@@ -16,7 +16,7 @@ fn with_bar(bar: F32) -> List<F32> {
 
 fn run(edit village: Village, from: Int, to: Int, bar: F32) {
   depth = with_bar(bar)
-  for now in from..to { village.tick(Waters { now, grid: channel, depth }) }
+  for now in from..to { _ = village.tick(Waters { now, grid: channel, depth }) }
 }
 
 test "a house behind a bar reaches the market only while the bar is covered" {
