@@ -55,3 +55,9 @@ canvas { position: fixed; inset: 0; width: 100%; height: 100%; touch-action: non
   user-select: none;
 }
 .label b { color: #ffd966; }
+.label small { display: block; margin-top: -0.25rem; font-size: 0.66rem; text-align: center; color: #e6d9b8; }
+.label .thriving { color: #a5ee8c; }
+.label .exposed, .label .abandoned { color: #ffb199; }
+
+.almanac .outlook { margin-top: 0.2rem; color: #ecd389; }
+.toasts { --toasts-inset: 4rem 10px auto auto; }

@@ -1,6 +1,7 @@
 // The page: the map, with its panels and controls laid over it.
 import site
 import widgets/dialog
+import widgets/toasts
 import widgets/tooltips
 import ./panels/almanac { Almanac, MudLedger }
 import ./panels/controls { TimeControls }
@@ -16,12 +17,13 @@ view Page() {
     <MapCanvas/>
     if session.report is some(report) {
       <Labels homes={report.homes}/>
-      <Almanac now={report.now}/>
+      <Almanac now={report.now} thriving={report.thriving()} houses={report.homes.size}/>
       <TimeControls/>
       <Toolbar bundles={report.bundles}/>
       <MudLedger mud={report.mud}/>
     }
     if session.has_gpu == false { <p class="panel no-gpu">"This page needs WebGPU."</p> }
+    <toasts.ToastList/>
     <tooltips.Tooltips/>
     <dialog.ConfirmDialog/>
   </main>

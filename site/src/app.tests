@@ -143,8 +143,9 @@ test "the map shows the houses, their hours and their routes, and the market" {
   set_time_limit(120s)
   tab = open_marsh()
   pass(tab, 10s)
-  expect text(tab, ".label")
-    == "Heron 5½ h|Bittern 3 h|Curlew 5½ h|Teal 4¾ h|Avocet 5½ h|Snipe 4½ h|Egret 4 h|Market"
+  expect text(tab, ".label b") == "5½ h|3 h|5½ h|4¾ h|5½ h|4½ h|4 h"
+  names = tab.texts(css(".label")).map(label => "{label.cut(' ').0}")
+  expect names.join(" ") == "Heron Bittern Curlew Teal Avocet Snipe Egret Market"
 
   (roof, awning) = (color(tab, 71.0, 66.4), color(tab, 78.0, 112.6))
   expect roof.r > roof.g > roof.b + 40 and awning.r > awning.g + 100
@@ -168,6 +169,23 @@ test "a canoe leaves its mooring on the flood, and canoes bring bundles home" {
   tab.set_gpu_drawing(false)
   tab.click("Hurry")
   expect becomes_true(10s, () => text(tab, ".bundles") == "2,580 bundles")
+}
+
+test "lamps are lit at night, and a storm is forecast, darkens the day and does damage" {
+  set_time_limit(240s)
+  tab = open_marsh()
+  expect text(tab, ".outlook") == "0 of 7 houses thriving · Storm in 49 h"
+  expect tab.count(css(".label small", text: "needs shelter")) == 7
+  tab.click("Hurry")
+  pass(tab, 7s)
+  expect is_gold(color(tab, 71.0, 68.7)) and color(tab, 8.0, 8.0).g < 100
+
+  tab.set_gpu_drawing(false)
+  wait(9s)
+  expect tab.has_text(css(".toast"), "A storm is coming.")
+  pass(tab, 5400ms)
+  expect text(tab, ".outlook").ends_with("Storm!") and color(tab, 78.0, 112.6).r < 170
+  expect tab.texts(css(".label small"))[2].ends_with("% sound")
 }
 
 test "a browser with no GPU is told so" {

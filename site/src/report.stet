@@ -6,6 +6,7 @@ import ./rules/grid { Grid }
 import ./rules/mud { Mud }
 import ./rules/screens { Screen }
 import ./rules/tide { quarters_per_tide }
+import ./rules/upkeep { Standing }
 import ./rules/village { House, Village }
 
 pub data Report { now: Int, bundles: Int, mud: MudTotals, homes: List<Home>, screens: List<Screen> }
@@ -15,11 +16,21 @@ pub data MudTotals { from_sea: Int, to_sea: Int, afloat: Int, added_to_bed: Int 
 
 // `dial` says whether the market could be reached in each quarter of an hour, from low water round
 // to low water. `trail` has points along the route that's open now.
-pub data Home { key name: Text, at: Vec2, dial: List<Bool>, trail: List<Vec2>, boat: Boat }
+pub data Home {
+  key name: Text,
+  at: Vec2,
+  dial: List<Bool>,
+  trail: List<Vec2>,
+  boat: Boat,
+  standing: Standing,
+  soundness: Int,
+}
 
 pub data Boat { at: Vec2, heading: Vec2, errand: Errand, is_under_way: Bool }
 
 pub fn Home.quarters(self) -> Int { @dial.count(was_open => was_open) }
+
+pub fn Report.thriving(self) -> Int { @homes.count(home => home.standing == :thriving) }
 
 pub fn of(flat: Flat, village: Village, bundles: Int) -> Report {
   Report {
@@ -53,6 +64,8 @@ fn home_of(house: House, grid: Grid, now: Int) -> Home {
     dial,
     trail: trail_of(house.route, grid),
     boat: boat_of(house.canoe),
+    standing: house.standing(),
+    soundness: house.soundness,
   }
 }
 

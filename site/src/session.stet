@@ -6,6 +6,7 @@ import shading { Vec2 }
 import extra/gestures { Motion }
 import ./draw/cursor { Cursor }
 import ./draw/scene { Scene }
+import ./panels/news
 import ./report as reports { Report }
 import ./rules/tools { Stroke, Tool }
 import ./viewport { Viewport }
@@ -98,6 +99,7 @@ fn show(marsh: World, picture: Scene, canvas: HTMLCanvasElement, time: F32) {
   @window = Viewport { ..@window, width, height }
   latest = marsh.report()
   picture.draw(canvas, @window.camera(), latest, marsh.survey(), tool_cursor(), time)
+  if @report is some(previous) and previous.now < latest.now { news.announce(previous, latest) }
   @report = latest
 }
 

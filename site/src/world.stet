@@ -28,7 +28,8 @@ export fn new(seed: Int) -> World {
 export fn World.advance(edit self, ticks: Int) {
   for _ in 0..ticks {
     @flat.tick()
-    cargoes = @village.tick(Waters { now: @flat.now, grid: @flat.grid, depth: @flat.water.depth })
+    waters = Waters { now: @flat.now, grid: @flat.grid, depth: @flat.water.depth }
+    cargoes = @village.tick(waters, @flat.exposure)
     @bundles = min(@bundles + cargoes * bundles_in_a_cargo, tools.most_bundles)
   }
 }

@@ -12,6 +12,7 @@ import ./ground
 import ./huts
 import ./marks { Mark }
 import ./plants { Plants }
+import ./rain
 import ./reach
 import ./sea
 import ./sky { Sky }
@@ -40,6 +41,7 @@ pub fn Scene.draw(
     @plants.draw(edit pass, fields, sky)
     marks.draw(edit pass, small_things(report, sky), sky)
     huts.draw(edit pass, report.homes, sky)
+    marks.draw(edit pass, rain.streaks(camera, sky), sky)
     if pointer is some(ring) { ring.draw(edit pass, fields, sky) }
   })
 }
@@ -49,7 +51,10 @@ fn small_things(report: Report, sky: Sky) -> List<Mark> {
   for screen in report.screens { brushwood.add_screen(edit all, screen, report.now, sky) }
   for home in report.homes { reach.add_trail(edit all, home) }
   for home in report.homes { reach.add_dial(edit all, home, report.now) }
-  for home in report.homes { boats.add_boat(edit all, home.boat, sky) }
+  for home in report.homes {
+    if home.standing != :abandoned { boats.add_boat(edit all, home.boat, sky) }
+  }
+
   all
 }
 

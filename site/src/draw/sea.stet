@@ -25,12 +25,13 @@ pub fn color_at(at: Vec2, ground: Rgb, depth_on_map: F32, flow: Flow, sky: Sky) 
   ripples = carried_ripples(at, flow.velocity, sky.time)
   streaks = smoothstep(0.6, 0.85, ripples) * smoothstep(0.02, 0.3, flow.velocity.length())
   swell = swell_at(at, sky.time) * flow.exposure
-  crests = smoothstep(0.72, 0.95, swell + (ripples - 0.5) * 0.4) * 0.2
+  breaking = swell * (1 + sky.storm * 1.1) + (ripples - 0.5) * 0.5
+  crests = smoothstep(0.72, 1, breaking) * (0.2 + sky.storm * 0.5)
 
   // The flood pushes a line of froth ahead of it.
   froth =
     smoothstep(0.17, 0.08, depth + (ripples - 0.5) * 0.08) * saturate(0.12 - flow.velocity.y * 7)
-  lit = body * (0.95 + ripples * 0.1 + swell * 0.09)
+  lit = body * (0.95 + ripples * 0.1 + swell * (0.12 + sky.storm * 0.45))
   sheen.mix(
     lit.mix(foam, saturate(streaks * 0.07 + crests + froth * 0.7)),
     smoothstep(0.06, 0.1, depth),

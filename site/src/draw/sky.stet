@@ -2,9 +2,10 @@
 import math { tau }
 import shading { Rgb, cos, rgb, smoothstep }
 import ../rules/tide
+import ../rules/weather
 
 // `time` is in seconds, for ripples and swaying. `pixel` is the width of one pixel, in cells.
-pub data Sky { time: F32, pixel: F32, light: Rgb, night: F32 }
+pub data Sky { time: F32, pixel: F32, light: Rgb, night: F32, storm: F32 }
 
 pub fn Sky.new(now: Int, time: F32, pixel: F32) -> Sky {
   // It's high summer, and the nights are short and moonlit.
@@ -12,7 +13,8 @@ pub fn Sky.new(now: Int, time: F32, pixel: F32) -> Sky {
   sun = 0.62 + cos((hour - 13) / 24 * tau)
   (day, night) = (smoothstep(0.1, 0.55, sun), smoothstep(0.15, -0.25, sun))
   light = rgb(1.05, 0.74, 0.6).mix(rgb(1.04, 1, 0.95), day).mix(rgb(0.26, 0.38, 0.72), night)
-  Sky { time, pixel, light, night }
+  storm = weather.storm(now)
+  Sky { time, pixel, light: light.mix(rgb(0.42, 0.47, 0.54), storm), night, storm }
 }
 
 // How much of a pixel a shape covers, given the distance to its outline, which is negative inside.

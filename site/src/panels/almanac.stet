@@ -1,8 +1,9 @@
 // The time, the tide, and where the mud has got to.
 import ../report { MudTotals }
 import ../rules/tide
+import ../rules/weather
 
-pub view Almanac(now: Int) {
+pub view Almanac(now: Int, thriving: Int, houses: Int) {
   minutes = tide.minutes_since_first_midnight(now)
   risen = F64(tide.mean_level(now)) * 100.0
 
@@ -17,7 +18,13 @@ pub view Almanac(now: Int) {
         <p class="rise muted">"The sea has risen {risen.to_fixed(0)} cm"</p>
       </div>
     </div>
+    <p class="outlook">"{thriving} of {houses} houses thriving · {forecast(now)}"</p>
   </header>
+}
+
+fn forecast(now: Int) -> Text {
+  hours = weather.ticks_until_storm(now).ceil_div(4 * tide.ticks_per_quarter)
+  if hours == 0 { "Storm!" } else { "Storm in {hours} h" }
 }
 
 fn tide_name(now: Int) -> Str {

@@ -2,6 +2,7 @@
 import shading { Vec2, vec2 }
 import ../report { Home }
 import ../rules/bay
+import ../rules/upkeep { Standing }
 import ../session
 
 const fractions: List<Text> = ["", "¼", "½", "¾"]
@@ -13,9 +14,24 @@ fn hours(quarters: Int) -> Text {
 
 expect [0, 1, 4, 23, 48].map(hours) == ["0 h", "¼ h", "1 h", "5¾ h", "12 h"]
 
+table describe(standing: Standing) -> Str {
+  :thriving  => "thriving"
+  :shoaled   => "needs a creek"
+  :exposed   => "needs shelter"
+  :abandoned => "abandoned"
+}
+
+fn condition(home: Home) -> Text {
+  damage = if 0 < home.soundness < 80 { " · {home.soundness}% sound" } else { "" }
+  "{describe(home.standing)}{damage}"
+}
+
 pub view Labels(homes: List<Home>) {
   for home in homes {
-    <Label at={home.at + vec2(0, 6.2)}>"{home.name} "<b>{hours(home.quarters())}</b></Label>
+    <Label at={home.at + vec2(0, 6.2)}>
+      "{home.name} "<b>{hours(home.quarters())}</b>
+      <small class={home.standing.name}>{condition(home)}</small>
+    </Label>
   }
   <Label at={bay.market + vec2(-14.5, 0.5)}>"Market"</Label>
 }

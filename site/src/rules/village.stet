@@ -1,15 +1,28 @@
-// The houses on their stilts, and how long each can reach the market.
+// The houses on their stilts: how long each can reach the market, and how well it's sheltered.
 import shading { Vec2 }
 import ./canoe { Canoe }
 import ./grid { Grid }
 import ./routes { Chart, Waters }
 import ./tide
 import ./tide_log { TideLog }
+import ./upkeep { Fortunes, Soundness, Standing }
+import ./weather
+
+// A house is exposed while more than this share of the sea's waves reaches it.
+const safe_exposure = 0.25
 
 pub data Site { name: Text, at: Vec2 }
 
-// `route` is the way to the market, and is empty while there's none. `reach` logs when there was.
-pub data House { site: Site, canoe: Canoe, route: List<Int> = [], reach: TideLog = TideLog() }
+// `route` is the way to the market, and is empty while there's none. `reach` logs when there was
+// one, and `waves` logs when the house was exposed.
+pub data House {
+  site: Site,
+  canoe: Canoe,
+  route: List<Int> = [],
+  reach: TideLog = TideLog(),
+  waves: TideLog = TideLog(),
+  soundness: Soundness = 100,
+}
 
 pub type Village { pub readonly market: Vec2, pub readonly houses: List<House> }
 
@@ -17,31 +30,55 @@ pub fn Village.new(grid: Grid, market: Vec2, sites: [Site]) -> Village {
   Village { market, houses: sites.map(site => House(site, grid)) }
 }
 
-pub fn House.new(site: Site, grid: Grid) -> House {
-  House { site, canoe: Canoe(grid.nearest_cell(site.at), site.at) }
-}
-
 // Returns how many canoes got home from the market.
-pub fn Village.tick(edit self, waters: Waters) -> Int {
+pub fn Village.tick(edit self, waters: Waters, exposure: [F32]) -> Int {
   // No house is left with a route that has a cell too shallow for a canoe.
   claim every house in @houses { routes.is_afloat(house.route, waters.depth) }
 
   if waters.now % tide.ticks_per_quarter == 0 {
     chart = Chart(waters.grid, waters.depth, waters.grid.nearest_cell(@market))
-    for edit house in @houses { house.take_soundings(chart, waters) }
+    for edit house in @houses {
+      house.take_soundings(chart, waters)
+      house.face_weather(waters.now, exposure[waters.grid.nearest_cell(house.site.at)])
+    }
   }
 
   var cargoes = 0
   for edit house in @houses {
+    if house.paddle(waters) { cargoes += 1 }
     if not routes.is_open(house.route, waters.grid, waters.depth) { house.route = [] }
-    if house.canoe.tick(waters) { cargoes += 1 }
   }
 
   cargoes
 }
 
+pub fn House.new(site: Site, grid: Grid) -> House { House { site, canoe: moored_at(site, grid) } }
+
+fn moored_at(site: Site, grid: Grid) -> Canoe { Canoe(grid.nearest_cell(site.at), site.at) }
+
+pub fn House.standing(self) -> Standing { upkeep.standing(@soundness, @fortunes()) }
+
+fn House.fortunes(self) -> Fortunes {
+  Fortunes { reach: @reach.quarters(), is_sheltered: @waves.quarters() == 0 }
+}
+
 fn House.take_soundings(edit self, chart: Chart, waters: Waters) {
   @route = chart.route(waters.grid.nearest_cell(@site.at), waters.depth) else []
   @reach.record(not @route.is_empty())
-  @canoe.plan(chart, waters)
+  if @soundness > 0 { @canoe.plan(chart, waters) } else { @canoe = moored_at(@site, waters.grid) }
+}
+
+fn House.face_weather(edit self, now: Int, exposure: F32) {
+  is_exposed = exposure > safe_exposure
+  @waves.record(is_exposed)
+  if tide.quarter(now) == 0 { @soundness = upkeep.after_tide(@soundness) }
+  is_battered = is_exposed and weather.storm(now) > 0.5
+  @soundness = upkeep.after_quarter(@soundness, @fortunes(), is_battered)
+}
+
+// Returns whether the canoe has just landed a cargo.
+fn House.paddle(edit self, waters: Waters) -> Bool {
+  if @soundness == 0 or not @canoe.tick(waters) { return false }
+  @soundness = upkeep.after_cargo(@soundness)
+  true
 }

@@ -14,9 +14,11 @@ fn with_bar(bar: F32) -> List<F32> {
   List.filled_by(channel.size(), cell => if cell / 3 == 10 { bar } else { 1 })
 }
 
-fn run(edit village: Village, from: Int, to: Int, bar: F32) {
+fn run(edit village: Village, from: Int, to: Int, bar: F32, exposure: F32 = 0) {
   depth = with_bar(bar)
-  for now in from..to { _ = village.tick(Waters { now, grid: channel, depth }) }
+  for now in from..to {
+    _ = village.tick(Waters { now, grid: channel, depth }, [exposure; 60])
+  }
 }
 
 test "a house behind a bar reaches the market only while the bar is covered" {
@@ -32,4 +34,24 @@ test "a route closes on the very tick that it dries" {
   expect village.houses[0].route.size == 20
   run(edit village, 5, 6, 0.3)
   expect village.houses[0].route.is_empty()
+}
+
+test "storms wreck an exposed house, and its people come back once it's sheltered" {
+  var village = hamlet()
+  run(edit village, 0, 5760, 1, exposure: 0.5)
+  expect village.houses[0].soundness > 95
+  run(edit village, 5760, 7000, 0, exposure: 0.5)
+  expect village.houses[0].soundness < 50
+  run(edit village, 7000, 17_280, 0, exposure: 0.5)
+  expect village.houses[0].standing() == :abandoned
+  run(edit village, 17_280, 20_160, 1, exposure: 0.5)
+  expect village.houses[0].standing() == :abandoned
+  run(edit village, 20_160, 21_700, 1)
+  expect village.houses[0].standing() == :thriving
+}
+
+test "a sheltered house rides out a storm, but rots if it's cut off" {
+  var village = hamlet()
+  run(edit village, 0, 8640, 0, exposure: 0.2)
+  expect village.houses.map(house => house.soundness) == [88, 100]
 }
