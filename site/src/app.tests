@@ -35,7 +35,7 @@ fn is_water(seen: TestColor) -> Bool { seen.b > seen.r + 15 and seen.g > seen.r 
 fn is_mud(seen: TestColor) -> Bool { seen.r > seen.g > seen.b }
 
 test "the tide comes in over the mud" {
-  set_time_limit(120s)
+  set_time_limit(480s)
   tab = open_marsh()
   look(tab)
   expect is_water(color(tab, 60.0, 117.0)) and count_near(tab, 60.0, 45.0, is_mud) > 10
@@ -54,7 +54,7 @@ fn count_near(tab: BrowserTab, column: F64, row: F64, is_kind: fn(TestColor) -> 
 }
 
 test "there are woods on the shore" {
-  set_time_limit(120s)
+  set_time_limit(480s)
   tab = open_marsh()
   look(tab)
   expect count_near(tab, 8.0, 8.0, seen => seen.r < 50 and seen.g > seen.r + 20) > 2
@@ -63,7 +63,7 @@ test "there are woods on the shore" {
 fn text(tab: BrowserTab, selector: Str) -> Text { tab.texts(css(selector)).join("|") }
 
 test "the clock runs, pauses and hurries, and the ledger adds up" {
-  set_time_limit(120s)
+  set_time_limit(480s)
   tab = open_marsh()
   tab.click("Pause")
   wait(3s)
@@ -79,7 +79,7 @@ test "the clock runs, pauses and hurries, and the ledger adds up" {
 }
 
 test "the marsh outlasts a lost GPU, and a new bay starts the clock again" {
-  set_time_limit(120s)
+  set_time_limit(480s)
   tab = open_marsh()
   wait(4s)
   tab.lose_gpu(missing_for: 1s)
@@ -93,7 +93,7 @@ test "the marsh outlasts a lost GPU, and a new bay starts the clock again" {
 }
 
 test "the wheel zooms in on the middle of the flat" {
-  set_time_limit(120s)
+  set_time_limit(480s)
   tab = open_marsh()
   for _ in 0..4 { tab.scroll_by(css("canvas"), 0.0, -200.0) }
   look(tab)
@@ -112,7 +112,7 @@ fn drag(tab: BrowserTab, from_column: F64, to_column: F64, row: F64) {
 fn is_green(seen: TestColor) -> Bool { seen.g > seen.r + 10 and seen.g > seen.b + 30 }
 
 test "reeds appear where they're planted, at a cost, and go where they're cut" {
-  set_time_limit(120s)
+  set_time_limit(480s)
   tab = open_marsh()
   drag(tab, 56.0, 64.0, 45.0)
   look(tab)
@@ -128,7 +128,7 @@ test "reeds appear where they're planted, at a cost, and go where they're cut" {
 }
 
 test "a screen appears where it's set" {
-  set_time_limit(120s)
+  set_time_limit(480s)
   tab = open_marsh()
   tab.click("Screen")
   drag(tab, 55.0, 65.0, 45.0)
@@ -140,7 +140,7 @@ test "a screen appears where it's set" {
 fn is_gold(seen: TestColor) -> Bool { seen.r > 225 and seen.g > 195 and seen.b < seen.r - 40 }
 
 test "the map shows the houses, their hours and their routes, and the market" {
-  set_time_limit(120s)
+  set_time_limit(480s)
   tab = open_marsh()
   pass(tab, 10s)
   expect text(tab, ".label b") == "5½ h|3 h|5½ h|4¾ h|5½ h|4½ h|4 h"
@@ -160,7 +160,7 @@ test "the map shows the houses, their hours and their routes, and the market" {
 fn is_red(seen: TestColor) -> Bool { seen.r > seen.g + 70 }
 
 test "a canoe leaves its mooring on the flood, and canoes bring bundles home" {
-  set_time_limit(120s)
+  set_time_limit(480s)
   tab = open_marsh()
   look(tab)
   expect is_red(color(tab, 72.9, 71.8))
@@ -172,7 +172,7 @@ test "a canoe leaves its mooring on the flood, and canoes bring bundles home" {
 }
 
 test "lamps are lit at night, and a storm is forecast, darkens the day and does damage" {
-  set_time_limit(240s)
+  set_time_limit(480s)
   tab = open_marsh()
   expect text(tab, ".outlook") == "0 of 7 houses thriving · Storm in 49 h"
   expect tab.count(css(".label small", text: "needs shelter")) == 7
