@@ -61,3 +61,18 @@ canvas { position: fixed; inset: 0; width: 100%; height: 100%; touch-action: non
 
 .almanac .outlook { margin-top: 0.2rem; color: #ecd389; }
 .toasts { --toasts-inset: 4rem 10px auto auto; }
+
+.help p, .help details { margin-block: 0.7rem; }
+
+/* On a phone the panels stack, and the labels shrink so as not to hide the map. */
+@media (max-width: 760px), (max-height: 480px) {
+  .toolbar button { flex-direction: column; gap: 0; height: auto; padding: 0.25rem 0.5rem; font-size: 0.72rem; }
+  .label { padding: 0 0.25rem; border-radius: 0.4rem; font-size: 0.55rem; text-align: center; }
+  .label small { font-size: 0.5rem; }
+}
+@media (max-width: 760px) { .ledger { bottom: 7.4rem; } }
+@media (max-width: 500px) { .time-controls { top: 7.2rem; right: auto; left: 10px; } }
+@media (max-height: 480px) {
+  .ledger, .almanac h1, .toolbar .hint { display: none; }
+  .toolbar { width: 21rem; }
+}

@@ -5,6 +5,7 @@ import widgets/toasts
 import widgets/tooltips
 import ./panels/almanac { Almanac, MudLedger }
 import ./panels/controls { TimeControls }
+import ./panels/help { HelpSheet }
 import ./panels/labels { Labels }
 import ./panels/map { MapCanvas }
 import ./panels/toolbar { Toolbar }
@@ -13,7 +14,7 @@ import ./session
 const config = site.Config { wasm: ["site/src/world"] }
 
 view Page() {
-  <main class="dark">
+  <main class="dark" on.keydown={help.hear(event)}>
     <MapCanvas/>
     if session.report is some(report) {
       <Labels homes={report.homes}/>
@@ -23,6 +24,7 @@ view Page() {
       <MudLedger mud={report.mud}/>
     }
     if session.has_gpu == false { <p class="panel no-gpu">"This page needs WebGPU."</p> }
+    <HelpSheet/>
     <toasts.ToastList/>
     <tooltips.Tooltips/>
     <dialog.ConfirmDialog/>

@@ -188,6 +188,23 @@ test "lamps are lit at night, and a storm is forecast, darkens the day and does 
   expect tab.texts(css(".label small"))[2].ends_with("% sound")
 }
 
+test "keys pick tools and open the help, and the panels fit a phone" {
+  set_time_limit(480s)
+  tab = open_marsh()
+  tab.press("4")
+  expect text(tab, ".toolbar [aria-pressed=true]") == "Rake"
+  tab.press("?")
+  expect tab.is_visible("Seven houses, one tide")
+  tab.click("Back to the marsh")
+
+  tab.resize(390, 800)
+  boxes = tab.bounding_boxes(css(".panel"))
+  for box in boxes {
+    expect box.x >= 0.0 and box.x + box.width <= 390.0
+    expect boxes.count(other => other.overlaps(box)) == 1
+  }
+}
+
 test "a browser with no GPU is told so" {
   expect open_tab("/").is_visible("This page needs WebGPU.")
 }

@@ -1,7 +1,8 @@
-// The buttons.
+// The buttons that set the pace, start a new bay and open the help.
 import icons { Icon }
 import widgets/dialog
 import ../session { Pace }
+import ./help
 
 table pace_icon(pace: Pace) -> icons.Drawing {
   :paused => icons.pause
@@ -24,6 +25,9 @@ pub view TimeControls() {
     }
     <button class="ghost icon" aria-label="New bay" data-tip="New bay" on.click={ask_for_new_bay()}>
       <Icon name={icons.rotate_ccw}/>
+    </button>
+    <button class="ghost icon" aria-label="Help" data-tip="How to play" on.click={help.open()}>
+      <Icon name={icons.info}/>
     </button>
   </div>
 }

@@ -1,0 +1,46 @@
+// The keyboard's shortcuts, and the sheet that says how to play.
+import widgets/dialog
+import widgets/shortcuts { Command }
+import ../rules/tools { Tool }
+import ../session { Pace }
+
+type Order = pick(Tool?) | toggle(Pace) | explain
+
+const commands: List<Command<Order>> = [
+  Command { id: Order.pick(Tool.reeds), label: "Plant reeds", keys: "1" },
+  Command { id: Order.pick(Tool.screen), label: "Set screens", keys: "2" },
+  Command { id: Order.pick(Tool.sickle), label: "Cut", keys: "3" },
+  Command { id: Order.pick(Tool.rake), label: "Rake mud", keys: "4" },
+  Command { id: Order.pick(none), label: "Move the map", keys: "5" },
+  Command { id: Order.toggle(:paused), label: "Pause", keys: "p" },
+  Command { id: Order.toggle(:fast), label: "Hurry", keys: "h" },
+  Command { id: Order.explain, label: "Show this sheet", keys: "?" },
+]
+
+var listener = shortcuts.Listener()
+var is_open = false
+
+pub fn open() { @is_open = true }
+
+pub fn hear(key: KeyEvent) {
+  order = @listener.press(key, commands) else return
+  match order {
+    :pick(tool) => session.choose(tool)
+    :toggle(pace) => session.set_pace(if session.pace == pace { :normal } else { pace })
+    :explain => open()
+  }
+}
+
+pub view HelpSheet() {
+  if @is_open {
+    <dialog.Dialog class="help" aria-label="How to play" on.close={@is_open = false}>
+      <h2>"Seven houses, one tide"</h2>
+      <p>"A house thrives when it's sheltered and can reach the market for six hours in each tide. Its dial is lit for the hours when it can."</p>
+      <p><b>"For shelter, "</b>"put reeds or a screen to the south of it, where the waves come from."</p>
+      <p><b>"For a creek, "</b>"plant both sides of a lane that runs under it, and let the ebb do the digging. The more marsh that drains down a lane, the deeper it's cut."</p>
+      <p>"Reeds live only where the tide covers them for ½ to 7½ hours. Green dots round the pointer show where that is."</p>
+      <details><summary>"Keys"</summary><shortcuts.Sheet commands={commands}/></details>
+      <button class="primary" on.click={@is_open = false}>"Back to the marsh"</button>
+    </dialog.Dialog>
+  }
+}
