@@ -35,10 +35,19 @@ pub view HelpSheet() {
   if @is_open {
     <dialog.Dialog class="help" aria-label="How to play" on.close={@is_open = false}>
       <h2>"Seven houses, one tide"</h2>
-      <p>"A house thrives when it's sheltered and can reach the market for six hours in each tide. Its dial is lit for the hours when it can."</p>
-      <p><b>"For shelter, "</b>"put reeds or a screen to the south of it, where the waves come from."</p>
-      <p><b>"For a creek, "</b>"plant both sides of a lane that runs under it, and let the ebb do the digging. The more marsh that drains down a lane, the deeper it's cut."</p>
-      <p>"Reeds live only where the tide covers them for ½ to 7½ hours. Green dots round the pointer show where that is."</p>
+      <p>
+        "A house thrives when it's sheltered and can reach the market for six hours in each tide. Its dial is lit for the hours when it can."
+      </p>
+      <p>
+        <b>"For shelter, "</b>"put reeds or a screen to the south of it, where the waves come from."
+      </p>
+      <p>
+        <b>"For a creek, "</b>
+        "plant both sides of a lane that runs under it, and let the ebb do the digging. The more marsh that drains down a lane, the deeper it's cut."
+      </p>
+      <p>
+        "Reeds live only where the tide covers them for ½ to 7½ hours. Green dots round the pointer show where that is."
+      </p>
       <details><summary>"Keys"</summary><shortcuts.Sheet commands={commands}/></details>
       <button class="primary" on.click={@is_open = false}>"Back to the marsh"</button>
     </dialog.Dialog>
