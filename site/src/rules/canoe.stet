@@ -55,7 +55,7 @@ pub fn Canoe.tick(edit self, waters: Waters) -> Bool {
   // A canoe moves only while every cell of its way is deep enough, and only to the next cell.
   claim if @cell != old @cell { routes.is_afloat(old @way, waters.depth) }
   claim if @cell != old @cell {
-    waters.depth[@cell] >= 0.4 and waters.grid.are_neighbors(old @cell, @cell)
+    waters.depth[@cell] >= 0.4 and waters.grid.share_a_side(old @cell, @cell)
   }
 
   @glide_toward(waters.grid.center(@cell))

@@ -10,8 +10,15 @@ pub fn Grid.cell(self, column: Int, row: Int) -> Int { row * @columns + column }
 
 pub fn Grid.first_sea_cell(self) -> Int { @size() - @columns }
 
-// Whether two cells share a side.
+// Whether two cells are in one row and a column apart, or in one column and a row apart. Claims use
+// this and not `are_neighbors`, so that a slip in that can't change both a rule and its check.
+pub spec fn Grid.share_a_side(self, a: Int, b: Int) -> Bool {
+  (a % @columns - b % @columns).abs() + (a / @columns - b / @columns).abs() == 1
+}
+
 pub fn Grid.are_neighbors(self, a: Int, b: Int) -> Bool {
+  claim if a >= 0 and b >= 0 { result == @share_a_side(a, b) }
+
   (a - b).abs() == @columns or ((a - b).abs() == 1 and a / @columns == b / @columns)
 }
 
@@ -21,6 +28,8 @@ pub fn Grid.center(self, cell: Int) -> Vec2 {
 }
 
 pub fn Grid.nearest_cell(self, at: Vec2) -> Int {
+  claim 0 <= result < @columns * @rows
+
   @cell(at.x.to_int_clamped(0, @columns - 1), at.y.to_int_clamped(0, @rows - 1))
 }
 

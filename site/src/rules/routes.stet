@@ -29,7 +29,7 @@ pub spec fn is_afloat(route: [Int], depth: [F32]) -> Bool {
 }
 
 spec fn is_unbroken(route: [Int], grid: Grid) -> Bool {
-  every k in 1..route.size { grid.are_neighbors(route[k - 1], route[k]) }
+  every k in 1..route.size { grid.share_a_side(route[k - 1], route[k]) }
 }
 
 // For every cell from which a canoe can reach the goal, the next cell on its way there.
