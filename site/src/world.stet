@@ -14,6 +14,10 @@ const opening_tick = 150
 const bundles_in_a_cargo = 80
 
 pub unique type World { flat: Flat, village: Village, bundles: Bundles = 2500 }
+  // Nothing that the page asks for changes the opening total of mud, or forgets a trade with the
+  // sea.
+  claim every method { @flat.mud.continues(old @flat.mud) }
+  claim every method except [advance] { @flat.mud.has_same_accounts(old @flat.mud) }
 
 export fn new(seed: Int) -> World {
   var world = World {

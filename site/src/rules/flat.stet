@@ -37,6 +37,10 @@ pub type Flat {
   shelter: List<F32>,
   drag: List<F32>,
 }
+  claim @mud.grid == @grid
+  // The flat keeps one ledger for good, and only the tide trades with the sea.
+  claim every method { @mud.continues(old @mud) }
+  claim every method except [tick] { @mud.has_same_accounts(old @mud) }
 
 // A bare flat of these heights, with still water at the level that the tide has at that tick.
 pub fn Flat.new(grid: Grid, ground: [F32], now: Int = 0) -> Flat {
@@ -44,7 +48,7 @@ pub fn Flat.new(grid: Grid, ground: [F32], now: Int = 0) -> Flat {
   Flat {
     grid,
     now,
-    mud: Mud(bed),
+    mud: Mud(grid, bed),
     water: Water(grid, ground, tide.level(now)),
     stands: bare_stands(ground, now),
     exposure: List.filled(grid.size(), 0),
@@ -71,7 +75,7 @@ fn bare_stands(ground: [F32], now: Int) -> List<Stand> {
 pub fn Flat.tick(edit self) {
   @now += 1
   @water.tick(@ground, @drag, tide.level(@now))
-  silt.drift(edit @mud, @grid, @water)
+  silt.drift(edit @mud, @water)
   if @now % ticks_per_reshaping == 0 { @reshape() }
   if @now % tide.ticks_per_quarter == 0 { @grow() }
 }
@@ -86,7 +90,7 @@ fn Flat.reshape(edit self) {
     is_ebb: tide.phase(@now) >= 0.5,
   }
 
-  silt.reshape(edit @mud, @grid, @water, conditions, ticks_per_reshaping)
+  silt.reshape(edit @mud, @water, conditions, ticks_per_reshaping)
   for cell, grains in @mud.bed { @ground[cell] = height_of(grains) }
 }
 

@@ -1,31 +1,36 @@
 // The ledger of all the mud. The rest of the world works out in floats how much mud ought to move,
 // but only these methods can move it, and they count in whole grains, so rounding never loses any.
+import ./grid { Grid }
 
 // A grain is enough mud to raise one cell's bed by a micron.
 pub const grains_per_meter = 1_000_000
 
 pub type Mud {
+  pub readonly grid: Grid,
   pub readonly bed: List<Size>,
   pub readonly afloat: List<Size>,
   pub readonly at_start: Int,
   pub readonly from_sea: Size = 0,
   pub readonly to_sea: Size = 0,
 }
-  claim @bed.size == @afloat.size
+  claim @bed.size == @grid.columns * @grid.rows and @afloat.size == @bed.size
   // All mud is in the bed, in the water, or counted across the sea boundary.
   claim @bed.sum() + @afloat.sum() == @at_start + @from_sea - @to_sea
+  claim every method { @continues(old self) }
+  claim every method except [trade_with_sea] { @has_same_accounts(old self) }
 
-pub fn Mud.new(bed: [Size]) -> Mud {
-  claim result.bed == bed and result.at_start == bed.sum()
+pub fn Mud.new(grid: Grid, bed: [Size]) -> Mud {
+  require bed.size == grid.size()
+  claim result.grid == grid and result.bed == bed and result.at_start == bed.sum()
+  claim result.from_sea == 0 and result.to_sea == 0
 
-  Mud { bed, afloat: List.filled(bed.size, 0), at_start: bed.sum() }
+  Mud { grid, bed, afloat: List.filled(bed.size, 0), at_start: bed.sum() }
 }
 
 // Drops grains from a cell's water onto its bed.
 pub inline fn Mud.settle(edit self, cell: Int, wanted: Size) {
   claim @bed[cell] == old @bed[cell] + min(wanted, old @afloat[cell])
   claim @bed[cell] + @afloat[cell] == old @bed[cell] + old @afloat[cell]
-  claim @has_same_accounts(old self)
 
   grains = min(wanted, @afloat[cell])
   @afloat[cell] -= grains
@@ -36,27 +41,28 @@ pub inline fn Mud.settle(edit self, cell: Int, wanted: Size) {
 pub inline fn Mud.lift(edit self, cell: Int, wanted: Size) {
   claim @bed[cell] == max(old @bed[cell] - wanted, 0)
   claim @bed[cell] + @afloat[cell] == old @bed[cell] + old @afloat[cell]
-  claim @has_same_accounts(old self)
 
   grains = min(wanted, @bed[cell])
   @bed[cell] -= grains
   @afloat[cell] += grains
 }
 
-// Carries grains from one cell's water to another's.
+// Carries grains from one cell's water to its neighbor's.
 pub inline fn Mud.carry(edit self, from: Int, to: Int, wanted: Size) {
-  claim from == to or @afloat[to] == old @afloat[to] + min(wanted, old @afloat[from])
-  claim @bed == old @bed and @has_same_accounts(old self)
+  proved require @grid.share_a_side(from, to)
+  claim @afloat[to] == old @afloat[to] + min(wanted, old @afloat[from])
+  claim @bed == old @bed
 
   grains = min(wanted, @afloat[from])
   @afloat[from] -= grains
   @afloat[to] += grains
 }
 
-// Slides grains from one cell's bed to another's.
+// Slides grains from one cell's bed to its neighbor's.
 pub inline fn Mud.slide(edit self, from: Int, to: Int, wanted: Size) {
-  claim from == to or @bed[to] == old @bed[to] + min(wanted, old @bed[from])
-  claim @afloat == old @afloat and @has_same_accounts(old self)
+  proved require @grid.share_a_side(from, to)
+  claim @bed[to] == old @bed[to] + min(wanted, old @bed[from])
+  claim @afloat == old @afloat
 
   grains = min(wanted, @bed[from])
   @bed[from] -= grains
@@ -65,7 +71,9 @@ pub inline fn Mud.slide(edit self, from: Int, to: Int, wanted: Size) {
 
 // Has the sea bring or take whatever leaves this many grains in a cell's water, and counts it.
 pub fn Mud.trade_with_sea(edit self, cell: Int, grains: Size) {
-  claim @afloat[cell] == grains and @bed == old @bed and @at_start == old @at_start
+  // Mud enters and leaves only at the sea boundary, which is the last row.
+  proved require cell / @grid.columns == @grid.rows - 1
+  claim @afloat == (old @afloat).with_item_at(cell, grains) and @bed == old @bed
   claim @from_sea == old @from_sea + max(grains - old @afloat[cell], 0)
   claim @to_sea == old @to_sea + max(old @afloat[cell] - grains, 0)
 
@@ -74,7 +82,16 @@ pub fn Mud.trade_with_sea(edit self, cell: Int, grains: Size) {
   @afloat[cell] = grains
 }
 
+// Whether this is the same ledger, later on. One that was swapped for a fresh one would balance
+// too, so the opening total has to stay, and nothing that the sea was counted for may be forgotten.
+pub spec fn Mud.continues(self, before: Mud) -> Bool {
+  @grid == before.grid
+    and @at_start == before.at_start
+    and @from_sea >= before.from_sea
+    and @to_sea >= before.to_sea
+}
+
 // A move inside the bay can't balance the ledger by charging a loss to the sea.
-spec fn Mud.has_same_accounts(self, before: Mud) -> Bool {
-  @at_start == before.at_start and @from_sea == before.from_sea and @to_sea == before.to_sea
+pub spec fn Mud.has_same_accounts(self, before: Mud) -> Bool {
+  @continues(before) and @from_sea == before.from_sea and @to_sea == before.to_sea
 }

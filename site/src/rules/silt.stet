@@ -1,6 +1,5 @@
 // How much mud the water carries, drops and scours away. The ledger does the moving.
 import shading { smoothstep }
-import ./grid { Grid }
 import ./mud { Mud, grains_per_meter }
 import ./water { Water, larger, smaller, steps_per_tick }
 
@@ -32,10 +31,19 @@ pub data Conditions { ground: [F32], cover: [F32], exposure: [F32], mean_level: 
 pub inline fn grains(amount: F32) -> Size { amount.to_int_clamped(0, 1_000_000_000) }
 
 // Moves the mud that's afloat along with a tick's worth of water.
-pub fn drift(edit mud: Mud, grid: Grid, water: Water) {
-  for cell in 0..grid.first_sea_cell() {
-    carry(edit mud, water.depth, cell, cell + 1, water.east.volume[cell])
-    carry(edit mud, water.depth, cell, cell + grid.columns, water.south.volume[cell])
+pub fn drift(edit mud: Mud, water: Water) {
+  claim mud.continues(old mud) and mud.bed == old mud.bed
+
+  grid = mud.grid
+  for row in 0..grid.rows - 1 {
+    for column in 0..grid.columns {
+      cell = grid.cell(column, row)
+      if column + 1 < grid.columns {
+        carry(edit mud, water.depth, cell, cell + 1, water.east.volume[cell])
+      }
+
+      carry(edit mud, water.depth, cell, cell + grid.columns, water.south.volume[cell])
+    }
   }
 
   for cell in grid.first_sea_cell()..grid.size() {
@@ -44,6 +52,8 @@ pub fn drift(edit mud: Mud, grid: Grid, water: Water) {
 }
 
 inline fn carry(edit mud: Mud, depth: [F32], near: Int, far: Int, volume: F32) {
+  proved require mud.grid.share_a_side(near, far)
+
   if volume == 0 { return }
   (from, to) = if volume > 0 { (near, far) } else { (far, near) }
   share = volume.abs() * steps_per_tick / larger(depth[from], 0.01)
@@ -51,7 +61,10 @@ inline fn carry(edit mud: Mud, depth: [F32], near: Int, far: Int, volume: F32) {
 }
 
 // Settles, scours and slumps the bed wherever it's wet, by this many ticks' worth.
-pub fn reshape(edit mud: Mud, grid: Grid, water: Water, bed: Conditions, ticks: F32) {
+pub fn reshape(edit mud: Mud, water: Water, bed: Conditions, ticks: F32) {
+  claim mud.has_same_accounts(old mud)
+
+  grid = mud.grid
   for cell in 0..grid.first_sea_cell() {
     depth = water.depth[cell]
     if depth < 0.01 { continue }
@@ -93,6 +106,8 @@ inline fn Conditions.looseness(self, cell: Int) -> F32 {
 
 // Mud creeps downhill, and waves smooth it flat. Only roots can hold up the steep bank of a creek.
 inline fn slump(edit mud: Mud, bed: Conditions, near: Int, far: Int, ticks: F32) {
+  proved require mud.grid.share_a_side(near, far)
+
   roots = larger(bed.cover[near], bed.cover[far])
   bare = bare_slumping + wave_slumping * bed.exposure[near] * bed.exposure[near]
   rate = bare * (1 - roots) + rooted_slumping * roots

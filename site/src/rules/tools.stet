@@ -29,6 +29,10 @@ pub const most_bundles = 4000
 pub type Bundles = Int where 0 <= it <= most_bundles
 
 pub fn Stroke.apply(self, edit flat: Flat, edit bundles: Bundles) {
+  // No tool makes or loses mud, and only the rake moves any.
+  claim flat.mud.has_same_accounts(old flat.mud)
+  claim @tool == :rake or flat.mud == old flat.mud
+
   cells = flat.grid.cells_near(@from, @to, @tool.radius)
   match @tool {
     :reeds => for cell in cells { plant(edit flat, cell, edit bundles) }
