@@ -33,6 +33,11 @@ pub fn Home.quarters(self) -> Int { @dial.count(was_open => was_open) }
 pub fn Report.thriving(self) -> Int { @homes.count(home => home.standing == :thriving) }
 
 pub fn of(flat: Flat, village: Village, bundles: Int) -> Report {
+  // The page is given the ledger's own totals, and they balance.
+  claim result.mud.from_sea == flat.mud.from_sea and result.mud.to_sea == flat.mud.to_sea
+  claim result.mud.afloat == flat.mud.afloat.sum()
+  claim result.mud.from_sea == result.mud.to_sea + result.mud.afloat + result.mud.added_to_bed
+
   Report {
     now: flat.now,
     bundles,

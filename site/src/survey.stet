@@ -6,6 +6,15 @@ pub const numbers_per_cell = 8
 
 // Each cell has the four fields of a `Bed` and then the four of a `Flow`, as in draw/fields.stet.
 pub fn of(flat: Flat) -> List<F32> {
+  // The GPU is given each cell's own ground, depth and reeds.
+  claim result.size == flat.stands.size * 8
+  claim every cell, stand in flat.stands {
+    identical(result[cell * 8], flat.ground[cell])
+      and identical(result[cell * 8 + 1], flat.water.depth[cell])
+      and identical(result[cell * 8 + 2], stand.cover())
+      and result[cell * 8 + 3] == if stand.is_habitable() { 1 } else { 0 }
+  }
+
   var numbers = List<F32>()
   numbers.reserve(flat.stands.size * numbers_per_cell)
   for cell, stand in flat.stands {

@@ -37,14 +37,17 @@ pub type Flat {
   shelter: List<F32>,
   drag: List<F32>,
 }
-  claim @mud.grid == @grid
+  claim @mud.grid == @grid and @ground.size == @mud.bed.size
+  // In every cell, the ground stands as high as the ledger says.
+  claim every cell, grains in @mud.bed { identical(@ground[cell], height_of(grains)) }
   // The flat keeps one ledger for good, and only the tide trades with the sea.
   claim every method { @mud.continues(old @mud) }
   claim every method except [tick] { @mud.has_same_accounts(old @mud) }
 
 // A bare flat of these heights, with still water at the level that the tide has at that tick.
-pub fn Flat.new(grid: Grid, ground: [F32], now: Int = 0) -> Flat {
-  bed: List<Size> = ground.map(height => silt.grains((height - bedrock) * grains_per_meter))
+pub fn Flat.new(grid: Grid, heights: [F32], now: Int = 0) -> Flat {
+  bed: List<Size> = heights.map(height => silt.grains((height - bedrock) * grains_per_meter))
+  ground = bed.map(height_of)
   Flat {
     grid,
     now,
@@ -134,4 +137,9 @@ fn Flat.is_dry_land(self, cell: Int) -> Bool {
   @ground[cell] > tide.mean_level(@now) + tide.amplitude
 }
 
-fn height_of(bed: Size) -> F32 { bedrock + F32(bed) / grains_per_meter }
+fn height_of(bed: Size) -> F32 {
+  // A grain is a micron, and the rock is four meters down. Rounding costs under 0.02 mm.
+  claim if bed <= 50_000_000 { (F64(result) - (F64(bed) / 1e6 - 4)).abs() <= 0.00002 }
+
+  bedrock + F32(bed) / grains_per_meter
+}

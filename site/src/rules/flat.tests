@@ -52,6 +52,13 @@ test "the tide brings mud and takes it away, and the ground stands as high as th
   expect (raised - F64(kept) / 1e6).abs() < 0.01
 }
 
+test "a new flat has the heights that it was given, but none below the rock" {
+  heights: List<F32> = [3.5, 0.25, 0, -0.123, -3.999, -4, -9, 1, 2]
+  expected: List<F32> = [3.5, 0.25, 0, -0.123, -3.999, -4, -4, 1, 2]
+  flat = Flat(Grid { columns: 3, rows: 3 }, heights)
+  for cell, height in expected { expect (flat.ground[cell] - height).abs() < 0.00001 }
+}
+
 test "a screen calms the water behind it, until it rots away" {
   set_time_limit(120s)
   var open = bare_beach(), screened = bare_beach()
