@@ -43,6 +43,15 @@ pub type Flat {
   // The flat keeps one ledger for good, and only the tide trades with the sea.
   claim every method { @mud.continues(old @mud) }
   claim every method except [tick] { @mud.has_same_accounts(old @mud) }
+  // Only time writes in the reeds' logs, or moves the water.
+  claim every pub method except [tick] { @is_same_moment(old self) }
+
+pub spec fn Flat.is_same_moment(self, before: Flat) -> Bool {
+  @now == before.now
+    and identical(@water, before.water)
+    and @stands.size == before.stands.size
+    and every cell, stand in @stands { stand.flooding == before.stands[cell].flooding }
+}
 
 // A bare flat of these heights, with still water at the level that the tide has at that tick.
 pub fn Flat.new(grid: Grid, heights: [F32], now: Int = 0) -> Flat {
@@ -76,6 +85,16 @@ fn bare_stands(ground: [F32], now: Int) -> List<Stand> {
 }
 
 pub fn Flat.tick(edit self) {
+  claim @now == old @now + 1 and @stands.size == old @stands.size
+
+  // Every quarter of an hour, and at no other time, each stand meets its own cell's water.
+  claim if @now % 30 != 0 { @stands == old @stands }
+  claim if @now % 30 == 0 {
+    every cell, stand in @stands {
+      stand.has_lived_through((old @stands)[cell], @water.depth[cell], @water.speed[cell])
+    }
+  }
+
   @now += 1
   @water.tick(@ground, @drag, tide.level(@now))
   silt.drift(edit @mud, @water)

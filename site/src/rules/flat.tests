@@ -59,6 +59,50 @@ test "a new flat has the heights that it was given, but none below the rock" {
   for cell, height in expected { expect (flat.ground[cell] - height).abs() < 0.00001 }
 }
 
+// A slope that runs from below low water to above high water, with cuttings tried in every cell.
+fn planted_slope() -> Flat {
+  var flat = Flat(beach, List.filled_by(beach.size(), cell => 1.3 - F32(cell) * 0.0022))
+  for cell in 0..beach.size() { flat.plant(cell, 500) }
+  flat
+}
+
+test "reeds live, and cuttings take, just where the last tide's real depths suit them" {
+  set_time_limit(120s)
+  var flat = planted_slope(), soundings = List<List<F32>>(), floodings_seen = Set<Int>()
+  for _ in 0..4 * 48 {
+    for _ in 0..30 { flat.tick() }
+    soundings.push(flat.water.depth)
+    if soundings.size < 48 { continue }
+
+    var replanted = copy flat
+    for cell, stand in flat.stands {
+      minutes = 15 * soundings[soundings.size - 48..].count(depth => depth[cell] > 0.25)
+      floodings_seen.add(minutes)
+      replanted.plant(cell, 500)
+      expect stand.stems == 0 or 30 <= minutes <= 450
+      expect (replanted.stands[cell].stems > 0) == (30 <= minutes <= 450)
+    }
+  }
+
+  expect [15, 30, 450, 465].all(minutes => floodings_seen.has(minutes))
+  expect flat.stands.count(stand => stand.stems > 0) > 300
+}
+
+test "by a stopwatch, no reeds are more than a quarter of an hour outside their range" {
+  set_time_limit(120s)
+  var flat = after_tides(planted_slope(), 1), seconds = List.filled(beach.size(), 0)
+  for _ in 0..1440 {
+    flat.tick()
+    for cell, depth in flat.water.depth {
+      seconds[cell] += if depth > 0.25 { 30 } else { 0 }
+    }
+  }
+
+  for cell, stand in flat.stands {
+    expect stand.stems == 0 or 15 * 60 < seconds[cell] < 465 * 60
+  }
+}
+
 test "a screen calms the water behind it, until it rots away" {
   set_time_limit(120s)
   var open = bare_beach(), screened = bare_beach()

@@ -23,6 +23,7 @@ pub type Stems = Int where 0 <= it <= full_stand
 pub type Stand { pub readonly stems: Stems, pub readonly flooding: TideLog }
   // Reeds survive only where the last tide covered them for half an hour to seven and a half hours.
   claim @stems == 0 or 30 <= @flooding.quarters() * 15 <= 450
+  claim every method except [grow] { @flooding == old @flooding }
 
 pub fn Stand.bare(flooding: TideLog) -> Stand { Stand { stems: 0, flooding } }
 
@@ -45,7 +46,7 @@ fn room(flooding: TideLog) -> Stems {
 // Brings the stand up to this many stems, or as many as there's room for.
 pub fn Stand.plant(edit self, stems: Stems) {
   claim if @is_habitable() and stems > 0 { @stems > 0 }
-  claim @stems >= old @stems and @flooding == old @flooding
+  claim @stems >= old @stems
 
   @stems = max(@stems, min(stems, room(@flooding)))
 }
@@ -56,6 +57,7 @@ pub fn Stand.clear(edit self) { @stems = 0 }
 pub fn Stand.grow(edit self, is_flooded: Bool, is_torn: Bool) {
   // Nothing kills reeds but the wrong flooding or a tearing current.
   claim if old @stems > 0 and @is_habitable() and not is_torn { @stems > 0 }
+  claim @flooding.follows(old @flooding, is_flooded)
 
   @flooding.record(is_flooded)
   if @stems == 0 { return }
@@ -66,8 +68,20 @@ pub fn Stand.grow(edit self, is_flooded: Bool, is_torn: Bool) {
 // Water any shallower than this is only a puddle, which reeds don't mind.
 pub const flood_depth = 0.25
 
+// What a quarter of an hour in this water does to a stand. Its log notes whether the cell has over
+// 25 cm of water, and reeds that are still in their range live on unless the current is too fast.
+pub spec fn Stand.has_lived_through(self, before: Stand, depth: F32, speed: F32) -> Bool {
+  @flooding.follows(before.flooding, depth > 0.25)
+    and if before.stems > 0 and @is_habitable() and speed <= 0.13 { @stems > 0 }
+}
+
 // Takes every stand through a quarter of an hour, and lets them spread to their neighbors.
 pub fn grow_all(edit stands: [Stand], grid: Grid, depth: [F32], speed: [F32], seed: Int) {
+  require depth.size == stands.size, speed.size == stands.size
+  claim every cell, stand in stands {
+    stand.has_lived_through((old stands)[cell], depth[cell], speed[cell])
+  }
+
   for cell in 0..stands.size {
     stands[cell].grow(depth[cell] > flood_depth, speed[cell] > tearing_speed)
   }

@@ -44,3 +44,23 @@ test "reeds spread from a stand, and never come from nowhere" {
   living = stands.count(stand => stand.stems > 0)
   expect if stems == 0 { living == 0 } else { living > 3 }
 }
+
+test "water counts as flooding only when it's over 25 cm deep, and only in its own cell" {
+  grid = Grid { columns: 3, rows: 3 }
+  depth: List<F32> = [0, 0.249, 0.25, 0.251, 3, 0.1, 0.26, 0.24, 0.4]
+  var stands = List.filled(9, planted(16))
+  for quarter in 0..48 {
+    grow_all(edit stands, grid, if quarter < 16 { depth } else { [0; 9] }, [0; 9], quarter)
+  }
+
+  expect stands.map(stand => stand.flooding.quarters()) == [0, 0, 0, 16, 16, 0, 16, 0, 16]
+  expect stands.map(stand => Int(stand.stems > 0)) == [0, 0, 0, 1, 1, 0, 1, 0, 1]
+}
+
+test "only the stand that's in a fast current is torn out" {
+  grid = Grid { columns: 3, rows: 3 }
+  speed: List<F32> = [0.129, 0.131, 0, 0, 0, 0, 0, 0, 0]
+  var stands = List.filled(9, planted(16))
+  for quarter in 0..16 { grow_all(edit stands, grid, [1; 9], speed, quarter) }
+  expect stands.map(stand => Int(stand.stems > 0)) == [1, 0, 1, 1, 1, 1, 1, 1, 1]
+}
