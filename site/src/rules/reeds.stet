@@ -88,9 +88,11 @@ pub fn grow_all(edit stands: [Stand], grid: Grid, depth: [F32], speed: [F32], se
 
   for cell in grid.columns..grid.first_sea_cell() {
     if stands[cell].stems > 0 { continue }
-    beside = stands[cell - 1].cover() + stands[cell + 1].cover()
+    column = cell % grid.columns
+    west = if column > 0 { stands[cell - 1].cover() } else { 0 }
+    east = if column < grid.columns - 1 { stands[cell + 1].cover() } else { 0 }
     above_and_below = stands[cell - grid.columns].cover() + stands[cell + grid.columns].cover()
-    chance = spreading * (beside + above_and_below) / 4
+    chance = spreading * (west + east + above_and_below) / 4
     if chance > 0 and random(seed *% stands.size +% cell) < chance { stands[cell].plant(seedling) }
   }
 }

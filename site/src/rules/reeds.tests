@@ -64,3 +64,20 @@ test "only the stand that's in a fast current is torn out" {
   for quarter in 0..16 { grow_all(edit stands, grid, [1; 9], speed, quarter) }
   expect stands.map(stand => Int(stand.stems > 0)) == [1, 0, 1, 1, 1, 1, 1, 1, 1]
 }
+
+test "reeds don't spread round the edge of the map" {
+  (grid, shore) = (Grid { columns: 5, rows: 5 }, each(0, 4))
+
+  // A dry ridge runs down the middle, and only one shore is planted.
+  var stands = List.filled_by(25, cell => {
+    planted(if cell % 5 == 2 { 0 } else { 16 }, stems: if cell % 5 == shore { 1000 } else { 0 })
+  })
+
+  for quarter in 0..960 {
+    depth = List.filled_by(25, cell => F32(Int(quarter % 48 < 16 and cell % 5 != 2)))
+    grow_all(edit stands, grid, depth, [0; 25], quarter)
+  }
+
+  for cell, stand in stands { expect stand.stems == 0 or (cell % 5 - shore).abs() <= 1 }
+  expect stands.count(stand => stand.stems > 0) > 5
+}
