@@ -38,6 +38,13 @@ pub fn of(flat: Flat, village: Village, bundles: Int) -> Report {
   claim result.mud.afloat == flat.mud.afloat.sum()
   claim result.mud.from_sea == result.mud.to_sea + result.mud.afloat + result.mud.added_to_bed
 
+  // Each house is shown with the hours that are in its own log.
+  claim result.homes.size == village.houses.size
+  claim every k, home in result.homes {
+    home.name == village.houses[k].site.name
+      and home.quarters() == village.houses[k].reach.quarters()
+  }
+
   Report {
     now: flat.now,
     bundles,
@@ -59,9 +66,17 @@ fn totals_of(ledger: Mud) -> MudTotals {
 }
 
 fn home_of(house: House, grid: Grid, now: Int) -> Home {
+  claim result.quarters() == house.reach.quarters()
+
   dial = List.filled_by(quarters_per_tide, quarter => {
     house.reach.was((tide.quarter(now) - quarter).floor_mod(quarters_per_tide))
   })
+
+  // The dial is the log read backward, in two parts, which meet at the present.
+  spec turn = tide.quarter(now) + 1
+  spec answers = range_list(0, 48).map(ago => house.reach.was(ago))
+  prove dial == answers[..turn].reversed() + answers[turn..].reversed()
+  prove answers == answers[..turn] + answers[turn..]
 
   Home {
     name: house.site.name,

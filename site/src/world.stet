@@ -14,10 +14,13 @@ const opening_tick = 150
 const bundles_in_a_cargo = 80
 
 pub unique type World { flat: Flat, village: Village, bundles: Bundles = 2500 }
+  claim @village.grid == @flat.grid
+  // Whenever the page looks, every route is deep enough in the flat's own water.
+  claim @village.is_afloat(@flat.water.depth)
   // Nothing that the page asks for changes the opening total of mud, or forgets a trade with the
   // sea.
   claim every method { @flat.mud.continues(old @flat.mud) }
-  claim every method except [advance] { @flat.mud.has_same_accounts(old @flat.mud) }
+  claim every method except [advance, tick] { @flat.mud.has_same_accounts(old @flat.mud) }
 
 export fn new(seed: Int) -> World {
   var world = World {
@@ -30,12 +33,19 @@ export fn new(seed: Int) -> World {
 }
 
 export fn World.advance(edit self, ticks: Int) {
-  for _ in 0..ticks {
-    @flat.tick()
-    waters = Waters { now: @flat.now, grid: @flat.grid, depth: @flat.water.depth }
-    cargoes = @village.tick(waters, @flat.exposure)
-    @bundles = min(@bundles + cargoes * bundles_in_a_cargo, tools.most_bundles)
-  }
+  claim @flat.now == old @flat.now + max(ticks, 0)
+
+  for _ in 0..ticks { @tick() }
+}
+
+fn World.tick(edit self) {
+  claim @flat.now == old @flat.now + 1
+  claim @village.has_counted_hours(old @village, @flat.now, @flat.water.depth)
+
+  @flat.tick()
+  waters = Waters { now: @flat.now, grid: @flat.grid, depth: @flat.water.depth }
+  cargoes = @village.tick(waters, @flat.exposure)
+  @bundles = min(@bundles + cargoes * bundles_in_a_cargo, tools.most_bundles)
 }
 
 export fn World.apply(edit self, stroke: Stroke) { stroke.apply(edit @flat, edit @bundles) }

@@ -24,16 +24,53 @@ pub data House {
   soundness: Soundness = 100,
 }
 
-pub type Village { pub readonly market: Vec2, pub readonly houses: List<House> }
+pub type Village {
+  pub readonly grid: Grid,
+  pub readonly market: Vec2,
+  pub readonly houses: List<House>,
+}
+  // A house's route joins that house to the market.
+  claim every house in @houses { house.has_own_route(@grid, @market) }
+
+spec fn House.has_own_route(self, grid: Grid, market: Vec2) -> Bool {
+  @route.is_empty()
+    or routes.joins(@route, grid, grid.nearest_cell(@site.at), grid.nearest_cell(market))
+}
+
+// Whether no house has a route with a cell that's too shallow for a canoe.
+pub spec fn Village.is_afloat(self, depth: [F32]) -> Bool {
+  every house in @houses { routes.is_afloat(house.route, depth) }
+}
+
+// What a tick does to the houses' hours. They're counted every quarter of an hour, and only then.
+pub spec fn Village.has_counted_hours(self, before: Village, now: Int, depth: [F32]) -> Bool {
+  @houses.size == before.houses.size and every k, house in @houses {
+    if now % 30 == 0 {
+      house.has_sounded(before.houses[k], @grid, depth, @grid.nearest_cell(@market))
+    } else {
+      house.reach == before.houses[k].reach
+    }
+  }
+}
+
+// The house has logged whether there's any way from it to the market, and has a route if there is.
+spec fn House.has_sounded(self, before: House, grid: Grid, depth: [F32], market: Int) -> Bool {
+  is_reachable = routes.is_reachable(grid, depth, grid.nearest_cell(@site.at), market)
+  @reach.follows(before.reach, is_reachable)
+    and @route.is_empty() != is_reachable
+    and routes.is_afloat(@route, depth)
+}
 
 pub fn Village.new(grid: Grid, market: Vec2, sites: [Site]) -> Village {
-  Village { market, houses: sites.map(site => House(site, grid)) }
+  Village { grid, market, houses: sites.map(site => House(site, grid)) }
 }
 
 // Returns how many canoes got home from the market.
 pub fn Village.tick(edit self, waters: Waters, exposure: [F32]) -> Int {
-  // No house is left with a route that has a cell too shallow for a canoe.
-  claim every house in @houses { routes.is_afloat(house.route, waters.depth) }
+  proved require waters.grid == @grid
+  claim @grid == old @grid and identical(@market, old @market)
+  claim @is_afloat(waters.depth)
+  claim @has_counted_hours(old self, waters.now, waters.depth)
 
   if waters.now % tide.ticks_per_quarter == 0 {
     chart = Chart(waters.grid, waters.depth, waters.grid.nearest_cell(@market))
@@ -56,19 +93,33 @@ pub fn House.new(site: Site, grid: Grid) -> House { House { site, canoe: moored_
 
 fn moored_at(site: Site, grid: Grid) -> Canoe { Canoe(grid.nearest_cell(site.at), site.at) }
 
-pub fn House.standing(self) -> Standing { upkeep.standing(@soundness, @fortunes()) }
+pub fn House.standing(self) -> Standing {
+  // A house thrives when it's lived in, is sheltered, and reaches the market for six hours a tide.
+  claim (result == :thriving)
+    == (@soundness > 0 and @waves.quarters() == 0 and @reach.quarters() * 15 >= 360)
+
+  upkeep.standing(@soundness, @fortunes())
+}
 
 fn House.fortunes(self) -> Fortunes {
   Fortunes { reach: @reach.quarters(), is_sheltered: @waves.quarters() == 0 }
 }
 
 fn House.take_soundings(edit self, chart: Chart, waters: Waters) {
+  proved require chart.grid == waters.grid and chart.is_drawn_from(waters.depth)
+  claim @has_sounded(old self, waters.grid, waters.depth, chart.goal)
+  claim identical(@site, old @site)
+  claim @route.is_empty()
+    or routes.joins(@route, waters.grid, waters.grid.nearest_cell(@site.at), chart.goal)
+
   @route = chart.route(waters.grid.nearest_cell(@site.at), waters.depth) else []
   @reach.record(not @route.is_empty())
   if @soundness > 0 { @canoe.plan(chart, waters) } else { @canoe = moored_at(@site, waters.grid) }
 }
 
 fn House.face_weather(edit self, now: Int, exposure: F32) {
+  claim identical(self, House { ..old self, waves: @waves, soundness: @soundness })
+
   is_exposed = exposure > safe_exposure
   @waves.record(is_exposed)
   if tide.quarter(now) == 0 { @soundness = upkeep.after_tide(@soundness) }
@@ -78,6 +129,8 @@ fn House.face_weather(edit self, now: Int, exposure: F32) {
 
 // Returns whether the canoe has just landed a cargo.
 fn House.paddle(edit self, waters: Waters) -> Bool {
+  claim identical(self, House { ..old self, canoe: @canoe, soundness: @soundness })
+
   if @soundness == 0 or not @canoe.tick(waters) { return false }
   @soundness = upkeep.after_cargo(@soundness)
   true

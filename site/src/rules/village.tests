@@ -55,3 +55,32 @@ test "a sheltered house rides out a storm, but rots if it's cut off" {
   run(edit village, 0, 8640, 0, exposure: 0.2)
   expect village.houses.map(house => house.soundness) == [88, 100]
 }
+
+test "a house's route runs from its own door to the market" {
+  var village = hamlet()
+  run(edit village, 0, 1, 0.5)
+  expect village.houses[0].route == List.filled_by(20, row => channel.cell(1, row))
+  expect village.houses[1].route == [46, 49, 52, 55, 58]
+}
+
+test "a quarter counts only if the bar has 40 cm as it begins" (is_covered: [Bool; 60]) {
+  var village = hamlet()
+  for quarter, is_deep in is_covered {
+    (first, rest) = if is_deep { (F32(0.4), F32(0.399)) } else { (F32(0.399), F32(0.4)) }
+    run(edit village, quarter * 30, quarter * 30 + 1, first)
+    run(edit village, quarter * 30 + 1, quarter * 30 + 30, rest)
+  }
+
+  expect village.houses[0].reach.quarters() == is_covered[12..].count(is_deep => is_deep)
+  expect village.houses[1].reach.quarters() == 48
+}
+
+test "each house is sheltered or exposed by the waves in its own cell" {
+  var village = hamlet(), exposure = [F32(1); 60]
+  (exposure[1], exposure[46]) = (0.25, 0.251)
+  for now in 0..1440 {
+    _ = village.tick(Waters { now, grid: channel, depth: with_bar(1) }, exposure)
+  }
+
+  expect village.houses.map(house => house.standing()) == [:thriving, :exposed]
+}
