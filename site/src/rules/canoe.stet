@@ -23,6 +23,8 @@ pub type Canoe {
   last_moved: Int = 0,
 }
   claim @way.is_empty() or @way[0] == @cell
+  claim @way.is_empty() or @errand != :homebound or @way.last() == @home
+  claim every method { @home == old @home }
 
 pub fn Canoe.new(home: Int, at: Vec2) -> Canoe { Canoe { home, cell: home, at } }
 
@@ -30,6 +32,16 @@ pub fn Canoe.is_under_way(self) -> Bool { not @way.is_empty() }
 
 // Sets a waiting canoe on its way, if the chart has one.
 pub fn Canoe.plan(edit self, chart: Chart, waters: Waters) {
+  // A canoe is hauled home only when it has been stuck for over a tide, and then has no cargo.
+  claim if @cell != old @cell {
+    waters.now - old @last_moved > 1440 and @cell == @home and @errand == :at_home
+  }
+
+  // One that sets out is bound for the market.
+  claim if not old @is_under_way() and @is_under_way() and @errand != :homebound {
+    @way.last() == chart.goal
+  }
+
   waited = waters.now - @last_moved
   if @is_under_way() or waited < ticks_in_port { return }
   if @find_way(chart, waters.depth) is some(way) {
@@ -56,6 +68,12 @@ pub fn Canoe.tick(edit self, waters: Waters) -> Bool {
   claim if @cell != old @cell { routes.is_afloat(old @way, waters.depth) }
   claim if @cell != old @cell {
     waters.depth[@cell] >= 0.4 and waters.grid.share_a_side(old @cell, @cell)
+  }
+
+  // It takes on a cargo only at the end of its way, and lands it only at home.
+  claim if @errand != old @errand { (old @way).last() == @cell }
+  claim if result {
+    old @errand == :homebound and @cell == @home and @errand == :at_home
   }
 
   @glide_toward(waters.grid.center(@cell))
