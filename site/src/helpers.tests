@@ -1,0 +1,39 @@
+// A plain model of the village's hours, for the tests of the world and of the page. It's written
+// from the README, and calls none of the code that it checks.
+import shading { Vec2 }
+import ./rules/flat { Flat }
+
+pub fn cell_at(flat: Flat, at: Vec2) -> Int {
+  at.y.to_int_clamped() * flat.grid.columns + at.x.to_int_clamped()
+}
+
+// Whether each cell is joined to the market by water that's 40 cm deep.
+pub fn joined_to_market(flat: Flat, market: Vec2) -> List<Bool> {
+  (columns, depth) = (flat.grid.columns, flat.water.depth)
+  var joined = List.filled(depth.size, false), pending: List<Int> = [cell_at(flat, market)]
+  while pending.pop() is some(cell) {
+    if cell < 0 or cell >= depth.size or joined[cell] or depth[cell] < 0.4 { continue }
+    joined[cell] = true
+    pending.extend([cell - columns, cell + columns])
+    if cell % columns > 0 { pending.push(cell - 1) }
+    if cell % columns < columns - 1 { pending.push(cell + 1) }
+  }
+
+  joined
+}
+
+// For each quarter of an hour in the last tide, a yes or a no about each of several things.
+pub type Diary { pages: List<List<Bool>> = [], pub readonly yeses: List<Int> }
+
+pub fn Diary.new(things: Int) -> Diary { Diary { yeses: List.filled(things, 0) } }
+
+pub fn Diary.is_full(self) -> Bool { @pages.size == 48 }
+
+pub fn Diary.write(edit self, answers: [Bool]) {
+  if @is_full() {
+    for k, answer in @pages.remove(0) { @yeses[k] -= Int(answer) }
+  }
+
+  for k, answer in answers { @yeses[k] += Int(answer) }
+  @pages.push(answers)
+}

@@ -1,0 +1,190 @@
+// Whole games, watched by an auditor who holds the world to the README's rules by plain means.
+import random
+import shading { vec2 }
+import ./helpers { Diary, cell_at, joined_to_market }
+import ./rules/grid { Grid }
+import ./rules/tools { Tool }
+import ./rules/village { House, Site }
+
+// `opening_mud` is what the bay would hold if it had never traded with the sea. `last_paddled` has
+// a tick for each canoe.
+type Game {
+  world: World,
+  opening_mud: Int,
+  flooding: Diary,
+  reach: Diary,
+  last_paddled: List<Int>,
+  is_laden: List<Bool>,
+  cargoes: Int = 0,
+  hauls: Int = 0,
+}
+
+fn Game.new(take world: World) -> Game {
+  houses = world.village.houses.size
+  Game {
+    opening_mud: accounted_mud(world.flat),
+    flooding: Diary(world.flat.stands.size),
+    reach: Diary(houses),
+    last_paddled: List.filled(houses, -9999),
+    is_laden: world.village.houses.map(house => house.canoe.errand == :homebound),
+    world: take world,
+  }
+}
+
+fn accounted_mud(flat: Flat) -> Int {
+  flat.mud.bed.sum() + flat.mud.afloat.sum() + flat.mud.to_sea - flat.mud.from_sea
+}
+
+fn Game.draw(edit self, stroke: Stroke) {
+  @world.apply(stroke)
+  @audit_cells()
+}
+
+fn Game.pass(edit self, ticks: Int) {
+  for _ in 0..ticks {
+    (before, bundles, cargoes) = (copy @world.village.houses, @world.bundles, @cargoes)
+    @world.advance(1)
+    for k, house in before {
+      audit_route(@world, @world.village.houses[k])
+      @audit_canoe(k, house)
+    }
+
+    expect bundles <= @world.bundles <= bundles + 80 * (@cargoes - cargoes)
+    if @world.flat.now % 30 == 0 {
+      @flooding.write(@world.flat.water.depth.map(depth => depth > 0.25))
+      @audit_cells()
+      @audit_hours()
+    }
+  }
+}
+
+// This goes by what the page is given for each cell.
+fn Game.audit_cells(self) {
+  (flat, numbers) = (@world.flat, @world.survey())
+  expect accounted_mud(flat) == @opening_mud
+  expect numbers.all(number => number.is_finite())
+  for cell, grains in flat.mud.bed {
+    [ground, depth, reeds, habitable] = numbers[cell * 8..][..4] else panic("that's four numbers")
+    expect (F64(ground) - (F64(grains) / 1e6 - 4)).abs() < 0.00002
+    expect -0.00001 < depth < tide.mean_level(flat.now) + 5.5
+    if @flooding.is_full() {
+      is_in_range = 30 <= @flooding.yeses[cell] * 15 <= 450
+      expect (habitable == 1) == is_in_range and (reeds == 0 or is_in_range)
+    }
+  }
+}
+
+fn Game.audit_hours(edit self) {
+  joined = joined_to_market(@world.flat, @world.village.market)
+  homes = @world.report().homes
+  open = homes.map(home => joined[cell_at(@world.flat, home.at)])
+  @reach.write(open)
+  expect @world.village.houses.map(house => not house.route.is_empty()) == open
+  if not @reach.is_full() { return }
+  expect homes.map(home => home.quarters()) == @reach.yeses
+  for k, home in homes { expect home.standing != :thriving or @reach.yeses[k] >= 24 }
+}
+
+fn audit_route(world: World, house: House) {
+  if house.route.is_empty() { return }
+  expect house.route.first() == cell_at(world.flat, house.site.at)
+  expect house.route.last() == cell_at(world.flat, world.village.market)
+  expect world.flat.water.depth[house.route[0]] >= 0.4
+  for k in 1..house.route.size {
+    expect can_paddle(world.flat, house.route[k - 1], house.route[k])
+  }
+}
+
+fn can_paddle(flat: Flat, from: Int, to: Int) -> Bool {
+  columns = flat.grid.columns
+  steps = (from % columns - to % columns).abs() + (from / columns - to / columns).abs()
+  steps == 1 and flat.water.depth[to] >= 0.4
+}
+
+fn Game.audit_canoe(edit self, k: Int, before: House) {
+  (flat, canoe) = (@world.flat, @world.village.houses[k].canoe)
+  is_home = canoe.errand == :at_home
+  expect not is_home or canoe.cell == cell_at(flat, before.site.at)
+  if canoe.cell != before.canoe.cell {
+    is_hauled = before.soundness == 0 or flat.now - @last_paddled[k] > 1440
+    expect if is_home { is_hauled } else { can_paddle(flat, before.canoe.cell, canoe.cell) }
+    @last_paddled[k] = flat.now
+    @hauls += Int(is_home)
+  }
+
+  if canoe.cell == cell_at(flat, @world.village.market) { @is_laden[k] = true }
+  if is_home and @is_laden[k] {
+    if canoe.cell == before.canoe.cell { @cargoes += 1 }
+    @is_laden[k] = false
+  }
+}
+
+// Draws a stroke with each tool in every hour and a half. Some run off the map.
+fn Game.scribble(edit self, tides: Int, seed: Int) {
+  var rng = random.new(seed)
+  grid = @world.flat.grid
+  for _ in 0..tides * 8 {
+    for tool in Tool.all {
+      from = vec2(F32(rng.below(grid.columns + 10) - 5), F32(rng.below(grid.rows + 10) - 5))
+      to = from + vec2(F32(rng.float() - 0.5), F32(rng.float() - 0.5)) * F32(grid.columns) / 6
+      @draw(Stroke { tool, from, to })
+      @pass(45)
+    }
+  }
+}
+
+// A bay that's small enough to play for months. It runs from dry land down to a deep sea.
+fn cove() -> World {
+  grid = Grid { columns: 16, rows: 28 }
+  heights = List.filled_by(grid.size(), k => 1.5 - F32(k / 16) * 0.12 + F32(k * 7 % 5) * 0.04)
+  sites = [Site { name: "High", at: vec2(0.5, 8) }, Site { name: "Low", at: vec2(15.5, 15) }]
+  World { flat: Flat(grid, heights), village: Village(grid, vec2(8, 26), sites) }
+}
+
+// A stroke's ends are in eighths of a cell, from a little outside the cove's corner.
+type Move = draw(Tool, [u8; 4]) | wait(u8)
+type Moves = List<Move> where it.size <= 24
+
+test "whatever is drawn in a cove, and whenever, its rules hold" (moves: Moves) {
+  set_time_limit(120s)
+  var game = Game(cove())
+  game.pass(1440)
+  for move in moves {
+    match move {
+      :draw(tool, ends) => {
+        (from, to) = (vec2(F32(ends[0]), F32(ends[1])), vec2(F32(ends[2]), F32(ends[3])))
+        game.draw(Stroke { tool, from: from / 8 - 2, to: to / 8 - 2 })
+      }
+      :wait(ticks) => game.pass(ticks)
+    }
+  }
+
+  game.pass(60)
+}
+
+test "the rules hold for a hundred days in a cove, as the sea rises over its land" {
+  set_time_limit(480s)
+  var game = Game(cove())
+  game.scribble(200, 1)
+  expect game.cargoes > 20 and game.hauls > 0 and game.world.flat.water.depth[0] > 0
+}
+
+test "the rules hold in new bays, under strokes of all four tools" {
+  set_time_limit(480s)
+  seed = each(2, 4711, 1_000_001)
+  var game = Game(new(seed))
+  game.scribble(2, seed)
+  expect game.cargoes > 0 and game.reach.yeses.all(quarters => 0 < quarters < 48)
+  expect not game.world.flat.screens.is_empty()
+}
+
+test "the rules hold in a whole bay through three storms, while its first screens rot" {
+  set_time_limit(900s)
+  var game = Game(new(77))
+  game.scribble(18, 77)
+  expect game.cargoes > 20
+
+  // Nine days have gone by, and a screen lasts for eight.
+  days_old = game.world.flat.screens.map(screen => (game.world.flat.now - screen.set_at) / 2880)
+  expect days_old.max() == 7
+}
