@@ -1,4 +1,7 @@
+import math { tau }
 import test_tabs { BrowserTab, TestColor, becomes_true, css, open_blank_tab, open_tab, wait }
+import ./helpers { Replay, replay_until }
+import ./rules/bay
 
 with test_tabs
 
@@ -155,6 +158,48 @@ test "the map shows the houses, their hours and their routes, and the market" {
 
   // The routes come together at the market.
   expect [73.0, 78.0, 83.0].sum(column => count_near(tab, column + 0.5, 106.5, is_gold)) > 0
+}
+
+// How many ticks have gone by since low water, going by the bead on the almanac's curve.
+fn ticks_into_tide(tab: BrowserTab) -> Int {
+  across = tab.attribute(css(".tide circle"), "cx")?.to_float() else panic("the bead has no place")
+  (across * 30.0).round().to_int_clamped()
+}
+
+// Reads a time such as "5¾ h".
+fn minutes_in(shown: Str) -> Int {
+  hours = shown.replace("¼", ".25").replace("½", ".5").replace("¾", ".75").replace(" h", "")
+  (("0{hours}".to_float() else panic("that isn't a time")) * 60.0).to_int_clamped()
+}
+
+test "the hours and the dials are those of a flood fill, and the mud's figures are the ledger's" {
+  set_time_limit(480s)
+  tab = open_marsh()
+  tab.click("Hurry")
+  wait(4400ms)
+  tab.click("Pause")
+  look(tab)
+  expect text(tab, ".clock") == "Day 1, 18:00 · low water"
+  Replay { flat, reach, .. } = replay_until(1440 + ticks_into_tide(tab))
+
+  expect tab.texts(css(".label b")).map(minutes_in) == reach.yeses.map(quarters => quarters * 15)
+  for age, was_open in reach.pages {
+    // A dial turns clockwise from low water, which is at its bottom.
+    angle = (F64((flat.now / 30 + 1 + age) % 48) + 0.5) / 48.0 * tau
+    for k, site in bay.sites {
+      (column, row) = (F64(site.at.x) - 5.6 * angle.sin(), F64(site.at.y) + 5.6 * angle.cos())
+      expect is_gold(color(tab, column, row)) == was_open[k]
+    }
+  }
+
+  // A cell is 16 square meters, and a grain is a micron.
+  mud = flat.mud
+  added = mud.bed.sum() - bay.new(1, 0).mud.bed.sum()
+  expect tab.texts(css(".ledger dd")) == [mud.from_sea, mud.to_sea, mud.afloat.sum(), added].map(
+    grains => "{(grains / 62_500).with_commas()} m³"
+  )
+  expect text(tab, ".ledger dt")
+    == "Mud in from the sea|Back out to sea|In the water|Added to the bed"
 }
 
 fn is_red(seen: TestColor) -> Bool { seen.r > seen.g + 70 }

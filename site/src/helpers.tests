@@ -1,6 +1,7 @@
-// A plain model of the village's hours, for the tests of the world and of the page. It's written
-// from the README, and calls none of the code that it checks.
+// A plain model of the village's hours and the reeds' flooding, for the tests of the world and of
+// the page. It's written from the README, and takes nothing from the simulation but its depths.
 import shading { Vec2 }
+import ./rules/bay
 import ./rules/flat { Flat }
 
 pub fn cell_at(flat: Flat, at: Vec2) -> Int {
@@ -23,7 +24,7 @@ pub fn joined_to_market(flat: Flat, market: Vec2) -> List<Bool> {
 }
 
 // For each quarter of an hour in the last tide, a yes or a no about each of several things.
-pub type Diary { pages: List<List<Bool>> = [], pub readonly yeses: List<Int> }
+pub type Diary { pub readonly pages: List<List<Bool>> = [], pub readonly yeses: List<Int> }
 
 pub fn Diary.new(things: Int) -> Diary { Diary { yeses: List.filled(things, 0) } }
 
@@ -36,4 +37,21 @@ pub fn Diary.write(edit self, answers: [Bool]) {
 
   for k, answer in answers { @yeses[k] += Int(answer) }
   @pages.push(answers)
+}
+
+// `flooding` is about each cell, and `reach` about each house.
+pub data Replay { flat: Flat, flooding: Diary, reach: Diary }
+
+// The page's first bay at this tick, if nobody has touched it.
+pub fn replay_until(now: Int) -> Replay {
+  var flat = bay.new(1, 150 - 1440), flooding = Diary(bay.grid.size()), reach = Diary(7)
+  while flat.now < now {
+    flat.tick()
+    if flat.now % 30 != 0 { continue }
+    flooding.write(flat.water.depth.map(depth => depth > 0.25))
+    joined = joined_to_market(flat, bay.market)
+    reach.write(bay.sites.map(site => joined[cell_at(flat, site.at)]))
+  }
+
+  Replay { flat, flooding, reach }
 }
