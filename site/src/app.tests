@@ -130,6 +130,58 @@ test "reeds appear where they're planted, at a cost, and go where they're cut" {
   expect is_mud(color(tab, 60.0, 44.5))
 }
 
+type Ground = suitable | too_wet | too_dry | reedy
+
+fn Replay.ground_at(self, column: Int, row: Int) -> Ground? {
+  cell = row * 192 + column
+  (minutes, stems) = (@flooding.yeses[cell] * 15, @flat.stands[cell].stems)
+  if stems > 0 {
+    return if stems > 200 { :reedy } else { none }
+  }
+
+  if minutes < 30 { :too_dry } else if minutes > 450 { :too_wet } else { :suitable }
+}
+
+// Where a dot would be, in every third column and row near (20, 92), apart from under the ring. The
+// map blends the four cells round a dot, so this only has places where those are alike.
+fn places_for_dots(replay: Replay) -> List<(F64, F64, Ground)> {
+  var places = List<(F64, F64, Ground)>()
+  for row in 75..110 by 3 {
+    for column in 3..40 by 3 {
+      ground = replay.ground_at(column, row) else continue
+      is_even = [1, 2, 3].all(k => replay.ground_at(column + k % 2, row + k / 2) == ground)
+      if is_even and 36 < (column - 20).pow(2) + (row - 92).pow(2) < 256 {
+        places.push((F64(column) + 0.75, F64(row) + 0.75, ground))
+      }
+    }
+  }
+
+  places
+}
+
+fn colors_with_tool(tab: BrowserTab, key: Str, places: [(F64, F64, Ground)]) -> List<TestColor> {
+  tab.press(key)
+  look(tab)
+  places.map(((column, row, _)) => color(tab, column, row))
+}
+
+test "green dots mark the bare ground where reeds would live, but only for the reeds' tool" {
+  set_time_limit(480s)
+  tab = open_marsh()
+  tab.click("Pause")
+  places = places_for_dots(replay_until(ticks_into_tide(tab)))
+  expect Ground.all.all(ground => places.any(place => place.2 == ground))
+
+  tab.point_at(css("canvas"), 100.0, 460.0)
+  plain = colors_with_tool(tab, "5", places)
+  for k, seen in colors_with_tool(tab, "1", places) {
+    is_greener = seen.g - seen.r > plain[k].g - plain[k].r + 10
+    expect if places[k].2 == :suitable { is_greener } else { seen == plain[k] }
+  }
+
+  for key in ["2", "3", "4"] { expect colors_with_tool(tab, key, places) == plain }
+}
+
 test "a screen appears where it's set" {
   set_time_limit(480s)
   tab = open_marsh()
@@ -231,6 +283,75 @@ test "lamps are lit at night, and a storm is forecast, darkens the day and does 
   pass(tab, 5400ms)
   expect text(tab, ".outlook").ends_with("Storm!") and color(tab, 78.0, 112.6).r < 170
   expect tab.texts(css(".label small"))[2].ends_with("% sound")
+}
+
+fn has_notice(tab: BrowserTab, notice: Str) -> Bool { text(tab, ".toast").contains(notice) }
+
+// How many of nine points on Avocet's roof have the color of straw.
+fn thatch_left(tab: BrowserTab) -> Int {
+  var count = 0
+  for k in 0..9 {
+    seen = color(tab, 118.0 + F64(k % 3), 68.8 + F64(k / 3) * 0.6)
+    count += Int(seen.r > 150 and seen.r > seen.g > seen.b + 40)
+  }
+
+  count
+}
+
+test "storms wreck a house, which is told and shown, and a screen brings a family back" {
+  set_time_limit(900s)
+  tab = open_marsh()
+  look(tab)
+  expect is_red(color(tab, 120.9, 74.8)) and thatch_left(tab) == 9
+  tab.set_gpu_drawing(false)
+  tab.click("Hurry")
+  wait(70s)
+  expect not has_notice(tab, "abandoned") and not text(tab, ".label small").contains("abandoned")
+  expect becomes_true(20s, () => has_notice(tab, "Avocet has been abandoned."))
+  expect tab.texts(css(".label small"))[4] == "abandoned"
+
+  // By the next morning its canoe is gone and its thatch is torn.
+  wait(8s)
+  tab.click("Pause")
+  look(tab)
+  expect not is_red(color(tab, 120.9, 74.8)) and thatch_left(tab) < 5
+
+  tab.click("Screen")
+  drag(tab, 111.0, 127.0, 75.0)
+  tab.set_gpu_drawing(false)
+  tab.click("Hurry")
+  expect not has_notice(tab, "come back")
+  expect becomes_true(10s, () => has_notice(tab, "A family has come back to Avocet."))
+  expect tab.texts(css(".label small"))[4].ends_with("40% sound")
+}
+
+test "a screen and a raked creek for each house make the whole village thrive" {
+  set_time_limit(900s)
+  tab = open_marsh()
+  tab.click("Hurry")
+  wait(2400ms)  // The ebb has begun.
+  tab.click("Pause")
+  for site in bay.sites {
+    (column, row) = (F64(site.at.x), F64(site.at.y))
+    tab.click("Screen")
+    drag(tab, column - 6.0, column + 6.0, row + 3.0)
+    tab.click("Rake")
+    tab.point_at(css("canvas"), column * 5.0, row * 5.0)
+    tab.pointer_down()
+    for _ in 0..7 {
+      tab.point_at(css("canvas"), column * 5.0, 520.0)
+      tab.point_at(css("canvas"), column * 5.0, row * 5.0)
+    }
+
+    tab.pointer_up()
+  }
+
+  tab.click("Hurry")
+  expect not has_notice(tab, "thriving")
+  expect becomes_true(12s, () => has_notice(tab, "The whole village is thriving."))
+  expect text(tab, ".outlook").starts_with("7 of 7 houses thriving")
+  expect tab.texts(css(".label small")).all(condition => condition == "thriving")
+  expect tab.texts(css(".label b")).all(shown => minutes_in(shown) >= 360)
 }
 
 test "keys pick tools and open the help, and the panels fit a phone" {
