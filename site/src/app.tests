@@ -254,6 +254,23 @@ test "the hours and the dials are those of a flood fill, and the mud's figures a
     == "Mud in from the sea|Back out to sea|In the water|Added to the bed"
 }
 
+test "each house's label hangs under it" {
+  set_time_limit(480s)
+  boxes = open_marsh().bounding_boxes(css(".label"))
+  for k, site in bay.sites {
+    expect (boxes[k].x + boxes[k].width / 2.0 - F64(site.at.x) * 5.0).abs() < 1.0
+    expect 25.0 < boxes[k].y - F64(site.at.y) * 5.0 < 35.0
+  }
+}
+
+test "a quarter of a tide takes six seconds" {
+  set_time_limit(480s)
+  tab = open_marsh()
+  start = ticks_into_tide(tab)
+  wait(6s)
+  expect (ticks_into_tide(tab) - start - 360).abs() <= 1
+}
+
 fn is_red(seen: TestColor) -> Bool { seen.r > seen.g + 70 }
 
 test "a canoe leaves its mooring on the flood, and canoes bring bundles home" {
@@ -298,11 +315,15 @@ fn thatch_left(tab: BrowserTab) -> Int {
   count
 }
 
+fn is_canoe_at_avocet(tab: BrowserTab) -> Bool {
+  List.filled_by(10, k => color(tab, 118.7, 73.7 + F64(k) * 0.2)).any(is_red)
+}
+
 test "storms wreck a house, which is told and shown, and a screen brings a family back" {
   set_time_limit(900s)
   tab = open_marsh()
   look(tab)
-  expect is_red(color(tab, 120.9, 74.8)) and thatch_left(tab) == 9
+  expect is_canoe_at_avocet(tab) and thatch_left(tab) == 9
   tab.set_gpu_drawing(false)
   tab.click("Hurry")
   wait(70s)
@@ -314,7 +335,17 @@ test "storms wreck a house, which is told and shown, and a screen brings a famil
   wait(8s)
   tab.click("Pause")
   look(tab)
-  expect not is_red(color(tab, 120.9, 74.8)) and thatch_left(tab) < 5
+  expect not is_canoe_at_avocet(tab) and thatch_left(tab) < 5
+
+  // The rest of the village is mixed by now, and each house's word goes with its hours.
+  (conditions, hours) = (tab.texts(css(".label small")), tab.texts(css(".label b")))
+  thriving = conditions.count(condition => condition.starts_with("thriving"))
+  expect thriving > 0 and text(tab, ".outlook").starts_with("{thriving} of 7 houses thriving")
+  expect conditions.has("needs a creek")
+  for k, condition in conditions {
+    if condition.starts_with("thriving") { expect minutes_in(hours[k]) >= 360 }
+    if condition.starts_with("needs a creek") { expect minutes_in(hours[k]) < 360 }
+  }
 
   tab.click("Screen")
   drag(tab, 111.0, 127.0, 75.0)

@@ -2,6 +2,7 @@
 import random
 import shading { vec2 }
 import ./helpers { Diary, cell_at, joined_to_market }
+import ./report { Home }
 import ./rules/grid { Grid }
 import ./rules/tools { Tool }
 import ./rules/village { House, Site }
@@ -80,9 +81,21 @@ fn Game.audit_hours(edit self) {
   open = homes.map(home => joined[cell_at(@world.flat, home.at)])
   @reach.write(open)
   expect @world.village.houses.map(house => not house.route.is_empty()) == open
+  for k, home in homes { audit_drawing(@world, home, @world.village.houses[k]) }
   if not @reach.is_full() { return }
   expect homes.map(home => home.quarters()) == @reach.yeses
   for k, home in homes { expect home.standing != :thriving or @reach.yeses[k] >= 24 }
+}
+
+// A route's dots lead from its house to the market, and a canoe is drawn gliding just behind its
+// cell. One that's home ties up some three cells south of that.
+fn audit_drawing(world: World, home: Home, house: House) {
+  mooring = if house.canoe.errand == :at_home { vec2(0, 3) } else { vec2(0, 0) }
+  expect (home.boat.at - mooring - world.flat.grid.center(house.canoe.cell)).length() < 4
+  expect home.trail.is_empty() == house.route.is_empty()
+  if home.trail.is_empty() { return }
+  stops = [home.at] + home.trail + [world.village.market]
+  for k in 1..stops.size { expect (stops[k] - stops[k - 1]).length() < 4 }
 }
 
 fn audit_route(world: World, house: House) {
