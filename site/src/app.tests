@@ -402,6 +402,72 @@ test "keys pick tools and open the help, and the panels fit a phone" {
   }
 }
 
+fn pressed(tab: BrowserTab, panel: Str) -> Text { tab.name_of(css("{panel} [aria-pressed=true]")) }
+
+test "each tool has its own key, and two more toggle the pace" {
+  set_time_limit(480s)
+  tab = open_marsh()
+  for (key, tool) in [
+    ("2", "Screen"), ("3", "Sickle"), ("4", "Rake"), ("5", "Move"), ("1", "Reeds"),
+  ] {
+    tab.press(key)
+    expect pressed(tab, ".toolbar") == tool
+  }
+
+  for (key, pace) in [
+    ("h", "Hurry"), ("p", "Pause"), ("p", "Play"), ("h", "Hurry"), ("h", "Play"),
+  ] {
+    tab.press(key)
+    expect pressed(tab, ".time-controls") == pace
+  }
+}
+
+test "a new bay is a different bay, and the marsh is kept if the player thinks again" {
+  set_time_limit(480s)
+  tab = open_marsh()
+  tab.click("Pause")
+  (ticks, hours) = (ticks_into_tide(tab), text(tab, ".label b"))
+  expect ticks > 150
+
+  tab.click("New bay")
+  tab.click("Cancel")
+  wait(500ms)
+  expect ticks_into_tide(tab) == ticks and text(tab, ".label b") == hours
+
+  tab.click("New bay")
+  tab.click("Start again")
+  wait(500ms)
+  expect ticks_into_tide(tab) == 150 and text(tab, ".label b") != hours
+}
+
+test "a tap sets one screen, and the hint says when the bundles won't buy another" {
+  set_time_limit(480s)
+  tab = open_marsh()
+  tab.click("Screen")
+  drag(tab, 60.0, 60.0, 45.0)
+  wait(200ms)
+  expect text(tab, ".bundles") == "2,488 bundles" and text(tab, ".hint").starts_with("Drag to set")
+
+  // Each of these rows takes fifty screens.
+  for row in 80..85 { drag(tab, 50.0, 150.0, F64(row)) }
+  wait(200ms)
+  expect text(tab, ".bundles") == "4 bundles"
+  expect text(tab, ".hint") == "You're out of bundles. Canoes bring more from the market."
+}
+
+test "with no tool, a drag moves the map and spends nothing" {
+  set_time_limit(480s)
+  tab = open_marsh()
+  tab.click("Move")
+  for _ in 0..2 { tab.scroll_by(css("canvas"), 0.0, -200.0) }
+  wait(200ms)
+  before = tab.bounding_boxes(css(".label"))[3].x
+  drag(tab, 100.0, 110.0, 50.0)
+  wait(200ms)
+  expect (tab.bounding_boxes(css(".label"))[3].x - before - 50.0).abs() < 1.0
+  expect text(tab, ".bundles") == "2,500 bundles"
+}
+
 test "a browser with no GPU is told so" {
   expect open_tab("/").is_visible("This page needs WebGPU.")
 }
