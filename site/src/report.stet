@@ -76,7 +76,6 @@ fn home_of(house: House, grid: Grid, now: Int) -> Home {
   spec turn = tide.quarter(now) + 1
   spec answers = range_list(0, 48).map(ago => house.reach.was(ago))
   prove dial == answers[..turn].reversed() + answers[turn..].reversed()
-  prove answers == answers[..turn] + answers[turn..]
 
   Home {
     name: house.site.name,

@@ -13,8 +13,6 @@ pub fn is_open(route: [Int], grid: Grid, depth: [F32]) -> Bool {
   claim result == (is_afloat(route, depth) and is_unbroken(route, grid))
 
   for k, cell in route {
-    invariant is_afloat(route[..k], depth) and is_unbroken(route[..k], grid)
-
     if not floats(cell, depth) { return false }
     if k > 0 and not grid.are_neighbors(route[k - 1], cell) { return false }
   }
