@@ -20,7 +20,12 @@ pub unique type World { flat: Flat, village: Village, bundles: Bundles = 2500 }
   // Nothing that the page asks for changes the opening total of mud, or forgets a trade with the
   // sea.
   claim every method { @flat.mud.continues(old @flat.mud) }
-  claim every method except [advance, tick] { @flat.mud.has_same_accounts(old @flat.mud) }
+  // Only time trades with the sea, logs the reeds' flooding or counts the houses' hours.
+  claim every method except [advance, tick] {
+    @flat.mud.has_same_accounts(old @flat.mud)
+      and @flat.is_same_moment(old @flat)
+      and identical(@village, old @village)
+  }
 
 export fn new(seed: Int) -> World {
   var world = World {

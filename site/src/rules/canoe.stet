@@ -70,6 +70,8 @@ pub fn Canoe.tick(edit self, waters: Waters) -> Bool {
     waters.depth[@cell] >= 0.4 and waters.grid.share_a_side(old @cell, @cell)
   }
 
+  claim @last_moved == waters.now or (@last_moved == old @last_moved and @cell == old @cell)
+
   // It takes on a cargo only at the end of its way, and lands it only at home.
   claim if @errand != old @errand { (old @way).last() == @cell }
   claim if result {

@@ -88,6 +88,7 @@ pub fn Chart.new(grid: Grid, depth: [F32], goal: Int) -> Chart {
   next[goal] = goal
   frontier.push(Reach { cell: goal, effort: 0 }, is_easier)
   while frontier.pop(is_easier) is some(here) {
+    // Each charted cell is explored or is waiting in the frontier, so at the end all are explored.
     invariant leads_on(next, grid, depth, goal)
     invariant every reach in frontier.items() {
       0 <= reach.cell < next.size and next[reach.cell] != unreached
