@@ -95,6 +95,18 @@ test "the marsh outlasts a lost GPU, and a new bay starts the clock again" {
   expect text(tab, ".clock") == "Day 1, 07:00 · flood"
 }
 
+test "the marsh outlasts a GPU that's lost and found while the tab is hidden" {
+  set_time_limit(480s)
+  tab = open_marsh()
+  wait(4s)
+  tab.hide()
+  tab.lose_gpu(missing_for: 1s)
+  wait(10s)
+  tab.show()
+  pass(tab, 2s)
+  expect text(tab, ".clock") == "Day 1, 10:00 · flood" and is_water(color(tab, 60.0, 117.0))
+}
+
 test "the wheel zooms in on the middle of the flat" {
   set_time_limit(480s)
   tab = open_marsh()
