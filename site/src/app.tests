@@ -142,6 +142,35 @@ test "reeds appear where they're planted, at a cost, and go where they're cut" {
   expect is_mud(color(tab, 60.0, 44.5))
 }
 
+fn set_in_view(tab: BrowserTab, is_in_view: Bool) {
+  if is_in_view { tab.show() } else { tab.hide() }
+}
+
+test "however the GPU comes and goes, the player's marsh is still drawn and its tide still runs" {
+  set_time_limit(480s)
+  (sees_loss, sees_return) = (each(true, false), each(true, false))
+  tab = open_marsh()
+  tab.click("Pause")
+  drag(tab, 56.0, 64.0, 45.0)
+  wait(200ms)
+  start = ticks_into_tide(tab)
+  for absence in [0s, 5s] {
+    set_in_view(tab, sees_loss)
+    tab.lose_gpu(missing_for: absence)
+    wait(1s)
+    set_in_view(tab, sees_return)
+    wait(8s)
+  }
+
+  tab.show()
+  pass(tab, 200ms)
+  expect count_near(tab, 60.0, 45.0, is_green) > 20 and ticks_into_tide(tab) == start
+  tab.set_gpu_drawing(false)
+  tab.click("Play")
+  wait(1s)
+  expect ticks_into_tide(tab) == start + 60
+}
+
 type Ground = suitable | too_wet | too_dry | reedy
 
 fn Replay.ground_at(self, column: Int, row: Int) -> Ground? {
