@@ -22,6 +22,7 @@ pub table Pace | label: Str | ticks_a_second: F64 {
 const longest_frame_seconds = 0.1
 
 var screen: HTMLCanvasElement? = none
+var scene: Scene? = none
 var seed = 1
 var aimed_at: Vec2? = none
 var strokes: List<Stroke> = []
@@ -49,12 +50,15 @@ pub fn move_map(motion: Motion) { @window.follow(motion) }
 
 pub fn start_new_bay() { @seed += 1 + Random.below(1_000_000) }
 
-// A browser may take its GPU away, as after a long sleep, and then have none for a while.
+// A browser may take its GPU away, as after a long sleep, and then have none for a while. The
+// scene's buffers go with it, so only this task makes a scene, and it keeps it no longer.
 task find_gpu {
   loop {
     @has_gpu = await gpu.start()
     if @has_gpu == true {
+      @scene = Scene()
       await gpu.lost()
+      @scene = none
       @has_gpu = none
     }
 
@@ -68,20 +72,12 @@ task play {
   restart on @seed
 
   var marsh = world.new(@seed)
-  loop {
-    _ = await Window.next_frame()
-    if @has_gpu == true { await play_until_gpu_is_lost(edit marsh, canvas) }
-  }
-}
-
-fn play_until_gpu_is_lost(edit marsh: World, canvas: HTMLCanvasElement) {
-  picture = Scene()
   var last_frame = await Window.next_frame(), ticks_due = 0.0, seconds_played = 0.0
   loop {
     now = await Window.next_frame()
-    if @has_gpu != true { return }
     seconds = min((now - last_frame) / 1000.0, longest_frame_seconds)
     last_frame = now
+    picture = @scene else continue
     if @pace != :paused { seconds_played += seconds }
 
     ticks_due += seconds * @pace.ticks_a_second
