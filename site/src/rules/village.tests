@@ -36,6 +36,22 @@ test "a route closes on the very tick that it dries" {
   expect village.houses[0].route.is_empty()
 }
 
+test "a house doesn't thrive on half a minute less than six hours" {
+  var village = hamlet()
+  ticks = each(719, 720)
+  run(edit village, 0, ticks, 0.5)
+  run(edit village, ticks, 1440, 0.3)
+  expect village.houses[0].standing() == if ticks == 720 { :thriving } else { :shoaled }
+}
+
+test "a house whose route dries takes another, if there's one open" {
+  var village = hamlet(), depth = with_bar(0.5)
+  run(edit village, 0, 5, 0.5)
+  depth[channel.cell(1, 10)] = 0.3
+  _ = village.tick(Waters { now: 5, grid: channel, depth }, [0; 60])
+  expect village.houses[0].route.size == 22
+}
+
 test "storms wreck an exposed house, and its people come back once it's sheltered" {
   var village = hamlet()
   run(edit village, 0, 5760, 1, exposure: 0.5)
