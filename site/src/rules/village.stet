@@ -42,23 +42,23 @@ pub spec fn Village.is_afloat(self, depth: [F32]) -> Bool {
   every house in @houses { routes.is_afloat(house.route, depth) }
 }
 
-// What a tick does to the houses' hours. They're counted every quarter of an hour, and only then.
+// What a tick does to the houses' routes and hours.
 pub spec fn Village.has_counted_hours(self, before: Village, now: Int, depth: [F32]) -> Bool {
   @houses.size == before.houses.size and every k, house in @houses {
-    if now % 30 == 0 {
-      house.has_sounded(before.houses[k], @grid, depth, @grid.nearest_cell(@market))
-    } else {
-      house.reach == before.houses[k].reach
-    }
+    (door, market) = (@grid.nearest_cell(house.site.at), @grid.nearest_cell(@market))
+    house.has_sounded(before.houses[k], now, routes.is_reachable(@grid, depth, door, market))
   }
 }
 
-// The house has logged whether there's any way from it to the market, and has a route if there is.
-spec fn House.has_sounded(self, before: House, grid: Grid, depth: [F32], market: Int) -> Bool {
-  is_reachable = routes.is_reachable(grid, depth, grid.nearest_cell(@site.at), market)
-  @reach.follows(before.reach, is_reachable)
-    and @route.is_empty() != is_reachable
-    and routes.is_afloat(@route, depth)
+// A house gets a route as a quarter of an hour begins, if there's any way to the market, and has
+// one for just as long as there's still a way. The quarter counts if that lasts to its end.
+spec fn House.has_sounded(self, before: House, now: Int, is_reachable: Bool) -> Bool {
+  (had_route, has_route) = (not before.route.is_empty(), not @route.is_empty())
+  if now % 30 == 0 {
+    @reach.follows(before.reach, had_route) and has_route == is_reachable
+  } else {
+    @reach == before.reach and has_route == (had_route and is_reachable)
+  }
 }
 
 pub fn Village.new(grid: Grid, market: Vec2, sites: [Site]) -> Village {
@@ -107,10 +107,11 @@ fn House.fortunes(self) -> Fortunes {
 
 fn House.take_soundings(edit self, chart: Chart, waters: Waters) {
   proved require chart.grid == waters.grid and chart.is_drawn_from(waters.depth)
-  claim @has_sounded(old self, waters.grid, waters.depth, chart.goal)
-  claim identical(@site, old @site)
-  claim @route.is_empty()
-    or routes.joins(@route, waters.grid, waters.grid.nearest_cell(@site.at), chart.goal)
+  spec door = waters.grid.nearest_cell((old @site).at)
+  spec is_reachable = routes.is_reachable(waters.grid, waters.depth, door, chart.goal)
+  claim @has_sounded(old self, waters.now, is_reachable)
+  claim identical(@site, old @site) and routes.is_afloat(@route, waters.depth)
+  claim @route.is_empty() or routes.joins(@route, waters.grid, door, chart.goal)
 
   @route = chart.route(waters.grid.nearest_cell(@site.at), waters.depth) else []
   @reach.record(not @route.is_empty())

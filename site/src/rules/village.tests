@@ -91,6 +91,32 @@ test "a quarter counts only if the bar has 40 cm as it begins" (is_covered: [Boo
   expect village.houses[1].reach.quarters() == 48
 }
 
+// For so many ticks, each of the bar's three cells has 40 cm of water or just under.
+data Spell { ticks: u8, is_deep: [Bool; 3] }
+type Spells = List<Spell> where it.size <= 30
+
+test "a quarter counts just if a stopwatch finds a way open for all of it" (spells: Spells) {
+  var village = hamlet(), depth = with_bar(0), was_open = List<Bool>()
+  for spell in spells {
+    for k, is_deep in spell.is_deep {
+      depth[30 + k] = if is_deep { 0.4 } else { 0.399 }
+    }
+
+    for _ in 0..Int(spell.ticks) {
+      now = was_open.size
+      _ = village.tick(Waters { now, grid: channel, depth }, [0; 60])
+      was_open.push(spell.is_deep.has(true))
+
+      begun = now / 30 * 30
+      last_tide = was_open[max(begun - 1440, 0)..begun]
+      far = village.houses[0]
+      quarters = last_tide.chunks(30).list()
+      expect far.reach.quarters() == quarters.count(quarter => not quarter.has(false))
+      expect far.route.is_empty() == was_open[begun..].has(false)
+    }
+  }
+}
+
 test "each house is sheltered or exposed by the waves in its own cell" {
   var village = hamlet(), exposure = [F32(1); 60]
   (exposure[1], exposure[46]) = (0.25, 0.251)
