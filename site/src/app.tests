@@ -239,7 +239,7 @@ test "the map shows the houses, their hours and their routes, and the market" {
   set_time_limit(480s)
   tab = open_marsh()
   pass(tab, 10s)
-  expect text(tab, ".label b") == "5½ h|3 h|5½ h|4¾ h|5½ h|4½ h|4 h"
+  expect text(tab, ".label b") == "5¼ h|2¾ h|5¼ h|4½ h|5¼ h|4¼ h|3¾ h"
   names = tab.texts(css(".label")).map(label => "{label.cut(' ').0}")
   expect names.join(" ") == "Heron Bittern Curlew Teal Avocet Snipe Egret Market"
 
@@ -278,7 +278,7 @@ test "the hours and the dials are those of a flood fill, and the mud's figures a
   expect tab.texts(css(".label b")).map(minutes_in) == reach.yeses.map(quarters => quarters * 15)
   for age, was_open in reach.pages {
     // A dial turns clockwise from low water, which is at its bottom.
-    angle = (F64((flat.now / 30 + 1 + age) % 48) + 0.5) / 48.0 * tau
+    angle = (F64((flat.now / 30 + age) % 48) + 0.5) / 48.0 * tau
     for k, site in bay.sites {
       (column, row) = (F64(site.at.x) - 5.6 * angle.sin(), F64(site.at.y) + 5.6 * angle.cos())
       expect is_gold(color(tab, column, row)) == was_open[k]

@@ -45,12 +45,17 @@ pub data Replay { flat: Flat, flooding: Diary, reach: Diary }
 // The page's first bay at this tick, if nobody has touched it.
 pub fn replay_until(now: Int) -> Replay {
   var flat = bay.new(1, 150 - 1440), flooding = Diary(bay.grid.size()), reach = Diary(7)
+  var has_held = [false; 7]
   while flat.now < now {
     flat.tick()
-    if flat.now % 30 != 0 { continue }
-    flooding.write(flat.water.depth.map(depth => depth > 0.25))
+    if flat.now % 30 == 0 {
+      flooding.write(flat.water.depth.map(depth => depth > 0.25))
+      reach.write(has_held)
+      has_held.fill(true)
+    }
+
     joined = joined_to_market(flat, bay.market)
-    reach.write(bay.sites.map(site => joined[cell_at(flat, site.at)]))
+    for k, site in bay.sites { has_held[k] = has_held[k] and joined[cell_at(flat, site.at)] }
   }
 
   Replay { flat, flooding, reach }

@@ -14,8 +14,8 @@ pub data Report { now: Int, bundles: Int, mud: MudTotals, homes: List<Home>, scr
 // In grains.
 pub data MudTotals { from_sea: Int, to_sea: Int, afloat: Int, added_to_bed: Int }
 
-// `dial` says whether the market could be reached in each quarter of an hour, from low water round
-// to low water. `trail` has points along the route that's open now.
+// `dial` says whether the market could be reached all through each quarter of an hour, from low
+// water round to low water. `trail` has points along the route that's open now.
 pub data Home {
   key name: Text,
   at: Vec2,
@@ -68,12 +68,14 @@ fn totals_of(ledger: Mud) -> MudTotals {
 fn home_of(house: House, grid: Grid, now: Int) -> Home {
   claim result.quarters() == house.reach.quarters()
 
+  // A quarter is logged once it's over.
+  latest = tide.quarter(now - tide.ticks_per_quarter)
   dial = List.filled_by(quarters_per_tide, quarter => {
-    house.reach.was((tide.quarter(now) - quarter).floor_mod(quarters_per_tide))
+    house.reach.was((latest - quarter).floor_mod(quarters_per_tide))
   })
 
   // The dial is the log read backward, in two parts, which meet at the present.
-  spec turn = tide.quarter(now) + 1
+  spec turn = latest + 1
   spec answers = range_list(0, 48).map(ago => house.reach.was(ago))
   prove dial == answers[..turn].reversed() + answers[turn..].reversed()
 
@@ -112,5 +114,5 @@ test "a dial puts each answer at its own time of tide" {
   var house = House(village.Site { name: "Teal", at: Vec2.zero() }, pond)
   for answer in [true, false, false, true, false] { house.reach.record(answer) }
   dial = home_of(house, pond, 1440 + 60).dial
-  expect dial[46] and dial[1] and dial.count(was_open => was_open) == 2
+  expect dial[45] and dial[0] and dial.count(was_open => was_open) == 2
 }

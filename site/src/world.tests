@@ -7,13 +7,14 @@ import ./rules/grid { Grid }
 import ./rules/tools { Tool }
 import ./rules/village { House, Site }
 
-// `opening_mud` is what the bay would hold if it had never traded with the sea. `last_paddled` has
-// a tick for each canoe.
+// `opening_mud` is what the bay would hold if it had never traded with the sea. `has_held` says
+// whose way has been open for all of this quarter, and `last_paddled` has a tick for each canoe.
 type Game {
   world: World,
   opening_mud: Int,
   flooding: Diary,
   reach: Diary,
+  has_held: List<Bool>,
   last_paddled: List<Int>,
   is_laden: List<Bool>,
   cargoes: Int = 0,
@@ -26,10 +27,20 @@ fn Game.new(take world: World) -> Game {
     opening_mud: accounted_mud(world.flat),
     flooding: Diary(world.flat.stands.size),
     reach: Diary(houses),
+    has_held: has_routes(world),
     last_paddled: List.filled(houses, -9999),
     is_laden: world.village.houses.map(house => house.canoe.errand == :homebound),
     world: take world,
   }
+}
+
+fn has_routes(world: World) -> List<Bool> {
+  world.village.houses.map(house => not house.route.is_empty())
+}
+
+fn open_ways(world: World) -> List<Bool> {
+  joined = joined_to_market(world.flat, world.village.market)
+  world.village.houses.map(house => joined[cell_at(world.flat, house.site.at)])
 }
 
 fn accounted_mud(flat: Flat) -> Int {
@@ -55,7 +66,12 @@ fn Game.pass(edit self, ticks: Int) {
       @flooding.write(@world.flat.water.depth.map(depth => depth > 0.25))
       @audit_cells()
       @audit_hours()
+    } else if has_routes(@world) != @has_held {
+      // An audited route shows that a way is open, so only a change needs a flood fill.
+      for k, is_open in open_ways(@world) { @has_held[k] = @has_held[k] and is_open }
     }
+
+    expect has_routes(@world) == @has_held
   }
 }
 
@@ -76,11 +92,9 @@ fn Game.audit_cells(self) {
 }
 
 fn Game.audit_hours(edit self) {
-  joined = joined_to_market(@world.flat, @world.village.market)
   homes = @world.report().homes
-  open = homes.map(home => joined[cell_at(@world.flat, home.at)])
-  @reach.write(open)
-  expect @world.village.houses.map(house => not house.route.is_empty()) == open
+  @reach.write(@has_held)
+  @has_held = open_ways(@world)
   for k, home in homes { audit_drawing(@world, home, @world.village.houses[k]) }
   if not @reach.is_full() { return }
   expect homes.map(home => home.quarters()) == @reach.yeses

@@ -13,8 +13,9 @@ const safe_exposure = 0.25
 
 pub data Site { name: Text, at: Vec2 }
 
-// `route` is the way to the market, and is empty while there's none. `reach` logs when there was
-// one, and `waves` logs when the house was exposed.
+// `route` is the way to the market, and is empty if there's been a moment in this quarter of an
+// hour with none. `reach` logs the quarters that had one throughout, and `waves` logs when the
+// house was exposed.
 pub data House {
   site: Site,
   canoe: Canoe,
@@ -72,10 +73,14 @@ pub fn Village.tick(edit self, waters: Waters, exposure: [F32]) -> Int {
   claim @is_afloat(waters.depth)
   claim @has_counted_hours(old self, waters.now, waters.depth)
 
-  if waters.now % tide.ticks_per_quarter == 0 {
+  // A chart is costly, so within a quarter one is drawn only when a route has dried.
+  is_new_quarter = waters.now % tide.ticks_per_quarter == 0
+  if is_new_quarter or @houses.any(house => not routes.is_open(house.route, @grid, waters.depth)) {
     chart = Chart(waters.grid, waters.depth, waters.grid.nearest_cell(@market))
     for edit house in @houses {
       house.take_soundings(chart, waters)
+      if not is_new_quarter { continue }
+      house.send_canoe(chart, waters)
       house.face_weather(waters.now, exposure[waters.grid.nearest_cell(house.site.at)])
     }
   }
@@ -83,7 +88,6 @@ pub fn Village.tick(edit self, waters: Waters, exposure: [F32]) -> Int {
   var cargoes = 0
   for edit house in @houses {
     if house.paddle(waters) { cargoes += 1 }
-    if not routes.is_open(house.route, waters.grid, waters.depth) { house.route = [] }
   }
 
   cargoes
@@ -113,8 +117,18 @@ fn House.take_soundings(edit self, chart: Chart, waters: Waters) {
   claim identical(@site, old @site) and routes.is_afloat(@route, waters.depth)
   claim @route.is_empty() or routes.joins(@route, waters.grid, door, chart.goal)
 
+  if waters.now % tide.ticks_per_quarter == 0 {
+    @reach.record(not @route.is_empty())
+  } else if @route.is_empty() {
+    return
+  }
+
   @route = chart.route(waters.grid.nearest_cell(@site.at), waters.depth) else []
-  @reach.record(not @route.is_empty())
+}
+
+fn House.send_canoe(edit self, chart: Chart, waters: Waters) {
+  claim identical(self, House { ..old self, canoe: @canoe })
+
   if @soundness > 0 { @canoe.plan(chart, waters) } else { @canoe = moored_at(@site, waters.grid) }
 }
 

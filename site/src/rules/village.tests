@@ -24,7 +24,7 @@ fn run(edit village: Village, from: Int, to: Int, bar: F32, exposure: F32 = 0) {
 test "a house behind a bar reaches the market only while the bar is covered" {
   var village = hamlet()
   run(edit village, 0, 360, 0.5)
-  run(edit village, 360, 1440, 0.3)
+  run(edit village, 360, 1441, 0.3)
   expect village.houses.map(house => house.reach.quarters()) == [12, 48]
 }
 
@@ -79,14 +79,16 @@ test "a house's route runs from its own door to the market" {
   expect village.houses[1].route == [46, 49, 52, 55, 58]
 }
 
-test "a quarter counts only if the bar has 40 cm as it begins" (is_covered: [Bool; 60]) {
+test "one tick with under 40 cm on the bar costs its whole quarter" (is_covered: [Bool; 60]) {
   var village = hamlet()
   for quarter, is_deep in is_covered {
-    (first, rest) = if is_deep { (F32(0.4), F32(0.399)) } else { (F32(0.399), F32(0.4)) }
-    run(edit village, quarter * 30, quarter * 30 + 1, first)
-    run(edit village, quarter * 30 + 1, quarter * 30 + 30, rest)
+    dip = quarter * 30 + quarter % 30
+    run(edit village, quarter * 30, dip, 0.4)
+    run(edit village, dip, dip + 1, if is_deep { 0.4 } else { 0.399 })
+    run(edit village, dip + 1, quarter * 30 + 30, 0.4)
   }
 
+  run(edit village, 1800, 1801, 0)
   expect village.houses[0].reach.quarters() == is_covered[12..].count(is_deep => is_deep)
   expect village.houses[1].reach.quarters() == 48
 }
