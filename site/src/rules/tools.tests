@@ -49,6 +49,13 @@ test "the rake puts mud from the bed into the water, and can't dig dry land" {
   expect (flat.ground[shore.cell(5, 15)] + 0.15).abs() < 0.001
 }
 
+test "the rake puts no mud into water that isn't there" {
+  var flat = new_shore(), bundles: Bundles = 0
+  for _ in 0..30 { dab(:rake, 5, 15).apply(edit flat, edit bundles) }
+  cell = shore.cell(5, 15)
+  expect (flat.water.depth[cell], flat.mud.afloat[cell], flat.ground[cell]) == (0, 0, 0)
+}
+
 test "screens are set where the tide reaches, for as long as the bundles last" {
   var flat = new_shore(), bundles: Bundles = 100
   Stroke { tool: :screen, from: vec2(5, -10), to: vec2(5, 20) }.apply(edit flat, edit bundles)
