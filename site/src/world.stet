@@ -24,6 +24,7 @@ pub unique type World { flat: Flat, village: Village, bundles: Bundles = 2500 }
   claim every method except [advance, tick] {
     @flat.mud.has_same_accounts(old @flat.mud)
       and @flat.is_same_moment(old @flat)
+      and @flat.has_water_for_new_mud(old @flat)
       and identical(@village, old @village)
   }
 

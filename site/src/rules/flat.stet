@@ -45,6 +45,15 @@ pub type Flat {
   claim every method except [tick] { @mud.has_same_accounts(old @mud) }
   // Only time writes in the reeds' logs, or moves the water.
   claim every pub method except [tick] { @is_same_moment(old self) }
+  claim every pub method except [tick] { @has_water_for_new_mud(old self) }
+
+// A cell whose water has gained mud holds no more of it than the water is deep.
+pub spec fn Flat.has_water_for_new_mud(self, before: Flat) -> Bool {
+  every cell, grains in @mud.afloat {
+    grains <= before.mud.afloat[cell]
+      or (@water.depth.get(cell) is some(depth) and F64(grains) <= F64(depth) * 1e6)
+  }
+}
 
 pub spec fn Flat.is_same_moment(self, before: Flat) -> Bool {
   @now == before.now
