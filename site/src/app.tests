@@ -397,28 +397,39 @@ test "storms wreck a house, which is told and shown, and a screen brings a famil
   expect tab.texts(css(".label small"))[4].ends_with("40% sound")
 }
 
-test "a screen and a raked creek for each house make the whole village thrive" {
-  set_time_limit(900s)
-  tab = open_marsh()
-  tab.click("Hurry")
-  wait(2400ms)  // The ebb has begun.
+// Makes six passes between each house and the sea.
+fn rake_creeks(tab: BrowserTab) {
   tab.click("Pause")
+  tab.click("Rake")
   for site in bay.sites {
-    (column, row) = (F64(site.at.x), F64(site.at.y))
-    tab.click("Screen")
-    drag(tab, column - 6.0, column + 6.0, row + 3.0)
-    tab.click("Rake")
-    tab.point_at(css("canvas"), column * 5.0, row * 5.0)
+    (x, y) = (F64(site.at.x) * 5.0, F64(site.at.y) * 5.0)
+    tab.point_at(css("canvas"), x, y)
     tab.pointer_down()
-    for _ in 0..7 {
-      tab.point_at(css("canvas"), column * 5.0, 520.0)
-      tab.point_at(css("canvas"), column * 5.0, row * 5.0)
+    for _ in 0..3 {
+      tab.point_at(css("canvas"), x, 520.0)
+      tab.point_at(css("canvas"), x, y)
     }
 
     tab.pointer_up()
   }
 
   tab.click("Hurry")
+}
+
+test "a screen and a raked creek for each house make the whole village thrive" {
+  set_time_limit(900s)
+  tab = open_marsh()
+  tab.click("Hurry")
+  wait(2400ms)  // The ebb has begun.
+  rake_creeks(tab)
+  wait(4800ms)  // So has the next.
+  rake_creeks(tab)
+  tab.click("Screen")
+  for site in bay.sites {
+    (column, row) = (F64(site.at.x), F64(site.at.y))
+    drag(tab, column - 6.0, column + 6.0, row + 3.0)
+  }
+
   expect not has_notice(tab, "thriving")
   expect becomes_true(12s, () => has_notice(tab, "The whole village is thriving."))
   expect text(tab, ".outlook").starts_with("7 of 7 houses thriving")

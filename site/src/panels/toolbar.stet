@@ -21,7 +21,7 @@ table advice(tool: Tool) -> Str {
   :reeds  => "Drag to plant reeds. Leave lanes between them for the tide to cut into creeks."
   :screen => "Drag to set a brush screen. It steers the tide and breaks waves until it rots."
   :sickle => "Drag to clear a way. Grown reeds give bundles back."
-  :rake   => "Drag to stir up mud. Do it on the ebb, which carries it out to sea."
+  :rake   => "Drag under water to stir up mud. Do it on the ebb, which carries it out to sea."
 }
 
 fn hint(chosen: Tool?, bundles: Int) -> Str {

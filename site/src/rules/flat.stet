@@ -140,11 +140,13 @@ pub fn Flat.plant(edit self, cell: Int, stems: Stems) { @stands[cell].plant(stem
 
 pub fn Flat.mow(edit self, cell: Int) { @stands[cell].clear() }
 
-// Loosens mud for the tide to carry off, along with any reeds in it. Dry land is too hard.
+// Loosens mud for the tide to carry off, along with any reeds in it. Dry land is too hard, and
+// the water takes up no more mud than its own depth.
 pub fn Flat.stir_up(edit self, cell: Int, grains: Size) {
   if @is_dry_land(cell) { return }
   @mow(cell)
-  @mud.lift(cell, grains)
+  capacity = (F64(@water.depth[cell]) * grains_per_meter).to_int_clamped(0, 1_000_000_000)
+  @mud.lift(cell, (capacity - @mud.afloat[cell]).clamp(0, grains))
   @ground[cell] = height_of(@mud.bed[cell])
 }
 

@@ -17,7 +17,7 @@ const stems_in_a_cutting = 600
 // Only a grown stand gives a cutting back, so mowing what's just been planted wastes it.
 const ripe_stems = 900
 
-// A pass of the rake stirs this many grains from each cell's bed into its water.
+// A pass of the rake stirs up to this many grains from each cell's bed into its water.
 const raked_grains = 150_000
 
 const screen_length = 2.0

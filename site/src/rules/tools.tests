@@ -44,9 +44,15 @@ test "the rake puts mud from the bed into the water, and can't dig dry land" {
   var flat = new_shore(), bundles: Bundles = 0
   dab(:rake, 5, 4).apply(edit flat, edit bundles)
   expect flat.mud.afloat.sum() == 0
-  dab(:rake, 5, 15).apply(edit flat, edit bundles)
-  expect flat.mud.afloat[shore.cell(5, 15)] == 150_000
-  expect (flat.ground[shore.cell(5, 15)] + 0.15).abs() < 0.001
+  dab(:rake, 5, 25).apply(edit flat, edit bundles)
+  expect flat.mud.afloat[shore.cell(5, 25)] == 150_000
+  expect (flat.ground[shore.cell(5, 25)] + 2.15).abs() < 0.001
+}
+
+test "a meter of water takes up a meter of raked mud, and no more" {
+  var flat = new_shore(), bundles: Bundles = 0
+  for _ in 0..30 { dab(:rake, 5, 25).apply(edit flat, edit bundles) }
+  expect flat.mud.afloat[shore.cell(5, 25)] == 1_000_000
 }
 
 test "the rake puts no mud into water that isn't there" {
