@@ -507,6 +507,16 @@ test "a tap sets one screen, and the hint says when the bundles won't buy anothe
   expect text(tab, ".hint") == "You're out of bundles. Canoes bring more from the market."
 }
 
+test "a short drag sets a screen when the map is zoomed in" {
+  set_time_limit(480s)
+  tab = open_marsh()
+  tab.click("Screen")
+  for _ in 0..8 { tab.scroll_by(css("canvas"), 0.0, -200.0) }
+  drag(tab, 96.0, 99.0, 60.0)
+  wait(200ms)
+  expect text(tab, ".bundles") == "2,488 bundles"
+}
+
 test "with no tool, a drag moves the map and spends nothing" {
   set_time_limit(480s)
   tab = open_marsh()
