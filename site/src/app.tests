@@ -517,6 +517,35 @@ test "a short drag sets a screen when the map is zoomed in" {
   expect text(tab, ".bundles") == "2,488 bundles"
 }
 
+test "every press uses the tool, however far it goes, at any zoom, by mouse or by finger" {
+  set_time_limit(480s)
+  (tab, canvas) = (open_marsh(), css("canvas"))
+  tab.click("Pause")
+  tab.click("Screen")
+  var ignored = List<(Int, F64)>()
+  for zoom in 0..3 {
+    for pixels in [0.0, 1.0, 3.0, 5.0, 8.0, 12.0, 18.0, 27.0, 40.0] {
+      for is_finger in [false, true] {
+        before = text(tab, ".bundles")
+        if is_finger {
+          tab.finger_down(canvas, 480.0, 300.0)
+          tab.finger_move(canvas, 480.0 + pixels, 300.0)
+          tab.finger_up()
+        } else {
+          drag(tab, 96.0, 96.0 + pixels / 5.0, 60.0)
+        }
+
+        wait(100ms)
+        if text(tab, ".bundles") == before { ignored.push((zoom, pixels)) }
+      }
+    }
+
+    for _ in 0..3 { tab.scroll_by(canvas, 0.0, -200.0) }
+  }
+
+  expect ignored == []
+}
+
 test "with no tool, a drag moves the map and spends nothing" {
   set_time_limit(480s)
   tab = open_marsh()
