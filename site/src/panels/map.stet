@@ -9,6 +9,7 @@ const shortest_stroke = 1.5
 
 var pointers = gestures.Pointers.new()
 var stroke_start: Vec2? = none
+var has_drawn = false
 
 pub view MapCanvas() {
   <canvas
@@ -37,6 +38,7 @@ fn press(event: PointerEvent) {
   @pointers.press(event)
   uses_tool = session.tool is not none and event.button == 0 and @pointers.count() == 1
   @stroke_start = if uses_tool { place_of(event) } else { none }
+  @has_drawn = false
 }
 
 fn move(event: PointerEvent) {
@@ -47,15 +49,19 @@ fn move(event: PointerEvent) {
     if (here - start).length() < shortest_stroke { return }
     session.use_tool(start, here)
     @stroke_start = here
+    @has_drawn = true
   } else {
     session.move_map(motion)
   }
 }
 
+// Every press makes at least one stroke, but the last scrap of a long drag isn't worth another.
 fn lift(event: PointerEvent) {
-  (is_tap, here) = (@pointers.lift(event), place_of(event))
-  if @stroke_start is some(start) and (is_tap or (here - start).length() > shortest_stroke / 2) {
-    session.use_tool(start, here)
+  @pointers.lift(event)
+  if @stroke_start is some(start) {
+    here = place_of(event)
+    is_scrap = @has_drawn and (here - start).length() <= shortest_stroke / 2
+    if not is_scrap { session.use_tool(start, here) }
   }
 
   @stroke_start = none
