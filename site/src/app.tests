@@ -474,6 +474,14 @@ test "each tool has its own key, and two more toggle the pace" {
   }
 }
 
+test "reeds can be planted with the keyboard alone" {
+  set_time_limit(480s)
+  tab = open_marsh()
+  for key in ["tab", "up", "enter"] { tab.press(key) }
+  wait(200ms)
+  expect text(tab, ".bundles") == "2,468 bundles"
+}
+
 test "a new bay is a different bay, and the marsh is kept if the player thinks again" {
   set_time_limit(480s)
   tab = open_marsh()
