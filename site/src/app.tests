@@ -482,6 +482,61 @@ test "reeds can be planted with the keyboard alone" {
   expect text(tab, ".bundles") == "2,468 bundles"
 }
 
+// What's left in the store and what's in the water, after a dab and a drag with each tool in turn.
+fn work_of_each_tool(uses_keys: Bool) -> List<Text> {
+  tab = open_marsh()
+  tab.press("h")
+  wait(1s)  // Now there's water for the rake.
+  tab.press("p")
+  tab.press("tab")
+  var figures = List<Text>()
+  for tool in ["1", "3", "1", "2", "4"] {
+    tab.press(tool)
+    if uses_keys {
+      for key in ["left", "space", "down", "down", "shift+right", "shift+up", "up"] {
+        tab.press(key)
+      }
+    } else {
+      drag(tab, 94.0, 94.0, 60.0)
+      drag(tab, 94.0, 96.0, 64.0)
+      tab.pointer_down()
+      tab.point_at(css("canvas"), 480.0, 310.0)
+      tab.pointer_up()
+    }
+
+    wait(200ms)
+    figures.push("{text(tab, ".bundles")} {text(tab, ".ledger dd")}")
+  }
+
+  tab.close()
+  figures
+}
+
+test "each tool does the same by the keyboard as by the mouse" {
+  set_time_limit(480s)
+  by_mouse = work_of_each_tool(false)
+  expect Set.of(by_mouse).size >= 4 and work_of_each_tool(true) == by_mouse
+}
+
+test "the keyboard's ring reaches each corner of a zoomed map, and the window follows it" {
+  set_time_limit(480s)
+  tab = open_marsh()
+  for key in ["p", "tab", "+", "+", "+"] { tab.press(key) }
+  for (across, down, corner) in [("left", "up", 0.0), ("right", "down", 1.0)] {
+    for _ in 0..96 { tab.press(across) }
+    for _ in 0..60 { tab.press(down) }
+    pass(tab, 100ms)
+
+    // Heron is in column 42, and Egret in column 147.
+    middles = tab.bounding_boxes(css(".label")).map(box => box.x + box.width / 2.0)
+    cell = (middles[6] - middles[0]) / 105.0
+    expect cell > 7.0 and (middles[0] + (192.0 * corner - 42.0) * cell - 960.0 * corner).abs() < 2.0
+    inward = 3.2 * cell * 0.707 * (1.0 - 2.0 * corner)
+    expect tab.color_at(css("canvas"), 960.0 * corner + inward, 600.0 * corner + inward).r > 200
+    tab.set_gpu_drawing(false)
+  }
+}
+
 test "a new bay is a different bay, and the marsh is kept if the player thinks again" {
   set_time_limit(480s)
   tab = open_marsh()
