@@ -24,8 +24,8 @@ const longest_frame_seconds = 0.1
 var screen: HTMLCanvasElement? = none
 var scene: Scene? = none
 var seed = 1
-var aimed_at: Vec2? = none
 var strokes: List<Stroke> = []
+pub var aimed_at: Vec2? = none
 pub var tool: Tool? = Tool.reeds
 pub var has_gpu: Bool? = none
 pub var pace = Pace.normal

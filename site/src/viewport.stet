@@ -38,3 +38,19 @@ pub fn Viewport.camera(self) -> Camera2d {
   top_left = @place_at(0.0, 0.0)
   Camera2d { top_left, size: @place_at(@width, @height) - top_left }
 }
+
+pub fn Viewport.in_view_or_middle(self, place: Vec2?) -> Vec2 {
+  if place is some(at) {
+    (x, y) = @pixel_of(at)
+    if -1.0 < x < @width + 1.0 and -1.0 < y < @height + 1.0 { return at }
+  }
+
+  @place_at(@width / 2.0, @height / 2.0)
+}
+
+// What would bring a place into the middle half of the window, which is clear of the panels.
+pub fn Viewport.motion_to_show(self, place: Vec2) -> Motion {
+  (from_x, from_y) = @pixel_of(place)
+  (x, y) = (from_x.clamp(@width * 0.25, @width * 0.75), from_y.clamp(@height * 0.25, @height * 0.75))
+  Motion { x, y, dx: x - from_x, dy: y - from_y }
+}

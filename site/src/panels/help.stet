@@ -48,7 +48,13 @@ pub view HelpSheet() {
       <p>
         "Reeds live only where the tide covers them for ½ to 7½ hours. Green dots round the pointer show where that is."
       </p>
-      <details><summary>"Keys"</summary><shortcuts.Sheet commands={commands}/></details>
+      <details>
+        <summary>"Keys"</summary>
+        <p>
+          "Tab to the map, and the arrows move the tool. Hold Shift to drag it, or press Enter to use it on the spot. + and − zoom."
+        </p>
+        <shortcuts.Sheet commands={commands}/>
+      </details>
       <button class="primary" on.click={@is_open = false}>"Back to the marsh"</button>
     </dialog.Dialog>
   }

@@ -1,11 +1,15 @@
-// The canvas, and what the pointer does on it.
+// The canvas, and what the pointer and the keys do on it.
 import browser
-import shading { Vec2 }
+import shading { Vec2, vec2 }
 import extra/gestures
+import ../rules/bay
 import ../session
 
 // A drag is cut into strokes of at least this many cells.
 const shortest_stroke = 1.5
+
+// An arrow key moves the tool's ring by this many cells.
+const key_step = 2.0
 
 var pointers = gestures.Pointers.new()
 var stroke_start: Vec2? = none
@@ -24,10 +28,7 @@ pub view MapCanvas() {
     on.pointerleave={session.aim(none)}
     on.contextmenu={event.prevent_default()}
     on.wheel.prevent={session.move_map(gestures.wheel(event, always_zooms: true))}
-    on.keydown={
-      motion = gestures.key(event, session.window.width, session.window.height) else return
-      session.move_map(motion)
-    }
+    on.keydown={hear(event)}
   ></canvas>
 }
 
@@ -70,4 +71,29 @@ fn lift(event: PointerEvent) {
 fn cancel(event: PointerEvent) {
   @pointers.cancel(event)
   @stroke_start = none
+}
+
+// With a tool in hand, the arrows move its ring and drag it while Shift is held, and Enter or Space
+// dabs with it. With none, the arrows move the map.
+fn hear(key: KeyEvent) {
+  is_for_tool = session.tool is not none and not (key.ctrl or key.alt or key.meta)
+  if is_for_tool and heading_of(key.key) is some(heading) {
+    key.prevent_default()
+    from = session.window.in_view_or_middle(session.aimed_at)
+    to = (from + heading * key_step).max(Vec2.zero()).min(bay.size)
+    session.aim(to)
+    session.move_map(session.window.motion_to_show(to))
+    if key.shift or heading == Vec2.zero() { session.use_tool(from, to) }
+  } else if gestures.key(key, session.window.width, session.window.height) is some(motion) {
+    session.move_map(motion)
+  }
+}
+
+table heading_of(key: Str) -> Vec2? {
+  "ArrowLeft" => vec2(-1, 0)
+  "ArrowRight" => vec2(1, 0)
+  "ArrowUp" => vec2(0, -1)
+  "ArrowDown" => vec2(0, 1)
+  "Enter" or " " => Vec2.zero()
+  else => none
 }
