@@ -555,6 +555,25 @@ test "a new bay is a different bay, and the marsh is kept if the player thinks a
   expect ticks_into_tide(tab) == 150 and text(tab, ".label b") != hours
 }
 
+test "the browser asks before a reload loses the player's work, and only if there's some" {
+  set_time_limit(480s)
+  tab = open_marsh()
+  tab.reload()
+  wait(500ms)
+  drag(tab, 56.0, 64.0, 45.0)
+  tab.click("New bay")
+  tab.click("Start again")
+  wait(200ms)
+  tab.reload()
+  wait(500ms)
+  expect tab.browser_messages() == []
+
+  drag(tab, 56.0, 64.0, 45.0)
+  wait(200ms)
+  tab.reload()
+  expect tab.browser_messages() == ["Leave site?"]
+}
+
 test "a tap sets one screen, and the hint says when the bundles won't buy another" {
   set_time_limit(480s)
   tab = open_marsh()
