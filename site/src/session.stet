@@ -2,6 +2,7 @@
 import browser
 import gpu
 import graphics
+import router
 import shading { Vec2 }
 import extra/gestures { Motion }
 import ./draw/cursor { Cursor }
@@ -25,6 +26,7 @@ var screen: HTMLCanvasElement? = none
 var scene: Scene? = none
 var seed = 1
 var strokes: List<Stroke> = []
+var has_used_tool = false
 pub var aimed_at: Vec2? = none
 pub var tool: Tool? = Tool.reeds
 pub var has_gpu: Bool? = none
@@ -43,12 +45,25 @@ pub fn aim(at: Vec2?) { @aimed_at = at }
 
 // The stroke is made at the next frame.
 pub fn use_tool(from: Vec2, to: Vec2) {
-  if @tool is some(tool) and @has_gpu == true { @strokes.push(Stroke { tool, from, to }) }
+  if @tool is some(tool) and @has_gpu == true {
+    @strokes.push(Stroke { tool, from, to })
+    @has_used_tool = true
+  }
 }
 
 pub fn move_map(motion: Motion) { @window.follow(motion) }
 
-pub fn start_new_bay() { @seed += 1 + Random.below(1_000_000) }
+pub fn start_new_bay() {
+  @seed += 1 + Random.below(1_000_000)
+  @has_used_tool = false
+}
+
+// Nothing is saved.
+task warn_before_leaving {
+  run while @has_used_tool
+
+  await router.ask_before_leaving("Leave? This marsh will be lost.")
+}
 
 // A browser may take its GPU away, as after a long sleep, and then have none for a while. The
 // scene's buffers go with it, so only this task makes a scene, and it keeps it no longer.
