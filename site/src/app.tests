@@ -343,6 +343,24 @@ test "lamps are lit at night, and a storm is forecast, darkens the day and does 
   expect tab.texts(css(".label small"))[2].ends_with("% sound")
 }
 
+// How many of 960 pixels are pale, in four rows that start from this one.
+fn count_pale(tab: BrowserTab, x: F64, y: F64) -> Int {
+  List
+    .filled_by(960, k => tab.color_at(css("canvas"), x + F64(k % 240), y + F64(k / 240) * 6.0))
+    .count(seen => seen.r > 80 and seen.b > 90)
+}
+
+test "a storm brings rain over the woods, and foam on the sea" {
+  set_time_limit(480s)
+  tab = open_marsh()
+  tab.click("Hurry")
+  pass(tab, 2s)
+  expect count_pale(tab, 2.0, 2.0) == 0 and count_pale(tab, 500.0, 520.0) < 20
+  pass(tab, 19200ms)
+  expect text(tab, ".outlook").ends_with("Storm!")
+  expect count_pale(tab, 2.0, 2.0) > 2 and count_pale(tab, 500.0, 520.0) > 80
+}
+
 fn has_notice(tab: BrowserTab, notice: Str) -> Bool { text(tab, ".toast").contains(notice) }
 
 // How many of nine points on Avocet's roof have the color of straw.
@@ -638,6 +656,26 @@ test "with no tool, a drag moves the map and spends nothing" {
   drag(tab, 100.0, 110.0, 50.0)
   wait(200ms)
   expect (tab.bounding_boxes(css(".label"))[3].x - before - 50.0).abs() < 1.0
+  expect text(tab, ".bundles") == "2,500 bundles"
+}
+
+test "two fingers zoom the map and use no tool, even once one has lifted" {
+  set_time_limit(480s)
+  (tab, canvas) = (open_marsh(), css("canvas"))
+  tab.finger_down(canvas, 440.0, 300.0)
+  tab.finger_down(canvas, 520.0, 300.0, finger: 2)
+  tab.finger_move(canvas, 400.0, 300.0)
+  tab.finger_move(canvas, 560.0, 300.0, finger: 2)
+  tab.finger_up(finger: 2)
+  tab.finger_move(canvas, 450.0, 300.0)
+  tab.finger_up()
+  wait(200ms)
+
+  // A cell is now ten pixels wide, and the map's middle, at column 96, has moved 50 to the right.
+  for k, box in tab.bounding_boxes(css(".label"))[..7] {
+    expect (box.x + box.width / 2.0 - 530.0 - (F64(bay.sites[k].at.x) - 96.0) * 10.0).abs() < 1.0
+  }
+
   expect text(tab, ".bundles") == "2,500 bundles"
 }
 
