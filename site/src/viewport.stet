@@ -51,6 +51,7 @@ pub fn Viewport.in_view_or_middle(self, place: Vec2?) -> Vec2 {
 // What would bring a place into the middle half of the window, which is clear of the panels.
 pub fn Viewport.motion_to_show(self, place: Vec2) -> Motion {
   (from_x, from_y) = @pixel_of(place)
-  (x, y) = (from_x.clamp(@width * 0.25, @width * 0.75), from_y.clamp(@height * 0.25, @height * 0.75))
+  (x, y) =
+    (from_x.clamp(@width * 0.25, @width * 0.75), from_y.clamp(@height * 0.25, @height * 0.75))
   Motion { x, y, dx: x - from_x, dy: y - from_y }
 }

@@ -90,10 +90,10 @@ fn hear(key: KeyEvent) {
 }
 
 table heading_of(key: Str) -> Vec2? {
-  "ArrowLeft" => vec2(-1, 0)
-  "ArrowRight" => vec2(1, 0)
-  "ArrowUp" => vec2(0, -1)
-  "ArrowDown" => vec2(0, 1)
+  "ArrowLeft"    => vec2(-1, 0)
+  "ArrowRight"   => vec2(1, 0)
+  "ArrowUp"      => vec2(0, -1)
+  "ArrowDown"    => vec2(0, 1)
   "Enter" or " " => Vec2.zero()
-  else => none
+  else           => none
 }
