@@ -38,11 +38,12 @@ pub fn of(flat: Flat, village: Village, bundles: Int) -> Report {
   claim result.mud.afloat == flat.mud.afloat.sum()
   claim result.mud.from_sea == result.mud.to_sea + result.mud.afloat + result.mud.added_to_bed
 
-  // Each house is shown with the hours that are in its own log.
+  // Each house is shown with the hours that are in its own log, and with its own standing.
   claim result.homes.size == village.houses.size
   claim every k, home in result.homes {
     home.name == village.houses[k].site.name
       and home.quarters() == village.houses[k].reach.quarters()
+      and home.standing == village.houses[k].standing()
   }
 
   Report {
@@ -67,6 +68,7 @@ fn totals_of(ledger: Mud) -> MudTotals {
 
 fn home_of(house: House, grid: Grid, now: Int) -> Home {
   claim result.quarters() == house.reach.quarters()
+  claim result.standing == house.standing()
 
   // A quarter is logged once it's over.
   latest = tide.quarter(now - tide.ticks_per_quarter)

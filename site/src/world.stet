@@ -47,6 +47,7 @@ export fn World.advance(edit self, ticks: Int) {
 fn World.tick(edit self) {
   claim @flat.now == old @flat.now + 1
   claim @village.has_counted_hours(old @village, @flat.now, @flat.water.depth)
+  claim @village.has_logged_waves(old @village, @flat.now, @flat.exposure)
 
   @flat.tick()
   waters = Waters { now: @flat.now, grid: @flat.grid, depth: @flat.water.depth }

@@ -37,6 +37,9 @@ pub fn Canoe.plan(edit self, chart: Chart, waters: Waters) {
     waters.now - old @last_moved > 1440 and @cell == @home and @errand == :at_home
   }
 
+  // Nothing but a haul home makes it forget when it last moved.
+  claim @last_moved == old @last_moved or (@cell == @home and @errand == :at_home)
+
   // One that sets out is bound for the market.
   claim if not old @is_under_way() and @is_under_way() and @errand != :homebound {
     @way.last() == chart.goal

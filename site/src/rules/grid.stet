@@ -30,6 +30,15 @@ pub fn Grid.center(self, cell: Int) -> Vec2 {
 pub fn Grid.nearest_cell(self, at: Vec2) -> Int {
   claim 0 <= result < @columns * @rows
 
+  // A place that's on the map is in the cell whose square holds it.
+  claim if 0 <= F64(at.x) < F64(@columns) {
+    F64(result % @columns) <= F64(at.x) < F64(result % @columns + 1)
+  }
+
+  claim if 0 <= F64(at.y) < F64(@rows) {
+    F64(result / @columns) <= F64(at.y) < F64(result / @columns + 1)
+  }
+
   @cell(at.x.to_int_clamped(0, @columns - 1), at.y.to_int_clamped(0, @rows - 1))
 }
 

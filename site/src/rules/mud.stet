@@ -31,6 +31,7 @@ pub fn Mud.new(grid: Grid, bed: [Size]) -> Mud {
 pub inline fn Mud.settle(edit self, cell: Int, wanted: Size) {
   claim @bed[cell] == old @bed[cell] + min(wanted, old @afloat[cell])
   claim @bed[cell] + @afloat[cell] == old @bed[cell] + old @afloat[cell]
+  claim @differs_only_in(old self, cell, cell)
 
   grains = min(wanted, @afloat[cell])
   @afloat[cell] -= grains
@@ -41,6 +42,7 @@ pub inline fn Mud.settle(edit self, cell: Int, wanted: Size) {
 pub inline fn Mud.lift(edit self, cell: Int, wanted: Size) {
   claim @bed[cell] == max(old @bed[cell] - wanted, 0)
   claim @bed[cell] + @afloat[cell] == old @bed[cell] + old @afloat[cell]
+  claim @differs_only_in(old self, cell, cell)
 
   grains = min(wanted, @bed[cell])
   @bed[cell] -= grains
@@ -51,7 +53,7 @@ pub inline fn Mud.lift(edit self, cell: Int, wanted: Size) {
 pub inline fn Mud.carry(edit self, from: Int, to: Int, wanted: Size) {
   proved require @grid.share_a_side(from, to)
   claim @afloat[to] == old @afloat[to] + min(wanted, old @afloat[from])
-  claim @bed == old @bed
+  claim @bed == old @bed and @differs_only_in(old self, from, to)
 
   grains = min(wanted, @afloat[from])
   @afloat[from] -= grains
@@ -62,7 +64,7 @@ pub inline fn Mud.carry(edit self, from: Int, to: Int, wanted: Size) {
 pub inline fn Mud.slide(edit self, from: Int, to: Int, wanted: Size) {
   proved require @grid.share_a_side(from, to)
   claim @bed[to] == old @bed[to] + min(wanted, old @bed[from])
-  claim @afloat == old @afloat
+  claim @afloat == old @afloat and @differs_only_in(old self, from, to)
 
   grains = min(wanted, @bed[from])
   @bed[from] -= grains
@@ -80,6 +82,15 @@ pub fn Mud.trade_with_sea(edit self, cell: Int, grains: Size) {
   gain = grains - @afloat[cell]
   if gain > 0 { @from_sea += gain } else { @to_sea -= gain }
   @afloat[cell] = grains
+}
+
+// Whether every cell but these two has the mud that it had.
+spec fn Mud.differs_only_in(self, before: Mud, a: Int, b: Int) -> Bool {
+  every cell in 0..@bed.size {
+    cell == a
+      or cell == b
+      or (@bed[cell] == before.bed[cell] and @afloat[cell] == before.afloat[cell])
+  }
 }
 
 // Whether this is the same ledger, later on. One that was swapped for a fresh one would balance

@@ -62,6 +62,19 @@ spec fn House.has_sounded(self, before: House, now: Int, is_reachable: Bool) -> 
   }
 }
 
+// Every quarter of an hour, and only then, each house logs whether over a quarter of the sea's
+// waves reaches its cell.
+pub spec fn Village.has_logged_waves(self, before: Village, now: Int, exposure: [F32]) -> Bool {
+  @houses.size == before.houses.size and every k, house in @houses {
+    if now % 30 == 0 {
+      exposure.get(@grid.nearest_cell(house.site.at)) is some(share)
+        and house.waves.follows(before.houses[k].waves, share > 0.25)
+    } else {
+      house.waves == before.houses[k].waves
+    }
+  }
+}
+
 pub fn Village.new(grid: Grid, market: Vec2, sites: [Site]) -> Village {
   Village { grid, market, houses: sites.map(site => House(site, grid)) }
 }
@@ -72,6 +85,7 @@ pub fn Village.tick(edit self, waters: Waters, exposure: [F32]) -> Int {
   claim @grid == old @grid and identical(@market, old @market)
   claim @is_afloat(waters.depth)
   claim @has_counted_hours(old self, waters.now, waters.depth)
+  claim @has_logged_waves(old self, waters.now, exposure)
 
   // A chart is costly, so within a quarter one is drawn only when a route has dried.
   is_new_quarter = waters.now % tide.ticks_per_quarter == 0
@@ -114,7 +128,8 @@ fn House.take_soundings(edit self, chart: Chart, waters: Waters) {
   spec door = waters.grid.nearest_cell((old @site).at)
   spec is_reachable = routes.is_reachable(waters.grid, waters.depth, door, chart.goal)
   claim @has_sounded(old self, waters.now, is_reachable)
-  claim identical(@site, old @site) and routes.is_afloat(@route, waters.depth)
+  claim identical(self, House { ..old self, route: @route, reach: @reach })
+  claim routes.is_afloat(@route, waters.depth)
   claim @route.is_empty() or routes.joins(@route, waters.grid, door, chart.goal)
 
   if waters.now % tide.ticks_per_quarter == 0 {
@@ -134,6 +149,7 @@ fn House.send_canoe(edit self, chart: Chart, waters: Waters) {
 
 fn House.face_weather(edit self, now: Int, exposure: F32) {
   claim identical(self, House { ..old self, waves: @waves, soundness: @soundness })
+  claim @waves.follows(old @waves, exposure > 0.25)
 
   is_exposed = exposure > safe_exposure
   @waves.record(is_exposed)
