@@ -46,7 +46,7 @@ pub view HelpSheet() {
         "plant both sides of a lane that runs under it, and let the ebb do the digging. The more marsh that drains down a lane, the deeper it's cut."
       </p>
       <p>
-        "Reeds live only where the tide covers them for ½ to 7½ hours. Green dots round the pointer show where that is."
+        "Reeds live only where they have over 25 cm of water for ½ to 7½ hours in each tide. Green dots round the pointer show where that is."
       </p>
       <details>
         <summary>"Keys"</summary>
