@@ -32,7 +32,8 @@ pub fn Stroke.apply(self, edit flat: Flat, edit bundles: Bundles) {
   // No tool makes or loses mud, and only the rake moves any.
   claim flat.mud.has_same_accounts(old flat.mud)
   claim @tool == :rake or flat.mud == old flat.mud
-  claim flat.is_same_moment(old flat) and flat.has_water_for_new_mud(old flat)
+  claim flat.is_same_moment(old flat)
+  claim flat.has_water_for_new_mud(old flat)
 
   cells = flat.grid.cells_near(@from, @to, @tool.radius)
   match @tool {
