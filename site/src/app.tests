@@ -646,6 +646,49 @@ test "every press uses the tool, however far it goes, at any zoom, by mouse or b
   expect ignored == []
 }
 
+// The first bay, paused at its first high water.
+fn open_at_high_water() -> BrowserTab {
+  tab = open_marsh()
+  tab.click("Hurry")
+  wait(1800ms)
+  tab.click("Pause")
+  expect text(tab, ".clock") == "Day 1, 12:00 · high water"
+  tab
+}
+
+// Drags due south from Curlew, in equal moves.
+fn drag_south(tab: BrowserTab, cells: F64, moves: Int) {
+  tab.point_at(css("canvas"), 355.0, 340.0)
+  tab.pointer_down()
+  for k in 1..=moves {
+    tab.point_at(css("canvas"), 355.0, 340.0 + 5.0 * cells * F64(k) / F64(moves))
+  }
+
+  tab.pointer_up()
+  wait(200ms)
+}
+
+fn number_in(shown: Str) -> Int {
+  shown.cut(' ').0.replace(",", "").to_int() else panic("that isn't a number")
+}
+
+fn cubic_meters_afloat(tab: BrowserTab) -> Int { number_in(tab.texts(css(".ledger dd"))[2]) }
+
+test "a drag of 30 cells rakes 15 cm deep and sets 15 screens, quickly or slowly" {
+  set_time_limit(480s)
+  (tab, moves) = (open_at_high_water(), each(1, 20))
+  before = cubic_meters_afloat(tab)
+  tab.click("Rake")
+  drag_south(tab, 30.0, moves)
+
+  // That's 15 cm from each of 132 cells, which are 16 square meters.
+  expect cubic_meters_afloat(tab) - before is 316 | 317
+  bundles = number_in(text(tab, ".bundles"))
+  tab.click("Screen")
+  drag_south(tab, 30.0, moves)
+  expect number_in(text(tab, ".bundles")) == bundles - 180
+}
+
 test "with no tool, a drag moves the map and spends nothing" {
   set_time_limit(480s)
   tab = open_marsh()
