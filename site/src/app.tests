@@ -689,6 +689,71 @@ test "a drag of 30 cells rakes 15 cm deep and sets 15 screens, quickly or slowly
   expect number_in(text(tab, ".bundles")) == bundles - 180
 }
 
+// The mouse goes so many pixels in each move, and a finger takes eight moves.
+type Hand = mouse(F64) | finger | keys
+
+// Drags straight from the middle of the window, by so many pixels.
+fn drag_by(tab: BrowserTab, hand: Hand, across: F64, down: F64) {
+  (canvas, pixels) = (css("canvas"), across.hypot(down))
+  tab.point_at(canvas, 480.0, 300.0)
+  match hand {
+    :mouse(step) => {
+      tab.pointer_down()
+      for k in 1..=(pixels / step).ceil().to_int_clamped() {
+        share = min(F64(k) * step / pixels, 1.0)
+        tab.point_at(canvas, 480.0 + across * share, 300.0 + down * share)
+      }
+
+      tab.pointer_up()
+    }
+    :finger => {
+      tab.finger_down(canvas, 480.0, 300.0)
+      tab.finger_move(canvas, 480.0 + across, 300.0 + down)
+      tab.finger_up()
+    }
+    :keys => {
+      tab.focus(canvas)
+      tab.key_down("shift")
+      for _ in 0..(across / 10.0).to_int_clamped() { tab.press("right") }
+      tab.key_up("shift")
+    }
+  }
+
+  wait(100ms)
+}
+
+// What's in the store and in the water after each drag, with each tool in turn. Planting again
+// shows what the sickle cleared.
+fn work_of_drags(hand: Hand, drags: [(F64, F64)]) -> List<(Int, Int)> {
+  tab = open_at_high_water()
+  var figures = List<(Int, Int)>()
+  for (across, down) in drags {
+    for tool in ["1", "3", "1", "2", "4"] {
+      tab.press(tool)
+      before = number_in(text(tab, ".bundles"))
+      drag_by(tab, hand, across, down)
+      bundles = number_in(text(tab, ".bundles"))
+      screens = max((across.hypot(down) / 10.0).round().to_int_clamped(), 1)
+      expect tool != "2" or before - bundles == 12 * screens
+      figures.push((bundles, cubic_meters_afloat(tab)))
+    }
+  }
+
+  tab.close()
+  figures
+}
+
+test "a straight drag of any tool does the same at any speed, by mouse, finger or keys" {
+  set_time_limit(900s)
+  drags = [(30.0, 0.0), (0.0, -11.0), (-9.0, 12.0), (-26.0, -26.0), (2.0, 0.0)]
+  quickly = work_of_drags(:mouse(99.0), drags)
+  for hand in [Hand.mouse(2.0), :mouse(7.5), :finger] {
+    expect work_of_drags(hand, drags) == quickly
+  }
+
+  expect work_of_drags(:keys, drags[..1]) == quickly[..5]
+}
+
 test "with no tool, a drag moves the map and spends nothing" {
   set_time_limit(480s)
   tab = open_marsh()
