@@ -754,6 +754,46 @@ test "a straight drag of any tool does the same at any speed, by mouse, finger o
   expect work_of_drags(:keys, drags[..1]) == quickly[..5]
 }
 
+// How many cells have been raked since the water held this much, at 2.4 cubic meters each.
+fn cells_raked(tab: BrowserTab, before: Int) -> Int {
+  wait(200ms)
+  (F64(cubic_meters_afloat(tab) - before) / 2.4).round().to_int_clamped()
+}
+
+test "a drag lasts until Shift or the pointer is let go, and a held key is one press" {
+  set_time_limit(480s)
+  (tab, canvas) = (open_at_high_water(), css("canvas"))
+  before = cubic_meters_afloat(tab)
+  tab.press_in(canvas, "4")
+  tab.point_at(canvas, 480.0, 440.0)
+
+  // The ring holds 12 cells, and comes over 8 more with each arrow.
+  tab.key_down("shift")
+  for _ in 0..2 { tab.press("right") }
+  tab.key_up("shift")
+  expect cells_raked(tab, before) == 28
+  tab.press("shift+right")
+  expect cells_raked(tab, before) == 48
+  tab.key_down("enter")
+  for _ in 0..3 { tab.key_repeat("enter") }
+  tab.key_up("enter")
+  expect cells_raked(tab, before) == 60
+
+  tab.point_at(canvas, 480.0, 400.0)
+  tab.pointer_down()
+  tab.point_at(canvas, 490.0, 400.0)
+  tab.press("4")
+  tab.point_at(canvas, 500.0, 400.0)
+  expect cells_raked(tab, before) == 88
+
+  // Another tool starts a drag of its own.
+  bundles = number_in(text(tab, ".bundles"))
+  tab.press("2")
+  tab.point_at(canvas, 520.0, 400.0)
+  tab.pointer_up()
+  expect cells_raked(tab, before) == 88 and number_in(text(tab, ".bundles")) == bundles - 24
+}
+
 test "with no tool, a drag moves the map and spends nothing" {
   set_time_limit(480s)
   tab = open_marsh()

@@ -26,6 +26,7 @@ var screen: HTMLCanvasElement? = none
 var scene: Scene? = none
 var seed = 1
 var strokes: List<Stroke> = []
+var held_stroke: Stroke? = none
 var has_used_tool = false
 pub var aimed_at: Vec2? = none
 pub var tool: Tool? = Tool.reeds
@@ -43,18 +44,28 @@ pub fn choose(chosen: Tool?) { @tool = chosen }
 
 pub fn aim(at: Vec2?) { @aimed_at = at }
 
-// The stroke is made at the next frame.
-pub fn use_tool(from: Vec2, to: Vec2) {
+// The stroke is made at the next frame. It's part of the same drag as the one before, unless the
+// tool has been let go, changed or moved in between.
+pub fn drag_tool(from: Vec2, to: Vec2) {
   if @tool is some(tool) and @has_gpu == true {
-    @strokes.push(Stroke { tool, from, to })
+    if @held_stroke is some(last) and (last.tool != tool or last.to != from) { let_go() }
+    stroke = Stroke { tool, from, to, is_held: true }
+    @strokes.push(stroke)
+    @held_stroke = stroke
     @has_used_tool = true
   }
+}
+
+pub fn let_go() {
+  last = @held_stroke.take() else return
+  @strokes.push(Stroke { tool: last.tool, from: last.to, to: last.to })
 }
 
 pub fn move_map(motion: Motion) { @window.follow(motion) }
 
 pub fn start_new_bay() {
   @seed += 1 + Random.below(1_000_000)
+  @held_stroke = none
   @has_used_tool = false
 }
 

@@ -4,7 +4,7 @@ import ./rules/bay
 import ./rules/flat { Flat }
 import ./rules/routes { Waters }
 import ./rules/tide
-import ./rules/tools { Bundles, Stroke }
+import ./rules/tools { Bundles, Drag, Stroke }
 import ./rules/village { Village }
 import ./survey
 
@@ -13,7 +13,7 @@ const opening_tick = 150
 
 const bundles_in_a_cargo = 80
 
-pub unique type World { flat: Flat, village: Village, bundles: Bundles = 2500 }
+pub unique type World { flat: Flat, village: Village, bundles: Bundles = 2500, drag: Drag? = none }
   claim @village.grid == @flat.grid
   // Whenever the page looks, every route is deep enough in the flat's own water.
   claim @village.is_afloat(@flat.water.depth)
@@ -55,7 +55,7 @@ fn World.tick(edit self) {
   @bundles = min(@bundles + cargoes * bundles_in_a_cargo, tools.most_bundles)
 }
 
-export fn World.apply(edit self, stroke: Stroke) { stroke.apply(edit @flat, edit @bundles) }
+export fn World.apply(edit self, stroke: Stroke) { stroke.apply(edit @flat, edit @bundles, edit @drag) }
 
 export fn World.survey(self) -> List<F32> { survey.of(@flat) }
 

@@ -5,8 +5,8 @@ import extra/gestures
 import ../rules/bay
 import ../session
 
-// A drag is cut into strokes of at least this many cells.
-const shortest_stroke = 1.5
+// A press becomes a drag after this many cells. Until then it may be the start of a pinch.
+const shortest_first_stroke = 1.5
 
 // An arrow key moves the tool's ring by this many cells.
 const key_step = 2.0
@@ -29,6 +29,8 @@ pub view MapCanvas() {
     on.contextmenu={event.prevent_default()}
     on.wheel.prevent={session.move_map(gestures.wheel(event, always_zooms: true))}
     on.keydown={hear(event)}
+    on.keyup={if not event.shift { end_key_drag() }}
+    on.blur={end_key_drag()}
   ></canvas>
 }
 
@@ -37,6 +39,7 @@ fn place_of(event: PointerEvent) -> Vec2 { session.window.place_at(event.x, even
 // One finger or the main button uses the tool. Any other button, or a second finger, moves the map.
 fn press(event: PointerEvent) {
   @pointers.press(event)
+  session.let_go()
   uses_tool = session.tool is not none and event.button == 0 and @pointers.count() == 1
   @stroke_start = if uses_tool { place_of(event) } else { none }
   @has_drawn = false
@@ -47,8 +50,8 @@ fn move(event: PointerEvent) {
   session.aim(here)
   motion = @pointers.move(event) else return
   if @stroke_start is some(start) {
-    if (here - start).length() < shortest_stroke { return }
-    session.use_tool(start, here)
+    if not @has_drawn and (here - start).length() < shortest_first_stroke { return }
+    session.drag_tool(start, here)
     @stroke_start = here
     @has_drawn = true
   } else {
@@ -56,20 +59,17 @@ fn move(event: PointerEvent) {
   }
 }
 
-// Every press makes at least one stroke, but the last scrap of a long drag isn't worth another.
+// Every press makes at least one stroke.
 fn lift(event: PointerEvent) {
   @pointers.lift(event)
-  if @stroke_start is some(start) {
-    here = place_of(event)
-    is_scrap = @has_drawn and (here - start).length() <= shortest_stroke / 2
-    if not is_scrap { session.use_tool(start, here) }
-  }
-
+  if @stroke_start is some(start) { session.drag_tool(start, place_of(event)) }
+  session.let_go()
   @stroke_start = none
 }
 
 fn cancel(event: PointerEvent) {
   @pointers.cancel(event)
+  session.let_go()
   @stroke_start = none
 }
 
@@ -83,10 +83,25 @@ fn hear(key: KeyEvent) {
     to = (from + heading * key_step).max(Vec2.zero()).min(bay.size)
     session.aim(to)
     session.move_map(session.window.motion_to_show(to))
-    if key.shift or heading == Vec2.zero() { session.use_tool(from, to) }
+    if heading == Vec2.zero() {
+      if not key.repeat { dab(to) }
+    } else if key.shift {
+      session.drag_tool(from, to)
+    }
   } else if gestures.key(key, session.window.width, session.window.height) is some(motion) {
     session.move_map(motion)
   }
+}
+
+fn dab(at: Vec2) {
+  session.let_go()
+  session.drag_tool(at, at)
+  session.let_go()
+}
+
+// No key ends a drag that the pointer is making.
+fn end_key_drag() {
+  if @stroke_start is none { session.let_go() }
 }
 
 table heading_of(key: Str) -> Vec2? {

@@ -1,6 +1,6 @@
 // The tidal flat, where the water, the mud, the waves and the reeds act on one another.
 import shading { Vec2 }
-import ./grid { Grid, distance_to_line }
+import ./grid { Grid, distance_to_line, hair }
 import ./mud { Mud, grains_per_meter }
 import ./reeds { Stand, Stems }
 import ./screens { Screen }
@@ -152,12 +152,15 @@ pub fn Flat.stir_up(edit self, cell: Int, grains: Size) {
 
 // Returns false if the screen's middle is on dry land or off the map.
 pub fn Flat.set_screen(edit self, from: Vec2, to: Vec2) -> Bool {
-  middle = from.mix(to, 0.5)
+  middle = from.mix(to, 0.5) + hair
   cell = @grid.nearest_cell(middle)
   if @is_dry_land(cell) or (@grid.center(cell) - middle).length() > 1 { return false }
   @screens.push(Screen { from, to, set_at: @now })
   true
 }
+
+// Moves the far end of the screen that was set last.
+pub fn Flat.stretch_screen(edit self, to: Vec2) { @screens[@screens.size - 1].to = to }
 
 pub fn Flat.pull_screens(edit self, from: Vec2, to: Vec2, radius: F32) {
   @screens.retain(screen => distance_to_line(screen.from.mix(screen.to, 0.5), from, to) > radius)

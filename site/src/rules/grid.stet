@@ -4,6 +4,10 @@ import shading { Vec2, saturate, vec2 }
 
 pub data Grid { columns: Int, rows: Int } where 3 <= columns <= 4096 and 3 <= rows <= 4096
 
+// Pixels and cells often line up, so that a distance falls right on a limit. Moving the limit by
+// this much keeps rounding from deciding which side it's on.
+pub const hair = 0.001
+
 pub fn Grid.size(self) -> Int { @columns * @rows }
 
 pub fn Grid.cell(self, column: Int, row: Int) -> Int { row * @columns + column }

@@ -1,14 +1,14 @@
 // Brush screens: rows of stakes woven with brushwood. They hold back water and break waves wherever
 // they're set, even where reeds would drown, but they rot.
 import shading { Vec2, saturate }
-import ./grid { Grid }
+import ./grid { Grid, hair }
 import ./tide
 
 const lifetime = 8 * tide.ticks_per_day
 const rotting_time = 3 * tide.ticks_per_day
 
 // A screen thickens the cells that are this near it, which leaves no gaps at their corners.
-pub const half_width = 0.9
+pub const half_width = 0.9 + hair
 
 pub data Screen { from: Vec2, to: Vec2, set_at: Int }
 

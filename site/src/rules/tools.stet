@@ -1,6 +1,7 @@
 // What the player can do to the flat, and what it costs.
 import shading { Vec2, vec2 }
 import ./flat { Flat }
+import ./grid { Grid, hair }
 
 // `radius` is how far a tool reaches, in cells.
 pub table Tool | radius: F32 {
@@ -10,7 +11,16 @@ pub table Tool | radius: F32 {
   rake         | 1.7
 }
 
-pub data Stroke { tool: Tool, from: Vec2, to: Vec2 }
+// One straight move of a tool. If it's still held at the end, the same drag goes on from there with
+// the next stroke.
+pub data Stroke { tool: Tool, from: Vec2, to: Vec2, is_held: Bool = false }
+
+// What a drag remembers between its strokes, so that it doesn't matter how many it's cut into.
+// `raked` has the cells that the rake's ring hasn't left yet, and the next screen starts at
+// `stake`.
+pub type Drag { raked: List<Int> = [], stake: Vec2, last_screen: Outcome? = none }
+
+type Outcome = set | refused
 
 const stems_in_a_cutting = 600
 
@@ -20,7 +30,12 @@ const ripe_stems = 900
 // A pass of the rake stirs up to this many grains from each cell's bed into its water.
 const raked_grains = 150_000
 
+// The ring has left a cell once it's this far clear, so that an unsteady hand doesn't rake it
+// twice.
+const tremor = 0.3
+
 const screen_length = 2.0
+const longest_tap = 0.7
 pub const bundles_in_a_screen = 12
 
 pub const most_bundles = 4000
@@ -28,24 +43,31 @@ pub const most_bundles = 4000
 // The village's store of cuttings and brushwood. A bundle plants one cell.
 pub type Bundles = Int where 0 <= it <= most_bundles
 
-pub fn Stroke.apply(self, edit flat: Flat, edit bundles: Bundles) {
+// `held` is the drag that's under way, if there is one.
+pub fn Stroke.apply(self, edit flat: Flat, edit bundles: Bundles, edit held: Drag?) {
   // No tool makes or loses mud, and only the rake moves any.
   claim flat.mud.has_same_accounts(old flat.mud)
   claim @tool == :rake or flat.mud == old flat.mud
   claim flat.is_same_moment(old flat)
   claim flat.has_water_for_new_mud(old flat)
 
-  cells = flat.grid.cells_near(@from, @to, @tool.radius)
+  var drag = held.take() else Drag { stake: @from }
   match @tool {
-    :reeds => for cell in cells { plant(edit flat, cell, edit bundles) }
-    :screen => set_screens(edit flat, @from, @to, edit bundles)
+    :reeds => for cell in @cells(flat.grid) { plant(edit flat, cell, edit bundles) }
+    :screen => drag.set_screens(self, edit flat, edit bundles)
     :sickle => {
-      for cell in cells { mow(edit flat, cell, edit bundles) }
-      flat.pull_screens(@from, @to, @tool.radius)
+      for cell in @cells(flat.grid) { mow(edit flat, cell, edit bundles) }
+      flat.pull_screens(@from, @to, @reach())
     }
-    :rake => for cell in cells { flat.stir_up(cell, raked_grains) }
+    :rake => drag.rake(self, edit flat)
   }
+
+  if @is_held { held = drag }
 }
+
+fn Stroke.reach(self) -> F32 { @tool.radius + hair }
+
+fn Stroke.cells(self, grid: Grid) -> List<Int> { grid.cells_near(@from, @to, @reach()) }
 
 fn plant(edit flat: Flat, cell: Int, edit bundles: Bundles) {
   if bundles == 0 or flat.stands[cell].stems > 0 or not flat.stands[cell].is_habitable() { return }
@@ -58,14 +80,46 @@ fn mow(edit flat: Flat, cell: Int, edit bundles: Bundles) {
   flat.mow(cell)
 }
 
-// A long stroke is set as a row of short screens, and a tap as one that faces the sea.
-fn set_screens(edit flat: Flat, from: Vec2, to: Vec2, edit bundles: Bundles) {
-  is_tap = (to - from).length() < 0.7
-  (start, end) = if is_tap { (from - vec2(1, 0), from + vec2(1, 0)) } else { (from, to) }
-  count = ((end - start).length() / screen_length).round().to_int_clamped(1, 1000)
-  for k in 0..count {
-    if bundles < bundles_in_a_screen { return }
-    (near, far) = (start.mix(end, F32(k) / F32(count)), start.mix(end, F32(k + 1) / F32(count)))
-    if flat.set_screen(near, far) { bundles -= bundles_in_a_screen }
+fn Drag.rake(edit self, stroke: Stroke, edit flat: Flat) {
+  for cell in stroke.cells(flat.grid) {
+    if @raked.has(cell) { continue }
+    @raked.push(cell)
+    flat.stir_up(cell, raked_grains)
   }
+
+  @raked.retain(cell => (flat.grid.center(cell) - stroke.to).length() <= stroke.reach() + tremor)
+}
+
+// A drag is set as a row of short screens, end to end, and a tap as one that faces the sea.
+fn Drag.set_screens(edit self, stroke: Stroke, edit flat: Flat, edit bundles: Bundles) {
+  for stake in stakes_along(stroke, @stake) { @set_screen(@stake, stake, edit flat, edit bundles) }
+  if stroke.is_held { return }
+
+  // What's left over gets a screen if it's half of one, and otherwise the last screen spans it.
+  rest = (stroke.to - @stake).length()
+  if @last_screen is none and rest < longest_tap {
+    @set_screen(@stake - vec2(1, 0), @stake + vec2(1, 0), edit flat, edit bundles)
+  } else if @last_screen is none or rest + hair >= screen_length / 2 {
+    @set_screen(@stake, stroke.to, edit flat, edit bundles)
+  } else if @last_screen == :set {
+    flat.stretch_screen(stroke.to)
+  }
+}
+
+fn Drag.set_screen(edit self, take from: Vec2, to: Vec2, edit flat: Flat, edit bundles: Bundles) {
+  is_set = bundles >= bundles_in_a_screen and flat.set_screen(from, to)
+  if is_set { bundles -= bundles_in_a_screen }
+  @stake = to
+  @last_screen = if is_set { Outcome.set } else { Outcome.refused }
+}
+
+// The places on a stroke that are each a screen's length from the one before.
+fn stakes_along(stroke: Stroke, last_stake: Vec2) -> List<Vec2> {
+  heading = (stroke.to - stroke.from).normalize() else return []
+  offset = stroke.from - last_stake
+  aside = offset.cross(heading)
+  first = (screen_length * screen_length - aside * aside).sqrt() - offset.dot(heading)
+  beyond_first = (stroke.to - stroke.from).length() + hair - first
+  count = (beyond_first / screen_length + 1).to_int_clamped()
+  List.filled_by(max(count, 0), k => stroke.from + heading * (first + F32(k) * screen_length))
 }
