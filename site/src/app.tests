@@ -415,41 +415,48 @@ test "storms wreck a house, which is told and shown, and a screen brings a famil
   expect tab.texts(css(".label small"))[4].ends_with("40% sound")
 }
 
-// Makes six passes between each house and the sea.
-fn rake_creeks(tab: BrowserTab) {
+fn drag_down(tab: BrowserTab, column: F32, from_row: F32, to_row: F32) {
+  tab.point_at(css("canvas"), F64(column) * 5.0, F64(from_row) * 5.0)
+  tab.pointer_down()
+  tab.point_at(css("canvas"), F64(column) * 5.0, F64(to_row) * 5.0)
+  tab.pointer_up()
+}
+
+// Plants both sides of a lane under each house, and cuts the lane.
+fn plant_lanes(tab: BrowserTab) {
+  for site in bay.sites {
+    (column, row) = (site.at.x, site.at.y)
+    tab.press("1")
+    for aside in [F32(-5), 5] { drag_down(tab, column + aside, row - 12, min(row + 24, 92)) }
+    tab.press("3")
+    drag_down(tab, column, row - 12, 96)
+  }
+}
+
+// Makes one pass from Curlew, Avocet, Egret and Bittern to the sea.
+fn rake_lanes(tab: BrowserTab) {
   tab.click("Pause")
   tab.click("Rake")
-  for site in bay.sites {
-    (x, y) = (F64(site.at.x) * 5.0, F64(site.at.y) * 5.0)
-    tab.point_at(css("canvas"), x, y)
-    tab.pointer_down()
-    for _ in 0..3 {
-      tab.point_at(css("canvas"), x, 520.0)
-      tab.point_at(css("canvas"), x, y)
-    }
-
-    tab.pointer_up()
-  }
-
+  for k in [2, 4, 6, 1] { drag_down(tab, bay.sites[k].at.x, bay.sites[k].at.y, 100) }
   tab.click("Hurry")
 }
 
-test "a screen and a raked creek for each house make the whole village thrive" {
+test "lanes of reeds, two screens and some raking make the whole village thrive in two days" {
   set_time_limit(900s)
   tab = open_marsh()
-  tab.click("Hurry")
-  wait(2400ms)  // The ebb has begun.
-  rake_creeks(tab)
-  wait(4800ms)  // So has the next.
-  rake_creeks(tab)
+  tab.click("Pause")
+  plant_lanes(tab)
   tab.click("Screen")
-  for site in bay.sites {
-    (column, row) = (F64(site.at.x), F64(site.at.y))
-    drag(tab, column - 6.0, column + 6.0, row + 3.0)
-  }
+  drag(tab, 67.0, 75.0, 73.0)
+  drag(tab, 115.0, 123.0, 76.0)
+  tab.click("Hurry")
+  wait(11600ms)  // The second day's first ebb has begun.
+  rake_lanes(tab)
+  wait(4800ms)  // So has the next.
+  rake_lanes(tab)
 
   expect not has_notice(tab, "thriving")
-  expect becomes_true(12s, () => has_notice(tab, "The whole village is thriving."))
+  expect becomes_true(2s, () => has_notice(tab, "The whole village is thriving."))
   expect text(tab, ".outlook").starts_with("7 of 7 houses thriving")
   expect tab.texts(css(".label small")).all(condition => condition == "thriving")
   expect tab.texts(css(".label b")).all(shown => minutes_in(shown) >= 360)
@@ -683,10 +690,35 @@ test "a drag of 30 cells rakes 15 cm deep and sets 15 screens, quickly or slowly
 
   // That's 15 cm from each of 132 cells, which are 16 square meters.
   expect cubic_meters_afloat(tab) - before is 316 | 317
-  bundles = number_in(text(tab, ".bundles"))
+  expect text(tab, ".bundles") == "2,368 bundles"
   tab.click("Screen")
   drag_south(tab, 30.0, moves)
-  expect number_in(text(tab, ".bundles")) == bundles - 180
+  expect text(tab, ".bundles") == "2,188 bundles"
+}
+
+test "the rake's price is given, a dry flat is free, and it stops when the bundles run out" {
+  set_time_limit(480s)
+  tab = open_marsh()
+  tab.click("Pause")
+  tab.click("Rake")
+  expect text(tab, ".hint").ends_with("It costs a bundle a cell.")
+  tab.press("?")
+  expect tab.has_text(css(".help"), "costs a bundle for each cell that gives mud")
+  tab.click("Back to the marsh")
+  drag(tab, 56.0, 68.0, 52.0)
+  wait(200ms)
+  expect text(tab, ".bundles") == "2,500 bundles"
+
+  // These 208 screens leave four bundles.
+  tab.click("Screen")
+  for row in 40..44 { drag(tab, 44.0, 148.0, F64(row)) }
+  tab.click("Rake")
+  before = cubic_meters_afloat(tab)
+  drag(tab, 60.0, 90.0, 115.0)
+  expect cells_raked(tab, before) == 4 and text(tab, ".bundles") == "0 bundles"
+  expect text(tab, ".hint") == "You're out of bundles. Canoes bring more from the market."
+  drag(tab, 60.0, 90.0, 115.0)
+  expect cells_raked(tab, before) == 4
 }
 
 // The mouse goes so many pixels in each move, and a finger takes eight moves.

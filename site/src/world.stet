@@ -55,7 +55,9 @@ fn World.tick(edit self) {
   @bundles = min(@bundles + cargoes * bundles_in_a_cargo, tools.most_bundles)
 }
 
-export fn World.apply(edit self, stroke: Stroke) { stroke.apply(edit @flat, edit @bundles, edit @drag) }
+export fn World.apply(edit self, stroke: Stroke) {
+  stroke.apply(edit @flat, edit @bundles, edit @drag)
+}
 
 export fn World.survey(self) -> List<F32> { survey.of(@flat) }
 

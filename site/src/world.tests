@@ -1,6 +1,6 @@
 // Whole games, watched by an auditor who holds the world to the README's rules by plain means.
 import random
-import shading { vec2 }
+import shading { Vec2, vec2 }
 import ./helpers { Diary, cell_at, joined_to_market }
 import ./report { Home }
 import ./rules/grid { Grid }
@@ -47,9 +47,23 @@ fn accounted_mud(flat: Flat) -> Int {
   flat.mud.bed.sum() + flat.mud.afloat.sum() + flat.mud.to_sea - flat.mud.from_sea
 }
 
+// How many grains each cell has lost from its bed, for those that have changed.
+fn cuts_since(world: World, bed: [Size]) -> Map<Int, Int> {
+  var cuts = Map<Int, Int>()
+  for cell, grains in world.flat.mud.bed {
+    if grains != bed[cell] { cuts[cell] = bed[cell] - grains }
+  }
+
+  cuts
+}
+
 fn Game.draw(edit self, stroke: Stroke) {
+  (bed, bundles) = (copy @world.flat.mud.bed, @world.bundles)
   @world.apply(stroke)
   @audit_cells()
+  if stroke.tool != :rake { return }
+  cuts = cuts_since(@world, bed)
+  expect bundles - @world.bundles == cuts.size and cuts.all((_, grains) => 0 < grains <= 150_000)
 }
 
 fn Game.pass(edit self, ticks: Int) {
@@ -214,4 +228,51 @@ test "the rules hold in a whole bay through three storms, while its first screen
   // Nine days have gone by, and a screen lasts for eight.
   days_old = game.world.flat.screens.map(screen => (game.world.flat.now - screen.set_at) / 2880)
   expect days_old.max() == 7
+}
+
+const curlew = vec2(71, 68)
+
+fn at_first_high_water() -> World {
+  var world = new(1)
+  world.advance(720 - 150)
+  world
+}
+
+// Drags through each of these places in turn, in one press.
+fn World.drag_through(edit self, tool: Tool, places: [Vec2]) {
+  for k in 1..places.size {
+    @apply(Stroke { tool, from: places[k - 1], to: places[k], is_held: k < places.size - 1 })
+  }
+}
+
+// What one press of the rake takes from each cell.
+fn World.rake_through(edit self, places: [Vec2]) -> Map<Int, Int> {
+  bed = copy @flat.mud.bed
+  @drag_through(:rake, places)
+  cuts_since(self, bed)
+}
+
+test "raking 30 cells south from Curlew takes 15 cm from 132 cells, for 132 bundles" {
+  set_time_limit(240s)
+  var quick = at_first_high_water(), slow = at_first_high_water()
+  cuts = quick.rake_through([curlew, curlew + vec2(0, 30)])
+  expect cuts.size == 132 and cuts.all((_, grains) => grains == 150_000)
+  expect slow.rake_through(List.filled_by(21, k => curlew + vec2(0, F32(k) * 1.5))) == cuts
+  expect (quick.bundles, slow.bundles) == (2368, 2368)
+}
+
+test "raking there and back in one press takes 30 cm from the middle of the line" {
+  set_time_limit(240s)
+  var world = at_first_high_water()
+  cuts = world.rake_through([curlew, curlew + vec2(0, 34), curlew])
+  expect cuts.get(bay.grid.cell(71, 83)) == 300_000
+}
+
+test "the last 20 bundles rake the southern end of a northward drag, and then nothing is raked" {
+  set_time_limit(240s)
+  var world = at_first_high_water()
+  world.bundles = 20
+  cuts = world.rake_through([curlew + vec2(0, 30), curlew])
+  expect cuts.size == 20 and cuts.all((cell, _) => cell / 192 >= 94) and world.bundles == 0
+  expect world.rake_through([curlew + vec2(0, 30), curlew]).is_empty()
 }

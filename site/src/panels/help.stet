@@ -43,7 +43,8 @@ pub view HelpSheet() {
       </p>
       <p>
         <b>"For a creek, "</b>
-        "plant both sides of a lane that runs under it, and let the ebb do the digging. The more marsh that drains down a lane, the deeper it's cut."
+        "plant both sides of a lane that runs under it, and let the ebb do the digging. The more marsh that drains down a lane, the deeper it's cut. "
+        "Raking it on the ebb helps, and costs a bundle for each cell that gives mud."
       </p>
       <p>
         "Reeds live only where they have over 25 cm of water for ½ to 7½ hours in each tide. Green dots round the pointer show where that is."

@@ -21,12 +21,12 @@ table advice(tool: Tool) -> Str {
   :reeds  => "Drag to plant reeds. Leave lanes between them for the tide to cut into creeks."
   :screen => "Drag to set a brush screen. It steers the tide and breaks waves until it rots."
   :sickle => "Drag to clear a way. Grown reeds give bundles back."
-  :rake   => "Drag under water to stir up mud. Do it on the ebb, which carries it out to sea."
+  :rake   => "Drag under water to stir up mud for the ebb to take. It costs a bundle a cell."
 }
 
 fn hint(chosen: Tool?, bundles: Int) -> Str {
   tool = chosen else return "Drag to move the map. Scroll or pinch to zoom."
-  if (tool == :reeds and bundles == 0)
+  if (tool is :reeds | :rake and bundles == 0)
       or (tool == :screen and bundles < tools.bundles_in_a_screen) {
     return "You're out of bundles. Canoes bring more from the market."
   }

@@ -20,6 +20,9 @@ const brush_drag = 3.0
 // A screen breaks waves as well as this many times its thickness of reeds.
 const brush_shelter = 2.6
 
+// The ebb leaves a film on the mud, and the map shows a flat as dry until it has this much water.
+const least_raking_depth = 0.12
+
 // The bed changes slowly, so it needn't be worked out on every tick.
 const ticks_per_reshaping = 5
 
@@ -47,11 +50,11 @@ pub type Flat {
   claim every pub method except [tick] { @is_same_moment(old self) }
   claim every pub method except [tick] { @has_water_for_new_mud(old self) }
 
-// A cell whose water has gained mud holds no more of it than the water is deep.
+// A cell whose water has gained mud has 12 cm of water, and holds no more mud than that is deep.
 pub spec fn Flat.has_water_for_new_mud(self, before: Flat) -> Bool {
   every cell, grains in @mud.afloat {
     grains <= before.mud.afloat[cell]
-      or (@water.depth.get(cell) is some(depth) and F64(grains) <= F64(depth) * 1e6)
+      or (@water.depth.get(cell) is some(depth) and depth >= 0.12 and F64(grains) <= F64(depth) * 1e6)
   }
 }
 
@@ -141,13 +144,16 @@ pub fn Flat.plant(edit self, cell: Int, stems: Stems) { @stands[cell].plant(stem
 pub fn Flat.mow(edit self, cell: Int) { @stands[cell].clear() }
 
 // Loosens mud for the tide to carry off, along with any reeds in it. Dry land is too hard, and
-// the water takes up no more mud than its own depth.
-pub fn Flat.stir_up(edit self, cell: Int, grains: Size) {
-  if @is_dry_land(cell) { return }
+// the water takes up no more mud than its own depth. Returns whether the cell gave any.
+pub fn Flat.stir_up(edit self, cell: Int, grains: Size) -> Bool {
+  if @is_dry_land(cell) { return false }
   @mow(cell)
+  if @water.depth[cell] < least_raking_depth { return false }
   capacity = (F64(@water.depth[cell]) * grains_per_meter).to_int_clamped(0, 1_000_000_000)
+  before = @mud.bed[cell]
   @mud.lift(cell, (capacity - @mud.afloat[cell]).clamp(0, grains))
   @ground[cell] = height_of(@mud.bed[cell])
+  @mud.bed[cell] < before
 }
 
 // Returns false if the screen's middle is on dry land or off the map.

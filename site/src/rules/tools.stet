@@ -40,7 +40,7 @@ pub const bundles_in_a_screen = 12
 
 pub const most_bundles = 4000
 
-// The village's store of cuttings and brushwood. A bundle plants one cell.
+// The village's store of cuttings and brushwood. A bundle plants one cell, or rakes one.
 pub type Bundles = Int where 0 <= it <= most_bundles
 
 // `held` is the drag that's under way, if there is one.
@@ -51,6 +51,10 @@ pub fn Stroke.apply(self, edit flat: Flat, edit bundles: Bundles, edit held: Dra
   claim flat.is_same_moment(old flat)
   claim flat.has_water_for_new_mud(old flat)
 
+  // The rake costs a bundle for each cell that it lowers, and a bundle buys no more than 15 cm.
+  claim if @tool == :rake { old bundles - bundles == cells_lowered(flat, old flat) }
+  claim every cell, grains in flat.mud.bed { 0 <= (old flat).mud.bed[cell] - grains <= 150_000 }
+
   var drag = held.take() else Drag { stake: @from }
   match @tool {
     :reeds => for cell in @cells(flat.grid) { plant(edit flat, cell, edit bundles) }
@@ -59,10 +63,14 @@ pub fn Stroke.apply(self, edit flat: Flat, edit bundles: Bundles, edit held: Dra
       for cell in @cells(flat.grid) { mow(edit flat, cell, edit bundles) }
       flat.pull_screens(@from, @to, @reach())
     }
-    :rake => drag.rake(self, edit flat)
+    :rake => drag.rake(self, edit flat, edit bundles)
   }
 
   if @is_held { held = drag }
+}
+
+spec fn cells_lowered(flat: Flat, before: Flat) -> Int {
+  range_list(0, flat.mud.bed.size).count(cell => flat.mud.bed[cell] < before.mud.bed[cell])
 }
 
 fn Stroke.reach(self) -> F32 { @tool.radius + hair }
@@ -80,11 +88,14 @@ fn mow(edit flat: Flat, cell: Int, edit bundles: Bundles) {
   flat.mow(cell)
 }
 
-fn Drag.rake(edit self, stroke: Stroke, edit flat: Flat) {
-  for cell in stroke.cells(flat.grid) {
+// The cells are taken in the stroke's own direction, in case the bundles run out on the way.
+fn Drag.rake(edit self, stroke: Stroke, edit flat: Flat, edit bundles: Bundles) {
+  heading = stroke.to - stroke.from
+  cells = stroke.cells(flat.grid).sorted_by(cell => flat.grid.center(cell).dot(heading))
+  for cell in cells {
     if @raked.has(cell) { continue }
     @raked.push(cell)
-    flat.stir_up(cell, raked_grains)
+    if bundles > 0 and flat.stir_up(cell, raked_grains) { bundles -= 1 }
   }
 
   @raked.retain(cell => (flat.grid.center(cell) - stroke.to).length() <= stroke.reach() + tremor)

@@ -54,7 +54,7 @@ test "the sickle clears reeds, and only grown ones give bundles" {
 }
 
 test "the rake puts mud from the bed into the water, and can't dig dry land" {
-  var flat = new_shore(), bundles: Bundles = 0
+  var flat = new_shore(), bundles: Bundles = 999
   dab(:rake, 5, 4).draw(edit flat, edit bundles)
   expect flat.mud.afloat.sum() == 0
   dab(:rake, 5, 25).draw(edit flat, edit bundles)
@@ -63,16 +63,20 @@ test "the rake puts mud from the bed into the water, and can't dig dry land" {
 }
 
 test "a meter of water takes up a meter of raked mud, and no more" {
-  var flat = new_shore(), bundles: Bundles = 0
+  var flat = new_shore(), bundles: Bundles = 999
   for _ in 0..30 { dab(:rake, 5, 25).draw(edit flat, edit bundles) }
   expect flat.mud.afloat[shore.cell(5, 25)] == 1_000_000
+
+  // Twelve cells each gave six whole passes and part of a seventh.
+  expect bundles == 999 - 12 * 7
 }
 
-test "the rake puts no mud into water that isn't there" {
-  var flat = new_shore(), bundles: Bundles = 0
+test "the rake puts no mud into water that isn't there, and then costs nothing" {
+  var flat = new_shore(), bundles: Bundles = 999
   for _ in 0..30 { dab(:rake, 5, 15).draw(edit flat, edit bundles) }
   cell = shore.cell(5, 15)
   expect (flat.water.depth[cell], flat.mud.afloat[cell], flat.ground[cell]) == (0, 0, 0)
+  expect bundles == 999
 }
 
 test "screens are set where the tide reaches, for as long as the bundles last" {
@@ -128,13 +132,15 @@ test "a straight drag has the same result and price however it's cut into stroke
 // Three meters of water.
 fn new_lagoon() -> Flat { Flat(shore, List.filled(shore.size(), -3), now: 360) }
 
+// Somewhere that's well inside the map.
+fn place(across: u8, down: u8) -> Vec2 { vec2(F32(across), F32(down)) / 16 + 2 }
+
 test "a straight drag sets a screen for every two cells, end to end along all of it" (
   ends: [u8; 4],
   stops: List<u8>,
 ) {
   var flat = new_lagoon(), bundles: Bundles = 2000
-  [a, b, c, d] = ends.map(end => F32(end) / 16 + 2) else panic("that's four numbers")
-  (from, to) = (vec2(a, b), vec2(c, d))
+  (from, to) = (place(ends[0], ends[1]), place(ends[2], ends[3]))
   drag_through(:screen, with_stops(from, to, stops), edit flat, edit bundles)
 
   length = (to - from).length()
@@ -171,4 +177,45 @@ test "a cell is raked again only once the ring has left it" {
 
   // A hand that shakes, with the cell on the rim of the ring.
   expect passes([12.1, 12.3, 12.1, 12.3, 12.1]) == 1
+}
+
+test "a flat with under 12 cm of water is dry to the rake" {
+  (height, cost) = each((F32(-0.005), 0), (F32(-0.119), 0), (F32(-0.121), 12))
+  var flat = Flat(shore, List.filled(shore.size(), height - 1)), bundles: Bundles = 99
+  dab(:rake, 5, 25).draw(edit flat, edit bundles)
+  expect (flat.mud.afloat.count(grains => grains > 0), bundles) == (cost, 99 - cost)
+}
+
+test "bare rock gives the rake nothing, and costs nothing" {
+  var flat = Flat(shore, List.filled(shore.size(), -4)), bundles: Bundles = 99
+  dab(:rake, 5, 25).draw(edit flat, edit bundles)
+  expect (flat.mud.afloat.sum(), bundles) == (0, 99)
+}
+
+test "with no bundles, the rake leaves the mud and the reeds alone" {
+  var flat = new_shore(), bundles: Bundles = 0
+  flat.plant(shore.cell(5, 19), 1000)
+  dab(:rake, 5, 20).draw(edit flat, edit bundles)
+  expect (flat.mud.afloat.sum(), living(flat)) == (0, 1)
+}
+
+test "bundles that run out pay for the start of a drag, whichever way it goes" (
+  ends: [u8; 4],
+  stops: List<u8>,
+  store: u8,
+) {
+  (from, to) = (place(ends[0], ends[1]), place(ends[2], ends[3]))
+  var rich = new_lagoon(), plenty: Bundles = 2000
+  drag_through(:rake, with_stops(from, to, stops), edit rich, edit plenty)
+  var poor = new_lagoon(), few: Bundles = store % 64
+  drag_through(:rake, with_stops(from, to, stops), edit poor, edit few)
+
+  passed = List.filled_by(shore.size(), cell => cell).filter(cell => rich.mud.afloat[cell] > 0)
+  raked = passed.filter(cell => poor.mud.afloat[cell] == 150_000)
+  expect raked.size == min(passed.size, store % 64) and few == store % 64 - raked.size
+  expect poor.mud.afloat.sum() == raked.size * 150_000
+  furthest = raked.map(cell => (shore.center(cell) - from).length()).max() else 0
+  expect passed.all(
+    cell => raked.has(cell) or (shore.center(cell) - from).length() > furthest - 3.4
+  )
 }
