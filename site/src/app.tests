@@ -614,6 +614,22 @@ test "a tap sets one screen, and the hint says when the bundles won't buy anothe
   expect text(tab, ".hint") == "You're out of bundles. Canoes bring more from the market."
 }
 
+test "the hint and the help say to leave a way round, and a house with none reads 0 h" {
+  set_time_limit(480s)
+  tab = open_marsh()
+  tab.click("Screen")
+  expect text(tab, ".hint").ends_with("leave a way round.")
+  tab.press("?")
+  expect tab.has_text(css(".help"), "leave a way round")
+  tab.click("Back to the marsh")
+
+  for row in [64.0, 72.0] { drag(tab, 67.0, 75.0, row) }
+  for column in [F32(67), 75] { drag_down(tab, column, 64, 72) }
+  tab.click("Hurry")
+  wait(9600ms)
+  expect tab.texts(css(".label b")).map(shown => shown == "0 h") == List.filled_by(7, k => k == 2)
+}
+
 test "a short drag sets a screen when the map is zoomed in" {
   set_time_limit(480s)
   tab = open_marsh()

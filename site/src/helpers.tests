@@ -1,19 +1,24 @@
 // A plain model of the village's hours and the reeds' flooding, for the tests of the world and of
-// the page. It's written from the README, and takes nothing from the simulation but its depths.
+// the page. It's written from the README, and takes nothing from the simulation but its depths and where its brush lies.
 import shading { Vec2 }
 import ./rules/bay
 import ./rules/flat { Flat }
+import ./rules/screens
 
 pub fn cell_at(flat: Flat, at: Vec2) -> Int {
   at.y.to_int_clamped() * flat.grid.columns + at.x.to_int_clamped()
 }
 
-// Whether each cell is joined to the market by water that's 40 cm deep.
+// This is over zero in each cell where a screen holds back the water.
+pub fn brush_of(flat: Flat) -> List<F32> { screens.brush(flat.screens, flat.grid, flat.now) }
+
+// Whether each cell is joined to the market by water that's 40 cm deep and clear of screens.
 pub fn joined_to_market(flat: Flat, market: Vec2) -> List<Bool> {
-  (columns, depth) = (flat.grid.columns, flat.water.depth)
+  (columns, depth, brush) = (flat.grid.columns, flat.water.depth, brush_of(flat))
   var joined = List.filled(depth.size, false), pending: List<Int> = [cell_at(flat, market)]
   while pending.pop() is some(cell) {
     if cell < 0 or cell >= depth.size or joined[cell] or depth[cell] < 0.4 { continue }
+    if brush[cell] > 0 { continue }
     joined[cell] = true
     pending.extend([cell - columns, cell + columns])
     if cell % columns > 0 { pending.push(cell - 1) }

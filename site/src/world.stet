@@ -28,6 +28,12 @@ pub unique type World { flat: Flat, village: Village, bundles: Bundles = 2500, d
       and identical(@village, old @village)
   }
 
+spec fn World.routes_avoid_screens(self) -> Bool {
+  every house in @village.houses {
+    every cell in house.route { not @flat.is_closed(cell) }
+  }
+}
+
 export fn new(seed: Int) -> World {
   var world = World {
     flat: bay.new(seed, opening_tick - tide.ticks_per_tide),
@@ -40,17 +46,20 @@ export fn new(seed: Int) -> World {
 
 export fn World.advance(edit self, ticks: Int) {
   claim @flat.now == old @flat.now + max(ticks, 0)
+  claim if ticks > 0 { @routes_avoid_screens() }
 
   for _ in 0..ticks { @tick() }
 }
 
 fn World.tick(edit self) {
   claim @flat.now == old @flat.now + 1
-  claim @village.has_counted_hours(old @village, @flat.now, @flat.water.depth)
+  claim @village.has_counted_hours(old @village, @flat.now, @flat.navigable_depths())
   claim @village.has_logged_waves(old @village, @flat.now, @flat.exposure)
+  claim @routes_avoid_screens()
 
   @flat.tick()
-  waters = Waters { now: @flat.now, grid: @flat.grid, depth: @flat.water.depth }
+  depth = @flat.navigable_depths()
+  waters = Waters { now: @flat.now, grid: @flat.grid, depth }
   cargoes = @village.tick(waters, @flat.exposure)
   @bundles = min(@bundles + cargoes * bundles_in_a_cargo, tools.most_bundles)
 }

@@ -1,7 +1,7 @@
 // Whole games, watched by an auditor who holds the world to the README's rules by plain means.
 import random
 import shading { Vec2, vec2 }
-import ./helpers { Diary, cell_at, joined_to_market }
+import ./helpers { Diary, brush_of, cell_at, joined_to_market }
 import ./report { Home }
 import ./rules/grid { Grid }
 import ./rules/tools { Tool }
@@ -70,9 +70,10 @@ fn Game.pass(edit self, ticks: Int) {
   for _ in 0..ticks {
     (before, bundles, cargoes) = (copy @world.village.houses, @world.bundles, @cargoes)
     @world.advance(1)
+    brush = brush_of(@world.flat)
     for k, house in before {
-      audit_route(@world, @world.village.houses[k])
-      @audit_canoe(k, house)
+      audit_route(@world, @world.village.houses[k], brush)
+      @audit_canoe(k, house, brush)
     }
 
     expect bundles <= @world.bundles <= bundles + 80 * (@cargoes - cargoes)
@@ -126,11 +127,12 @@ fn audit_drawing(world: World, home: Home, house: House) {
   for k in 1..stops.size { expect (stops[k] - stops[k - 1]).length() < 4 }
 }
 
-fn audit_route(world: World, house: House) {
+fn audit_route(world: World, house: House, brush: [F32]) {
   if house.route.is_empty() { return }
   expect house.route.first() == cell_at(world.flat, house.site.at)
   expect house.route.last() == cell_at(world.flat, world.village.market)
   expect world.flat.water.depth[house.route[0]] >= 0.4
+  expect house.route.all(cell => brush[cell] == 0)
   for k in 1..house.route.size {
     expect can_paddle(world.flat, house.route[k - 1], house.route[k])
   }
@@ -142,13 +144,14 @@ fn can_paddle(flat: Flat, from: Int, to: Int) -> Bool {
   steps == 1 and flat.water.depth[to] >= 0.4
 }
 
-fn Game.audit_canoe(edit self, k: Int, before: House) {
+fn Game.audit_canoe(edit self, k: Int, before: House, brush: [F32]) {
   (flat, canoe) = (@world.flat, @world.village.houses[k].canoe)
   is_home = canoe.errand == :at_home
   expect not is_home or canoe.cell == cell_at(flat, before.site.at)
   if canoe.cell != before.canoe.cell {
     is_hauled = before.soundness == 0 or flat.now - @last_paddled[k] > 1440
     expect if is_home { is_hauled } else { can_paddle(flat, before.canoe.cell, canoe.cell) }
+    expect is_home or (brush[before.canoe.cell] == 0 and brush[canoe.cell] == 0)
     @last_paddled[k] = flat.now
     @hauls += Int(is_home)
   }
@@ -275,4 +278,138 @@ test "the last 20 bundles rake the southern end of a northward drag, and then no
   cuts = world.rake_through([curlew + vec2(0, 30), curlew])
   expect cuts.size == 20 and cuts.all((cell, _) => cell / 192 >= 94) and world.bundles == 0
   expect world.rake_through([curlew + vec2(0, 30), curlew]).is_empty()
+}
+
+const square: List<Vec2> = [vec2(-4, -4), vec2(4, -4), vec2(4, 4), vec2(-4, 4)]
+const diamond: List<Vec2> = [vec2(0, -6), vec2(6, 0), vec2(0, 6), vec2(-6, 0)]
+
+fn Game.fence(edit self, middle: Vec2, corners: [Vec2]) {
+  for k, corner in corners {
+    @draw(Stroke { tool: :screen, from: middle + corner, to: middle + corners[(k + 1) % 4] })
+  }
+}
+
+fn Game.quarters(self) -> List<Int> { @world.report().homes.map(home => home.quarters()) }
+
+test "a house that's fenced in has no hours, dots or cargo, until a side is cut" {
+  set_time_limit(480s)
+  var game = Game(new(1))
+  corners = each(square, diamond)
+  game.fence(curlew, corners)
+  for _ in 0..2880 {
+    game.pass(1)
+    house = game.world.village.houses[2]
+    expect house.route.is_empty() and house.canoe.errand == :at_home
+  }
+
+  expect game.quarters().map(quarters => quarters == 0) == List.filled_by(7, k => k == 2)
+  game.draw(Stroke { tool: :sickle, from: curlew + corners[2], to: curlew + corners[3] })
+  game.pass(570)
+  expect not game.world.report().homes[2].trail.is_empty()
+}
+
+test "a fence round the market cuts off every house, until it has rotted" {
+  set_time_limit(900s)
+  var game = Game(new(1))
+  game.fence(bay.market, square)
+  game.pass(2880)
+  expect game.quarters() == [0; 7] and game.cargoes == 0
+
+  // High water reaches the furthest houses a little late.
+  game.world.advance(8 * 2880 + 630)
+  expect game.world.flat.screens.is_empty() and has_routes(game.world) == [true; 7]
+}
+
+test "the dots go round a new screen at the next tick, and the quarter still counts" {
+  set_time_limit(240s)
+  var game = Game(at_first_high_water())
+  game.pass(10)
+  cell = game.world.village.houses[2].route[20]
+  across = bay.grid.center(cell)
+  game.draw(Stroke { tool: :screen, from: across - vec2(2, 0), to: across + vec2(2, 0) })
+  game.pass(1)
+  trail = game.world.report().homes[2].trail
+  expect not trail.is_empty() and trail.all(dot => (dot - across).length() > 1.5)
+  game.pass(19)
+  expect game.world.village.houses[2].reach.was(0)
+}
+
+test "reeds don't close a route" {
+  set_time_limit(240s)
+  var game = Game(at_first_high_water())
+  for cell in 0..bay.grid.size() { game.world.flat.plant(cell, 1000) }
+  game.pass(30)
+  teal = game.world.village.houses[3]
+  expect teal.route.count(cell => game.world.flat.stands[cell].stems == 1000) > 10
+  expect teal.reach.was(0)
+}
+
+// A sea that never gets shallow, with a house at one end and the market at the other.
+fn sound() -> World {
+  grid = Grid { columns: 16, rows: 28 }
+  village = Village(grid, vec2(8.5, 25.5), [Site { name: "Far", at: vec2(8.5, 2.5) }])
+  World { flat: Flat(grid, List.filled(grid.size(), -3)), village }
+}
+
+test "a screen on the house or the market closes it, to the very tick when it has rotted" {
+  set_time_limit(240s)
+  var game = Game(sound())
+  game.pass(45)
+  at = each(vec2(8.5, 2.5), vec2(8.5, 25.5))
+  game.draw(Stroke { tool: :screen, from: at, to: at })
+  game.pass(1)
+  expect has_routes(game.world) == [false]
+  game.pass(8 * 2880 - 2)
+  cell = cell_at(game.world.flat, at)
+  expect game.world.flat.navigable_depths()[cell] == 0
+  game.pass(1)
+  expect game.world.flat.navigable_depths() == game.world.flat.water.depth
+  game.pass(15)
+  expect has_routes(game.world) == [true]
+}
+
+test "a canoe goes round a screen, but one that's shut in waits and is hauled home empty" {
+  var game = Game(sound())
+  game.pass(230)
+  canoe = copy game.world.village.houses[0].canoe
+  expect canoe.errand == :homebound and canoe.cell / 16 > 15
+  is_shut_in = each(true, false)
+  game.draw(Stroke {
+    tool: :screen,
+    from: vec2(if is_shut_in { 0 } else { 3 }, 10),
+    to: vec2(16, 10),
+  })
+
+  game.pass(if is_shut_in { 1440 } else { 200 })
+  expect (game.world.village.houses[0].canoe.cell == canoe.cell) == is_shut_in
+  if is_shut_in { game.pass(150) }
+  expect game.world.village.houses[0].canoe.cell == cell_at(game.world.flat, vec2(8.5, 2.5))
+  expect (game.hauls, game.world.bundles - 2500 + 12 * game.world.flat.screens.size)
+    == if is_shut_in { (1, 0) } else { (0, 80) }
+}
+
+test "a line of screens has no gap, at any angle or speed" (ends: [u8; 2], stops: List<u8>) {
+  var world = sound()
+  (from, to) = (vec2(0, F32(ends[0]) / 14 + 5), vec2(16, F32(ends[1]) / 14 + 5))
+  world.drag_through(:screen, [from] + stops.sorted().map(k => from.mix(to, F32(k) / 256)) + [to])
+  world.advance(30)
+  expect has_routes(world) == [false]
+}
+
+test "a fence that's drawn from corner to corner has no gap, however it's turned" (
+  turn: u8,
+  size: u8,
+  is_backward: [Bool; 4],
+) {
+  var world = sound()
+  spoke = shading.direction(F32(turn) / 40) * (2.5 + F32(size) / 50)
+  corners = [spoke, spoke.perpendicular(), spoke * -1, spoke.perpendicular() * -1]
+  world.village = Village(world.flat.grid, vec2(8, 26), [Site { name: "Far", at: vec2(8, 10) }])
+  for k, corner in corners {
+    side = [vec2(8, 10) + corner, vec2(8, 10) + corners[(k + 1) % 4]]
+    world.drag_through(:screen, if is_backward[k] { side.reversed() } else { side })
+  }
+
+  world.advance(30)
+  expect has_routes(world) == [false]
 }

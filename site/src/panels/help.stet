@@ -39,7 +39,8 @@ pub view HelpSheet() {
         "A house thrives when it's sheltered and can reach the market for six hours in each tide. Its dial is lit for the hours when it can."
       </p>
       <p>
-        <b>"For shelter, "</b>"put reeds or a screen to the south of it, where the waves come from."
+        <b>"For shelter, "</b>
+        "put reeds or a screen to the south of it, where the waves come from. Canoes can't pass through a screen, so leave a way round."
       </p>
       <p>
         <b>"For a creek, "</b>

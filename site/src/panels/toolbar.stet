@@ -19,7 +19,7 @@ table tool_icon(tool: Tool) -> icons.Drawing {
 
 table advice(tool: Tool) -> Str {
   :reeds  => "Drag to plant reeds. Leave lanes between them for the tide to cut into creeks."
-  :screen => "Drag to set a brush screen. It steers the tide and breaks waves until it rots."
+  :screen => "Drag to set a screen. It stops waves and canoes until it rots, so leave a way round."
   :sickle => "Drag to clear a way. Grown reeds give bundles back."
   :rake   => "Drag under water to stir up mud for the ebb to take. It costs a bundle a cell."
 }

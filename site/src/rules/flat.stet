@@ -139,6 +139,27 @@ fn Flat.grow(edit self) {
   }
 }
 
+// A screen closes its cells to canoes for eight days, unless it's cut first.
+pub spec fn Flat.is_closed(self, cell: Int) -> Bool {
+  any screen in @screens { @now < screen.set_at + 8 * 2880 and screen.cells(@grid).has(cell) }
+}
+
+// How much of each cell's water a canoe can use.
+pub fn Flat.navigable_depths(self) -> List<F32> {
+  claim result.size == @water.depth.size
+  claim every cell, depth in result {
+    if @is_closed(cell) { depth == 0 } else { identical(depth, @water.depth[cell]) }
+  }
+
+  var depths = copy @water.depth
+  for screen in @screens {
+    if screen.strength(@now) == 0 { continue }
+    for cell in screen.cells(@grid) { depths[cell] = 0 }
+  }
+
+  depths
+}
+
 pub fn Flat.plant(edit self, cell: Int, stems: Stems) { @stands[cell].plant(stems) }
 
 pub fn Flat.mow(edit self, cell: Int) { @stands[cell].clear() }

@@ -1,5 +1,5 @@
 // Brush screens: rows of stakes woven with brushwood. They hold back water and break waves wherever
-// they're set, even where reeds would drown, but they rot.
+// they're set, even where reeds would drown, but they stop canoes too, and they rot.
 import shading { Vec2, saturate }
 import ./grid { Grid, hair }
 import ./tide
@@ -17,11 +17,14 @@ pub fn Screen.strength(self, now: Int) -> F32 {
   saturate(F32(@set_at + lifetime - now) / rotting_time)
 }
 
+// Where it holds back the water.
+pub fn Screen.cells(self, grid: Grid) -> List<Int> { grid.cells_near(@from, @to, half_width) }
+
 // How thick the brush is in each cell, from 0 to 1.
 pub fn brush(screens: [Screen], grid: Grid, now: Int) -> List<F32> {
   var thickness = List.filled(grid.size(), F32(0))
   for screen in screens {
-    for cell in grid.cells_near(screen.from, screen.to, half_width) {
+    for cell in screen.cells(grid) {
       thickness[cell] = max(thickness[cell], screen.strength(now))
     }
   }
