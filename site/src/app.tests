@@ -78,7 +78,9 @@ test "the clock runs, pauses and hurries, and the ledger adds up" {
 
   volumes = tab.texts(css(".ledger dd"))
     .filter_map(shown => shown.replace(",", "").replace(" m³", "").to_int())
-  expect volumes.size == 4 and volumes[0] > 1000 and (volumes[0] - volumes[1..].sum()).abs() < 3
+  expect volumes.size == 4 and volumes[0] > 1000
+  expect text(tab, ".ledger dt").ends_with("Lost from the bed")
+  expect (volumes[0] + volumes[3] - volumes[1] - volumes[2]).abs() < 3
 }
 
 test "the marsh outlasts a lost GPU, and a new bay starts the clock again" {
@@ -287,12 +289,25 @@ test "the hours and the dials are those of a flood fill, and the mud's figures a
 
   // A cell is 16 square meters, and a grain is a micron.
   mud = flat.mud
-  added = mud.bed.sum() - bay.new(1, 0).mud.bed.sum()
-  expect tab.texts(css(".ledger dd")) == [mud.from_sea, mud.to_sea, mud.afloat.sum(), added].map(
+  lost = bay.new(1, 0).mud.bed.sum() - mud.bed.sum()
+  expect tab.texts(css(".ledger dd")) == [mud.from_sea, mud.to_sea, mud.afloat.sum(), lost].map(
     grains => "{(grains / 62_500).with_commas()} m³"
   )
   expect text(tab, ".ledger dt")
-    == "Mud in from the sea|Back out to sea|In the water|Added to the bed"
+    == "Mud in from the sea|Back out to sea|In the water|Lost from the bed"
+}
+
+test "a new bay has lost mud from its bed, and by day 12 has added some" {
+  set_time_limit(900s)
+  tab = open_marsh()
+  expect text(tab, ".ledger dt").ends_with("Lost from the bed")
+  expect 26_000 < number_in(tab.texts(css(".ledger dd"))[3]) < 27_000
+  tab.click("Hurry")
+  wait(106s)
+  expect text(tab, ".clock").starts_with("Day 12,")
+  expect text(tab, ".ledger dt").ends_with("Added to the bed")
+  volumes = tab.texts(css(".ledger dd")).map(number_in)
+  expect volumes[3] > 0 and (volumes[0] - volumes[1..].sum()).abs() < 3
 }
 
 test "each house's label hangs under it" {

@@ -1,5 +1,6 @@
 // A plain model of the village's hours and the reeds' flooding, for the tests of the world and of
-// the page. It's written from the README, and takes nothing from the simulation but its depths and where its brush lies.
+// the page. It's written from the README, and takes nothing from the simulation but its depths and
+// where its brush lies.
 import shading { Vec2 }
 import ./rules/bay
 import ./rules/flat { Flat }

@@ -51,6 +51,11 @@ pub view MudLedger(mud: MudTotals) {
     <div><dt>"Mud in from the sea"</dt><dd>{volume(mud.from_sea)}</dd></div>
     <div><dt>"Back out to sea"</dt><dd>{volume(mud.to_sea)}</dd></div>
     <div><dt>"In the water"</dt><dd>{volume(mud.afloat)}</dd></div>
-    <div><dt>"Added to the bed"</dt><dd>{volume(mud.added_to_bed)}</dd></div>
+    <div>
+      <dt>
+        if mud.added_to_bed < 0 { "Lost from the bed" } else { "Added to the bed" }
+      </dt>
+      <dd>{volume(mud.added_to_bed.abs())}</dd>
+    </div>
   </dl>
 }

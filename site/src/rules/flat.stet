@@ -54,7 +54,9 @@ pub type Flat {
 pub spec fn Flat.has_water_for_new_mud(self, before: Flat) -> Bool {
   every cell, grains in @mud.afloat {
     grains <= before.mud.afloat[cell]
-      or (@water.depth.get(cell) is some(depth) and depth >= 0.12 and F64(grains) <= F64(depth) * 1e6)
+      or (@water.depth.get(cell) is some(depth)
+        and depth >= 0.12
+        and F64(grains) <= F64(depth) * 1e6)
   }
 }
 
@@ -141,7 +143,9 @@ fn Flat.grow(edit self) {
 
 // A screen closes its cells to canoes for eight days, unless it's cut first.
 pub spec fn Flat.is_closed(self, cell: Int) -> Bool {
-  any screen in @screens { @now < screen.set_at + 8 * 2880 and screen.cells(@grid).has(cell) }
+  any screen in @screens {
+    @now < screen.set_at + 8 * 2880 and screen.cells(@grid).has(cell)
+  }
 }
 
 // How much of each cell's water a canoe can use.

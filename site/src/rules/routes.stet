@@ -4,7 +4,8 @@ import ./grid { Grid }
 // The meters of water that a laden canoe needs.
 pub const draft = 0.4
 
-// All that a canoe needs to know of the flat, at one tick. A cell that a screen closes has no depth.
+// All that a canoe needs to know of the flat, at one tick. A cell that a screen closes has no
+// depth.
 pub data Waters { now: Int, grid: Grid, depth: [F32] }
 
 // Whether a canoe can follow these cells now. Each has to share a side with the one before, so a

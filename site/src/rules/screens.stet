@@ -24,9 +24,7 @@ pub fn Screen.cells(self, grid: Grid) -> List<Int> { grid.cells_near(@from, @to,
 pub fn brush(screens: [Screen], grid: Grid, now: Int) -> List<F32> {
   var thickness = List.filled(grid.size(), F32(0))
   for screen in screens {
-    for cell in screen.cells(grid) {
-      thickness[cell] = max(thickness[cell], screen.strength(now))
-    }
+    for cell in screen.cells(grid) { thickness[cell] = max(thickness[cell], screen.strength(now)) }
   }
 
   thickness
