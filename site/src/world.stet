@@ -55,6 +55,7 @@ fn World.tick(edit self) {
   claim @flat.now == old @flat.now + 1
   claim @village.has_counted_hours(old @village, @flat.now, @flat.navigable_depths())
   claim @village.has_logged_waves(old @village, @flat.now, @flat.exposure)
+  claim @village.has_paddled_afloat(old @village, @flat.navigable_depths())
   claim @routes_avoid_screens()
 
   @flat.tick()

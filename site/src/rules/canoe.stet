@@ -30,6 +30,10 @@ pub fn Canoe.new(home: Int, at: Vec2) -> Canoe { Canoe { home, cell: home, at } 
 
 pub fn Canoe.is_under_way(self) -> Bool { not @way.is_empty() }
 
+pub spec fn Canoe.is_moored(self) -> Bool {
+  @cell == @home and @errand == :at_home and @way.is_empty()
+}
+
 // Sets a waiting canoe on its way, if the chart has one.
 pub fn Canoe.plan(edit self, chart: Chart, waters: Waters) {
   // A canoe is hauled home only when it has been stuck for over a tide, and then has no cargo.

@@ -132,7 +132,7 @@ fn Flat.reshape(edit self) {
 
 fn Flat.grow(edit self) {
   reeds.grow_all(edit @stands, @grid, @water.depth, @water.speed, @now)
-  @screens.retain(screen => screen.strength(@now) > 0)
+  @screens.retain(screen => not screen.has_rotted(@now))
   brush = screens.brush(@screens, @grid, @now)
   for cell, stand in @stands {
     @cover[cell] = max(stand.cover(), brush[cell])
@@ -141,11 +141,8 @@ fn Flat.grow(edit self) {
   }
 }
 
-// A screen closes its cells to canoes for eight days, unless it's cut first.
 pub spec fn Flat.is_closed(self, cell: Int) -> Bool {
-  any screen in @screens {
-    @now < screen.set_at + 8 * 2880 and screen.cells(@grid).has(cell)
-  }
+  any screen in @screens { screen.closes(cell, @grid, @now) }
 }
 
 // How much of each cell's water a canoe can use.
@@ -156,12 +153,25 @@ pub fn Flat.navigable_depths(self) -> List<F32> {
   }
 
   var depths = copy @water.depth
-  for screen in @screens {
-    if screen.strength(@now) == 0 { continue }
-    for cell in screen.cells(@grid) { depths[cell] = 0 }
+  for k, screen in @screens {
+    invariant depths.size == @water.depth.size
+    invariant every cell, depth in depths {
+      is_closed = any done in @screens[..k] { done.closes(cell, @grid, @now) }
+      if is_closed { depth == 0 } else { identical(depth, @water.depth[cell]) }
+    }
+
+    if not screen.has_rotted(@now) { close_off(edit depths, screen.cells(@grid)) }
   }
 
   depths
+}
+
+fn close_off(edit depths: [F32], cells: [Int]) {
+  claim every cell, depth in depths {
+    if cells.has(cell) { depth == 0 } else { identical(depth, (old depths)[cell]) }
+  }
+
+  for cell in cells { depths[cell] = 0 }
 }
 
 pub fn Flat.plant(edit self, cell: Int, stems: Stems) { @stands[cell].plant(stems) }
@@ -171,6 +181,11 @@ pub fn Flat.mow(edit self, cell: Int) { @stands[cell].clear() }
 // Loosens mud for the tide to carry off, along with any reeds in it. Dry land is too hard, and
 // the water takes up no more mud than its own depth. Returns whether the cell gave any.
 pub fn Flat.stir_up(edit self, cell: Int, grains: Size) -> Bool {
+  claim result == (@mud.bed[cell] < old @mud.bed[cell])
+  claim every other, left in @mud.bed {
+    0 <= (old @mud.bed)[other] - left <= if other == cell { grains } else { 0 }
+  }
+
   if @is_dry_land(cell) { return false }
   @mow(cell)
   if @water.depth[cell] < least_raking_depth { return false }

@@ -17,8 +17,15 @@ pub fn Screen.strength(self, now: Int) -> F32 {
   saturate(F32(@set_at + lifetime - now) / rotting_time)
 }
 
+pub fn Screen.has_rotted(self, now: Int) -> Bool { now >= @set_at + lifetime }
+
 // Where it holds back the water.
 pub fn Screen.cells(self, grid: Grid) -> List<Int> { grid.cells_near(@from, @to, half_width) }
+
+// A screen keeps canoes out of its cells for eight days, unless it's cut first.
+pub spec fn Screen.closes(self, cell: Int, grid: Grid, now: Int) -> Bool {
+  now < @set_at + 8 * 2880 and @cells(grid).has(cell)
+}
 
 // How thick the brush is in each cell, from 0 to 1.
 pub fn brush(screens: [Screen], grid: Grid, now: Int) -> List<F32> {

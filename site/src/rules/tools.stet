@@ -90,12 +90,32 @@ fn mow(edit flat: Flat, cell: Int, edit bundles: Bundles) {
 
 // The cells are taken in the stroke's own direction, in case the bundles run out on the way.
 fn Drag.rake(edit self, stroke: Stroke, edit flat: Flat, edit bundles: Bundles) {
+  claim flat.has_water_for_new_mud(old flat)
+  claim old bundles - bundles == cells_lowered(flat, old flat)
+  claim every cell, grains in flat.mud.bed { 0 <= (old flat).mud.bed[cell] - grains <= 150_000 }
+
   heading = stroke.to - stroke.from
   cells = stroke.cells(flat.grid).sorted_by(cell => flat.grid.center(cell).dot(heading))
   for cell in cells {
+    invariant flat.mud.bed.size == (old flat).mud.bed.size
+    invariant flat.has_water_for_new_mud(old flat) and identical(flat.water, old flat.water)
+    invariant old bundles - bundles == cells_lowered(flat, old flat)
+    invariant every other, grains in flat.mud.bed {
+      0 <= (old flat).mud.bed[other] - grains <= if @raked.has(other) { 150_000 } else { 0 }
+    }
+
     if @raked.has(cell) { continue }
     @raked.push(cell)
-    if bundles > 0 and flat.stir_up(cell, raked_grains) { bundles -= 1 }
+    spec (start, before) = ((old flat).mud.bed, flat.mud.bed)
+    if bundles > 0 and flat.stir_up(cell, raked_grains) {
+      bundles -= 1
+      proof count_differs_at(
+        range_list(0, start.size),
+        cell,
+        k => flat.mud.bed[k] < start[k],
+        k => before[k] < start[k],
+      )
+    }
   }
 
   @raked.retain(cell => (flat.grid.center(cell) - stroke.to).length() <= stroke.reach() + tremor)

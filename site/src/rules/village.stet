@@ -75,6 +75,14 @@ pub spec fn Village.has_logged_waves(self, before: Village, now: Int, exposure: 
   }
 }
 
+// A canoe that has moved, and wasn't hauled home, has left and entered cells that are deep enough.
+pub spec fn Village.has_paddled_afloat(self, before: Village, depth: [F32]) -> Bool {
+  @houses.size == before.houses.size and every k, house in @houses {
+    (from, to) = (before.houses[k].canoe.cell, house.canoe.cell)
+    from == to or house.canoe.is_moored() or routes.is_afloat([from, to], depth)
+  }
+}
+
 pub fn Village.new(grid: Grid, market: Vec2, sites: [Site]) -> Village {
   Village { grid, market, houses: sites.map(site => House(site, grid)) }
 }
@@ -86,6 +94,7 @@ pub fn Village.tick(edit self, waters: Waters, exposure: [F32]) -> Int {
   claim @is_afloat(waters.depth)
   claim @has_counted_hours(old self, waters.now, waters.depth)
   claim @has_logged_waves(old self, waters.now, exposure)
+  claim @has_paddled_afloat(old self, waters.depth)
 
   // A chart is costly, so within a quarter one is drawn only when a route has dried.
   is_new_quarter = waters.now % tide.ticks_per_quarter == 0
@@ -99,6 +108,8 @@ pub fn Village.tick(edit self, waters: Waters, exposure: [F32]) -> Int {
     }
   }
 
+  spec sounded = self
+  prove sounded.has_logged_waves(old self, waters.now, exposure)
   var cargoes = 0
   for edit house in @houses {
     if house.paddle(waters) { cargoes += 1 }
@@ -143,6 +154,7 @@ fn House.take_soundings(edit self, chart: Chart, waters: Waters) {
 
 fn House.send_canoe(edit self, chart: Chart, waters: Waters) {
   claim identical(self, House { ..old self, canoe: @canoe })
+  claim @canoe.cell == old @canoe.cell or @canoe.is_moored()
 
   if @soundness > 0 { @canoe.plan(chart, waters) } else { @canoe = moored_at(@site, waters.grid) }
 }
@@ -161,6 +173,9 @@ fn House.face_weather(edit self, now: Int, exposure: F32) {
 // Returns whether the canoe has just landed a cargo.
 fn House.paddle(edit self, waters: Waters) -> Bool {
   claim identical(self, House { ..old self, canoe: @canoe, soundness: @soundness })
+  claim if old @canoe.is_moored() { @canoe.is_moored() }
+  claim @canoe.cell == old @canoe.cell
+    or routes.is_afloat([old @canoe.cell, @canoe.cell], waters.depth)
 
   if @soundness == 0 or not @canoe.tick(waters) { return false }
   @soundness = upkeep.after_cargo(@soundness)
