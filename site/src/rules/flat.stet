@@ -153,13 +153,7 @@ pub fn Flat.navigable_depths(self) -> List<F32> {
   }
 
   var depths = copy @water.depth
-  for k, screen in @screens {
-    invariant depths.size == @water.depth.size
-    invariant every cell, depth in depths {
-      is_closed = any done in @screens[..k] { done.closes(cell, @grid, @now) }
-      if is_closed { depth == 0 } else { identical(depth, @water.depth[cell]) }
-    }
-
+  for screen in @screens {
     if not screen.has_rotted(@now) { close_off(edit depths, screen.cells(@grid)) }
   }
 

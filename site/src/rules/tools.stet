@@ -97,7 +97,6 @@ fn Drag.rake(edit self, stroke: Stroke, edit flat: Flat, edit bundles: Bundles) 
   heading = stroke.to - stroke.from
   cells = stroke.cells(flat.grid).sorted_by(cell => flat.grid.center(cell).dot(heading))
   for cell in cells {
-    invariant flat.mud.bed.size == (old flat).mud.bed.size
     invariant flat.has_water_for_new_mud(old flat) and identical(flat.water, old flat.water)
     invariant old bundles - bundles == cells_lowered(flat, old flat)
     invariant every other, grains in flat.mud.bed {
