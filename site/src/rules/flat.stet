@@ -199,8 +199,10 @@ pub fn Flat.set_screen(edit self, from: Vec2, to: Vec2) -> Bool {
   true
 }
 
-// Moves the far end of the screen that was set last.
-pub fn Flat.stretch_screen(edit self, to: Vec2) { @screens[@screens.size - 1].to = to }
+// Moves the far end of the screen that was set last. Once that has rotted, so have all the others.
+pub fn Flat.stretch_screen(edit self, to: Vec2) {
+  if not @screens.is_empty() { @screens[@screens.size - 1].to = to }
+}
 
 pub fn Flat.pull_screens(edit self, from: Vec2, to: Vec2, radius: F32) {
   @screens.retain(screen => distance_to_line(screen.from.mix(screen.to, 0.5), from, to) > radius)

@@ -219,3 +219,20 @@ test "bundles that run out pay for the start of a drag, whichever way it goes" (
     cell => raked.has(cell) or (shore.center(cell) - from).length() > furthest - 3.4
   )
 }
+
+test "a drag can be held until its screens have rotted away" {
+  var flat = Flat(Grid { columns: 4, rows: 4 }, [-3; 16]), bundles: Bundles = 99, held: Drag? = none
+  stroke = Stroke { tool: :screen, from: vec2(0, 2), to: vec2(2.5, 2), is_held: true }
+  stroke.apply(edit flat, edit bundles, edit held)
+  for _ in 0..8 * 2880 { flat.tick() }
+  dab(:screen, 2.5, 2).apply(edit flat, edit bundles, edit held)
+  expect flat.screens.is_empty() and bundles == 87
+}
+
+test "a slanting drag that goes by whole pixels rakes no cell twice" (ends: [u8; 4]) {
+  var flat = new_lagoon(), bundles: Bundles = 2000
+  (from, to) = (place(ends[0], ends[1]), place(ends[2], ends[3]))
+  pixels = List.filled_by(201, k => (from.mix(to, F32(k) / 200) * 5).map(x => x.round()) / 5)
+  drag_through(:rake, pixels, edit flat, edit bundles)
+  expect flat.mud.afloat.max() == 150_000
+}
