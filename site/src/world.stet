@@ -1,4 +1,5 @@
 // The whole world, and all that the page can ask of it. This module and its rules run as Wasm.
+import ./charts { ChartKind, Reading }
 import ./report { Report }
 import ./rules/bay
 import ./rules/flat { Flat }
@@ -72,3 +73,7 @@ export fn World.apply(edit self, stroke: Stroke) {
 export fn World.survey(self) -> List<F32> { survey.of(@flat) }
 
 export fn World.report(self) -> Report { report.of(@flat, @village, @bundles) }
+
+export fn World.chart(self, kind: ChartKind) -> List<F32> { charts.figures(@flat, kind) }
+
+export fn World.reading(self, cell: Int) -> Reading { charts.reading(@flat, cell) }

@@ -9,11 +9,16 @@ import ./rules/village { House, Site }
 
 // `opening_mud` is what the bay would hold if it had never traded with the sea. `has_held` says
 // whose way has been open for all of this quarter, and `last_paddled` has a tick for each canoe.
+// `shallowest` is each cell's least depth in this quarter, which is unknown for the first.
 type Game {
   world: World,
   opening_mud: Int,
   flooding: Diary,
   reach: Diary,
+  water: Diary,
+  waves: Diary,
+  opening_bed: List<Size>,
+  shallowest: List<F32>? = none,
   has_held: List<Bool>,
   last_paddled: List<Int>,
   is_laden: List<Bool>,
@@ -27,6 +32,9 @@ fn Game.new(take world: World) -> Game {
     opening_mud: accounted_mud(world.flat),
     flooding: Diary(world.flat.stands.size),
     reach: Diary(houses),
+    water: Diary(world.flat.stands.size),
+    waves: Diary(world.flat.stands.size),
+    opening_bed: world.flat.mud.opening_bed,
     has_held: has_routes(world),
     last_paddled: List.filled(houses, -9999),
     is_laden: world.village.houses.map(house => house.canoe.errand == :homebound),
@@ -61,6 +69,7 @@ fn Game.draw(edit self, stroke: Stroke) {
   (bed, bundles) = (copy @world.flat.mud.bed, @world.bundles)
   @world.apply(stroke)
   @audit_cells()
+  @audit_charts()
   if stroke.tool != :rake { return }
   cuts = cuts_since(@world, bed)
   expect bundles - @world.bundles == cuts.size and cuts.all((_, grains) => 0 < grains <= 150_000)
@@ -76,11 +85,13 @@ fn Game.pass(edit self, ticks: Int) {
       @audit_canoe(k, house, brush)
     }
 
+    @sound_cells()
     expect bundles <= @world.bundles <= bundles + 80 * (@cargoes - cargoes)
     if @world.flat.now % 30 == 0 {
       @flooding.write(@world.flat.water.depth.map(depth => depth > 0.25))
       @audit_cells()
       @audit_hours()
+      if @world.flat.now % 180 == 0 { @audit_charts() }
     } else if has_routes(@world) != @has_held {
       // An audited route shows that a way is open, so only a change needs a flood fill.
       for k, is_open in open_ways(@world) { @has_held[k] = @has_held[k] and is_open }
@@ -103,6 +114,38 @@ fn Game.audit_cells(self) {
       is_in_range = 30 <= @flooding.yeses[cell] * 15 <= 450
       expect (habitable == 1) == is_in_range and (reeds == 0 or is_in_range)
     }
+  }
+}
+
+fn Game.sound_cells(edit self) {
+  flat = @world.flat
+  if flat.now % 30 == 0 {
+    if @shallowest is some(depths) { @water.write(depths.map(depth => depth >= 0.4)) }
+    @waves.write(flat.exposure.map(share => share > 0.25))
+    @shallowest = flat.water.depth
+  } else if edit @shallowest is some(depths) {
+    for cell, depth in flat.water.depth {
+      if depth < depths[cell] { depths[cell] = depth }
+    }
+  }
+}
+
+fn Game.audit_charts(self) {
+  (water, waves, mud) = (@world.chart(:water), @world.chart(:waves), @world.chart(:mud))
+  brush = brush_of(@world.flat)
+  for cell, grains in @world.flat.mud.bed {
+    expect (F64(mud[cell]) * 1e6 - F64(Int(grains) - @opening_bed[cell])).abs() < 2
+    if @water.is_full() {
+      expect water[cell] == if brush[cell] > 0 { 0 } else { F32(@water.yeses[cell]) }
+      expect waves[cell] == F32(@waves.yeses[cell])
+    }
+  }
+
+  expect @world.flat.mud.rises().sum() == @world.report().mud.added_to_bed
+  for house in @world.village.houses {
+    cell = cell_at(@world.flat, house.site.at)
+    expect waves[cell] == F32(house.waves.quarters())
+    expect brush[cell] > 0 or water[cell] >= F32(house.reach.quarters())
   }
 }
 
@@ -412,4 +455,53 @@ test "a fence that's drawn from corner to corner has no gap, however it's turned
 
   world.advance(30)
   expect has_routes(world) == [false]
+}
+
+test "a screen takes its cells' hours at once, and they're back once it's cut or has rotted" {
+  set_time_limit(240s)
+  var world = sound()
+  world.advance(1445)
+  (at, cell) = (vec2(8.5, 10.5), 10 * 16 + 8)
+  world.apply(Stroke { tool: :screen, from: at, to: at })
+  expect world.reading(cell) is Reading { water: 0, is_screened: true, .. }
+  world.advance(8 * 2880 - 1)
+  expect world.reading(cell).water == 0 and world.reading(cell + 16).water == 48
+  if each(true, false) {
+    world.apply(Stroke { tool: :sickle, from: at, to: at })
+  } else {
+    world.advance(1)
+  }
+
+  expect world.reading(cell) is Reading { water: 48, is_screened: false, .. }
+}
+
+// The first bay at 06:00 on this day, if nobody has touched it.
+fn on_day(day: Int) -> World {
+  var world = new(1)
+  world.advance((day - 1) * 2880 - 150)
+  world
+}
+
+fn World.reading_at(self, at: Vec2) -> Reading { @reading(cell_at(@flat, at)) }
+
+fn World.cubic_meters_charted(self) -> F64 { @chart(:mud).sum(meters => F64(meters) * 16) }
+
+fn World.cubic_meters_added(self) -> F64 { F64(@report().mud.added_to_bed) * 16 / 1e6 }
+
+test "on day 5 two houses have waves, and the Mud chart adds up, before and after a tap of the rake" {
+  set_time_limit(480s)
+  var world = on_day(5)
+  readings = bay.sites.map(site => world.reading_at(site.at))
+  expect readings.map(reading => reading.waves) == [0, 0, 39, 0, 35, 0, 0]
+  expect (readings[2].risen + 1_100_000).abs() < 10_000
+  expect (readings[1].risen - 470_000).abs() < 10_000
+  expect world.cubic_meters_added() < 0
+  expect (world.cubic_meters_charted() - world.cubic_meters_added()).abs() < 0.01
+
+  world.advance(720)
+  sea = vec2(100, 112)
+  before = world.reading_at(sea)
+  world.apply(Stroke { tool: :rake, from: sea, to: sea })
+  expect world.reading_at(sea) == Reading { ..before, risen: before.risen - 150_000 }
+  expect (world.cubic_meters_charted() - world.cubic_meters_added()).abs() < 0.01
 }

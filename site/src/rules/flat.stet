@@ -1,6 +1,7 @@
 // The tidal flat, where the water, the mud, the waves and the reeds act on one another.
 import shading { Vec2 }
 import ./grid { Grid, distance_to_line, hair }
+import ./logbook { Logbook }
 import ./mud { Mud, grains_per_meter }
 import ./reeds { Stand, Stems }
 import ./screens { Screen }
@@ -35,6 +36,7 @@ pub type Flat {
   pub readonly stands: List<Stand>,
   pub readonly screens: List<Screen> = [],
   pub readonly exposure: List<F32>,
+  pub readonly logbook: Logbook,
   pub readonly ground: List<F32>,
   cover: List<F32>,
   shelter: List<F32>,
@@ -71,11 +73,13 @@ pub spec fn Flat.is_same_moment(self, before: Flat) -> Bool {
 pub fn Flat.new(grid: Grid, heights: [F32], now: Int = 0) -> Flat {
   bed: List<Size> = heights.map(height => silt.grains((height - bedrock) * grains_per_meter))
   ground = bed.map(height_of)
+  still = Water(grid, ground, tide.level(now))
   Flat {
     grid,
     now,
     mud: Mud(grid, bed),
-    water: Water(grid, ground, tide.level(now)),
+    logbook: Logbook(still.depth),
+    water: still,
     stands: bare_stands(ground, now),
     exposure: List.filled(grid.size(), 0),
     ground,
@@ -114,6 +118,7 @@ pub fn Flat.tick(edit self) {
   silt.drift(edit @mud, @water)
   if @now % ticks_per_reshaping == 0 { @reshape() }
   if @now % tide.ticks_per_quarter == 0 { @grow() }
+  @logbook.tick(@now, @water.depth, @exposure)
 }
 
 fn Flat.reshape(edit self) {
@@ -166,6 +171,26 @@ fn close_off(edit depths: [F32], cells: [Int]) {
   }
 
   for cell in cells { depths[cell] = 0 }
+}
+
+pub fn Flat.closed_cells(self) -> List<Bool> {
+  var closed = List.filled(@grid.size(), false)
+  for screen in @screens {
+    if screen.has_rotted(@now) { continue }
+    for cell in screen.cells(@grid) { closed[cell] = true }
+  }
+
+  closed
+}
+
+// Each cell's hours, in quarters. A screen hides them for as long as it stands.
+pub fn Flat.open_quarters(self) -> List<Int> {
+  closed = @closed_cells()
+  List.filled_by(closed.size, cell => if closed[cell] {
+    0
+  } else {
+    @logbook.water[cell].quarters()
+  })
 }
 
 pub fn Flat.plant(edit self, cell: Int, stems: Stems) { @stands[cell].plant(stems) }

@@ -9,6 +9,7 @@ pub type Mud {
   pub readonly grid: Grid,
   pub readonly bed: List<Size>,
   pub readonly afloat: List<Size>,
+  pub readonly opening_bed: List<Size>,
   pub readonly at_start: Int,
   pub readonly from_sea: Size = 0,
   pub readonly to_sea: Size = 0,
@@ -24,7 +25,12 @@ pub fn Mud.new(grid: Grid, bed: [Size]) -> Mud {
   claim result.grid == grid and result.bed == bed and result.at_start == bed.sum()
   claim result.from_sea == 0 and result.to_sea == 0
 
-  Mud { grid, bed, afloat: List.filled(bed.size, 0), at_start: bed.sum() }
+  Mud { grid, bed, afloat: List.filled(bed.size, 0), opening_bed: bed, at_start: bed.sum() }
+}
+
+// How many grains each cell's bed has gained since the ledger began.
+pub fn Mud.rises(self) -> List<Int> {
+  List.filled_by(@bed.size, cell => Int(@bed[cell]) - @opening_bed[cell])
 }
 
 // Drops grains from a cell's water onto its bed.

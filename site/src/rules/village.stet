@@ -6,10 +6,8 @@ import ./routes { Chart, Waters }
 import ./tide
 import ./tide_log { TideLog }
 import ./upkeep { Fortunes, Soundness, Standing }
+import ./waves { safe_exposure }
 import ./weather
-
-// A house is exposed while more than this share of the sea's waves reaches it.
-const safe_exposure = 0.25
 
 pub data Site { name: Text, at: Vec2 }
 

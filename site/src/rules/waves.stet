@@ -1,6 +1,9 @@
 // Waves roll in from the sea, and lose height in shallows and in whatever stands in their way.
 import ./grid { Grid }
 
+// A house is exposed while more than this share of the sea's waves reaches it.
+pub const safe_exposure = 0.25
+
 // The share of its height that a wave keeps across an open cell, and loses to full cover.
 const kept_in_the_open = 0.997
 const lost_to_cover = 0.25

@@ -1,0 +1,39 @@
+// The figures that the three charts give for each cell.
+import ./rules/flat { Flat }
+import ./rules/mud { grains_per_meter }
+
+pub table ChartKind | label: Str {
+  water             | "Water"
+  waves             | "Waves"
+  mud               | "Mud"
+}
+
+// One cell's figures. The times are quarters of an hour in the last tide, and `risen` is in grains.
+pub data Reading {
+  water: Int,
+  is_screened: Bool,
+  waves: Int,
+  risen: Int,
+  flooded: Int,
+  is_habitable: Bool,
+}
+
+pub fn reading(flat: Flat, cell: Int) -> Reading {
+  Reading {
+    water: flat.open_quarters()[cell],
+    is_screened: flat.closed_cells()[cell],
+    waves: flat.logbook.waves[cell].quarters(),
+    risen: flat.mud.rises()[cell],
+    flooded: flat.stands[cell].flooding.quarters(),
+    is_habitable: flat.stands[cell].is_habitable(),
+  }
+}
+
+// A number for each cell, for the GPU: quarters of an hour for Water and Waves, and meters for Mud.
+pub fn figures(flat: Flat, kind: ChartKind) -> List<F32> {
+  match kind {
+    :water => flat.open_quarters().map(quarters => F32(quarters))
+    :waves => flat.logbook.waves.map(log => F32(log.quarters()))
+    :mud => flat.mud.rises().map(grains => F32(grains) / grains_per_meter)
+  }
+}
