@@ -3,6 +3,7 @@ import ./charts { ChartKind, Reading }
 import ./report { Report }
 import ./rules/bay
 import ./rules/flat { Flat }
+import ./rules/pilot { Pilot, Way }
 import ./rules/routes { Waters }
 import ./rules/tide
 import ./rules/tools { Bundles, Drag, Stroke }
@@ -77,3 +78,10 @@ export fn World.report(self) -> Report { report.of(@flat, @village, @bundles) }
 export fn World.chart(self, kind: ChartKind) -> List<F32> { charts.figures(@flat, kind) }
 
 export fn World.reading(self, cell: Int) -> Reading { charts.reading(@flat, cell) }
+
+export fn new_pilot() -> Pilot { Pilot() }
+
+export fn World.way(self, house: Int, edit guide: Pilot) -> Way {
+  door = @flat.grid.nearest_cell(@village.houses[house].site.at)
+  guide.way(@flat, door, @flat.grid.nearest_cell(@village.market))
+}

@@ -19,6 +19,7 @@ type Game {
   waves: Diary,
   opening_bed: List<Size>,
   shallowest: List<F32>? = none,
+  guide: Pilot = Pilot(),
   has_held: List<Bool>,
   last_paddled: List<Int>,
   is_laden: List<Bool>,
@@ -70,6 +71,7 @@ fn Game.draw(edit self, stroke: Stroke) {
   @world.apply(stroke)
   @audit_cells()
   @audit_charts()
+  @audit_way(0)
   if stroke.tool != :rake { return }
   cuts = cuts_since(@world, bed)
   expect bundles - @world.bundles == cuts.size and cuts.all((_, grains) => 0 < grains <= 150_000)
@@ -147,6 +149,45 @@ fn Game.audit_charts(self) {
     expect waves[cell] == F32(house.waves.quarters())
     expect brush[cell] > 0 or water[cell] >= F32(house.reach.quarters())
   }
+}
+
+// The least shortfall from each cell to the market, found by sweeping the map until none changes.
+fn least_shortfalls(lacks: [Int], columns: Int, market: Int) -> List<Int> {
+  var least = List.filled(lacks.size, 1_000_000), has_changed = true
+  least[market] = lacks[market]
+  while replace(edit has_changed, false) {
+    for k in 0..2 * lacks.size {
+      cell = if k < lacks.size { k } else { 2 * lacks.size - 1 - k }
+      var beside = least[cell]
+      if cell % columns > 0 { beside = min(beside, least[cell - 1]) }
+      if cell % columns < columns - 1 { beside = min(beside, least[cell + 1]) }
+      if cell >= columns { beside = min(beside, least[cell - columns]) }
+      if cell + columns < lacks.size { beside = min(beside, least[cell + columns]) }
+      if beside + lacks[cell] < least[cell] {
+        (least[cell], has_changed) = (beside + lacks[cell], true)
+      }
+    }
+  }
+
+  least
+}
+
+// The same pilot is asked all through a game, so a way that it kept too long would show.
+fn Game.audit_way(edit self, house: Int) {
+  (flat, way) = (@world.flat, @world.way(house, edit @guide))
+  door = cell_at(flat, @world.village.houses[house].site.at)
+  market = cell_at(flat, @world.village.market)
+  expect way.cells.first() == door and way.cells.last() == market
+  for k in 1..way.cells.size {
+    expect (flat.grid.center(way.cells[k]) - flat.grid.center(way.cells[k - 1])).length() == 1
+  }
+
+  lacks = @world.chart(:water).map(quarters => max(24 - quarters.to_int_clamped(), 0))
+  expect way.shortfall == way.cells.sum(cell => lacks[cell])
+  expect way.shortfall == least_shortfalls(lacks, flat.grid.columns, market)[door]
+  expect way.marks.map(mark => mark.cell) == way.cells.filter(cell => lacks[cell] > 0)
+  brush = brush_of(flat)
+  expect way.marks.all(mark => mark.is_screened == (brush[mark.cell] > 0))
 }
 
 fn Game.audit_hours(edit self) {
@@ -504,4 +545,110 @@ test "on day 5 two houses have waves, and the Mud chart adds up, before and afte
   world.apply(Stroke { tool: :rake, from: sea, to: sea })
   expect world.reading_at(sea) == Reading { ..before, risen: before.risen - 150_000 }
   expect (world.cubic_meters_charted() - world.cubic_meters_added()).abs() < 0.01
+}
+
+fn World.way_of(self, name: Str) -> Way {
+  var guide = Pilot()
+  @way(bay.sites.find_where(site => site.name == name) else panic("no such house"), edit guide)
+}
+
+fn World.marks_of(self, way: Way) -> List<(Int, Int, Int)> {
+  way.marks.map(mark => (mark.cell % 192, mark.cell / 192, @reading(mark.cell).water))
+}
+
+test "as the game opens, Bittern's way is 26¼ h short, and Heron's has no marks" {
+  set_time_limit(240s)
+  var world = new(1)
+  world.advance(each(0, 29))
+  (bittern, heron) = (world.way_of("Bittern"), world.way_of("Heron"))
+  expect (bittern.cells.size, bittern.shortfall) == (111, 105)
+  expect (bittern.tightest, bittern.least_quarters) == (30 * 192 + 62, 10)
+  expect heron.marks.is_empty() and heron.least_quarters == 24
+}
+
+test "on day 5 Bittern's way has three marks, Egret's six, and Curlew's none until it's fenced in" {
+  set_time_limit(480s)
+  var world = on_day(5), guide = Pilot()
+  (bittern, egret) = (world.way_of("Bittern"), world.way_of("Egret"))
+  expect world.marks_of(bittern) == [(62, 30, 2), (63, 30, 8), (64, 30, 21)]
+  expect (bittern.cells.size, bittern.shortfall, bittern.tightest) == (97, 41, 30 * 192 + 62)
+  expect (egret.marks.size, egret.shortfall) == (6, 58)
+  open = world.way(2, edit guide)
+  expect (open.cells.size, open.marks.size, open.least_quarters) == (50, 0, 34)
+
+  fence = (square + [square[0]]).map(corner => curlew + corner)
+  for k in 0..4 { world.drag_through(:screen, fence[k..k + 2]) }
+  fenced = world.way(2, edit guide)
+  expect fenced.marks.map(mark => mark.is_screened) == [true, true]
+  expect world.marks_of(fenced).all(mark => mark.2 == 0) and fenced.shortfall == 48
+  expect bay.grid.are_neighbors(fenced.marks[0].cell, fenced.marks[1].cell)
+  world.drag_through(:sickle, fence)
+  expect world.way(2, edit guide) == open
+}
+
+test "raking Bittern's marks on five ebbs gives it over 5 h, for under 150 bundles" {
+  set_time_limit(480s)
+  var world = on_day(5), spent = 0
+  expect world.report().homes[1].quarters() == 2
+  world.advance(720 + 120)
+  for _ in 0..5 {
+    bundles = world.bundles
+    for mark in world.way_of("Bittern").marks {
+      world.drag_through(:rake, [bay.grid.center(mark.cell); 2])
+    }
+
+    spent += bundles - world.bundles
+    world.advance(1440)
+  }
+
+  expect world.report().homes[1].quarters() > 20 and 0 < spent < 150
+}
+
+test "on day 12 Snipe is held back by a cell to its southwest, and Avocet's way has no marks" {
+  set_time_limit(900s)
+  world = on_day(12)
+  (homes, snipe) = (world.report().homes, world.way_of("Snipe"))
+  expect homes[5].quarters() == 14 and world.reading_at(homes[5].at).water == 19
+  expect (snipe.shortfall, snipe.least_quarters) == (52, 14)
+  expect 122 < snipe.tightest % 192 < 128 and 36 < snipe.tightest / 192 < 42
+  expect homes[4].standing == :abandoned and homes[4].quarters() == 31
+  expect world.way_of("Avocet").marks.is_empty()
+}
+
+// Two days of the first bay, with a stroke every three hours. `look` is called every five ticks.
+fn after_two_days(look: fn(World)) -> World {
+  var world = new(1)
+  for k in 0..16 {
+    from = bay.sites[k % 7].at + vec2(-3, 4)
+    world.apply(Stroke { tool: Tool.all[k % 4], from, to: from + vec2(7, 5) })
+    for _ in 0..72 {
+      world.advance(5)
+      look(world)
+    }
+  }
+
+  world
+}
+
+fn World.fingerprint(self) -> (Int, Int, Int, List<Int>) {
+  bed = @flat.mud.bed
+  weighted = List.filled_by(bed.size, cell => cell * bed[cell]).sum()
+  (weighted, @flat.mud.to_sea, @bundles, @report().homes.map(home => home.quarters()))
+}
+
+fn World.look_at_everything(self, edit guide: Pilot) {
+  turn = @flat.now / 5
+  _ = @chart(ChartKind.all[turn % 3])
+  _ = @reading(turn)
+  if turn % 3 == 0 { _ = @way(turn / 9 % 7, edit guide) }
+}
+
+test "the same play gives the marsh that it gave before there were charts, whatever is looked at" {
+  set_time_limit(480s)
+  var guide = Pilot()
+  plain = after_two_days(_ => {})
+  watched = after_two_days(world => world.look_at_everything(edit guide))
+  expect watched.flat.mud == plain.flat.mud and watched.report() == plain.report()
+  expect plain.fingerprint()
+    == (970_772_406_827_042, 12_765_883_535, 3314, [26, 7, 27, 22, 26, 17, 16])
 }
