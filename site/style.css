@@ -17,7 +17,7 @@ canvas { position: fixed; inset: 0; width: 100%; height: 100%; touch-action: non
   user-select: none;
 }
 .panel p { margin: 0; }
-.panel button[aria-pressed="true"] { color: #22200f; background: #ecd389; }
+.panel button[aria-pressed="true"], .panel button.on { color: #22200f; background: #ecd389; }
 .no-gpu { top: 45%; left: 50%; translate: -50%; }
 
 .almanac { top: 10px; left: 10px; width: 15.6rem; font-size: 0.78rem; pointer-events: none; }
@@ -28,6 +28,16 @@ canvas { position: fixed; inset: 0; width: 100%; height: 100%; touch-action: non
 .tide circle { fill: #fff4cf; }
 
 .time-controls { top: 10px; right: 10px; display: flex; gap: 2px; padding: 5px; }
+
+.pilot-controls { top: 10px; right: 14.2rem; display: flex; gap: 2px; padding: 5px; }
+.pilot-controls button { width: 5.9rem; padding-inline: 0.3rem; }
+
+.chart-key { top: 7.2rem; left: 10px; width: 15.6rem; font-size: 0.72rem; line-height: 1.35; pointer-events: none; }
+.chart-key h2 { margin: 0; font: inherit; white-space: nowrap; }
+.chart-key b { color: #ecd389; }
+.chart-key svg { display: block; width: 100%; height: 0.6rem; margin-top: 0.15rem; shape-rendering: crispEdges; }
+.scale { display: grid; grid-template-columns: 1fr auto 1fr; font-size: 0.66rem; }
+.scale :last-child { text-align: right; }
 
 .ledger { bottom: 10px; left: 10px; display: block; width: 13.5rem; font-size: 0.7rem; pointer-events: none; }
 .ledger div { display: flex; justify-content: space-between; }
@@ -66,12 +76,18 @@ canvas { position: fixed; inset: 0; width: 100%; height: 100%; touch-action: non
 
 /* On a phone the panels stack, and the labels shrink so as not to hide the map. */
 @media (max-width: 760px), (max-height: 480px) {
-  .toolbar button { flex-direction: column; gap: 0; height: auto; padding: 0.25rem 0.5rem; font-size: 0.72rem; }
+  .toolbar button, .pilot-controls button { flex-direction: column; gap: 0; height: auto; padding: 0.25rem 0.5rem; font-size: 0.72rem; }
+  .pilot-controls button { width: 3.1rem; padding: 0.1rem 0; line-height: 1.1; }
   .label { padding: 0 0.25rem; border-radius: 0.4rem; font-size: 0.55rem; text-align: center; }
   .label small { font-size: 0.5rem; }
 }
 @media (max-width: 760px) { .ledger { bottom: 7.4rem; } }
-@media (max-width: 500px) { .time-controls { top: 7.2rem; right: auto; left: 10px; } }
+@media (max-width: 600px) { .pilot-controls { top: 3.8rem; right: 10px; } }
+@media (max-width: 500px) {
+  .time-controls { top: 7.2rem; right: auto; left: 10px; }
+  .pilot-controls { top: 7.2rem; }
+  .chart-key { top: 10.3rem; }
+}
 @media (max-height: 480px) {
   .ledger, .almanac h1, .toolbar .hint { display: none; }
   .toolbar { width: 21rem; }

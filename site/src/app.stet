@@ -4,7 +4,8 @@ import widgets/dialog
 import widgets/toasts
 import widgets/tooltips
 import ./panels/almanac { Almanac, MudLedger }
-import ./panels/controls { TimeControls }
+import ./panels/chart_key { ChartKey }
+import ./panels/controls { PilotControls, TimeControls }
 import ./panels/help { HelpSheet }
 import ./panels/labels { Labels }
 import ./panels/map { MapCanvas }
@@ -20,6 +21,8 @@ view Page() {
       <Labels homes={report.homes}/>
       <Almanac now={report.now} thriving={report.thriving()} houses={report.homes.size}/>
       <TimeControls/>
+      <PilotControls/>
+      if session.chart_kind is some(kind) { <ChartKey kind={kind}/> }
       <Toolbar bundles={report.bundles}/>
       <MudLedger mud={report.mud}/>
     }

@@ -2,6 +2,7 @@ import math { tau }
 import test_tabs { BrowserTab, TestColor, becomes_true, css, open_blank_tab, open_tab, wait }
 import ./helpers { Replay, replay_until }
 import ./rules/bay
+import ./rules/flat { Flat }
 
 with test_tabs
 
@@ -892,4 +893,86 @@ test "two fingers zoom the map and use no tool, even once one has lifted" {
 
 test "a browser with no GPU is told so" {
   expect open_tab("/").is_visible("This page needs WebGPU.")
+}
+
+test "a button and a key step through the three charts and none, and each has a legend" {
+  set_time_limit(480s)
+  tab = open_marsh()
+  uses_key = each(true, false)
+  for (name, scale) in [
+    ("Water", "0 h|6 h|12 h"),
+    ("Waves", "Full shelter|6 h|12 h"),
+    ("Mud", "1.5 m lower|Same|1.5 m higher"),
+    ("", ""),
+  ] {
+    if uses_key { tab.press("c") } else { tab.click(css(".pilot-controls > :first-child")) }
+    expect text(tab, ".chart-key h2 b") == name and text(tab, ".scale span") == scale
+  }
+}
+
+// Cells in a lattice over the lower bay, which are clear of houses, stalls, reeds and routes.
+fn open_cells(flat: Flat) -> List<Int> {
+  places = bay.sites.map(site => site.at) + [bay.market]
+  List.filled_by(bay.grid.size(), cell => cell).filter(cell => {
+    (column, row) = (cell % 192, cell / 192)
+    is_clear = places.all(at => (bay.grid.center(cell) - at).length() > 11)
+    column % 8 == 4
+      and row % 6 == 2
+      and 24 < column < 168
+      and row > 24
+      and is_clear
+      and bay.grid.cells_near(bay.grid.center(cell), bay.grid.center(cell), 2)
+        .all(near => flat.stands[near].stems == 0)
+  })
+}
+
+fn color_of_cell(tab: BrowserTab, cell: Int) -> TestColor {
+  color(tab, F64(cell % 192) + 0.5, F64(cell / 192) + 0.5)
+}
+
+test "Water breaks at six hours, Waves at full shelter, and Mud between risen and fallen" {
+  set_time_limit(480s)
+  tab = open_marsh()
+  tab.click("Pause")
+  flat = replay_until(ticks_into_tide(tab)).flat
+  (cells, hours, rises) = (open_cells(flat), flat.open_quarters(), flat.mud.rises())
+  expect cells.any(cell => hours[cell] == 23) and cells.any(cell => hours[cell] == 24)
+  tab.press("c")
+  look(tab)
+  for cell in cells {
+    seen = color_of_cell(tab, cell)
+    expect if hours[cell] >= 24 { seen.b > seen.r + 60 } else { seen.r > seen.b }
+  }
+
+  tab.press("c")
+  look(tab)
+  sheltered = cells.filter(cell => flat.logbook.waves[cell].quarters() == 0)
+  expect not sheltered.is_empty()
+  expect cells.filter(cell => color_of_cell(tab, cell).g > 200) == sheltered
+
+  tab.press("c")
+  look(tab)
+  expect cells.any(cell => rises[cell] > 30_000) and cells.any(cell => rises[cell] < -30_000)
+  for cell in cells.filter(cell => rises[cell].abs() > 30_000) {
+    seen = color_of_cell(tab, cell)
+    expect (seen.r > seen.b) == (rises[cell] > 0)
+  }
+}
+
+test "a chart looks the same by night at high water, and shows houses, reeds and screens" {
+  set_time_limit(480s)
+  tab = open_marsh()
+  tab.press("c")
+  drag(tab, 56.0, 64.0, 45.0)
+  tab.click("Screen")
+  drag(tab, 100.0, 110.0, 102.0)
+  look(tab)
+  expect text(tab, ".bundles") == "2,360 bundles"
+  (sea, roof) = (color(tab, 30.5, 118.5), color(tab, 71.0, 66.4))
+  tab.click("Hurry")
+  pass(tab, 6700ms)
+  expect text(tab, ".clock") == "Day 2, 00:00 · high water"
+  expect color(tab, 30.5, 118.5) == sea and color(tab, 71.0, 66.4) == roof
+  expect roof.r > roof.g > roof.b + 40 and is_mud(color(tab, 105.0, 101.9))
+  expect List.filled_by(40, k => color(tab, 56.0 + F64(k) * 0.2, 45.2)).any(is_green)
 }

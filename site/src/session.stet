@@ -5,6 +5,8 @@ import graphics
 import router
 import shading { Vec2 }
 import extra/gestures { Motion }
+import ./charts { ChartKind }
+import ./draw/chart { Sheet }
 import ./draw/cursor { Cursor }
 import ./draw/scene { Scene }
 import ./panels/news
@@ -34,6 +36,7 @@ pub var has_gpu: Bool? = none
 pub var pace = Pace.normal
 pub var window = Viewport {}
 pub var report: Report? = none
+pub var chart_kind: ChartKind? = none
 
 pub fn show_on(canvas: HTMLCanvasElement) { @screen = canvas }
 
@@ -41,6 +44,11 @@ pub fn set_pace(chosen: Pace) { @pace = chosen }
 
 // With no tool, a drag moves the map.
 pub fn choose(chosen: Tool?) { @tool = chosen }
+
+// After the last chart comes none.
+pub fn step_chart() {
+  @chart_kind = ChartKind.all.get(@chart_kind.map(kind => Int(kind) + 1) else 0)
+}
 
 pub fn aim(at: Vec2?) { @aimed_at = at }
 
@@ -120,12 +128,13 @@ fn show(marsh: World, picture: Scene, canvas: HTMLCanvasElement, time: F32) {
   (width, height) = (F64(max(canvas.client_width, 1)), F64(max(canvas.client_height, 1)))
   @window = Viewport { ..@window, width, height }
   latest = marsh.report()
-  picture.draw(canvas, @window.camera(), latest, marsh.survey(), tool_cursor(), time)
+  sheet = @chart_kind.map(kind => Sheet { kind, figures: marsh.chart(kind) })
+  picture.draw(canvas, @window.camera(), latest, marsh.survey(), sheet, tool_cursor(), time)
   if @report is some(previous) and previous.now < latest.now { news.announce(previous, latest) }
   @report = latest
 }
 
 fn tool_cursor() -> Cursor? {
   held = try @tool
-  Cursor { at: try @aimed_at, radius: held.radius, shows_habitat: held == :reeds }
+  Cursor { at: try @aimed_at, radius: held.radius, shows_habitat: held == :reeds, is_on_chart: @chart_kind is not none }
 }

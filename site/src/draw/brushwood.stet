@@ -1,5 +1,5 @@
 // A brush screen is three woven rails between two stakes, which fade as they rot.
-import shading { black, rgb, vec2 }
+import shading { black, rgb, vec2, white }
 import ../rules/screens { Screen }
 import ./marks { Mark, line }
 import ./sky { Sky }
@@ -19,4 +19,9 @@ pub fn add_screen(edit all: List<Mark>, screen: Screen, now: Int, sky: Sky) {
   for foot in [screen.from, screen.to] {
     all.push(line(foot + vec2(0, 0.4), foot - vec2(0, 1.2), 0.16, stake))
   }
+}
+
+// A pale edge, so that a screen shows on a chart's darkest colors.
+pub fn outline(screen: Screen) -> Mark {
+  line(screen.from - vec2(0, 0.2), screen.to - vec2(0, 0.2), 0.9, white.with_alpha(0.7))
 }

@@ -5,7 +5,7 @@ import shading { Quad, Rgba, Vec2, abs, fract, rgb, smoothstep }
 import ./fields { Fields }
 import ./sky { Sky }
 
-pub data Cursor { at: Vec2, radius: F32, shows_habitat: Bool }
+pub data Cursor { at: Vec2, radius: F32, shows_habitat: Bool, is_on_chart: Bool }
 
 const habitat_radius = 26.0
 
@@ -20,7 +20,12 @@ pub fn Cursor.draw(self, edit pass: RenderPass, fields: Fields, sky: Sky) {
 
 fn Cursor.color_at(self, at: Vec2, fields: Fields, sky: Sky) -> Rgba? {
   distance = (at - @at).length()
-  ring = sky.coverage(abs(distance - @radius) - max(sky.pixel, 0.08))
+  outside = abs(distance - @radius) - max(sky.pixel, 0.08)
+  ring = sky.coverage(outside)
+
+  // A chart has pale cells, on which the ring needs a dark edge.
+  edge = if @is_on_chart { sky.coverage(outside - sky.pixel * 1.2) } else { 0 }
+  if edge > 0 { return (rgb(1, 0.97, 0.85) * ring).with_alpha(edge * 0.9) }
   if ring > 0 { return rgb(1, 0.97, 0.85).with_alpha(ring * 0.9) }
 
   bed = fields.bed(at)

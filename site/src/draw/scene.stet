@@ -6,6 +6,7 @@ import ../report { Report }
 import ../rules/tide
 import ./boats
 import ./brushwood
+import ./chart { Sheet }
 import ./cursor { Cursor }
 import ./fields { Fields }
 import ./ground
@@ -28,17 +29,24 @@ pub fn Scene.draw(
   camera: Camera2d,
   report: Report,
   cells: [F32],
+  sheet: Sheet?,
   pointer: Cursor?,
   time: F32,
 ) {
   var frame = Frame.new(canvas)
   fields = Fields.new(edit frame, cells)
-  sky = Sky.new(report.now, time, camera.size.y / F32(frame.height))
+  outdoors = Sky.new(report.now, time, camera.size.y / F32(frame.height))
+  sky = if sheet is none { outdoors } else { outdoors.cleared() }
   sea_level = tide.mean_level(report.now)
   frame.render_to_screen(black, (edit pass) => {
     pass.camera = camera
     pass.fill(pixel => landscape(pixel.position_2d(), fields, sea_level, sky))
     @plants.draw(edit pass, fields, sky)
+    if sheet is some(shown) {
+      shown.draw(edit pass, fields, sea_level, sky)
+      marks.draw(edit pass, report.screens.map(brushwood.outline), sky)
+    }
+
     marks.draw(edit pass, small_things(report, sky), sky)
     huts.draw(edit pass, report.homes, sky)
     marks.draw(edit pass, rain.streaks(camera, sky), sky)

@@ -1,6 +1,6 @@
 // The light of the moment. Everything is colored by it, which makes the parts look like one place.
 import math { tau }
-import shading { Rgb, cos, rgb, smoothstep }
+import shading { Rgb, cos, rgb, smoothstep, white }
 import ../rules/tide
 import ../rules/weather
 
@@ -16,6 +16,9 @@ pub fn Sky.new(now: Int, time: F32, pixel: F32) -> Sky {
   storm = weather.storm(now)
   Sky { time, pixel, light: light.mix(rgb(0.42, 0.47, 0.54), storm), night, storm }
 }
+
+// A chart is read by plain light, whatever the hour or the weather.
+pub fn Sky.cleared(self) -> Sky { Sky { ..self, light: white, night: 0, storm: 0 } }
 
 // How much of a pixel a shape covers, given the distance to its outline, which is negative inside.
 pub fn Sky.coverage(self, distance: F32) -> F32 {

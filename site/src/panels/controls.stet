@@ -1,4 +1,4 @@
-// The buttons that set the pace, start a new bay and open the help.
+// The buttons that set the pace, start a new bay, open the help and change the chart.
 import icons { Icon }
 import widgets/dialog
 import ../session { Pace }
@@ -28,6 +28,23 @@ pub view TimeControls() {
     </button>
     <button class="ghost icon" aria-label="Help" data-tip="How to play" on.click={help.open()}>
       <Icon name={icons.info}/>
+    </button>
+  </div>
+}
+
+pub view PilotControls() {
+  shown = session.chart_kind.map(kind => kind.label)
+
+  <div class="panel pilot-controls" role="group" aria-label="Pilot">
+    <button
+      class="ghost"
+      class.on={shown is not none}
+      aria-label="Chart: {shown else "none"}"
+      data-tip="Next chart"
+      data-tip-keys="C"
+      on.click={session.step_chart()}
+    >
+      <Icon name={icons.map}/>{shown else "Chart"}
     </button>
   </div>
 }

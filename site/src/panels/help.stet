@@ -4,7 +4,7 @@ import widgets/shortcuts { Command }
 import ../rules/tools { Tool }
 import ../session { Pace }
 
-type Order = pick(Tool?) | toggle(Pace) | explain
+type Order = pick(Tool?) | toggle(Pace) | step_chart | explain
 
 const commands: List<Command<Order>> = [
   Command { id: Order.pick(Tool.reeds), label: "Plant reeds", keys: "1" },
@@ -14,6 +14,7 @@ const commands: List<Command<Order>> = [
   Command { id: Order.pick(none), label: "Move the map", keys: "5" },
   Command { id: Order.toggle(:paused), label: "Pause", keys: "p" },
   Command { id: Order.toggle(:fast), label: "Hurry", keys: "h" },
+  Command { id: Order.step_chart, label: "Next chart", keys: "c" },
   Command { id: Order.explain, label: "Show this sheet", keys: "?" },
 ]
 
@@ -27,6 +28,7 @@ pub fn hear(key: KeyEvent) {
   match order {
     :pick(tool) => session.choose(tool)
     :toggle(pace) => session.set_pace(if session.pace == pace { :normal } else { pace })
+    :step_chart => session.step_chart()
     :explain => open()
   }
 }
