@@ -38,6 +38,8 @@ canvas { position: fixed; inset: 0; width: 100%; height: 100%; touch-action: non
 .chart-key svg { display: block; width: 100%; height: 0.6rem; margin-top: 0.15rem; shape-rendering: crispEdges; }
 .scale { display: grid; grid-template-columns: 1fr auto 1fr; font-size: 0.66rem; }
 .scale :last-child { text-align: right; }
+.readout { display: grid; grid-template-columns: 8rem auto; margin-top: 0.2rem; padding-top: 0.2rem; border-top: 1px solid rgb(255 255 255 / 0.2); }
+.readout :last-child { grid-column: 1 / -1; }
 
 .ledger { bottom: 10px; left: 10px; display: block; width: 13.5rem; font-size: 0.7rem; pointer-events: none; }
 .ledger div { display: flex; justify-content: space-between; }

@@ -22,7 +22,7 @@ view Page() {
       <Almanac now={report.now} thriving={report.thriving()} houses={report.homes.size}/>
       <TimeControls/>
       <PilotControls/>
-      if session.chart_kind is some(kind) { <ChartKey kind={kind}/> }
+      if session.chart_kind is some(kind) { <ChartKey kind={kind} reading={session.reading}/> }
       <Toolbar bundles={report.bundles}/>
       <MudLedger mud={report.mud}/>
     }

@@ -976,3 +976,58 @@ test "a chart looks the same by night at high water, and shows houses, reeds and
   expect roof.r > roof.g > roof.b + 40 and is_mud(color(tab, 105.0, 101.9))
   expect List.filled_by(40, k => color(tab, 56.0 + F64(k) * 0.2, 45.2)).any(is_green)
 }
+
+fn readout(tab: BrowserTab) -> Text {
+  wait(100ms)
+  text(tab, ".readout p")
+}
+
+fn read_cell(tab: BrowserTab, column: F64, row: F64) -> Text {
+  tab.point_at(css("canvas"), column * 5.0 + 2.0, row * 5.0 + 2.0)
+  readout(tab)
+}
+
+test "the readout gives the figures of the cell under the pointer, on any chart" {
+  set_time_limit(480s)
+  tab = open_marsh()
+  tab.click("Pause")
+  Replay { flat, flooding, .. } = replay_until(ticks_into_tide(tab))
+  expect read_cell(tab, 62.0, 30.0) == ""
+  for (column, row) in [(62, 30), (90, 100), (30, 30)] {
+    tab.press("c")
+    (cell, shown) = (row * 192 + column, read_cell(tab, F64(column), F64(row)))
+    [water, waves, mud, flooded] = tab.texts(css(".readout b")) else panic("there are four figures")
+    expect [water, waves, flooded].map(shown_time => minutes_in(shown_time) / 15)
+      == [flat.open_quarters()[cell], flat.logbook.waves[cell].quarters(), flooding.yeses[cell]]
+    expect (centimeters_in(mud) * 10_000 - flat.mud.rises()[cell]).abs() <= 5000
+    expect shown.ends_with(
+      if column == 90 { "Reeds can't live here" } else { "Reeds can live here" }
+    )
+  }
+
+  // This window shows woods that are off the map.
+  tab.resize(960, 900)
+  wait(100ms)
+  expect read_cell(tab, 96.0, 20.0) == "Point at a cell to read it."
+}
+
+fn centimeters_in(shown: Str) -> Int {
+  if shown == "the same" { return 0 }
+  number_in(shown) * if shown.ends_with("lower") { -1 } else { 1 }
+}
+
+test "a rake or a screen shows in the readout at once, even when paused" {
+  set_time_limit(480s)
+  tab = open_at_high_water()
+  for key in ["c", "4"] { tab.press(key) }
+  expect read_cell(tab, 60.0, 116.0).starts_with("Water 12 h|")
+  before = tab.texts(css(".readout b"))
+  drag(tab, 60.5, 60.5, 116.5)
+  expect readout(tab).starts_with("Water 12 h|")
+  expect centimeters_in(tab.texts(css(".readout b"))[2]) == centimeters_in(before[2]) - 15
+  for (key, water) in [("2", "Water 0 h, screened|"), ("3", "Water 12 h|")] {
+    tab.press(key)
+    drag(tab, 60.5, 60.5, 116.5)
+    expect readout(tab).starts_with(water)
+  }
+}

@@ -5,12 +5,13 @@ import graphics
 import router
 import shading { Vec2 }
 import extra/gestures { Motion }
-import ./charts { ChartKind }
+import ./charts { ChartKind, Reading }
 import ./draw/chart { Sheet }
 import ./draw/cursor { Cursor }
 import ./draw/scene { Scene }
 import ./panels/news
 import ./report as reports { Report }
+import ./rules/bay
 import ./rules/tools { Stroke, Tool }
 import ./viewport { Viewport }
 import ./world { World }
@@ -30,6 +31,7 @@ var seed = 1
 var strokes: List<Stroke> = []
 var held_stroke: Stroke? = none
 var has_used_tool = false
+var read_cell: Int? = none
 pub var aimed_at: Vec2? = none
 pub var tool: Tool? = Tool.reeds
 pub var has_gpu: Bool? = none
@@ -37,6 +39,7 @@ pub var pace = Pace.normal
 pub var window = Viewport {}
 pub var report: Report? = none
 pub var chart_kind: ChartKind? = none
+pub var reading: Reading? = none
 
 pub fn show_on(canvas: HTMLCanvasElement) { @screen = canvas }
 
@@ -51,6 +54,14 @@ pub fn step_chart() {
 }
 
 pub fn aim(at: Vec2?) { @aimed_at = at }
+
+// Chooses the cell that the readout is about. The window may show more than the map has cells for.
+pub fn read_at(place: Vec2?) {
+  @read_cell = none
+  if place is some(at) and 0 <= at.x <= bay.size.x and 0 <= at.y <= bay.size.y {
+    @read_cell = bay.grid.nearest_cell(at)
+  }
+}
 
 // The stroke is made at the next frame. It's part of the same drag as the one before, unless the
 // tool has been let go, changed or moved in between.
@@ -128,7 +139,8 @@ fn show(marsh: World, picture: Scene, canvas: HTMLCanvasElement, time: F32) {
   (width, height) = (F64(max(canvas.client_width, 1)), F64(max(canvas.client_height, 1)))
   @window = Viewport { ..@window, width, height }
   latest = marsh.report()
-  sheet = @chart_kind.map(kind => Sheet { kind, figures: marsh.chart(kind) })
+  sheet = @chart_kind.map(kind => Sheet { kind, figures: marsh.chart(kind), read_cell: @read_cell })
+  @reading = if sheet is none { none } else { @read_cell.map(cell => marsh.reading(cell)) }
   picture.draw(canvas, @window.camera(), latest, marsh.survey(), sheet, tool_cursor(), time)
   if @report is some(previous) and previous.now < latest.now { news.announce(previous, latest) }
   @report = latest

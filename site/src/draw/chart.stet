@@ -1,16 +1,17 @@
 // A chart laid over the flat, with a plain color for each cell. No tide or light changes it.
 import gpu
 import graphics { RenderPass }
-import shading { Quad, Rgb, Rgba, Vec2, abs, floor, fract, saturate, sqrt, srgb, vec2 }
+import shading { Quad, Rgb, Rgba, Vec2, abs, black, floor, fract, saturate, sqrt, srgb, vec2, white }
 import ../charts { ChartKind }
 import ../rules/bay
 import ../rules/grid
 import ../rules/tide { quarters_per_tide }
 import ../rules/upkeep { reach_to_thrive }
 import ./fields { Fields }
+import ./marks { Mark, line }
 import ./sky { Sky }
 
-pub data Sheet { kind: ChartKind, figures: List<F32> }
+pub data Sheet { kind: ChartKind, figures: List<F32>, read_cell: Int? }
 
 // The Mud chart's colors go no further than this many meters either way.
 pub const mud_range = 1.5
@@ -63,6 +64,15 @@ pub fn Sheet.draw(self, edit pass: RenderPass, fields: Fields, sea_level: F32, s
       cell_color(at, color, fields, sea_level, sky)
     },
   )
+}
+
+// A box round the cell that the readout is about.
+pub fn Sheet.read_box(self, sky: Sky) -> List<Mark> {
+  middle = bay.grid.center(@read_cell else return [])
+  corners = [vec2(-0.5, -0.5), vec2(0.5, -0.5), vec2(0.5, 0.5), vec2(-0.5, 0.5)]
+  [(black, sky.pixel * 1.4), (white, sky.pixel * 0.6)].flat_map(((color, radius)) => {
+    corners.map(to => line(middle + to.perpendicular(), middle + to, radius, color.opaque()))
+  })
 }
 
 fn cell_color(at: Vec2, color: Rgb, fields: Fields, sea_level: F32, sky: Sky) -> Rgba? {

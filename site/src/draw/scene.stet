@@ -50,6 +50,7 @@ pub fn Scene.draw(
     marks.draw(edit pass, small_things(report, sky), sky)
     huts.draw(edit pass, report.homes, sky)
     marks.draw(edit pass, rain.streaks(camera, sky), sky)
+    if sheet is some(shown) { marks.draw(edit pass, shown.read_box(sky), sky) }
     if pointer is some(ring) { ring.draw(edit pass, fields, sky) }
   })
 }

@@ -7,7 +7,7 @@ import ../session
 
 const fractions: List<Text> = ["", "¼", "½", "¾"]
 
-fn hours(quarters: Int) -> Text {
+pub fn hours(quarters: Int) -> Text {
   if 0 < quarters < 4 { return "{fractions[quarters]} h" }
   "{quarters / 4}{fractions[quarters % 4]} h"
 }

@@ -25,9 +25,9 @@ pub view MapCanvas() {
     on.pointermove={move(event)}
     on.pointerup={lift(event)}
     on.pointercancel={cancel(event)}
-    on.pointerleave={session.aim(none)}
+    on.pointerleave={leave(event)}
     on.contextmenu={event.prevent_default()}
-    on.wheel.prevent={session.move_map(gestures.wheel(event, always_zooms: true))}
+    on.wheel.prevent={move_map(gestures.wheel(event, always_zooms: true), event)}
     on.keydown={hear(event)}
     on.keyup={if not event.shift { end_key_drag() }}
     on.blur={end_key_drag()}
@@ -39,6 +39,7 @@ fn place_of(event: PointerEvent) -> Vec2 { session.window.place_at(event.x, even
 // One finger or the main button uses the tool. Any other button, or a second finger, moves the map.
 fn press(event: PointerEvent) {
   @pointers.press(event)
+  session.read_at(place_of(event))
   session.let_go()
   uses_tool = session.tool is not none and event.button == 0 and @pointers.count() == 1
   @stroke_start = if uses_tool { place_of(event) } else { none }
@@ -48,6 +49,7 @@ fn press(event: PointerEvent) {
 fn move(event: PointerEvent) {
   here = place_of(event)
   session.aim(here)
+  session.read_at(here)
   motion = @pointers.move(event) else return
   if @stroke_start is some(start) {
     if not @has_drawn and (here - start).length() < shortest_first_stroke { return }
@@ -55,8 +57,19 @@ fn move(event: PointerEvent) {
     @stroke_start = here
     @has_drawn = true
   } else {
-    session.move_map(motion)
+    move_map(motion, event)
   }
+}
+
+fn move_map(motion: gestures.Motion, event: PointerEvent) {
+  session.move_map(motion)
+  session.read_at(place_of(event))
+}
+
+// A finger leaves whenever it lifts, and its cell's figures stay to be read.
+fn leave(event: PointerEvent) {
+  session.aim(none)
+  if not event.touch { session.read_at(none) }
 }
 
 // Every press makes at least one stroke.
@@ -82,6 +95,7 @@ fn hear(key: KeyEvent) {
     from = session.window.in_view_or_middle(session.aimed_at)
     to = (from + heading * key_step).max(Vec2.zero()).min(bay.size)
     session.aim(to)
+    session.read_at(to)
     session.move_map(session.window.motion_to_show(to))
     if heading == Vec2.zero() {
       if not key.repeat { dab(to) }
