@@ -71,6 +71,13 @@ canvas { position: fixed; inset: 0; width: 100%; height: 100%; touch-action: non
 .label .thriving { color: #a5ee8c; }
 .label .exposed, .label .abandoned { color: #ffb199; }
 
+.way-marks { position: fixed; inset: 0; width: 100%; height: 100%; pointer-events: none; }
+.ring, .ring-edge, .shallow, .screened { vector-effect: non-scaling-stroke; }
+.ring { fill: none; stroke: #fff; stroke-width: 2; }
+.ring-edge { fill: none; stroke: #14060f; stroke-width: 4.5; }
+.shallow { fill: #ff3b14; stroke: #fff; stroke-width: 1; }
+.screened { fill: #000; stroke: #fff; stroke-width: 1; }
+
 .almanac .outlook { margin-top: 0.2rem; color: #ecd389; }
 .toasts { --toasts-inset: 4rem 10px auto auto; }
 

@@ -10,6 +10,7 @@ import ./panels/help { HelpSheet }
 import ./panels/labels { Labels }
 import ./panels/map { MapCanvas }
 import ./panels/toolbar { Toolbar }
+import ./panels/way_marks { WayMarks }
 import ./session
 
 const config = site.Config { wasm: ["site/src/world"] }
@@ -19,6 +20,7 @@ view Page() {
     <MapCanvas/>
     if session.report is some(report) {
       <Labels homes={report.homes}/>
+      if session.way is some(way) { <WayMarks way={way}/> }
       <Almanac now={report.now} thriving={report.thriving()} houses={report.homes.size}/>
       <TimeControls/>
       <PilotControls/>

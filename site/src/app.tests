@@ -1,8 +1,9 @@
 import math { tau }
-import test_tabs { BrowserTab, TestColor, becomes_true, css, open_blank_tab, open_tab, wait }
+import test_tabs { BrowserTab, TestColor, becomes_true, css, open_blank_tab, open_tab, role, wait }
 import ./helpers { Replay, replay_until }
 import ./rules/bay
 import ./rules/flat { Flat }
+import ./world
 
 with test_tabs
 
@@ -1030,4 +1031,126 @@ test "a rake or a screen shows in the readout at once, even when paused" {
     drag(tab, 60.5, 60.5, 116.5)
     expect readout(tab).starts_with(water)
   }
+}
+
+fn pick_from_list(tab: BrowserTab, name: Str) {
+  tab.click(css(".pilot-controls [aria-haspopup]"))
+  tab.click(role(:menuitemradio, name))
+  wait(100ms)
+}
+
+// This is "House" while none is picked, and then nothing of a way may be left.
+fn picked(tab: BrowserTab) -> Text {
+  wait(100ms)
+  name = text(tab, ".pilot-controls [aria-haspopup]")
+  expect tab.count(css(".ring")) == Int(name != "House")
+  name
+}
+
+// The column and row under the middle of each of these shapes.
+fn cells_of(tab: BrowserTab, selector: Str) -> List<(Int, Int)> {
+  tab.bounding_boxes(css(selector)).map(box => {
+    (x, y) = (box.x + box.width / 2.0, box.y + box.height / 2.0)
+    ((x / 5.0).to_int_clamped(), (y / 5.0).to_int_clamped())
+  })
+}
+
+fn is_magenta(seen: TestColor) -> Bool { seen.r > 180 and seen.g < 90 and seen.b > 120 }
+
+test "a picked house's way is drawn with or without a chart, with its marks and its ring" {
+  set_time_limit(480s)
+  tab = open_at_high_water()
+  var marsh = world.new(1), guide = world.new_pilot()
+  marsh.advance(ticks_into_tide(tab) - 150)
+  way = marsh.way(1, edit guide)
+  pick_from_list(tab, "Bittern")
+  for _ in 0..2 {
+    look(tab)
+    expect way.cells.all(cell => is_magenta(color_of_cell(tab, cell)))
+    tab.press("c")
+  }
+
+  marks = cells_of(tab, ".way-marks .shallow")
+  expect marks == way.marks.map(mark => (mark.cell % 192, mark.cell / 192))
+  expect cells_of(tab, ".ring") == [(62, 30)] and tab.count(css(".way-marks .screened")) == 0
+
+  pick_from_list(tab, "Bittern")
+  look(tab)
+  expect picked(tab) == "House" and not way.cells.any(cell => is_magenta(color_of_cell(tab, cell)))
+}
+
+test "marks lie over the picked house and its label, and can be raked there" {
+  set_time_limit(480s)
+  tab = open_at_high_water()
+  pick_from_list(tab, "Curlew")
+  expect tab.count(css(".label ~ .way-marks")) == 1 and tab.count(css(".way-marks ~ .label")) == 0
+  (marks, label) =
+    (tab.bounding_boxes(css(".way-marks .shallow")), tab.bounding_boxes(css(".label"))[2])
+  on_label = marks.first_where(mark => mark.y > label.y + 5.0 and mark.overlaps(label))
+  tab.click("Rake")
+  for mark in [marks[0], on_label else panic("no mark is on the label")] {
+    before = number_in(text(tab, ".bundles"))
+    column = (mark.x + mark.width / 2.0) / 5.0
+    drag(tab, column, column, (mark.y + mark.height / 2.0) / 5.0)
+    expect picked(tab) == "Curlew" and number_in(text(tab, ".bundles")) == before - 9
+  }
+}
+
+test "a tap with Move picks a house, but a drag doesn't, and a tap with Reeds plants" {
+  set_time_limit(480s)
+  tab = open_marsh()
+  drag(tab, 94.0, 94.0, 44.0)
+  expect picked(tab) == "House" and number_in(text(tab, ".bundles")) < 2500
+  tab.click("Move")
+  for (column, row, name) in [
+    (94.0, 44.0, "Teal"), (105.0, 44.0, "Teal"), (73.0, 66.0, "Curlew"), (71.0, 68.0, "House"),
+  ] {
+    drag(tab, column, column, row)
+    expect picked(tab) == name
+  }
+
+  tab.scroll_by(css("canvas"), 0.0, -200.0)
+  wait(200ms)
+  label = tab.bounding_boxes(css(".label"))[3]
+  cell = (tab.bounding_boxes(css(".label"))[3].y - tab.bounding_boxes(css(".label"))[1].y) / 14.0
+  (column, row) = ((label.x + label.width / 2.0) / 5.0, (label.y - 6.2 * cell) / 5.0)
+  drag(tab, column, column + 6.0, row)
+  expect picked(tab) == "House"
+  expect (tab.bounding_boxes(css(".label"))[3].x - label.x - 30.0).abs() < 1.0
+  drag(tab, column + 6.0, column + 6.0, row)
+  expect picked(tab) == "Teal"
+}
+
+test "the keyboard alone turns on Water, picks Teal, reads a cell and drops Teal" {
+  set_time_limit(480s)
+  tab = open_marsh()
+  for key in ["p", "c"] { tab.press(key) }
+  for _ in 0..8 { tab.press("tab") }
+  for key in ["enter", "down", "down", "down", "enter"] { tab.press(key) }
+  expect picked(tab) == "Teal"
+
+  // The list's own keys go no further, though two of its letters are shortcuts.
+  for key in ["enter", "h", "c", "escape"] { tab.press(key) }
+  expect picked(tab) == "Teal" and pressed(tab, ".time-controls") == "Pause"
+  for _ in 0..7 { tab.press("shift+tab") }
+  tab.press("left")
+  for _ in 0..8 { tab.press("up") }
+  by_keys = readout(tab)
+  expect text(tab, ".chart-key h2 b") == "Water" and by_keys.starts_with("Water 4")
+  tab.press("escape")
+  expect picked(tab) == "House" and read_cell(tab, 94.0, 44.0) == by_keys
+}
+
+test "a new bay drops the picked house, and the charts are its own" {
+  set_time_limit(480s)
+  tab = open_marsh()
+  for key in ["p", "c"] { tab.press(key) }
+  pick_from_list(tab, "Teal")
+  before = read_cell(tab, 94.0, 44.0)
+  expect picked(tab) == "Teal"
+  tab.click("New bay")
+  tab.click("Start again")
+  wait(300ms)
+  expect picked(tab) == "House" and read_cell(tab, 94.0, 44.0) != before
+  expect minutes_in(tab.texts(css(".readout b"))[0]) >= minutes_in(tab.texts(css(".label b"))[3])
 }

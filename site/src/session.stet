@@ -12,6 +12,7 @@ import ./draw/scene { Scene }
 import ./panels/news
 import ./report as reports { Report }
 import ./rules/bay
+import ./rules/pilot { Way }
 import ./rules/tools { Stroke, Tool }
 import ./viewport { Viewport }
 import ./world { World }
@@ -41,6 +42,10 @@ pub var report: Report? = none
 pub var chart_kind: ChartKind? = none
 pub var reading: Reading? = none
 
+// The picked house's place in the village, and its way, once a frame has found that.
+pub var picked: Int? = none
+pub var way: Way? = none
+
 pub fn show_on(canvas: HTMLCanvasElement) { @screen = canvas }
 
 pub fn set_pace(chosen: Pace) { @pace = chosen }
@@ -51,6 +56,12 @@ pub fn choose(chosen: Tool?) { @tool = chosen }
 // After the last chart comes none.
 pub fn step_chart() {
   @chart_kind = ChartKind.all.get(@chart_kind.map(kind => Int(kind) + 1) else 0)
+}
+
+// Picking the same house again drops it.
+pub fn pick(house: Int?) {
+  @picked = if house == @picked { none } else { house }
+  @way = none
 }
 
 pub fn aim(at: Vec2?) { @aimed_at = at }
@@ -86,6 +97,7 @@ pub fn start_new_bay() {
   @seed += 1 + Random.below(1_000_000)
   @held_stroke = none
   @has_used_tool = false
+  pick(none)
 }
 
 // Nothing is saved.
@@ -116,7 +128,7 @@ task play {
   run while @screen is some(canvas)
   restart on @seed
 
-  var marsh = world.new(@seed)
+  var marsh = world.new(@seed), guide = world.new_pilot()
   var last_frame = await Window.next_frame(), ticks_due = 0.0, seconds_played = 0.0
   loop {
     now = await Window.next_frame()
@@ -130,6 +142,7 @@ task play {
     ticks_due -= F64(ticks)
     for stroke in replace(edit @strokes, []) { marsh.apply(stroke) }
     marsh.advance(ticks)
+    @way = @picked.map(house => marsh.way(house, edit guide))
     show(marsh, picture, canvas, F32(seconds_played))
   }
 }
@@ -141,7 +154,7 @@ fn show(marsh: World, picture: Scene, canvas: HTMLCanvasElement, time: F32) {
   latest = marsh.report()
   sheet = @chart_kind.map(kind => Sheet { kind, figures: marsh.chart(kind), read_cell: @read_cell })
   @reading = if sheet is none { none } else { @read_cell.map(cell => marsh.reading(cell)) }
-  picture.draw(canvas, @window.camera(), latest, marsh.survey(), sheet, tool_cursor(), time)
+  picture.draw(canvas, @window.camera(), latest, marsh.survey(), sheet, @way, tool_cursor(), time)
   if @report is some(previous) and previous.now < latest.now { news.announce(previous, latest) }
   @report = latest
 }

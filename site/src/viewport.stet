@@ -34,6 +34,16 @@ pub fn Viewport.pixel_of(self, place: Vec2) -> (F64, F64) {
   (drawn_at(uv.x, @zoom.x, @zoom.scale, across), drawn_at(uv.y, @zoom.y, @zoom.scale, down))
 }
 
+// How many pixels a house reaches from its middle. A small one counts as a fingertip's worth.
+pub fn Viewport.house_radius(self) -> F64 { max(4.0 * @width / F64(@camera().size.x), 16.0) }
+
+pub fn Viewport.house_at(self, x: F64, y: F64) -> Int? {
+  bay.sites.find_where(site => {
+    (house_x, house_y) = @pixel_of(site.at)
+    (x - house_x).hypot(y - house_y) <= @house_radius()
+  })
+}
+
 pub fn Viewport.camera(self) -> Camera2d {
   top_left = @place_at(0.0, 0.0)
   Camera2d { top_left, size: @place_at(@width, @height) - top_left }

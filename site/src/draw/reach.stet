@@ -1,14 +1,26 @@
-// How each house reaches the market: a dial of the hours when it can, and dots along the way.
+// How each house reaches the market: a dial of the hours when it can, dots along the route that's
+// open, and a line along the pilot's way.
 import math { tau }
-import shading { direction, rgba }
+import shading { direction, rgba, srgb, white }
 import ../report { Home }
+import ../rules/bay
+import ../rules/pilot { Way }
 import ../rules/tide
 import ./marks { Mark, dot, line }
+import ./sky { Sky }
 
 const dial_radius = 5.6
 
 pub fn add_trail(edit all: List<Mark>, home: Home) {
   for point in home.trail { all.push(dot(point, 0.26, rgba(1, 0.9, 0.55, 0.8))) }
+}
+
+// Its white edge sets it off from any ground, by day or night.
+pub fn way_line(way: Way, sky: Sky) -> List<Mark> {
+  (stops, radius) = (way.cells.map(cell => bay.grid.center(cell)), max(0.16, sky.pixel * 1.2))
+  [(white, radius + sky.pixel * 0.8), (srgb(0xd6009a), radius)].flat_map(((color, width)) => {
+    List.filled_by(stops.size - 1, k => line(stops[k], stops[k + 1], width, color.opaque()))
+  })
 }
 
 // The dial goes round once a tide, with low water at the bottom. A bead marks the present.

@@ -3,6 +3,7 @@ import browser
 import graphics { Frame }
 import shading { Camera2d, Rgb, Vec2, black, smoothstep, vec2 }
 import ../report { Report }
+import ../rules/pilot { Way }
 import ../rules/tide
 import ./boats
 import ./brushwood
@@ -30,6 +31,7 @@ pub fn Scene.draw(
   report: Report,
   cells: [F32],
   sheet: Sheet?,
+  way: Way?,
   pointer: Cursor?,
   time: F32,
 ) {
@@ -50,6 +52,7 @@ pub fn Scene.draw(
     marks.draw(edit pass, small_things(report, sky), sky)
     huts.draw(edit pass, report.homes, sky)
     marks.draw(edit pass, rain.streaks(camera, sky), sky)
+    if way is some(shown) { marks.draw(edit pass, reach.way_line(shown, sky), sky) }
     if sheet is some(shown) { marks.draw(edit pass, shown.read_box(sky), sky) }
     if pointer is some(ring) { ring.draw(edit pass, fields, sky) }
   })

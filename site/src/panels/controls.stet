@@ -1,6 +1,8 @@
-// The buttons that set the pace, start a new bay, open the help and change the chart.
+// The buttons that set the pace, start a new bay, open the help, change the chart and pick a house.
 import icons { Icon }
 import widgets/dialog
+import widgets/menus
+import ../rules/bay
 import ../session { Pace }
 import ./help
 
@@ -34,6 +36,7 @@ pub view TimeControls() {
 
 pub view PilotControls() {
   shown = session.chart_kind.map(kind => kind.label)
+  picked = session.picked.map(house => bay.sites[house].name)
 
   <div class="panel pilot-controls" role="group" aria-label="Pilot">
     <button
@@ -46,6 +49,18 @@ pub view PilotControls() {
     >
       <Icon name={icons.map}/>{shown else "Chart"}
     </button>
+    <menus.Menu
+      class={if picked is none { "ghost" } else { "ghost on" }}
+      aria-label="House: {picked else "none"}"
+      popup_label="Houses"
+    >
+      view label() { <Icon name={icons.house}/>{picked else "House"} }
+      for house, site in bay.sites key house {
+        <menus.RadioItem checked={session.picked == house} on.click={session.pick(house)}>
+          {site.name}
+        </menus.RadioItem>
+      }
+    </menus.Menu>
   </div>
 }
 

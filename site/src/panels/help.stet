@@ -4,7 +4,7 @@ import widgets/shortcuts { Command }
 import ../rules/tools { Tool }
 import ../session { Pace }
 
-type Order = pick(Tool?) | toggle(Pace) | step_chart | explain
+type Order = pick(Tool?) | toggle(Pace) | step_chart | drop_house | explain
 
 const commands: List<Command<Order>> = [
   Command { id: Order.pick(Tool.reeds), label: "Plant reeds", keys: "1" },
@@ -15,6 +15,7 @@ const commands: List<Command<Order>> = [
   Command { id: Order.toggle(:paused), label: "Pause", keys: "p" },
   Command { id: Order.toggle(:fast), label: "Hurry", keys: "h" },
   Command { id: Order.step_chart, label: "Next chart", keys: "c" },
+  Command { id: Order.drop_house, label: "Drop the picked house", keys: "escape" },
   Command { id: Order.explain, label: "Show this sheet", keys: "?" },
 ]
 
@@ -29,6 +30,7 @@ pub fn hear(key: KeyEvent) {
     :pick(tool) => session.choose(tool)
     :toggle(pace) => session.set_pace(if session.pace == pace { :normal } else { pace })
     :step_chart => session.step_chart()
+    :drop_house => session.pick(none)
     :explain => open()
   }
 }

@@ -72,10 +72,15 @@ fn leave(event: PointerEvent) {
   if not event.touch { session.read_at(none) }
 }
 
-// Every press makes at least one stroke.
+// Every press with a tool makes at least one stroke. With none, a tap on a house picks it.
 fn lift(event: PointerEvent) {
-  @pointers.lift(event)
-  if @stroke_start is some(start) { session.drag_tool(start, place_of(event)) }
+  is_tap = @pointers.lift(event) and event.button == 0
+  if @stroke_start is some(start) {
+    session.drag_tool(start, place_of(event))
+  } else if is_tap and session.tool is none {
+    if session.window.house_at(event.x, event.y) is some(house) { session.pick(house) }
+  }
+
   session.let_go()
   @stroke_start = none
 }
