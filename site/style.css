@@ -30,9 +30,9 @@ canvas { position: fixed; inset: 0; width: 100%; height: 100%; touch-action: non
 .time-controls { top: 10px; right: 10px; display: flex; gap: 2px; padding: 5px; }
 
 .pilot-controls { top: 10px; right: 14.2rem; display: flex; gap: 2px; padding: 5px; }
-.pilot-controls button { width: 5.9rem; padding-inline: 0.3rem; }
+.pilot-controls > button { width: 5.9rem; padding-inline: 0.3rem; }
 
-.chart-key { top: 7.2rem; left: 10px; width: 15.6rem; font-size: 0.72rem; line-height: 1.35; pointer-events: none; }
+.chart-key { width: 15.6rem; font-size: 0.72rem; line-height: 1.35; pointer-events: none; }
 .chart-key h2 { margin: 0; font: inherit; white-space: nowrap; }
 .chart-key b { color: #ecd389; }
 .chart-key svg { display: block; width: 100%; height: 0.6rem; margin-top: 0.15rem; shape-rendering: crispEdges; }
@@ -40,6 +40,17 @@ canvas { position: fixed; inset: 0; width: 100%; height: 100%; touch-action: non
 .scale :last-child { text-align: right; }
 .readout { display: grid; grid-template-columns: 8rem auto; margin-top: 0.2rem; padding-top: 0.2rem; border-top: 1px solid rgb(255 255 255 / 0.2); }
 .readout :last-child { grid-column: 1 / -1; }
+
+/* A card that has moved aside from its house changes places with the chart's legend. */
+.house-card { width: 15.6rem; font-size: 0.72rem; line-height: 1.35; pointer-events: none; }
+.house-card h2 { margin: 0; font-size: 1rem; font-weight: 500; line-height: 1.25; }
+.house-card b { color: #ecd389; }
+.house-card ul { margin: 0; padding: 0; list-style: none; color: #ffd2bd; }
+.house-card li { margin: 0; }
+.house-card svg { display: inline; width: 0.7rem; margin-right: 0.3rem; vertical-align: -0.08rem; }
+.chart-key, .house-card.aside { inset: var(--first-place); }
+.house-card, main:has(.house-card.aside) .chart-key { inset: var(--second-place); }
+main { --first-place: 7.2rem auto auto 10px; --second-place: 3.8rem 10px auto auto; }
 
 .ledger { bottom: 10px; left: 10px; display: block; width: 13.5rem; font-size: 0.7rem; pointer-events: none; }
 .ledger div { display: flex; justify-content: space-between; }
@@ -85,18 +96,26 @@ canvas { position: fixed; inset: 0; width: 100%; height: 100%; touch-action: non
 
 /* On a phone the panels stack, and the labels shrink so as not to hide the map. */
 @media (max-width: 760px), (max-height: 480px) {
-  .toolbar button, .pilot-controls button { flex-direction: column; gap: 0; height: auto; padding: 0.25rem 0.5rem; font-size: 0.72rem; }
-  .pilot-controls button { width: 3.1rem; padding: 0.1rem 0; line-height: 1.1; }
+  .toolbar button, .pilot-controls > button { flex-direction: column; gap: 0; height: auto; padding: 0.25rem 0.5rem; font-size: 0.72rem; }
+  .pilot-controls > button { width: 3.1rem; padding: 0.1rem 0; line-height: 1.1; }
   .label { padding: 0 0.25rem; border-radius: 0.4rem; font-size: 0.55rem; text-align: center; }
   .label small { font-size: 0.5rem; }
 }
 @media (max-width: 760px) { .ledger { bottom: 7.4rem; } }
-@media (max-width: 600px) { .pilot-controls { top: 3.8rem; right: 10px; } }
+@media (min-width: 601px) { main:has(.house-card) .toasts { --toasts-inset: auto 10px 7.4rem auto; } }
+@media (max-width: 600px) {
+  .pilot-controls { top: 3.8rem; right: 10px; }
+  main { --second-place: auto auto 7.4rem 10px; }
+  main:has(.house-card) .ledger { display: none; }
+}
 @media (max-width: 500px) {
   .time-controls { top: 7.2rem; right: auto; left: 10px; }
   .pilot-controls { top: 7.2rem; }
-  .chart-key { top: 10.3rem; }
+  main { --first-place: 10.3rem auto auto 10px; }
+  .house-card, .chart-key { width: calc(100vw - 20px); padding-block: 0.35rem; }
+  .readout { display: flex; flex-wrap: wrap; column-gap: 0.9rem; }
 }
+@media (max-height: 480px) and (min-width: 620px) { main { --first-place: auto auto 10px 10px; } }
 @media (max-height: 480px) {
   .ledger, .almanac h1, .toolbar .hint { display: none; }
   .toolbar { width: 21rem; }

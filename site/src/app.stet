@@ -4,6 +4,7 @@ import widgets/dialog
 import widgets/toasts
 import widgets/tooltips
 import ./panels/almanac { Almanac, MudLedger }
+import ./panels/card { Card }
 import ./panels/chart_key { ChartKey }
 import ./panels/controls { PilotControls, TimeControls }
 import ./panels/help { HelpSheet }
@@ -25,6 +26,9 @@ view Page() {
       <TimeControls/>
       <PilotControls/>
       if session.chart_kind is some(kind) { <ChartKey kind={kind} reading={session.reading}/> }
+      if session.picked is some(house) and session.way is some(way) {
+        <Card key={house} home={report.homes[house]} way={way}/>
+      }
       <Toolbar bundles={report.bundles}/>
       <MudLedger mud={report.mud}/>
     }

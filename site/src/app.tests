@@ -1,5 +1,7 @@
 import math { tau }
-import test_tabs { BrowserTab, TestColor, becomes_true, css, open_blank_tab, open_tab, role, wait }
+import test_tabs {
+  BoundingBox, BrowserTab, TestColor, becomes_true, css, open_blank_tab, open_tab, role, wait,
+}
 import ./helpers { Replay, replay_until }
 import ./rules/bay
 import ./rules/flat { Flat }
@@ -8,14 +10,14 @@ import ./world
 with test_tabs
 
 // The window is 960 by 600, so a cell is five pixels wide.
-fn open_marsh() -> BrowserTab {
+fn open_marsh(playing_for: Duration = 500ms) -> BrowserTab {
   tab = open_blank_tab()
   tab.add_gpu()
   tab.resize(960, 600)
   tab.set_frame_rate(10)
   tab.visit("/")
   tab.set_gpu_drawing(false)
-  wait(500ms)
+  wait(playing_for)
   tab
 }
 
@@ -640,8 +642,7 @@ test "the hint and the help say to leave a way round, and a house with none read
   expect tab.has_text(css(".help"), "leave a way round")
   tab.click("Back to the marsh")
 
-  for row in [64.0, 72.0] { drag(tab, 67.0, 75.0, row) }
-  for column in [F32(67), 75] { drag_down(tab, column, 64, 72) }
+  drag_round_curlew(tab)
   tab.click("Hurry")
   wait(9600ms)
   expect tab.texts(css(".label b")).map(shown => shown == "0 h") == List.filled_by(7, k => k == 2)
@@ -1153,4 +1154,182 @@ test "a new bay drops the picked house, and the charts are its own" {
   wait(300ms)
   expect picked(tab) == "House" and read_cell(tab, 94.0, 44.0) != before
   expect minutes_in(tab.texts(css(".readout b"))[0]) >= minutes_in(tab.texts(css(".label b"))[3])
+}
+
+fn card(tab: BrowserTab) -> List<Text> {
+  wait(100ms)
+  tab.texts(css(".house-card :is(h2, p, li)"))
+}
+
+fn card_of(tab: BrowserTab, name: Str) -> List<Text> {
+  pick_from_list(tab, name)
+  card(tab)
+}
+
+test "as the game opens, Bittern's card names marks and waves, and Heron's a way that wasn't all open" {
+  set_time_limit(480s)
+  tab = open_marsh(playing_for: 300ms)
+  tab.click("Pause")
+  expect ticks_into_tide(tab) < 180
+  bittern = card_of(tab, "Bittern")
+  marks = tab.count(css(".way-marks .shallow"))
+  expect cells_of(tab, ".ring") == [(62, 30)]
+    and bittern == [
+      "Bittern 2½ h",
+      "{marks} marks · tightest cell 2½ h",
+      "Its way is 111 cells long, and 26¼ h short",
+      "Rake {marks} shallow marks.",
+      "It needs shelter, and had 2¾ h of waves.",
+    ]
+
+  heron = card_of(tab, "Heron")
+  expect heron[..2] == ["Heron 4¾ h", "No marks · tightest cell 6 h"]
+  expect heron[3..]
+    == ["The way wasn't all open at once.", "It needs shelter, and had 4½ h of waves."]
+}
+
+fn drag_round_curlew(tab: BrowserTab) {
+  for row in [64.0, 72.0] { drag(tab, 67.0, 75.0, row) }
+  for column in [F32(67), 75] { drag_down(tab, column, 64, 72) }
+}
+
+test "the cards and readouts on day 5 say what holds each house back" {
+  set_time_limit(900s)
+  tab = open_marsh()
+  tab.press("h")
+  wait(37900ms)
+  for key in ["p", "c"] { tab.press(key) }
+  expect text(tab, ".clock") == "Day 5, 06:00 · low water"
+  expect card_of(tab, "Bittern") == [
+    "Bittern ½ h",
+    "3 marks · tightest cell ½ h",
+    "Its way is 97 cells long, and 10¼ h short",
+    "Rake 3 shallow marks.",
+  ]
+
+  expect cells_of(tab, ".way-marks .shallow") == [(62, 30), (63, 30), (64, 30)]
+  expect read_cell(tab, 62.0, 30.0).starts_with("Water ½ h|Waves 0 h|Mud 47 cm higher|")
+  expect read_cell(tab, 71.0, 68.0).contains("|Waves 9¾ h|Mud 110 cm lower|")
+  egret = card_of(tab, "Egret")
+  expect egret[1].starts_with("6 marks") and egret[2].ends_with("14½ h short")
+  curlew = card_of(tab, "Curlew")
+  expect curlew == [
+    "Curlew 8½ h",
+    "No marks · tightest cell 8½ h",
+    "Its way is 50 cells long, and 0 h short",
+    "It needs shelter, and had 9¾ h of waves.",
+  ]
+
+  tab.press("2")
+  drag_round_curlew(tab)
+  fenced = card(tab)
+  expect fenced[1] == "2 marks · tightest cell 0 h"
+    and fenced[3..] == ["Cut 2 screened marks.", curlew[3]]
+  screened = cells_of(tab, ".way-marks .screened")
+  expect screened.size == 2 and tab.count(css(".way-marks .shallow")) == 0
+  for (column, row) in screened {
+    expect read_cell(tab, F64(column), F64(row)).starts_with("Water 0 h, screened|")
+  }
+
+  tab.press("3")
+  drag_round_curlew(tab)
+  expect card(tab) == curlew and tab.count(css(".way-marks g")) == 0
+}
+
+test "on day 12 Snipe's ring is to its southwest, and Avocet's family waits only for shelter" {
+  set_time_limit(900s)
+  tab = open_marsh()
+  pick_from_list(tab, "Snipe")
+  tab.press("h")
+  wait(105_000ms)
+  for key in ["p", "c"] { tab.press(key) }
+  expect text(tab, ".clock") == "Day 12, 06:00 · low water"
+  snipe = card(tab)
+  expect snipe[0] == "Snipe 3½ h"
+    and snipe[1].ends_with("cell 3½ h")
+    and snipe[2].ends_with(" 13 h short")
+  expect read_cell(tab, 128.0, 36.0).starts_with("Water 4¾ h|")
+  (column, row) = cells_of(tab, ".ring")[0]
+  expect 122 < column < 128 and 36 < row < 42
+
+  avocet = card_of(tab, "Avocet")
+  expect avocet[0] == "Avocet 7¾ h" and avocet[1].starts_with("No marks")
+  expect avocet.size == 5 and avocet[4] == "Abandoned. Its family waits for shelter."
+}
+
+// Where a house is in the window, and how wide a cell is, going by the labels.
+fn house_on_screen(tab: BrowserTab, house: Int) -> BoundingBox {
+  labels = tab.bounding_boxes(css(".label"))
+  cell = (labels[0].y - labels[1].y) / 30.0
+  (x, y) = (labels[house].x + labels[house].width / 2.0, labels[house].y - 6.2 * cell)
+  BoundingBox { x: x - 3.3 * cell, y: y - 3.3 * cell, width: 6.6 * cell, height: 6.6 * cell }
+}
+
+fn expect_panels_to_fit(tab: BrowserTab, width: Int, height: Int, house: Int) {
+  wait(200ms)
+  boxes = tab.bounding_boxes(css(".panel"))
+  for box in boxes {
+    expect box.x >= 0.0 and box.x + box.width <= F64(width)
+    expect box.y >= 0.0 and box.y + box.height <= F64(height)
+    expect boxes.count(other => other.overlaps(box)) == 1
+  }
+
+  expect not tab.overflows_horizontally(css(".chart-key"))
+  expect not tab.bounding_box(css(".house-card")).overlaps(house_on_screen(tab, house))
+}
+
+fn tap_house(tab: BrowserTab, house: Int) {
+  box = house_on_screen(tab, house)
+  tab.finger_down(css("canvas"), box.x + box.width / 2.0 + 1.0, box.y + box.height / 2.0 + 1.0)
+  tab.finger_up()
+}
+
+test "a finger on a phone turns on Water, picks Teal, reads a cell and drops Teal" {
+  set_time_limit(480s)
+  tab = open_marsh()
+  tab.resize(390, 800)
+  for button in ["Pause", "Chart: none", "Move"] { tab.tap(button) }
+  wait(100ms)
+  tap_house(tab, 3)
+  expect picked(tab) == "Teal"
+    and card(tab)[0] == "Teal 4 h"
+    and readout(tab).starts_with("Water 4")
+  tab.finger_down(css("canvas"), 100.0, 515.0)
+  tab.finger_up()
+  expect picked(tab) == "Teal" and readout(tab).starts_with("Water 12 h|Waves 12 h|")
+  expect_panels_to_fit(tab, 390, 800, 3)
+  tap_house(tab, 3)
+  expect picked(tab) == "House" and card(tab) == [] and tab.is_visible(css(".ledger"))
+}
+
+test "in any window the panels fit, and the card moves aside as its house is dragged under it" {
+  set_time_limit(480s)
+  (width, height) = each((960, 600), (390, 800), (390, 664), (560, 700), (700, 500), (844, 390))
+  (tab, canvas) = (open_marsh(), css("canvas"))
+  tab.resize(width, height)
+  for key in ["p", "c", "5"] { tab.press(key) }
+  for house, site in bay.sites {
+    pick_from_list(tab, site.name)
+    expect_panels_to_fit(tab, width, height, house)
+  }
+
+  pick_from_list(tab, "Curlew")
+  for _ in 0..8 { tab.press_in(canvas, "+") }
+  for _ in 0..2 {
+    wait(200ms)
+    (curlew, place) = (house_on_screen(tab, 2), tab.bounding_box(css(".house-card")))
+    (x, y) = (F64(width) / 2.0, F64(height) / 2.0)
+    for _ in 0..4 {
+      tab.finger_down(canvas, x, y)
+      tab.finger_move(
+        canvas,
+        x + (place.x + 60.0 - curlew.x) / 4.0,
+        y + (place.y + 20.0 - curlew.y) / 4.0,
+      )
+      tab.finger_up()
+    }
+
+    expect_panels_to_fit(tab, width, height, 2)
+    expect house_on_screen(tab, 2).overlaps(place)
+  }
 }

@@ -15,13 +15,15 @@ pub data Report { now: Int, bundles: Int, mud: MudTotals, homes: List<Home>, scr
 pub data MudTotals { from_sea: Int, to_sea: Int, afloat: Int, added_to_bed: Int }
 
 // `dial` says whether the market could be reached all through each quarter of an hour, from low
-// water round to low water. `trail` has points along the route that's open now.
+// water round to low water. `trail` has points along the route that's open now, and
+// `waves` counts the quarters in which the house was exposed.
 pub data Home {
   key name: Text,
   at: Vec2,
   dial: List<Bool>,
   trail: List<Vec2>,
   boat: Boat,
+  waves: Int,
   standing: Standing,
   soundness: Int,
 }
@@ -87,6 +89,7 @@ fn home_of(house: House, grid: Grid, now: Int) -> Home {
     dial,
     trail: trail_of(house.route, grid),
     boat: boat_of(house.canoe),
+    waves: house.waves.quarters(),
     standing: house.standing(),
     soundness: house.soundness,
   }

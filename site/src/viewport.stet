@@ -1,4 +1,5 @@
 // Which part of the map the window shows.
+import page { Rect }
 import shading { Camera2d, Vec2, vec2 }
 import extra/gestures { Motion }
 import extra/zoomable/zoom { Extent, Zoom, drawn_at, point_at }
@@ -35,7 +36,13 @@ pub fn Viewport.pixel_of(self, place: Vec2) -> (F64, F64) {
 }
 
 // How many pixels a house reaches from its middle. A small one counts as a fingertip's worth.
-pub fn Viewport.house_radius(self) -> F64 { max(4.0 * @width / F64(@camera().size.x), 16.0) }
+fn Viewport.house_radius(self) -> F64 { max(4.0 * @width / F64(@camera().size.x), 16.0) }
+
+pub fn Viewport.house_box(self, at: Vec2) -> Rect {
+  (x, y) = @pixel_of(at)
+  radius = @house_radius()
+  Rect { x: x - radius, y: y - radius, width: 2.0 * radius, height: 2.0 * radius }
+}
 
 pub fn Viewport.house_at(self, x: F64, y: F64) -> Int? {
   bay.sites.find_where(site => {

@@ -9,7 +9,7 @@ fn report_of(standings: [Standing], now: Int = 200) -> Report {
   homes = List.filled_by(3, k => {
     (name, standing) = (names[k], standings[k])
     soundness = if standing == :abandoned { 0 } else { 50 }
-    Home { name, at: Vec2.zero(), dial: [], trail: [], boat, standing, soundness }
+    Home { name, at: Vec2.zero(), dial: [], trail: [], boat, waves: 0, standing, soundness }
   })
 
   mud = MudTotals { from_sea: 0, to_sea: 0, afloat: 0, added_to_bed: 0 }

@@ -7,7 +7,7 @@ const mending = 8
 const rebuilt = 40
 
 // The quarters of an hour in each tide that a household needs to come back, and to thrive.
-const reach_to_return = 12
+pub const reach_to_return = 12
 pub const reach_to_thrive = 24
 
 // A house with none left is abandoned.

@@ -1,0 +1,34 @@
+// All that holds a house back. Its standing names only the most pressing.
+import ./pilot { Mark }
+import ./upkeep { Standing, reach_to_return, reach_to_thrive }
+
+// `shallow` and `screened` count marks, and `waves` counts quarters of an hour.
+pub data Needs {
+  shallow: Int,
+  screened: Int,
+  was_not_open_at_once: Bool,
+  waves: Int,
+  awaits_shelter: Bool,
+  awaits_hours: Bool,
+}
+
+// `reach` and `waves` are the house's own, in quarters of an hour.
+pub fn of(standing: Standing, reach: Int, waves: Int, marks: [Mark]) -> Needs {
+  screened = marks.count(mark => mark.is_screened)
+  Needs {
+    shallow: marks.size - screened,
+    screened,
+    was_not_open_at_once: reach < reach_to_thrive and marks.is_empty(),
+    waves,
+    awaits_shelter: standing == :abandoned and waves > 0,
+    awaits_hours: standing == :abandoned and reach < reach_to_return,
+  }
+}
+
+test "a family waits for something just as long as it wouldn't come back" {
+  (reach, waves) = (each(0, 11, 12, 48), each(0, 1))
+  wanted = of(:abandoned, reach, waves, [])
+  fortunes = upkeep.Fortunes { reach, is_sheltered: waves == 0 }
+  expect (wanted.awaits_shelter or wanted.awaits_hours)
+    == (upkeep.after_quarter(0, fortunes, false) == 0)
+}
