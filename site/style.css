@@ -92,6 +92,7 @@ main { --first-place: 7.2rem auto auto 10px; --second-place: 3.8rem 10px auto au
 .almanac .outlook { margin-top: 0.2rem; color: #ecd389; }
 .toasts { --toasts-inset: 4rem 10px auto auto; }
 
+.help h2 { outline: none; }
 .help p, .help details { margin-block: 0.7rem; }
 
 /* On a phone the panels stack, and the labels shrink so as not to hide the map. */

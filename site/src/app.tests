@@ -1333,3 +1333,57 @@ test "in any window the panels fit, and the card moves aside as its house is dra
     expect house_on_screen(tab, 2).overlaps(place)
   }
 }
+
+test "the help explains the charts and what raking a mark does, and fits a phone" {
+  set_time_limit(480s)
+  tab = open_marsh()
+  tab.resize(390, 664)
+  pick_from_list(tab, "Teal")
+  tab.press("?")
+  for words in [
+    "Water shows",
+    "Waves shows",
+    "Mud shows",
+    "Raked cells gain hours only as the next tide passes, and last best with reeds on both sides.",
+  ] {
+    expect tab.has_text(css(".help"), words)
+  }
+
+  box = tab.bounding_box(css(".help"))
+  expect box.y >= 0.0 and box.y + box.height <= 664.0
+  expect tab.bounding_box(css(".help h2")).y >= box.y
+  tab.press("escape")
+  expect tab.count(css(".help")) == 0 and picked(tab) == "Teal"
+}
+
+// What the page shows of the marsh after two days, with a stroke in every six hours.
+fn figures_after_two_days(is_looking: Bool) -> List<Text> {
+  tab = open_marsh()
+  tab.press("h")
+  for k in 0..8 {
+    site = bay.sites[k % 7]
+    if is_looking {
+      tab.press("c")
+      tab.press("5")
+      drag_down(tab, site.at.x, site.at.y, site.at.y)
+    }
+
+    tab.press("{k % 4 + 1}")
+    drag_down(tab, site.at.x + 2, site.at.y, site.at.y + 12)
+    wait(2400ms)
+    expect tab.count(css(".house-card")) == Int(is_looking)
+  }
+
+  for key in ["p", "c", "c", "c"] { tab.press(key) }
+  bed = bay.sites.map(site => read_cell(tab, F64(site.at.x) + 2.0, F64(site.at.y) + 6.0))
+  figures = [".clock", ".ledger dd", ".bundles", ".label"].map(selector => text(tab, selector))
+  tab.close()
+  figures + bed
+}
+
+test "two days end the same, whatever is shown or picked on the way" {
+  set_time_limit(900s)
+  plain = figures_after_two_days(false)
+  expect plain[0].starts_with("Day 3,") and plain[4].contains("Mud")
+  expect figures_after_two_days(true) == plain
+}

@@ -38,7 +38,8 @@ pub fn hear(key: KeyEvent) {
 pub view HelpSheet() {
   if @is_open {
     <dialog.Dialog class="help" aria-label="How to play" on.close={@is_open = false}>
-      <h2>"Seven houses, one tide"</h2>
+      // With the focus here, a sheet that's too long for a phone opens at its top.
+      <h2 tabindex="-1" autofocus>"Seven houses, one tide"</h2>
       <p>
         "A house thrives when it's sheltered and can reach the market for six hours in each tide. Its dial is lit for the hours when it can."
       </p>
@@ -53,6 +54,16 @@ pub view HelpSheet() {
       </p>
       <p>
         "Reeds live only where they have over 25 cm of water for ½ to 7½ hours in each tide. Green dots round the pointer show where that is."
+      </p>
+      <p>
+        <b>"The charts "</b>
+        "give each cell's figures. Water shows its hours with 40 cm in the last tide, and turns blue at six. "
+        "Waves shows how long it had waves, and is pale green in full shelter. Mud shows how far its bed has risen or fallen."
+      </p>
+      <p>
+        <b>"Pick a house "</b>
+        "from the list, or tap it with Move, to see its best way to the market. Cells on it with under six hours are marked, red to rake or black to cut, and the tightest is ringed. "
+        "Raked cells gain hours only as the next tide passes, and last best with reeds on both sides."
       </p>
       <details>
         <summary>"Keys"</summary>
