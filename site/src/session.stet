@@ -161,5 +161,10 @@ fn show(marsh: World, picture: Scene, canvas: HTMLCanvasElement, time: F32) {
 
 fn tool_cursor() -> Cursor? {
   held = try @tool
-  Cursor { at: try @aimed_at, radius: held.radius, shows_habitat: held == :reeds, is_on_chart: @chart_kind is not none }
+  Cursor {
+    at: try @aimed_at,
+    radius: held.radius,
+    shows_habitat: held == :reeds,
+    is_on_chart: @chart_kind is not none,
+  }
 }

@@ -1,7 +1,9 @@
 // A chart laid over the flat, with a plain color for each cell. No tide or light changes it.
 import gpu
 import graphics { RenderPass }
-import shading { Quad, Rgb, Rgba, Vec2, abs, black, floor, fract, saturate, sqrt, srgb, vec2, white }
+import shading {
+  Quad, Rgb, Rgba, Vec2, abs, black, floor, fract, saturate, sqrt, srgb, vec2, white,
+}
 import ../charts { ChartKind }
 import ../rules/bay
 import ../rules/grid

@@ -17,7 +17,9 @@ pub view Card(home: Home, way: Way) {
     restart on @house, @wanted, session.window
 
     await next_draw()
-    if page.rect(".house-card") is some(card) and card.overlaps(@house) { @is_aside = not @is_aside }
+    if page.rect(".house-card") is some(card) and card.overlaps(@house) {
+      @is_aside = not @is_aside
+    }
   }
 
   <section class="panel house-card" class.aside={@is_aside} aria-label="What {home.name} needs">
@@ -26,13 +28,21 @@ pub view Card(home: Home, way: Way) {
     <p class="muted">"Its way is {way.cells.size} cells long, and {hours(way.shortfall)} short"</p>
     <ul>
       if @wanted.shallow > 0 {
-        <li><Sample is_screened={false}/>"Rake {@wanted.shallow.with_noun("shallow mark", "shallow marks")}."</li>
+        <li>
+          <Sample is_screened={false}/>
+          "Rake {@wanted.shallow.with_noun("shallow mark", "shallow marks")}."
+        </li>
       }
       if @wanted.screened > 0 {
-        <li><Sample is_screened={true}/>"Cut {@wanted.screened.with_noun("screened mark", "screened marks")}."</li>
+        <li>
+          <Sample is_screened={true}/>
+          "Cut {@wanted.screened.with_noun("screened mark", "screened marks")}."
+        </li>
       }
       if @wanted.was_not_open_at_once { <li>"The way wasn't all open at once."</li> }
-      if @wanted.waves > 0 { <li>"It needs shelter, and had {hours(@wanted.waves)} of waves."</li> }
+      if @wanted.waves > 0 {
+        <li>"It needs shelter, and had {hours(@wanted.waves)} of waves."</li>
+      }
       if awaited(@wanted.awaits_shelter, @wanted.awaits_hours) is some(what) {
         <li>"Abandoned. Its family waits for {what}."</li>
       }

@@ -34,17 +34,25 @@ pub view ChartKey(kind: ChartKind, reading: Reading?) {
     </svg>
     <p class="scale"><span>{low}</span><span>{middle}</span><span>{high}</span></p>
     <div class="readout">
-      if reading is some(cell) { <Readout cell={cell}/> } else { <p class="muted">"Point at a cell to read it."</p> }
+      if reading is some(cell) {
+        <Readout cell={cell}/>
+      } else {
+        <p class="muted">"Point at a cell to read it."</p>
+      }
     </div>
   </section>
 }
 
 view Readout(cell: Reading) {
-  <p>"Water "<b>{hours(cell.water)}</b> if cell.is_screened { ", screened" }</p>
+  <p>
+    "Water "<b>{hours(cell.water)}</b> if cell.is_screened { ", screened" }
+  </p>
   <p>"Waves "<b>{hours(cell.waves)}</b></p>
   <p>"Mud "<b>{change_in_bed(cell.risen)}</b></p>
   <p>"Flooded "<b>{hours(cell.flooded)}</b></p>
-  <p>if cell.is_habitable { "Reeds can live here" } else { "Reeds can't live here" }</p>
+  <p>
+    if cell.is_habitable { "Reeds can live here" } else { "Reeds can't live here" }
+  </p>
 }
 
 // A grain is a micron.
@@ -54,4 +62,5 @@ fn change_in_bed(grains: Int) -> Text {
   "{centimeters.abs()} cm {if centimeters < 0 { "lower" } else { "higher" }}"
 }
 
-expect [-1_104_000, -4000, 466_000].map(change_in_bed) == ["110 cm lower", "the same", "47 cm higher"]
+expect [-1_104_000, -4000, 466_000].map(change_in_bed)
+  == ["110 cm lower", "the same", "47 cm higher"]

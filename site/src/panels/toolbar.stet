@@ -25,7 +25,8 @@ table advice(tool: Tool) -> Str {
 }
 
 fn hint(chosen: Tool?, bundles: Int) -> Str {
-  tool = chosen else return "Drag to move the map. Scroll or pinch to zoom. Tap a house to see its way."
+  tool =
+    chosen else return "Drag to move the map. Scroll or pinch to zoom. Tap a house to see its way."
   if (tool is :reeds | :rake and bundles == 0)
       or (tool == :screen and bundles < tools.bundles_in_a_screen) {
     return "You're out of bundles. Canoes bring more from the market."

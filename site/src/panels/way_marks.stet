@@ -11,12 +11,18 @@ pub view WayMarks(way: Way) {
   (size, radius) = (max(0.85, 5.0 * pixel), max(1.1, 8.0 * pixel))
   (corner, ring) = (camera.top_left, bay.grid.center(way.tightest).to_f64())
 
-  <svg class="way-marks" viewBox="{corner.x} {corner.y} {camera.size.x} {camera.size.y}" aria-hidden="true">
+  <svg
+    class="way-marks"
+    viewBox="{corner.x} {corner.y} {camera.size.x} {camera.size.y}"
+    aria-hidden="true"
+  >
     <circle class="ring-edge" cx={ring.x} cy={ring.y} r={radius}/>
     <circle class="ring" cx={ring.x} cy={ring.y} r={radius}/>
     for mark in way.marks {
       at = bay.grid.center(mark.cell)
-      <g transform="translate({at.x} {at.y}) scale({size})"><MarkShape is_screened={mark.is_screened}/></g>
+      <g transform="translate({at.x} {at.y}) scale({size})">
+        <MarkShape is_screened={mark.is_screened}/>
+      </g>
     }
   </svg>
 }
