@@ -19,6 +19,13 @@ pub data Reading {
 }
 
 pub fn reading(flat: Flat, cell: Int) -> Reading {
+  claim result.is_screened == flat.is_closed(cell)
+  claim result.water == if flat.is_closed(cell) { 0 } else { flat.logbook.water[cell].quarters() }
+  claim result.waves == flat.logbook.waves[cell].quarters()
+  claim result.risen == Int(flat.mud.bed[cell]) - flat.mud.opening_bed[cell]
+  claim result.flooded == flat.stands[cell].flooding.quarters()
+  claim result.is_habitable == (30 <= result.flooded * 15 <= 450)
+
   Reading {
     water: flat.open_quarters()[cell],
     is_screened: flat.closed_cells()[cell],
@@ -31,6 +38,14 @@ pub fn reading(flat: Flat, cell: Int) -> Reading {
 
 // A number for each cell, for the GPU: quarters of an hour for Water and Waves, and meters for Mud.
 pub fn figures(flat: Flat, kind: ChartKind) -> List<F32> {
+  claim every cell, figure in result {
+    identical(figure, match kind {
+      :water => F32(flat.open_quarters()[cell])
+      :waves => F32(flat.logbook.waves[cell].quarters())
+      :mud => F32(flat.mud.rises()[cell]) / 1e6
+    })
+  }
+
   match kind {
     :water => flat.open_quarters().map(quarters => F32(quarters))
     :waves => flat.logbook.waves.map(log => F32(log.quarters()))

@@ -38,6 +38,7 @@ pub fn of(flat: Flat, village: Village, bundles: Int) -> Report {
   // The page is given the ledger's own totals, and they balance.
   claim result.mud.from_sea == flat.mud.from_sea and result.mud.to_sea == flat.mud.to_sea
   claim result.mud.afloat == flat.mud.afloat.sum()
+  claim result.mud.added_to_bed == flat.mud.rises().sum()
   claim result.mud.from_sea == result.mud.to_sea + result.mud.afloat + result.mud.added_to_bed
 
   // Each house is shown with the hours that are in its own log, and with its own standing.
@@ -45,6 +46,7 @@ pub fn of(flat: Flat, village: Village, bundles: Int) -> Report {
   claim every k, home in result.homes {
     home.name == village.houses[k].site.name
       and home.quarters() == village.houses[k].reach.quarters()
+      and home.waves == village.houses[k].waves.quarters()
       and home.standing == village.houses[k].standing()
   }
 
@@ -70,7 +72,7 @@ fn totals_of(ledger: Mud) -> MudTotals {
 
 fn home_of(house: House, grid: Grid, now: Int) -> Home {
   claim result.quarters() == house.reach.quarters()
-  claim result.standing == house.standing()
+  claim result.standing == house.standing() and result.waves == house.waves.quarters()
 
   // A quarter is logged once it's over.
   latest = tide.quarter(now - tide.ticks_per_quarter)

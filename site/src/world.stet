@@ -3,11 +3,12 @@ import ./charts { ChartKind, Reading }
 import ./report { Report }
 import ./rules/bay
 import ./rules/flat { Flat }
+import ./rules/passage
 import ./rules/pilot { Pilot, Way }
 import ./rules/routes { Waters }
 import ./rules/tide
 import ./rules/tools { Bundles, Drag, Stroke }
-import ./rules/village { Village }
+import ./rules/village { House, Village }
 import ./survey
 
 // The world runs for a tide before anyone sees it, so that the first gullies have formed.
@@ -19,6 +20,8 @@ pub unique type World { flat: Flat, village: Village, bundles: Bundles = 2500, d
   claim @village.grid == @flat.grid
   // Whenever the page looks, every route is deep enough in the flat's own water.
   claim @village.is_afloat(@flat.water.depth)
+  // The charts agree with the houses.
+  claim every house in @village.houses { is_charted(house, @flat) }
   // Nothing that the page asks for changes the opening total of mud, or forgets a trade with the
   // sea.
   claim every method { @flat.mud.continues(old @flat.mud) }
@@ -29,6 +32,18 @@ pub unique type World { flat: Flat, village: Village, bundles: Bundles = 2500, d
       and @flat.has_water_for_new_mud(old @flat)
       and identical(@village, old @village)
   }
+
+// A house's cell has just the house's waves, and had water in each quarter that counted for the
+// house, or that still may.
+spec fn is_charted(house: House, flat: Flat) -> Bool {
+  (door, logbook) = (flat.grid.nearest_cell(house.site.at), flat.logbook)
+  door < logbook.has_held.size
+    and (house.route.is_empty() or logbook.has_held[door])
+    and every ago in 0..48 {
+      logbook.waves[door].was(ago) == house.waves.was(ago)
+        and (logbook.water[door].was(ago) or not house.reach.was(ago))
+    }
+}
 
 spec fn World.routes_avoid_screens(self) -> Bool {
   every house in @village.houses {
@@ -77,11 +92,25 @@ export fn World.report(self) -> Report { report.of(@flat, @village, @bundles) }
 
 export fn World.chart(self, kind: ChartKind) -> List<F32> { charts.figures(@flat, kind) }
 
-export fn World.reading(self, cell: Int) -> Reading { charts.reading(@flat, cell) }
+export fn World.reading(self, cell: Int) -> Reading {
+  claim every house in @village.houses {
+    if cell == @flat.grid.nearest_cell(house.site.at) {
+      result.waves == house.waves.quarters()
+        and (result.is_screened or result.water >= house.reach.quarters())
+    }
+  }
+
+  charts.reading(@flat, cell)
+}
 
 export fn new_pilot() -> Pilot { Pilot() }
 
 export fn World.way(self, house: Int, edit guide: Pilot) -> Way {
+  spec start = @flat.grid.nearest_cell(@village.houses[house].site.at)
+  spec goal = @flat.grid.nearest_cell(@village.market)
+  claim passage.is_best(result.cells, @flat.grid, @flat.open_quarters(), start, goal)
+  claim result.is_marked_by(@flat.open_quarters(), @flat.closed_cells())
+
   door = @flat.grid.nearest_cell(@village.houses[house].site.at)
   guide.way(@flat, door, @flat.grid.nearest_cell(@village.market))
 }

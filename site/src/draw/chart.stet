@@ -62,10 +62,16 @@ pub fn Sheet.draw(self, edit pass: RenderPass, fields: Fields, sea_level: F32, s
     size => Quad.rectangle(size / 2, size, 0),
     (pixel, _) => {
       at = pixel.position_2d()
-      color = color_of(kind, figures.items()[bay.grid.nearest_cell(at)])
+      color = color_of(kind, figures.items()[cell_under(at)])
       cell_color(at, color, fields, sea_level, sky)
     },
   )
+}
+
+// If a shader called `Grid.nearest_cell`, its claims would no longer hold in a browser.
+fn cell_under(at: Vec2) -> Int {
+  column = at.x.to_int_clamped(0, bay.grid.columns - 1)
+  bay.grid.cell(column, at.y.to_int_clamped(0, bay.grid.rows - 1))
 }
 
 // A box round the cell that the readout is about.

@@ -48,7 +48,7 @@ pub type Flat {
   // The flat keeps one ledger for good, and only the tide trades with the sea.
   claim every method { @mud.continues(old @mud) }
   claim every method except [tick] { @mud.has_same_accounts(old @mud) }
-  // Only time writes in the reeds' logs, or moves the water.
+  // Only time writes in the logs, or moves the water.
   claim every pub method except [tick] { @is_same_moment(old self) }
   claim every pub method except [tick] { @has_water_for_new_mud(old self) }
 
@@ -65,6 +65,7 @@ pub spec fn Flat.has_water_for_new_mud(self, before: Flat) -> Bool {
 pub spec fn Flat.is_same_moment(self, before: Flat) -> Bool {
   @now == before.now
     and identical(@water, before.water)
+    and @logbook == before.logbook
     and @stands.size == before.stands.size
     and every cell, stand in @stands { stand.flooding == before.stands[cell].flooding }
 }
@@ -112,6 +113,8 @@ pub fn Flat.tick(edit self) {
       stand.has_lived_through((old @stands)[cell], @water.depth[cell], @water.speed[cell])
     }
   }
+
+  claim @logbook.follows(old @logbook, @now, @water.depth, @exposure)
 
   @now += 1
   @water.tick(@ground, @drag, tide.level(@now))
@@ -174,6 +177,9 @@ fn close_off(edit depths: [F32], cells: [Int]) {
 }
 
 pub fn Flat.closed_cells(self) -> List<Bool> {
+  claim result.size == @grid.columns * @grid.rows
+  claim every cell, is_closed in result { is_closed == @is_closed(cell) }
+
   var closed = List.filled(@grid.size(), false)
   for screen in @screens {
     if screen.has_rotted(@now) { continue }
@@ -185,6 +191,12 @@ pub fn Flat.closed_cells(self) -> List<Bool> {
 
 // Each cell's hours, in quarters. A screen hides them for as long as it stands.
 pub fn Flat.open_quarters(self) -> List<Int> {
+  claim result.size == @grid.columns * @grid.rows
+  claim every cell, quarters in result {
+    0 <= quarters <= 48
+      and quarters == if @is_closed(cell) { 0 } else { @logbook.water[cell].quarters() }
+  }
+
   closed = @closed_cells()
   List.filled_by(closed.size, cell => if closed[cell] {
     0

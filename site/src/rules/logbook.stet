@@ -12,6 +12,31 @@ pub type Logbook {
   pub readonly waves: List<TideLog>,
   pub readonly has_held: List<Bool>,
 }
+  claim @water.size == @has_held.size and @waves.size == @has_held.size
+
+// What a tick does to each cell's logs. A quarter counts if the cell had 40 cm at its first tick
+// and at each one after that.
+pub spec fn Logbook.follows(
+  self,
+  before: Logbook,
+  now: Int,
+  depth: [F32],
+  exposure: [F32],
+) -> Bool {
+  @has_held.size == before.has_held.size and every cell, has_held in @has_held {
+    floats = depth.get(cell) is some(meters) and meters >= 0.4
+    if now % 30 == 0 {
+      has_held == floats
+        and @water[cell].follows(before.water[cell], before.has_held[cell])
+        and exposure.get(cell) is some(share)
+        and @waves[cell].follows(before.waves[cell], share > 0.25)
+    } else {
+      has_held == (before.has_held[cell] and floats)
+        and @water[cell] == before.water[cell]
+        and @waves[cell] == before.waves[cell]
+    }
+  }
+}
 
 pub fn Logbook.new(depth: [F32]) -> Logbook {
   blank = List.filled(depth.size, TideLog())
@@ -19,8 +44,23 @@ pub fn Logbook.new(depth: [F32]) -> Logbook {
 }
 
 pub fn Logbook.tick(edit self, now: Int, depth: [F32], exposure: [F32]) {
+  claim @follows(old self, now, depth, exposure)
+
   if now % tide.ticks_per_quarter == 0 {
     for cell in 0..@has_held.size {
+      invariant @has_held == old @has_held
+        and @water.size == @has_held.size
+        and @waves.size == @has_held.size
+      invariant every other in 0..@has_held.size {
+        if other < cell {
+          @water[other].follows((old @water)[other], @has_held[other])
+            and exposure.get(other) is some(share)
+            and @waves[other].follows((old @waves)[other], share > 0.25)
+        } else {
+          @water[other] == (old @water)[other] and @waves[other] == (old @waves)[other]
+        }
+      }
+
       @water[cell].record(@has_held[cell])
       @waves[cell].record(exposure[cell] > safe_exposure)
     }
@@ -33,6 +73,9 @@ pub fn Logbook.tick(edit self, now: Int, depth: [F32], exposure: [F32]) {
 
 simd fn sound(edit has_held: [Bool], depth: [F32]) {
   require depth.size == has_held.size
+  claim every cell, still_holds in has_held {
+    still_holds == ((old has_held)[cell] and depth[cell] >= 0.4)
+  }
 
   for cell in 0..has_held.size { has_held[cell] = has_held[cell] and depth[cell] >= draft }
 }

@@ -17,12 +17,14 @@ pub type Mud {
   claim @bed.size == @grid.columns * @grid.rows and @afloat.size == @bed.size
   // All mud is in the bed, in the water, or counted across the sea boundary.
   claim @bed.sum() + @afloat.sum() == @at_start + @from_sea - @to_sea
+  claim @opening_bed.size == @bed.size and @opening_bed.sum() == @at_start
   claim every method { @continues(old self) }
   claim every method except [trade_with_sea] { @has_same_accounts(old self) }
 
 pub fn Mud.new(grid: Grid, bed: [Size]) -> Mud {
   require bed.size == grid.size()
   claim result.grid == grid and result.bed == bed and result.at_start == bed.sum()
+  claim result.opening_bed == bed
   claim result.from_sea == 0 and result.to_sea == 0
 
   Mud { grid, bed, afloat: List.filled(bed.size, 0), opening_bed: bed, at_start: bed.sum() }
@@ -30,6 +32,10 @@ pub fn Mud.new(grid: Grid, bed: [Size]) -> Mud {
 
 // How many grains each cell's bed has gained since the ledger began.
 pub fn Mud.rises(self) -> List<Int> {
+  claim result.size == @bed.size
+    and every cell, rise in result { @opening_bed[cell] + rise == @bed[cell] }
+  claim result.sum() == @bed.sum() - @at_start
+
   List.filled_by(@bed.size, cell => Int(@bed[cell]) - @opening_bed[cell])
 }
 
@@ -104,6 +110,7 @@ spec fn Mud.differs_only_in(self, before: Mud, a: Int, b: Int) -> Bool {
 pub spec fn Mud.continues(self, before: Mud) -> Bool {
   @grid == before.grid
     and @at_start == before.at_start
+    and @opening_bed == before.opening_bed
     and @from_sea >= before.from_sea
     and @to_sea >= before.to_sea
 }

@@ -14,6 +14,17 @@ pub data Needs {
 
 // `reach` and `waves` are the house's own, in quarters of an hour.
 pub fn of(standing: Standing, reach: Int, waves: Int, marks: [Mark]) -> Needs {
+  claim result.shallow == marks.count(mark => not mark.is_screened)
+  claim result.screened == marks.count(mark => mark.is_screened) and result.waves == waves
+  claim result.was_not_open_at_once == (reach * 15 < 360 and marks.size == 0)
+  claim result.awaits_shelter == (standing == :abandoned and waves > 0)
+  claim result.awaits_hours == (standing == :abandoned and reach * 15 < 180)
+
+  // A house that's exposed or under six hours is never left without a reason.
+  claim if waves > 0 or reach * 15 < 360 {
+    result.shallow > 0 or result.screened > 0 or result.waves > 0 or result.was_not_open_at_once
+  }
+
   screened = marks.count(mark => mark.is_screened)
   Needs {
     shallow: marks.size - screened,
