@@ -48,9 +48,6 @@ pub fn Logbook.tick(edit self, now: Int, depth: [F32], exposure: [F32]) {
 
   if now % tide.ticks_per_quarter == 0 {
     for cell in 0..@has_held.size {
-      invariant @has_held == old @has_held
-        and @water.size == @has_held.size
-        and @waves.size == @has_held.size
       invariant every other in 0..@has_held.size {
         if other < cell {
           @water[other].follows((old @water)[other], @has_held[other])
