@@ -1255,6 +1255,15 @@ test "on day 12 Snipe's ring is to its southwest, and Avocet's family waits only
   avocet = card_of(tab, "Avocet")
   expect avocet[0] == "Avocet 7¾ h" and avocet[1].starts_with("No marks")
   expect avocet.size == 5 and avocet[4] == "Abandoned. Its family waits for shelter."
+
+  // A fence takes its hours away sooner than it clears its record of waves.
+  tab.press("2")
+  for side in [67.0, 75.0] { drag(tab, 115.0, 123.0, side) }
+  for side in [F32(115), 123] { drag_down(tab, side, 67, 75) }
+  tab.press("h")
+  for awaited in ["shelter and for three hours of reach", "three hours of reach"] {
+    expect becomes_true(6s, () => card(tab).last() == "Abandoned. Its family waits for {awaited}.")
+  }
 }
 
 // Where a house is in the window, and how wide a cell is, going by the labels.
