@@ -45,6 +45,7 @@ pub type Flat {
   claim @mud.grid == @grid and @ground.size == @mud.bed.size
   // In every cell, the ground stands as high as the ledger says.
   claim every cell, grains in @mud.bed { identical(@ground[cell], height_of(grains)) }
+  claim every screen in @screens { not screen.has_rotted(@now) }
   // The flat keeps one ledger for good, and only the tide trades with the sea.
   claim every method { @mud.continues(old @mud) }
   claim every method except [tick] { @mud.has_same_accounts(old @mud) }
@@ -117,6 +118,7 @@ pub fn Flat.tick(edit self) {
   claim @logbook.follows(old @logbook, @now, @water.depth, @exposure)
 
   @now += 1
+  @screens.retain(screen => not screen.has_rotted(@now))
   @water.tick(@ground, @drag, tide.level(@now))
   silt.drift(edit @mud, @water)
   if @now % ticks_per_reshaping == 0 { @reshape() }
@@ -140,7 +142,6 @@ fn Flat.reshape(edit self) {
 
 fn Flat.grow(edit self) {
   reeds.grow_all(edit @stands, @grid, @water.depth, @water.speed, @now)
-  @screens.retain(screen => not screen.has_rotted(@now))
   brush = screens.brush(@screens, @grid, @now)
   for cell, stand in @stands {
     @cover[cell] = max(stand.cover(), brush[cell])
@@ -161,10 +162,7 @@ pub fn Flat.navigable_depths(self) -> List<F32> {
   }
 
   var depths = copy @water.depth
-  for screen in @screens {
-    if not screen.has_rotted(@now) { close_off(edit depths, screen.cells(@grid)) }
-  }
-
+  for screen in @screens { close_off(edit depths, screen.cells(@grid)) }
   depths
 }
 
@@ -182,7 +180,6 @@ pub fn Flat.closed_cells(self) -> List<Bool> {
 
   var closed = List.filled(@grid.size(), false)
   for screen in @screens {
-    if screen.has_rotted(@now) { continue }
     for cell in screen.cells(@grid) { closed[cell] = true }
   }
 

@@ -117,3 +117,12 @@ test "a screen calms the water behind it, until it rots away" {
   expect screened.water.speed[lee] < open.water.speed[lee] * 0.8
   expect after_tides(screened, 16).screens.is_empty()
 }
+
+test "a screen is gone at the very tick when it has rotted" {
+  var flat = Flat(Grid { columns: 4, rows: 4 }, [-3; 16], now: 7)
+  expect flat.set_screen(Vec2 { x: 0, y: 2 }, Vec2 { x: 2, y: 2 })
+  for _ in 0..8 * 2880 - 1 { flat.tick() }
+  expect flat.screens.size == 1
+  flat.tick()
+  expect flat.screens.is_empty()
+}
