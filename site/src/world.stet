@@ -8,6 +8,7 @@ import ./rules/pilot { Pilot, Way }
 import ./rules/routes { Waters }
 import ./rules/tide
 import ./rules/tools { Bundles, Drag, Stroke }
+import ./rules/undo { Step, Undone }
 import ./rules/village { House, Village }
 import ./survey
 
@@ -16,7 +17,13 @@ const opening_tick = 150
 
 const bundles_in_a_cargo = 80
 
-pub unique type World { flat: Flat, village: Village, bundles: Bundles = 2500, drag: Drag? = none }
+pub unique type World {
+  flat: Flat,
+  village: Village,
+  bundles: Bundles = 2500,
+  drag: Drag? = none,
+  last_step: Step? = none,
+}
   claim @village.grid == @flat.grid
   // Whenever the page looks, every route is deep enough in the flat's own water.
   claim @village.is_afloat(@flat.water.depth)
@@ -83,7 +90,18 @@ fn World.tick(edit self) {
 }
 
 export fn World.apply(edit self, stroke: Stroke) {
-  stroke.apply(edit @flat, edit @bundles, edit @drag)
+  if stroke.apply(edit @flat, edit @bundles, edit @drag) is some(step) { @last_step = step }
+}
+
+export fn World.can_undo(self) -> Bool {
+  @drag is none and @last_step is some(step) and step.is_on_offer(@flat.now)
+}
+
+// Does nothing unless Undo is on offer.
+export fn World.undo(edit self) -> Undone? {
+  if not @can_undo() { return none }
+  step = try @last_step.take()
+  step.take_back(edit @flat, edit @bundles)
 }
 
 export fn World.survey(self) -> List<F32> { survey.of(@flat) }

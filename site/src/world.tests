@@ -652,3 +652,57 @@ test "the same play gives the marsh that it gave before there were charts, whate
   expect plain.fingerprint()
     == (970_772_406_827_042, 12_765_883_535, 3314, [26, 7, 27, 22, 26, 17, 16])
 }
+
+const teal_cell = vec2(94.5, 44.5)
+
+fn World.living(self) -> Int { @flat.stands.count(stand => stand.stems > 0) }
+
+fn World.plant_east_of_teal(edit self) {
+  @drag_through(:reeds, [teal_cell, teal_cell + vec2(10, 0)])
+}
+
+test "a planting that's undone leaves the game as if no tool had been used, even two days on" {
+  set_time_limit(480s)
+  var world = new(1), untouched = new(1)
+  world.plant_east_of_teal()
+  expect world.bundles == 2402
+  expect world.undo() == Undone { tool: :reeds, gain: 98, is_whole: true } and world.bundles == 2500
+  passed = bay.grid.cells_near(teal_cell, teal_cell + vec2(10, 0), 3.2)
+  expect passed.count(cell => world.flat.stands[cell].stems > 0) == 9
+
+  world.advance(2 * 2880)
+  untouched.advance(2 * 2880)
+  expect world.flat == untouched.flat and world.report() == untouched.report()
+}
+
+test "cuttings from noon are pulled at 18:00, and the cargo, the hours and the clock are kept" {
+  set_time_limit(240s)
+  var world = at_first_high_water()
+  world.plant_east_of_teal()
+  expect world.bundles == 2500 - 95
+  world.advance(720)
+  (before, living) = (world.report(), world.living())
+  expect before.bundles == 2485
+  expect world.undo() == Undone { tool: :reeds, gain: 95, is_whole: true }
+  expect world.living() == living - 95 and world.report() == Report { ..before, bundles: 2580 }
+}
+
+test "Undo is on offer from a drag's release until a tide has passed, and only once" {
+  var world = cove()
+  expect not world.can_undo() and world.undo() is none
+  world.drag_through(:reeds, [vec2(3, 10); 2])
+  world.apply(Stroke { tool: :reeds, from: vec2(12, 10), to: vec2(12, 10), is_held: true })
+  world.advance(100)
+  expect not world.can_undo() and world.undo() is none
+  world.apply(Stroke { tool: :reeds, from: vec2(12, 10), to: vec2(12, 10) })
+
+  // No reeds take in the sea, so this drag doesn't start the twelve hours again.
+  world.advance(1000)
+  world.drag_through(:reeds, [vec2(8, 27); 2])
+  ticks = each(1410, 1439, 1440)
+  world.advance(ticks - 1000)
+  expect world.can_undo() == (ticks < 1440) and (world.undo() is none) == (ticks == 1440)
+  expect not world.can_undo() and world.undo() is none
+  expect world.flat.stands[10 * 16 + 3].stems > 0
+  expect (world.flat.stands[10 * 16 + 12].stems > 0) == (ticks == 1440)
+}

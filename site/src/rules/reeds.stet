@@ -19,8 +19,13 @@ const spreading = 0.018
 
 pub type Stems = Int where 0 <= it <= full_stand
 
-// The reeds of one cell, and the record of when that cell was under water.
-pub type Stand { pub readonly stems: Stems, pub readonly flooding: TideLog }
+// The reeds of one cell, and the record of when that cell was under water. `runners` counts the
+// times that reeds have spread into it, which tells a new stand from one that has died there.
+pub type Stand {
+  pub readonly stems: Stems,
+  pub readonly flooding: TideLog,
+  pub readonly runners: Int = 0,
+}
   // Reeds survive only where the last tide covered them for half an hour to seven and a half hours.
   claim @stems == 0 or 30 <= @flooding.quarters() * 15 <= 450
   claim every method except [grow] { @flooding == old @flooding }
@@ -49,6 +54,11 @@ pub fn Stand.plant(edit self, stems: Stems) {
   claim @stems >= old @stems
 
   @stems = max(@stems, min(stems, room(@flooding)))
+}
+
+fn Stand.sprout(edit self) {
+  @plant(seedling)
+  @runners += 1
 }
 
 pub fn Stand.clear(edit self) { @stems = 0 }
@@ -93,6 +103,6 @@ pub fn grow_all(edit stands: [Stand], grid: Grid, depth: [F32], speed: [F32], se
     east = if column < grid.columns - 1 { stands[cell + 1].cover() } else { 0 }
     above_and_below = stands[cell - grid.columns].cover() + stands[cell + grid.columns].cover()
     chance = spreading * (west + east + above_and_below) / 4
-    if chance > 0 and random(seed *% stands.size +% cell) < chance { stands[cell].plant(seedling) }
+    if chance > 0 and random(seed *% stands.size +% cell) < chance { stands[cell].sprout() }
   }
 }

@@ -2,6 +2,7 @@
 import shading { Vec2, vec2 }
 import ./flat { Flat }
 import ./grid { Grid, hair }
+import ./undo { Change, Step }
 
 // `radius` is how far a tool reaches, in cells.
 pub table Tool | radius: F32 {
@@ -17,8 +18,13 @@ pub data Stroke { tool: Tool, from: Vec2, to: Vec2, is_held: Bool = false }
 
 // What a drag remembers between its strokes, so that it doesn't matter how many it's cut into.
 // `raked` has the cells that the rake's ring hasn't left yet, and the next screen starts at
-// `stake`.
-pub type Drag { raked: List<Int> = [], stake: Vec2, last_screen: Outcome? = none }
+// `stake`. `changes` has all that it has done so far, for Undo.
+pub type Drag {
+  raked: List<Int> = [],
+  stake: Vec2,
+  last_screen: Outcome? = none,
+  changes: List<Change> = [],
+}
 
 type Outcome = set | refused
 
@@ -43,8 +49,9 @@ pub const most_bundles = 4000
 // The village's store of cuttings and brushwood. A bundle plants one cell, or rakes one.
 pub type Bundles = Int where 0 <= it <= most_bundles
 
-// `held` is the drag that's under way, if there is one.
-pub fn Stroke.apply(self, edit flat: Flat, edit bundles: Bundles, edit held: Drag?) {
+// `held` is the drag that's under way, if there is one. If this stroke ends a drag that changed
+// anything, it returns the step that would take that back.
+pub fn Stroke.apply(self, edit flat: Flat, edit bundles: Bundles, edit held: Drag?) -> Step? {
   // No tool makes or loses mud, and only the rake moves any.
   claim flat.mud.has_same_accounts(old flat.mud)
   claim @tool == :rake or flat.mud == old flat.mud
@@ -57,7 +64,7 @@ pub fn Stroke.apply(self, edit flat: Flat, edit bundles: Bundles, edit held: Dra
 
   var drag = held.take() else Drag { stake: @from }
   match @tool {
-    :reeds => for cell in @cells(flat.grid) { plant(edit flat, cell, edit bundles) }
+    :reeds => for cell in @cells(flat.grid) { drag.plant(edit flat, cell, edit bundles) }
     :screen => drag.set_screens(self, edit flat, edit bundles)
     :sickle => {
       for cell in @cells(flat.grid) { mow(edit flat, cell, edit bundles) }
@@ -66,7 +73,13 @@ pub fn Stroke.apply(self, edit flat: Flat, edit bundles: Bundles, edit held: Dra
     :rake => drag.rake(self, edit flat, edit bundles)
   }
 
-  if @is_held { held = drag }
+  if @is_held {
+    held = drag
+    return none
+  }
+
+  if drag.changes.is_empty() { return none }
+  Step { tool: @tool, changes: take drag.changes, ended_at: flat.now }
 }
 
 spec fn cells_lowered(flat: Flat, before: Flat) -> Int {
@@ -77,10 +90,11 @@ fn Stroke.reach(self) -> F32 { @tool.radius + hair }
 
 fn Stroke.cells(self, grid: Grid) -> List<Int> { grid.cells_near(@from, @to, @reach()) }
 
-fn plant(edit flat: Flat, cell: Int, edit bundles: Bundles) {
+fn Drag.plant(edit self, edit flat: Flat, cell: Int, edit bundles: Bundles) {
   if bundles == 0 or flat.stands[cell].stems > 0 or not flat.stands[cell].is_habitable() { return }
   flat.plant(cell, stems_in_a_cutting)
   bundles -= 1
+  @changes.push(:planted(cell, flat.stands[cell].runners))
 }
 
 fn mow(edit flat: Flat, cell: Int, edit bundles: Bundles) {

@@ -14,7 +14,7 @@ fn drag_through(tool: Tool, places: [Vec2], edit flat: Flat, edit bundles: Bundl
   var held: Drag? = none
   for k in 1..places.size {
     stroke = Stroke { tool, from: places[k - 1], to: places[k], is_held: k < places.size - 1 }
-    stroke.apply(edit flat, edit bundles, edit held)
+    _ = stroke.apply(edit flat, edit bundles, edit held)
   }
 }
 
@@ -223,9 +223,9 @@ test "bundles that run out pay for the start of a drag, whichever way it goes" (
 test "a drag can be held until its screens have rotted away" {
   var flat = Flat(Grid { columns: 4, rows: 4 }, [-3; 16]), bundles: Bundles = 99, held: Drag? = none
   stroke = Stroke { tool: :screen, from: vec2(0, 2), to: vec2(2.5, 2), is_held: true }
-  stroke.apply(edit flat, edit bundles, edit held)
+  _ = stroke.apply(edit flat, edit bundles, edit held)
   for _ in 0..8 * 2880 { flat.tick() }
-  dab(:screen, 2.5, 2).apply(edit flat, edit bundles, edit held)
+  _ = dab(:screen, 2.5, 2).apply(edit flat, edit bundles, edit held)
   expect flat.screens.is_empty() and bundles == 87
 }
 
