@@ -706,3 +706,91 @@ test "Undo is on offer from a drag's release until a tide has passed, and only o
   expect world.flat.stands[10 * 16 + 3].stems > 0
   expect (world.flat.stands[10 * 16 + 12].stems > 0) == (ticks == 1440)
 }
+
+const bittern_cell = vec2(62.5, 30.5)
+
+test "mown reeds stand again, and what they earned is repaid, which is nothing with a full store" {
+  set_time_limit(480s)
+  (day, cells, before, after) = each((1, 92, 2500, 2586), (5, 113, 4000, 4000))
+  var world = on_day(day)
+  (flat, living) = (copy world.flat, world.living())
+  world.drag_through(:sickle, [bittern_cell + vec2(0, -10), bittern_cell + vec2(20, -10)])
+  expect (living - world.living(), world.bundles) == (cells, after)
+  expect world.undo() == Undone { tool: :sickle, gain: before - after, is_whole: true }
+  expect world.flat == flat and world.bundles == before
+}
+
+test "screens that are undone give their cells' hours back, and nothing to a full store" {
+  set_time_limit(480s)
+  var world = on_day(5), guide = Pilot()
+  world.drag_through(:screen, [vec2(67.5, 71.5), vec2(75.5, 71.5)])
+  expect (world.flat.screens.size, world.bundles) == (4, 3952)
+  world.advance(1200)
+  cells = world.flat.screens.flat_map(screen => screen.cells(bay.grid))
+  (screened, detour) = (world.chart(:water), world.way(2, edit guide))
+  expect world.bundles == 4000 and cells.all(cell => screened[cell] == 0)
+
+  expect world.undo() == Undone { tool: :screen, gain: 0, is_whole: true }
+  expect world.flat.screens.is_empty() and world.bundles == 4000
+  water = world.chart(:water)
+  expect cells.all(cell => water[cell] == F32(world.flat.logbook.water[cell].quarters()))
+  expect cells.all(cell => water[cell] > 0)
+  way = world.way(2, edit guide)
+  expect way.cells.any(cell => cells.has(cell)) and not detour.cells.any(cell => cells.has(cell))
+}
+
+test "a cut screen comes back and rots when it would have, and after that it stays gone" {
+  set_time_limit(900s)
+  var world = at_first_high_water()
+  sea = bay.market + vec2(20.5, 0.5)
+  world.drag_through(:screen, [sea, sea])
+  world.advance(8 * 2880 - 720)
+  standing = copy world.flat.screens
+  world.drag_through(:sickle, [sea, sea])
+  expect standing.size == 1 and world.flat.screens.is_empty()
+
+  var late = World { flat: world.flat, village: world.village, last_step: world.last_step }
+  late.advance(7 * 120)
+  expect late.undo() == Undone { tool: :sickle, gain: 0, is_whole: false }
+  expect late.flat.screens.is_empty()
+
+  world.advance(3 * 120)
+  expect world.undo() == Undone { tool: :sickle, gain: 0, is_whole: true }
+  world.advance(3 * 120 - 1)
+  expect world.flat.screens == standing and world.reading_at(sea).is_screened
+  world.advance(1)
+  expect world.flat.screens.is_empty()
+}
+
+test "a raking that's undone at once gives 39 cells their mud back, and 13 their reeds" {
+  set_time_limit(240s)
+  var world = at_first_high_water()
+  (flat, before, chart, living) =
+    (copy world.flat, world.report(), world.chart(:mud), world.living())
+  cuts = world.rake_through([bittern_cell, bittern_cell + vec2(0, 10)])
+  expect cuts.size == 39 and cuts.all((_, grains) => grains == 150_000)
+  expect (living - world.living(), world.bundles) == (13, 2461)
+  expect world.undo() == Undone { tool: :rake, gain: 39, is_whole: true } and world.bundles == 2500
+  expect world.flat == flat and world.report() == before and world.chart(:mud) == chart
+}
+
+test "an hour after raking, a cell gets back only what its own water holds, up to its old level" {
+  set_time_limit(240s)
+  var world = at_first_high_water()
+  bed = copy world.flat.mud.bed
+  cuts = world.rake_through([bittern_cell, bittern_cell + vec2(0, 10)])
+  world.advance(120)
+  (mud, living) = (copy world.flat.mud, world.living())
+  undone = world.undo() else panic("Undo is on offer")
+
+  var refilled = 0
+  for cell, grains in world.flat.mud.bed {
+    hole = if cuts.has(cell) { (bed[cell] - mud.bed[cell]).clamp(0, 150_000) } else { 0 }
+    expect grains == mud.bed[cell] + min(hole, mud.afloat[cell])
+    expect grains + world.flat.mud.afloat[cell] == mud.bed[cell] + mud.afloat[cell]
+    refilled += Int(hole > 0 and grains == mud.bed[cell] + hole)
+  }
+
+  expect 0 < refilled < 39 and undone == Undone { tool: :rake, gain: refilled, is_whole: false }
+  expect world.living() == living + 13 and cuts.any((cell, _) => mud.bed[cell] > bed[cell])
+}

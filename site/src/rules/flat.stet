@@ -1,6 +1,6 @@
 // The tidal flat, where the water, the mud, the waves and the reeds act on one another.
 import shading { Vec2 }
-import ./grid { Grid, distance_to_line, hair }
+import ./grid { Grid, hair }
 import ./logbook { Logbook }
 import ./mud { Mud, grains_per_meter }
 import ./reeds { Stand, Stems }
@@ -206,6 +206,8 @@ pub fn Flat.plant(edit self, cell: Int, stems: Stems) { @stands[cell].plant(stem
 
 pub fn Flat.mow(edit self, cell: Int) { @stands[cell].clear() }
 
+pub fn Flat.restore_reeds(edit self, cell: Int, stems: Stems) -> Bool { @stands[cell].restore(stems) }
+
 // Loosens mud for the tide to carry off, along with any reeds in it. Dry land is too hard, and
 // the water takes up no more mud than its own depth. Returns whether the cell gave any.
 pub fn Flat.stir_up(edit self, cell: Int, grains: Size) -> Bool {
@@ -224,6 +226,12 @@ pub fn Flat.stir_up(edit self, cell: Int, grains: Size) -> Bool {
   @mud.bed[cell] < before
 }
 
+// Drops up to this many grains from a cell's own water back onto its bed.
+pub fn Flat.fill_in(edit self, cell: Int, grains: Size) {
+  @mud.settle(cell, grains)
+  @ground[cell] = height_of(@mud.bed[cell])
+}
+
 // Returns false if the screen's middle is on dry land or off the map.
 pub fn Flat.set_screen(edit self, from: Vec2, to: Vec2) -> Bool {
   middle = from.mix(to, 0.5) + hair
@@ -238,8 +246,16 @@ pub fn Flat.stretch_screen(edit self, to: Vec2) {
   if not @screens.is_empty() { @screens[@screens.size - 1].to = to }
 }
 
-pub fn Flat.pull_screens(edit self, from: Vec2, to: Vec2, radius: F32) {
-  @screens.retain(screen => distance_to_line(screen.from.mix(screen.to, 0.5), from, to) > radius)
+// Returns the screens that it pulled.
+pub fn Flat.pull_screens(edit self, from: Vec2, to: Vec2, radius: F32) -> List<Screen> {
+  pulled = @screens.filter(screen => not screen.is_clear_of(from, to, radius))
+  @screens.retain(screen => screen.is_clear_of(from, to, radius))
+  pulled
+}
+
+// Leaves just these screens standing, apart from any that have rotted by now.
+pub fn Flat.restore_screens(edit self, earlier: [Screen]) {
+  @screens = earlier.filter(screen => not screen.has_rotted(@now))
 }
 
 fn Flat.is_dry_land(self, cell: Int) -> Bool {

@@ -63,6 +63,14 @@ fn Stand.sprout(edit self) {
 
 pub fn Stand.clear(edit self) { @stems = 0 }
 
+// Stands reeds up again that were cleared, unless thicker ones have grown since. Returns false if
+// none can live here now.
+pub fn Stand.restore(edit self, stems: Stems) -> Bool {
+  if not @is_habitable() { return false }
+  @stems = max(@stems, stems)
+  true
+}
+
 // Takes the stand through a quarter of an hour.
 pub fn Stand.grow(edit self, is_flooded: Bool, is_torn: Bool) {
   // Nothing kills reeds but the wrong flooding or a tearing current.

@@ -1,7 +1,7 @@
 // Brush screens: rows of stakes woven with brushwood. They hold back water and break waves wherever
 // they're set, even where reeds would drown, but they stop canoes too, and they rot.
 import shading { Vec2, saturate }
-import ./grid { Grid, hair }
+import ./grid { Grid, distance_to_line, hair }
 import ./tide
 
 const lifetime = 8 * tide.ticks_per_day
@@ -21,6 +21,11 @@ pub fn Screen.has_rotted(self, now: Int) -> Bool { now >= @set_at + lifetime }
 
 // Where it holds back the water.
 pub fn Screen.cells(self, grid: Grid) -> List<Int> { grid.cells_near(@from, @to, half_width) }
+
+// Whether its middle is further than `radius` from a line.
+pub fn Screen.is_clear_of(self, from: Vec2, to: Vec2, radius: F32) -> Bool {
+  distance_to_line(@from.mix(@to, 0.5), from, to) > radius
+}
 
 // A screen keeps canoes out of its cells for eight days, unless it's cut first.
 pub spec fn Screen.closes(self, cell: Int, grid: Grid, now: Int) -> Bool {

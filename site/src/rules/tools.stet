@@ -2,6 +2,7 @@
 import shading { Vec2, vec2 }
 import ./flat { Flat }
 import ./grid { Grid, hair }
+import ./screens { Screen }
 import ./undo { Change, Step }
 
 // `radius` is how far a tool reaches, in cells.
@@ -18,11 +19,12 @@ pub data Stroke { tool: Tool, from: Vec2, to: Vec2, is_held: Bool = false }
 
 // What a drag remembers between its strokes, so that it doesn't matter how many it's cut into.
 // `raked` has the cells that the rake's ring hasn't left yet, and the next screen starts at
-// `stake`. `changes` has all that it has done so far, for Undo.
+// `stake`. For Undo, it has the screens that stood as it began, and all that it has done so far.
 pub type Drag {
   raked: List<Int> = [],
   stake: Vec2,
   last_screen: Outcome? = none,
+  earlier_screens: List<Screen>,
   changes: List<Change> = [],
 }
 
@@ -62,13 +64,13 @@ pub fn Stroke.apply(self, edit flat: Flat, edit bundles: Bundles, edit held: Dra
   claim if @tool == :rake { old bundles - bundles == cells_lowered(flat, old flat) }
   claim every cell, grains in flat.mud.bed { 0 <= (old flat).mud.bed[cell] - grains <= 150_000 }
 
-  var drag = held.take() else Drag { stake: @from }
+  var drag = held.take() else Drag { stake: @from, earlier_screens: flat.screens }
   match @tool {
     :reeds => for cell in @cells(flat.grid) { drag.plant(edit flat, cell, edit bundles) }
     :screen => drag.set_screens(self, edit flat, edit bundles)
     :sickle => {
-      for cell in @cells(flat.grid) { mow(edit flat, cell, edit bundles) }
-      flat.pull_screens(@from, @to, @reach())
+      for cell in @cells(flat.grid) { drag.mow(edit flat, cell, edit bundles) }
+      for screen in flat.pull_screens(@from, @to, @reach()) { drag.changes.push(:cut(screen)) }
     }
     :rake => drag.rake(self, edit flat, edit bundles)
   }
@@ -79,7 +81,12 @@ pub fn Stroke.apply(self, edit flat: Flat, edit bundles: Bundles, edit held: Dra
   }
 
   if drag.changes.is_empty() { return none }
-  Step { tool: @tool, changes: take drag.changes, ended_at: flat.now }
+  Step {
+    tool: @tool,
+    earlier_screens: drag.earlier_screens,
+    changes: drag.changes,
+    ended_at: flat.now,
+  }
 }
 
 spec fn cells_lowered(flat: Flat, before: Flat) -> Int {
@@ -97,9 +104,13 @@ fn Drag.plant(edit self, edit flat: Flat, cell: Int, edit bundles: Bundles) {
   @changes.push(:planted(cell, flat.stands[cell].runners))
 }
 
-fn mow(edit flat: Flat, cell: Int, edit bundles: Bundles) {
-  if flat.stands[cell].stems >= ripe_stems { bundles = min(bundles + 1, most_bundles) }
+fn Drag.mow(edit self, edit flat: Flat, cell: Int, edit bundles: Bundles) {
+  stems = flat.stands[cell].stems
+  if stems == 0 { return }
+  has_earned = stems >= ripe_stems and bundles < most_bundles
+  if has_earned { bundles += 1 }
   flat.mow(cell)
+  @changes.push(:cleared(cell, stems, has_earned))
 }
 
 // The cells are taken in the stroke's own direction, in case the bundles run out on the way.
@@ -120,7 +131,7 @@ fn Drag.rake(edit self, stroke: Stroke, edit flat: Flat, edit bundles: Bundles) 
     if @raked.has(cell) { continue }
     @raked.push(cell)
     spec (start, before) = ((old flat).mud.bed, flat.mud.bed)
-    if bundles > 0 and flat.stir_up(cell, raked_grains) {
+    if bundles > 0 and @stir_up(edit flat, cell) {
       bundles -= 1
       proof count_differs_at(
         range_list(0, start.size),
@@ -132,6 +143,15 @@ fn Drag.rake(edit self, stroke: Stroke, edit flat: Flat, edit bundles: Bundles) 
   }
 
   @raked.retain(cell => (flat.grid.center(cell) - stroke.to).length() <= stroke.reach() + tremor)
+}
+
+// Returns whether the cell gave any mud.
+fn Drag.stir_up(edit self, edit flat: Flat, cell: Int) -> Bool {
+  (stems, bed) = (flat.stands[cell].stems, flat.mud.bed[cell])
+  gave_mud = flat.stir_up(cell, raked_grains)
+  if flat.stands[cell].stems < stems { @changes.push(:cleared(cell, stems, false)) }
+  if gave_mud { @changes.push(:raked(cell, bed, bed - flat.mud.bed[cell])) }
+  gave_mud
 }
 
 // A drag is set as a row of short screens, end to end, and a tap as one that faces the sea.
@@ -152,7 +172,11 @@ fn Drag.set_screens(edit self, stroke: Stroke, edit flat: Flat, edit bundles: Bu
 
 fn Drag.set_screen(edit self, take from: Vec2, to: Vec2, edit flat: Flat, edit bundles: Bundles) {
   is_set = bundles >= bundles_in_a_screen and flat.set_screen(from, to)
-  if is_set { bundles -= bundles_in_a_screen }
+  if is_set {
+    bundles -= bundles_in_a_screen
+    @changes.push(:built(flat.screens[flat.screens.size - 1]))
+  }
+
   @stake = to
   @last_screen = if is_set { Outcome.set } else { Outcome.refused }
 }
