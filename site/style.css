@@ -59,8 +59,12 @@ main { --first-place: 7.2rem auto auto 10px; --second-place: 3.8rem 10px auto au
 
 .toolbar { bottom: 10px; right: 10px; padding: 5px; width: min(31.5rem, 100vw - 20px); }
 .toolbar [role="group"] { display: flex; gap: 2px; align-items: center; }
-.toolbar button { padding-inline: 0.6rem; }
-.toolbar .bundles { flex: 1; font-size: 0.68rem; line-height: 1.1; text-align: center; }
+.toolbar button { flex: auto; padding-inline: 0.3rem; }
+/* A toolbar that was any wider would cover the market, so Undo's word goes under its icon. */
+@media (min-width: 761px) and (min-height: 481px) {
+  .toolbar .undo { flex-direction: column; gap: 0; padding-block: 0; font-size: 0.72rem; line-height: 1.1; }
+}
+.toolbar .bundles { flex: none; width: 3.1rem; font-size: 0.68rem; line-height: 1.1; text-align: center; }
 .bundles b { display: block; font-size: 0.95rem; color: #ecd389; }
 .toolbar .hint { padding: 3px 6px 0; font-size: 0.74rem; text-align: center; }
 
@@ -97,7 +101,7 @@ main { --first-place: 7.2rem auto auto 10px; --second-place: 3.8rem 10px auto au
 
 /* On a phone the panels stack, and the labels shrink so as not to hide the map. */
 @media (max-width: 760px), (max-height: 480px) {
-  .toolbar button, .pilot-controls > button { flex-direction: column; gap: 0; height: auto; padding: 0.25rem 0.5rem; font-size: 0.72rem; }
+  .toolbar button, .pilot-controls > button { flex-direction: column; gap: 0; height: auto; padding: 0.25rem; font-size: 0.72rem; }
   .pilot-controls > button { width: 3.1rem; padding: 0.1rem 0; line-height: 1.1; }
   .label { padding: 0 0.25rem; border-radius: 0.4rem; font-size: 0.55rem; text-align: center; }
   .label small { font-size: 0.5rem; }
@@ -119,5 +123,5 @@ main { --first-place: 7.2rem auto auto 10px; --second-place: 3.8rem 10px auto au
 @media (max-height: 480px) and (min-width: 620px) { main { --first-place: auto auto 10px 10px; } }
 @media (max-height: 480px) {
   .ledger, .almanac h1, .toolbar .hint { display: none; }
-  .toolbar { width: 21rem; }
+  .toolbar { width: 21.5rem; }
 }

@@ -1396,3 +1396,177 @@ test "two days end the same, whatever is shown or picked on the way" {
   expect plain[0].starts_with("Day 3,") and plain[4].contains("Mud")
   expect figures_after_two_days(true) == plain
 }
+
+fn open_paused() -> BrowserTab {
+  tab = open_marsh(playing_for: 300ms)
+  tab.click("Pause")
+  tab
+}
+
+fn bundles(tab: BrowserTab) -> Int {
+  wait(100ms)
+  number_in(text(tab, ".bundles"))
+}
+
+fn can_undo(tab: BrowserTab) -> Bool {
+  wait(100ms)
+  not tab.is_disabled("Undo")
+}
+
+test "Undo pulls a planting off the map, refunds it and says so" {
+  set_time_limit(480s)
+  tab = open_paused()
+  drag(tab, 94.5, 104.5, 44.5)
+  look(tab)
+  expect bundles(tab) == 2402 and count_near(tab, 103.0, 44.0, is_green) > 20
+  tab.click("Undo")
+  look(tab)
+  expect bundles(tab) == 2500 and count_near(tab, 103.0, 44.0, is_mud) > 15
+  expect has_notice(tab, "Undid Reeds: 98 bundles refunded. That was the whole drag.")
+}
+
+test "Ctrl+Z or ⌘Z takes back the drag that has just ended, even before the next frame" {
+  set_time_limit(480s)
+  tab = open_paused()
+  tab.press("3")
+  drag(tab, 62.5, 82.5, 20.5)
+  expect bundles(tab) == 2586
+  tab.press(each("control+z", "meta+z"))
+  expect bundles(tab) == 2500 and has_notice(tab, "Undid Sickle: 86 bundles repaid.")
+
+  tab.press("2")
+  for row in [45.0, 50.0] { drag(tab, 60.0, 60.0, row) }
+  tab.press("control+z")
+  drag(tab, 55.0, 65.0, 55.0)
+  expect bundles(tab) == 2500 - 12 - 60 and can_undo(tab)
+}
+
+test "the ledger, the readout and the pilot's way follow an Undo at once, even when paused" {
+  set_time_limit(480s)
+  tab = open_at_high_water()
+  for key in ["c", "c", "c", "4"] { tab.press(key) }
+  before = [text(tab, ".ledger"), read_cell(tab, 62.0, 35.0)]
+  drag_down(tab, 62.5, 30.5, 40.5)
+  expect bundles(tab) == 2461 and read_cell(tab, 62.0, 35.0) != before[1]
+  tab.click("Undo")
+  expect bundles(tab) == 2500 and [text(tab, ".ledger"), read_cell(tab, 62.0, 35.0)] == before
+
+  open = card_of(tab, "Curlew")
+  tab.press("2")
+  drag(tab, 71.5, 71.5, 68.5)
+  expect card(tab) != open and tab.count(css(".way-marks .screened")) > 0
+  tab.click("Undo")
+  expect card(tab) == open and tab.count(css(".way-marks .screened")) == 0
+}
+
+test "Undo is dimmed at first, once it's used, after twelve hours and in a new bay" {
+  set_time_limit(480s)
+  tab = open_paused()
+  expect not can_undo(tab)
+  tab.press("2")
+  drag(tab, 60.0, 60.0, 60.0)
+  tab.press("1")
+  drag(tab, 56.0, 64.0, 45.0)
+  drag(tab, 60.0, 60.0, 117.0)
+  expect bundles(tab) == 2408
+  tab.click("Undo")
+  expect bundles(tab) == 2488 and not can_undo(tab) and tab.is_focused("Undo")
+  tab.press("control+z")
+  expect bundles(tab) == 2488 and tab.count(css(".toast")) == 1
+
+  drag(tab, 56.0, 64.0, 45.0)
+  expect can_undo(tab)
+  start = ticks_into_tide(tab)
+  tab.press("h")
+  wait(4600ms)
+  expect can_undo(tab) and ticks_into_tide(tab) == start - 30
+  expect not can_undo(tab) and ticks_into_tide(tab) == start
+  tab.press("p")
+  store = bundles(tab)
+  tab.press("control+z")
+  expect bundles(tab) == store
+
+  drag(tab, 100.0, 110.0, 45.0)
+  expect can_undo(tab)
+  tab.click("New bay")
+  tab.click("Start again")
+  wait(200ms)
+  tab.press("control+z")
+  expect not can_undo(tab) and bundles(tab) == 2500
+}
+
+test "from a press to its release, Undo is dimmed and its key does nothing" {
+  set_time_limit(480s)
+  (tab, canvas) = (open_paused(), css("canvas"))
+  tab.press("2")
+  drag(tab, 60.0, 60.0, 45.0)
+  tab.point_at(canvas, 300.0, 300.0)
+  tab.pointer_down()
+  for (x, store) in [(300.0, 2488), (320.0, 2464), (340.0, 2440)] {
+    tab.point_at(canvas, x, 300.0)
+    tab.press("control+z")
+    expect not can_undo(tab) and bundles(tab) == store
+  }
+
+  tab.pointer_up()
+  expect can_undo(tab)
+  tab.press("control+z")
+  expect bundles(tab) == 2488
+}
+
+test "the keyboard alone takes back the whole of a drag that it made" {
+  set_time_limit(480s)
+  tab = open_marsh()
+  for key in ["p", "tab", "enter"] { tab.press(key) }
+  before = bundles(tab)
+  tab.key_down("shift")
+  for _ in 0..5 {
+    tab.press("up")
+    expect not can_undo(tab)
+  }
+
+  tab.key_up("shift")
+  expect bundles(tab) < before - 50
+  tab.press("control+z")
+  expect bundles(tab) == before < 2500 and has_notice(tab, "That was the whole drag.")
+}
+
+fn expect_inside(inner: BoundingBox, outer: BoundingBox) {
+  expect inner.x >= outer.x and inner.x + inner.width <= outer.x + outer.width
+  expect inner.y >= outer.y and inner.y + inner.height <= outer.y + outer.height
+}
+
+test "a finger on a phone takes back a drag and keeps its tool, and the notice is on the screen" {
+  set_time_limit(480s)
+  (tab, canvas) = (open_marsh(), css("canvas"))
+  tab.resize(390, 664)
+  for button in ["Pause", "Screen"] { tab.tap(button) }
+  wait(100ms)
+  tab.finger_down(canvas, 150.0, 330.0)
+  tab.finger_move(canvas, 230.0, 330.0)
+  tab.finger_up()
+  expect bundles(tab) == 2260
+  tab.tap("Undo")
+  expect bundles(tab) == 2500 and pressed(tab, ".toolbar") == "Screen"
+  wait(1s)
+  for box in tab.bounding_boxes(css(".panel, .toast")) {
+    expect_inside(box, BoundingBox { x: 0.0, y: 0.0, width: 390.0, height: 664.0 })
+  }
+
+  tab.tap("Help")
+  expect tab.has_text(css(".help"), "Undo, or Ctrl+Z or ⌘Z, takes back your last drag")
+}
+
+test "in any window the tools, Undo and the bundles fit their panel" {
+  set_time_limit(480s)
+  tab = open_paused()
+  for (width, height) in [(960, 600), (360, 640), (390, 800), (700, 500), (844, 390)] {
+    tab.resize(width, height)
+    wait(100ms)
+    boxes = tab.bounding_boxes(css(".toolbar :is(button, .bundles)"))
+    for box in boxes {
+      expect_inside(box, tab.bounding_box(css(".toolbar")))
+      expect box.width >= 40.0 and boxes.count(other => other.overlaps(box)) == 1
+    }
+  }
+}

@@ -23,13 +23,16 @@ pub table Pace | label: Str | ticks_a_second: F64 {
   fast         | "Hurry"    | 300.0
 }
 
+// What the player has asked of the marsh since the last frame.
+type Request = draw(Stroke) | undo
+
 // A hidden tab gets no frames, and a slow device gets few. The world doesn't make up for more.
 const longest_frame_seconds = 0.1
 
 var screen: HTMLCanvasElement? = none
 var scene: Scene? = none
 var seed = 1
-var strokes: List<Stroke> = []
+var requests: List<Request> = []
 var held_stroke: Stroke? = none
 var has_used_tool = false
 var read_cell: Int? = none
@@ -39,6 +42,7 @@ pub var has_gpu: Bool? = none
 pub var pace = Pace.normal
 pub var window = Viewport {}
 pub var report: Report? = none
+pub var can_undo = false
 pub var chart_kind: ChartKind? = none
 pub var reading: Reading? = none
 
@@ -80,7 +84,7 @@ pub fn drag_tool(from: Vec2, to: Vec2) {
   if @tool is some(tool) and @has_gpu == true {
     if @held_stroke is some(last) and (last.tool != tool or last.to != from) { let_go() }
     stroke = Stroke { tool, from, to, is_held: true }
-    @strokes.push(stroke)
+    @requests.push(:draw(stroke))
     @held_stroke = stroke
     @has_used_tool = true
   }
@@ -88,8 +92,11 @@ pub fn drag_tool(from: Vec2, to: Vec2) {
 
 pub fn let_go() {
   last = @held_stroke.take() else return
-  @strokes.push(Stroke { tool: last.tool, from: last.to, to: last.to })
+  @requests.push(:draw(Stroke { tool: last.tool, from: last.to, to: last.to }))
 }
+
+// It waits its turn behind any strokes, and then the marsh decides whether it's on offer.
+pub fn undo() { @requests.push(:undo) }
 
 pub fn move_map(motion: Motion) { @window.follow(motion) }
 
@@ -140,7 +147,13 @@ task play {
     ticks_due += seconds * @pace.ticks_a_second
     ticks = ticks_due.to_int_clamped()
     ticks_due -= F64(ticks)
-    for stroke in replace(edit @strokes, []) { marsh.apply(stroke) }
+    for request in replace(edit @requests, []) {
+      match request {
+        :draw(stroke) => marsh.apply(stroke)
+        :undo => if marsh.undo() is some(undone) { news.announce_undo(undone) }
+      }
+    }
+
     marsh.advance(ticks)
     @way = @picked.map(house => marsh.way(house, edit guide))
     show(marsh, picture, canvas, F32(seconds_played))
@@ -157,6 +170,7 @@ fn show(marsh: World, picture: Scene, canvas: HTMLCanvasElement, time: F32) {
   picture.draw(canvas, @window.camera(), latest, marsh.survey(), sheet, @way, tool_cursor(), time)
   if @report is some(previous) and previous.now < latest.now { news.announce(previous, latest) }
   @report = latest
+  @can_undo = marsh.can_undo()
 }
 
 fn tool_cursor() -> Cursor? {

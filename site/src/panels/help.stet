@@ -3,8 +3,9 @@ import widgets/dialog
 import widgets/shortcuts { Command }
 import ../rules/tools { Tool }
 import ../session { Pace }
+import ./toolbar
 
-type Order = pick(Tool?) | toggle(Pace) | step_chart | drop_house | explain
+type Order = pick(Tool?) | undo | toggle(Pace) | step_chart | drop_house | explain
 
 const commands: List<Command<Order>> = [
   Command { id: Order.pick(Tool.reeds), label: "Plant reeds", keys: "1" },
@@ -12,6 +13,7 @@ const commands: List<Command<Order>> = [
   Command { id: Order.pick(Tool.sickle), label: "Cut", keys: "3" },
   Command { id: Order.pick(Tool.rake), label: "Rake mud", keys: "4" },
   Command { id: Order.pick(none), label: "Move the map", keys: "5" },
+  Command { id: Order.undo, label: "Undo the last drag", keys: "mod+z" },
   Command { id: Order.toggle(:paused), label: "Pause", keys: "p" },
   Command { id: Order.toggle(:fast), label: "Hurry", keys: "h" },
   Command { id: Order.step_chart, label: "Next chart", keys: "c" },
@@ -28,6 +30,7 @@ pub fn hear(key: KeyEvent) {
   order = @listener.press(key, commands) else return
   match order {
     :pick(tool) => session.choose(tool)
+    :undo => toolbar.undo()
     :toggle(pace) => session.set_pace(if session.pace == pace { :normal } else { pace })
     :step_chart => session.step_chart()
     :drop_house => session.pick(none)
@@ -54,6 +57,10 @@ pub view HelpSheet() {
       </p>
       <p>
         "Reeds live only where they have over 25 cm of water for ½ to 7½ hours in each tide. Green dots round the pointer show where that is."
+      </p>
+      <p>
+        <b>"Undo, "</b>
+        "or Ctrl+Z or ⌘Z, takes back your last drag and its price, for one tide. The clock doesn't go back, and raked mud soon drifts out of reach."
       </p>
       <p>
         <b>"The charts "</b>

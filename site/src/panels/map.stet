@@ -15,6 +15,9 @@ var pointers = gestures.Pointers.new()
 var stroke_start: Vec2? = none
 var has_drawn = false
 
+// A drag begins at the press, though the marsh hears of it only at its first stroke.
+pub live is_tool_pressed = @stroke_start is not none
+
 pub view MapCanvas() {
   <canvas
     role="img"

@@ -1,8 +1,11 @@
-// Tells the player when a storm is near, and when a house is left or lived in again.
+// Tells the player when a storm is near, when a house is left or lived in again, and what an Undo
+// did.
 import widgets/toasts
 import ../report { Report }
 import ../rules/tide
+import ../rules/undo { Undone }
 import ../rules/weather
+import ./toolbar { tool_name }
 
 pub fn announce(before: Report, after: Report) {
   for headline in headlines(before, after) { toasts.show(headline) }
@@ -25,6 +28,20 @@ fn headlines(before: Report, after: Report) -> List<Text> {
   }
 
   all
+}
+
+pub fn announce_undo(undone: Undone) { toasts.show(undo_notice(undone)) }
+
+fn undo_notice(undone: Undone) -> Text {
+  amount = undone.gain.abs().with_noun("bundle", "bundles")
+  change = match undone.gain {
+    0 => "no change in bundles"
+    1.. => "{amount} refunded"
+    else => "{amount} repaid"
+  }
+
+  extent = if undone.is_whole { "That was the whole drag." } else { "The drag wasn't all undone." }
+  "Undid {tool_name(undone.tool)}: {change}. {extent}"
 }
 
 fn is_storm_near(now: Int) -> Bool { weather.ticks_until_storm(now) < tide.ticks_per_tide }

@@ -65,3 +65,12 @@ test "each storm is announced once, a tide before it starts, at any pace" {
     expect weather.storm(now + 1440 - step) == 0 and weather.storm(now + 1441 + step) > 0
   }
 }
+
+test "an Undo's notice gives the tool, the change in bundles, and whether that was the whole drag" {
+  expect undo_notice(Undone { tool: :reeds, gain: 1098, is_whole: true })
+    == "Undid Reeds: 1,098 bundles refunded. That was the whole drag."
+  expect undo_notice(Undone { tool: :sickle, gain: -1, is_whole: false })
+    == "Undid Sickle: 1 bundle repaid. The drag wasn't all undone."
+  expect undo_notice(Undone { tool: :screen, gain: 0, is_whole: true })
+    == "Undid Screen: no change in bundles. That was the whole drag."
+}

@@ -2,6 +2,7 @@
 import icons { Icon }
 import ../rules/tools { Tool }
 import ../session
+import ./map
 
 pub table tool_name(tool: Tool) -> Str {
   :reeds  => "Reeds"
@@ -35,6 +36,10 @@ fn hint(chosen: Tool?, bundles: Int) -> Str {
   advice(tool)
 }
 
+pub fn undo() {
+  if not map.is_tool_pressed { session.undo() }
+}
+
 pub view Toolbar(bundles: Int) {
   <div class="panel toolbar">
     <div role="group" aria-label="Tools">
@@ -45,6 +50,16 @@ pub view Toolbar(bundles: Int) {
       }
       <button class="ghost" aria-pressed={session.tool is none} on.click={session.choose(none)}>
         <Icon name={icons.hand}/>"Move"
+      </button>
+      // It isn't `disabled`, which would take the focus from a keyboard that had just used it.
+      <button
+        class="ghost undo"
+        aria-disabled={not session.can_undo or map.is_tool_pressed}
+        data-tip="Take back the last drag"
+        data-tip-keys="Ctrl+Z or ⌘Z"
+        on.click={undo()}
+      >
+        <Icon name={icons.undo_2}/>"Undo"
       </button>
       <p class="bundles"><b>{bundles.with_commas()}</b>" bundles"</p>
     </div>

@@ -206,7 +206,9 @@ pub fn Flat.plant(edit self, cell: Int, stems: Stems) { @stands[cell].plant(stem
 
 pub fn Flat.mow(edit self, cell: Int) { @stands[cell].clear() }
 
-pub fn Flat.restore_reeds(edit self, cell: Int, stems: Stems) -> Bool { @stands[cell].restore(stems) }
+pub fn Flat.restore_reeds(edit self, cell: Int, stems: Stems) -> Bool {
+  @stands[cell].restore(stems)
+}
 
 // Loosens mud for the tide to carry off, along with any reeds in it. Dry land is too hard, and
 // the water takes up no more mud than its own depth. Returns whether the cell gave any.
