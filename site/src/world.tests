@@ -69,12 +69,25 @@ fn cuts_since(world: World, bed: [Size]) -> Map<Int, Int> {
 fn Game.draw(edit self, stroke: Stroke) {
   (bed, bundles) = (copy @world.flat.mud.bed, @world.bundles)
   @world.apply(stroke)
-  @audit_cells()
-  @audit_charts()
-  @audit_way(0)
+  @audit_map()
   if stroke.tool != :rake { return }
   cuts = cuts_since(@world, bed)
   expect bundles - @world.bundles == cuts.size and cuts.all((_, grains) => 0 < grains <= 150_000)
+}
+
+fn Game.undo(edit self) -> Undone? {
+  (flat, bundles) = (copy @world.flat, @world.bundles)
+  undone = @world.undo()
+  @audit_map()
+  expect @world.bundles - bundles == (undone?.gain else 0)
+  expect undone is not none or @world.flat == flat
+  undone
+}
+
+fn Game.audit_map(edit self) {
+  @audit_cells()
+  @audit_charts()
+  @audit_way(0)
 }
 
 fn Game.pass(edit self, ticks: Int) {
@@ -270,7 +283,7 @@ fn cove() -> World {
 }
 
 // A stroke's ends are in eighths of a cell, from a little outside the cove's corner.
-type Move = draw(Tool, [u8; 4]) | wait(u8)
+type Move = draw(Tool, [u8; 4]) | wait(u8) | undo
 type Moves = List<Move> where it.size <= 24
 
 test "whatever is drawn in a cove, and whenever, its rules hold" (moves: Moves) {
@@ -284,6 +297,7 @@ test "whatever is drawn in a cove, and whenever, its rules hold" (moves: Moves) 
         game.draw(Stroke { tool, from: from / 8 - 2, to: to / 8 - 2 })
       }
       :wait(ticks) => game.pass(ticks)
+      :undo => _ = game.undo()
     }
   }
 
@@ -793,4 +807,78 @@ test "an hour after raking, a cell gets back only what its own water holds, up t
 
   expect 0 < refilled < 39 and undone == Undone { tool: :rake, gain: refilled, is_whole: false }
   expect world.living() == living + 13 and cuts.any((cell, _) => mud.bed[cell] > bed[cell])
+}
+
+// Makes a drag and undoes it this many ticks later, and checks each cell against the README. It
+// goes by the marsh `before` and `after` the drag, and as it is `later`. The store is never full.
+fn Game.slip(edit self, stroke: Stroke, ticks: Int) -> Undone? {
+  @world.bundles = 1000
+  before = copy @world.flat
+  @draw(stroke)
+  (after, cost) = (copy @world.flat, 1000 - @world.bundles)
+  if after == before { return none }
+
+  // Under 60 stems can be torn out and replaced by a seedling of 100 in a single tick.
+  var has_died = List.filled(after.stands.size, false)
+  for _ in 0..ticks {
+    stems = @world.flat.stands.map(stand => stand.stems)
+    @pass(1)
+    for cell, stand in @world.flat.stands {
+      if stand.stems == 0 or (stems[cell] < 60 and stand.stems == 100) { has_died[cell] = true }
+    }
+  }
+
+  later = copy @world.flat
+  undone = @undo() else panic("Undo is on offer")
+
+  // Each thing that the drag did has a price, and is taken back or isn't.
+  var fates = List<(Int, Bool)>()
+  for cell, stand in @world.flat.stands {
+    (had, left) = (before.stands[cell].stems, after.stands[cell].stems)
+    var stems = later.stands[cell].stems
+    if left > had {
+      fates.push((1, not has_died[cell]))
+      if not has_died[cell] { stems = 0 }
+    } else if left < had {
+      can_live = 2 <= stand.flooding.quarters() <= 30
+      fates.push((-Int(stroke.tool == :sickle and had >= 900), can_live))
+      if can_live { stems = max(stems, had) }
+    }
+
+    dug = before.mud.bed[cell] - after.mud.bed[cell]
+    hole = (before.mud.bed[cell] - later.mud.bed[cell]).clamp(0, dug)
+    fill = min(hole, later.mud.afloat[cell])
+    if dug > 0 { fates.push((1, hole > 0 and fill == hole)) }
+    expect (stand.stems, @world.flat.mud.bed[cell]) == (stems, later.mud.bed[cell] + fill)
+  }
+
+  for screen in before.screens + after.screens {
+    is_standing = later.now - screen.set_at < 8 * 2880
+    expect @world.flat.screens.has(screen) == (is_standing and before.screens.has(screen))
+    if not before.screens.has(screen) { fates.push((12, is_standing)) }
+    if not after.screens.has(screen) { fates.push((0, is_standing)) }
+  }
+
+  gain = fates.filter(fate => fate.1).sum(fate => fate.0)
+  expect undone == Undone { tool: stroke.tool, gain, is_whole: fates.all(fate => fate.1) }
+  expect min(cost, 0) <= gain <= max(cost, 0)
+  undone
+}
+
+test "for weeks in a cove, Undo takes back just what it can of each drag, at any delay" {
+  set_time_limit(480s)
+  var game = Game(cove()), rng = random.new(17), outcomes = Set<(Tool, Bool)>()
+  for k in 0..720 {
+    from = vec2(F32(rng.below(16)), F32(rng.below(28)))
+    to = from + vec2(F32(rng.float() - 0.5), F32(rng.float() - 0.5)) * 12
+    stroke = Stroke { tool: Tool.all[rng.below(4)], from, to }
+    if k % 3 == 0 {
+      game.draw(stroke)
+    } else if game.slip(stroke, [0, 1, 40, 200, 700, 1439][rng.below(6)]) is some(undone) {
+      outcomes.add((undone.tool, undone.is_whole))
+    }
+  }
+
+  // Every tool has been undone wholly, and all but the screens in part.
+  expect outcomes.size == 7 and not outcomes.has((:screen, false))
 }
