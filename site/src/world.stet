@@ -94,11 +94,21 @@ export fn World.apply(edit self, stroke: Stroke) {
 }
 
 export fn World.can_undo(self) -> Bool {
+  // That's twelve hours, in ticks of half a minute.
+  claim result
+    == (@drag is none and @last_step is some(step) and @flat.now - step.ended_at < 12 * 120)
+
   @drag is none and @last_step is some(step) and step.is_on_offer(@flat.now)
 }
 
 // Does nothing unless Undo is on offer.
 export fn World.undo(edit self) -> Undone? {
+  claim (result is none) == not (old self).can_undo() and not @can_undo()
+  claim if result is none { identical(self, old self) }
+  claim if result is some(undone) and old @last_step is some(step) {
+    @bundles - old @bundles == undone.gain <= undo.spent(step.record.changes)
+  }
+
   if not @can_undo() { return none }
   step = try @last_step.take()
   step.take_back(edit @flat, edit @bundles)

@@ -42,10 +42,10 @@ pub type Flat {
   shelter: List<F32>,
   drag: List<F32>,
 }
-  claim @mud.grid == @grid and @ground.size == @mud.bed.size
+  claim @mud.grid == @grid and @ground.size == @mud.bed.size and @stands.size == @mud.bed.size
   // In every cell, the ground stands as high as the ledger says.
   claim every cell, grains in @mud.bed { identical(@ground[cell], height_of(grains)) }
-  claim every screen in @screens { not screen.has_rotted(@now) }
+  claim every screen in @screens { screen.lasts(@now) }
   // The flat keeps one ledger for good, and only the tide trades with the sea.
   claim every method { @mud.continues(old @mud) }
   claim every method except [tick] { @mud.has_same_accounts(old @mud) }
@@ -68,7 +68,14 @@ pub spec fn Flat.is_same_moment(self, before: Flat) -> Bool {
     and identical(@water, before.water)
     and @logbook == before.logbook
     and @stands.size == before.stands.size
-    and every cell, stand in @stands { stand.flooding == before.stands[cell].flooding }
+    and every cell, stand in @stands {
+      stand.flooding == before.stands[cell].flooding
+        and stand.runners == before.stands[cell].runners
+    }
+    and identical(
+      (@exposure, @cover, @shelter, @drag),
+      (before.exposure, before.cover, before.shelter, before.drag),
+    )
 }
 
 // A bare flat of these heights, with still water at the level that the tide has at that tick.
@@ -257,6 +264,8 @@ pub fn Flat.pull_screens(edit self, from: Vec2, to: Vec2, radius: F32) -> List<S
 
 // Leaves just these screens standing, apart from any that have rotted by now.
 pub fn Flat.restore_screens(edit self, earlier: [Screen]) {
+  claim if earlier.all(screen => screen.lasts(@now)) { identical(@screens, earlier) }
+
   @screens = earlier.filter(screen => not screen.has_rotted(@now))
 }
 

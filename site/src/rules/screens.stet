@@ -27,9 +27,12 @@ pub fn Screen.is_clear_of(self, from: Vec2, to: Vec2, radius: F32) -> Bool {
   distance_to_line(@from.mix(@to, 0.5), from, to) > radius
 }
 
-// A screen keeps canoes out of its cells for eight days, unless it's cut first.
+// A screen lasts for eight days, unless it's cut first.
+pub spec fn Screen.lasts(self, now: Int) -> Bool { now < @set_at + 8 * 2880 }
+
+// It keeps canoes out of its cells for all that time.
 pub spec fn Screen.closes(self, cell: Int, grid: Grid, now: Int) -> Bool {
-  now < @set_at + 8 * 2880 and @cells(grid).has(cell)
+  @lasts(now) and @cells(grid).has(cell)
 }
 
 // How thick the brush is in each cell, from 0 to 1.

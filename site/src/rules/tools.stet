@@ -2,8 +2,7 @@
 import shading { Vec2, vec2 }
 import ./flat { Flat }
 import ./grid { Grid, hair }
-import ./screens { Screen }
-import ./undo { Change, Step }
+import ./undo { Record, Step }
 
 // `radius` is how far a tool reaches, in cells.
 pub table Tool | radius: F32 {
@@ -19,14 +18,14 @@ pub data Stroke { tool: Tool, from: Vec2, to: Vec2, is_held: Bool = false }
 
 // What a drag remembers between its strokes, so that it doesn't matter how many it's cut into.
 // `raked` has the cells that the rake's ring hasn't left yet, and the next screen starts at
-// `stake`. For Undo, it has the screens that stood as it began, and all that it has done so far.
+// `stake`. `record` is for Undo.
 pub type Drag {
   raked: List<Int> = [],
   stake: Vec2,
   last_screen: Outcome? = none,
-  earlier_screens: List<Screen>,
-  changes: List<Change> = [],
+  pub readonly record: Record,
 }
+  claim @last_screen != :set or not @record.changes.is_empty()
 
 type Outcome = set | refused
 
@@ -64,14 +63,26 @@ pub fn Stroke.apply(self, edit flat: Flat, edit bundles: Bundles, edit held: Dra
   claim if @tool == :rake { old bundles - bundles == cells_lowered(flat, old flat) }
   claim every cell, grains in flat.mud.bed { 0 <= (old flat).mud.bed[cell] - grains <= 150_000 }
 
-  var drag = held.take() else Drag { stake: @from, earlier_screens: flat.screens }
+  // The drag's record gains all that the stroke did, and just what it cost or earned.
+  spec earlier = (old held)?.record else Record { earlier_screens: (old flat).screens }
+  claim (held?.record else result?.record else earlier).follows(
+    earlier,
+    flat,
+    old flat,
+    old bundles - bundles,
+  )
+  claim (held is not none) == @is_held
+  claim match result {
+    some(step) => not @is_held and step.tool == @tool and step.ended_at == flat.now
+    none => @is_held or earlier.changes.is_empty()
+  }
+
+  var drag = held.take()
+    else Drag { stake: @from, record: Record { earlier_screens: flat.screens } }
   match @tool {
-    :reeds => for cell in @cells(flat.grid) { drag.plant(edit flat, cell, edit bundles) }
+    :reeds => drag.plant(self, edit flat, edit bundles)
     :screen => drag.set_screens(self, edit flat, edit bundles)
-    :sickle => {
-      for cell in @cells(flat.grid) { drag.mow(edit flat, cell, edit bundles) }
-      for screen in flat.pull_screens(@from, @to, @reach()) { drag.changes.push(:cut(screen)) }
-    }
+    :sickle => drag.mow(self, edit flat, edit bundles)
     :rake => drag.rake(self, edit flat, edit bundles)
   }
 
@@ -80,13 +91,8 @@ pub fn Stroke.apply(self, edit flat: Flat, edit bundles: Bundles, edit held: Dra
     return none
   }
 
-  if drag.changes.is_empty() { return none }
-  Step {
-    tool: @tool,
-    earlier_screens: drag.earlier_screens,
-    changes: drag.changes,
-    ended_at: flat.now,
-  }
+  if drag.record.changes.is_empty() { return none }
+  Step { tool: @tool, record: drag.record, ended_at: flat.now }
 }
 
 spec fn cells_lowered(flat: Flat, before: Flat) -> Int {
@@ -97,20 +103,49 @@ fn Stroke.reach(self) -> F32 { @tool.radius + hair }
 
 fn Stroke.cells(self, grid: Grid) -> List<Int> { grid.cells_near(@from, @to, @reach()) }
 
-fn Drag.plant(edit self, edit flat: Flat, cell: Int, edit bundles: Bundles) {
-  if bundles == 0 or flat.stands[cell].stems > 0 or not flat.stands[cell].is_habitable() { return }
-  flat.plant(cell, stems_in_a_cutting)
-  bundles -= 1
-  @changes.push(:planted(cell, flat.stands[cell].runners))
+fn Drag.plant(edit self, stroke: Stroke, edit flat: Flat, edit bundles: Bundles) {
+  claim @record.follows(old @record, flat, old flat, old bundles - bundles)
+
+  for cell in stroke.cells(flat.grid) {
+    invariant @record.follows(old @record, flat, old flat, old bundles - bundles)
+      and bundles <= old bundles
+
+    if bundles == 0 or flat.stands[cell].stems > 0 or not flat.stands[cell].is_habitable() {
+      continue
+    }
+
+    flat.plant(cell, stems_in_a_cutting)
+    bundles -= 1
+    @record.changes.push(:planted(cell, flat.stands[cell].runners))
+  }
 }
 
-fn Drag.mow(edit self, edit flat: Flat, cell: Int, edit bundles: Bundles) {
-  stems = flat.stands[cell].stems
-  if stems == 0 { return }
-  has_earned = stems >= ripe_stems and bundles < most_bundles
-  if has_earned { bundles += 1 }
-  flat.mow(cell)
-  @changes.push(:cleared(cell, stems, has_earned))
+fn Drag.mow(edit self, stroke: Stroke, edit flat: Flat, edit bundles: Bundles) {
+  claim @record.follows(old @record, flat, old flat, old bundles - bundles)
+
+  for cell in stroke.cells(flat.grid) {
+    invariant @record.follows(old @record, flat, old flat, old bundles - bundles)
+      and bundles >= old bundles
+
+    stems = flat.stands[cell].stems
+    if stems == 0 { continue }
+    has_earned = stems >= ripe_stems and bundles < most_bundles
+    if has_earned { bundles += 1 }
+    flat.mow(cell)
+    @record.changes.push(:cleared(cell, stems, has_earned))
+  }
+
+  spec mown = flat
+  for at, screen in flat.pull_screens(stroke.from, stroke.to, stroke.reach()) {
+    invariant @record.follows(
+      old @record,
+      if at == 0 { mown } else { flat },
+      old flat,
+      old bundles - bundles,
+    )
+
+    @record.changes.push(:cut(screen))
+  }
 }
 
 // The cells are taken in the stroke's own direction, in case the bundles run out on the way.
@@ -118,12 +153,15 @@ fn Drag.rake(edit self, stroke: Stroke, edit flat: Flat, edit bundles: Bundles) 
   claim flat.has_water_for_new_mud(old flat)
   claim old bundles - bundles == cells_lowered(flat, old flat)
   claim every cell, grains in flat.mud.bed { 0 <= (old flat).mud.bed[cell] - grains <= 150_000 }
+  claim @record.follows(old @record, flat, old flat, old bundles - bundles)
 
   heading = stroke.to - stroke.from
   cells = stroke.cells(flat.grid).sorted_by(cell => flat.grid.center(cell).dot(heading))
   for cell in cells {
     invariant flat.has_water_for_new_mud(old flat) and identical(flat.water, old flat.water)
     invariant old bundles - bundles == cells_lowered(flat, old flat)
+    invariant @record.follows(old @record, flat, old flat, old bundles - bundles)
+      and bundles <= old bundles
     invariant every other, grains in flat.mud.bed {
       0 <= (old flat).mud.bed[other] - grains <= if @raked.has(other) { 150_000 } else { 0 }
     }
@@ -147,16 +185,29 @@ fn Drag.rake(edit self, stroke: Stroke, edit flat: Flat, edit bundles: Bundles) 
 
 // Returns whether the cell gave any mud.
 fn Drag.stir_up(edit self, edit flat: Flat, cell: Int) -> Bool {
+  claim @record.follows(old @record, flat, old flat, Int(result))
+
   (stems, bed) = (flat.stands[cell].stems, flat.mud.bed[cell])
   gave_mud = flat.stir_up(cell, raked_grains)
-  if flat.stands[cell].stems < stems { @changes.push(:cleared(cell, stems, false)) }
-  if gave_mud { @changes.push(:raked(cell, bed, bed - flat.mud.bed[cell])) }
+  if flat.stands[cell].stems < stems { @record.changes.push(:cleared(cell, stems, false)) }
+  if gave_mud {
+    @record.changes.push(:raked(cell, bed, bed - flat.mud.bed[cell]))
+  }
+
   gave_mud
 }
 
 // A drag is set as a row of short screens, end to end, and a tap as one that faces the sea.
 fn Drag.set_screens(edit self, stroke: Stroke, edit flat: Flat, edit bundles: Bundles) {
-  for stake in stakes_along(stroke, @stake) { @set_screen(@stake, stake, edit flat, edit bundles) }
+  claim @record.follows(old @record, flat, old flat, old bundles - bundles)
+
+  for stake in stakes_along(stroke, @stake) {
+    invariant @record.follows(old @record, flat, old flat, old bundles - bundles)
+      and bundles <= old bundles
+
+    @set_screen(@stake, stake, edit flat, edit bundles)
+  }
+
   if stroke.is_held { return }
 
   // What's left over gets a screen if it's half of one, and otherwise the last screen spans it.
@@ -171,10 +222,12 @@ fn Drag.set_screens(edit self, stroke: Stroke, edit flat: Flat, edit bundles: Bu
 }
 
 fn Drag.set_screen(edit self, take from: Vec2, to: Vec2, edit flat: Flat, edit bundles: Bundles) {
+  claim @record.follows(old @record, flat, old flat, old bundles - bundles)
+
   is_set = bundles >= bundles_in_a_screen and flat.set_screen(from, to)
   if is_set {
     bundles -= bundles_in_a_screen
-    @changes.push(:built(flat.screens[flat.screens.size - 1]))
+    @record.changes.push(:built(flat.screens[flat.screens.size - 1]))
   }
 
   @stake = to

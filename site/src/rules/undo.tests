@@ -1,6 +1,5 @@
 import shading { Vec2, vec2 }
 import ./grid { Grid }
-import ./tools { Drag, Stroke }
 
 const beach = Grid { columns: 21, rows: 60 }
 
