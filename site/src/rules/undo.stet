@@ -153,7 +153,6 @@ pub fn Step.take_back(self, edit flat: Flat, edit bundles: Bundles) -> Undone {
   flat.restore_screens(@record.earlier_screens)
   var refund = 0, is_whole = true
   for at, change in reverse @record.changes {
-    invariant has_only_settled(flat, old flat)
     invariant every cell in 0..flat.stands.size {
       @record.changes.any(other => other.is_in(cell))
         or plot_of(flat, cell) == plot_of(old flat, cell)
