@@ -34,87 +34,6 @@ fn Change.cost(self) -> Int {
   }
 }
 
-pub spec fn spent(changes: [Change]) -> Int { changes.sum(change => max(change.cost(), 0)) }
-
-spec fn earned(changes: [Change]) -> Int { changes.sum(change => max(-change.cost(), 0)) }
-
-// All that a change or its undoing goes by in one cell.
-spec data Plot { now: Int, stems: Int, runners: Int, is_habitable: Bool, bed: Int, afloat: Int }
-
-spec fn plot_of(flat: Flat, cell: Int) -> Plot {
-  stand = flat.stands[cell]
-  Plot {
-    now: flat.now,
-    stems: stand.stems,
-    runners: stand.runners,
-    is_habitable: 2 <= stand.flooding.quarters() <= 30,
-    bed: flat.mud.bed[cell],
-    afloat: flat.mud.afloat[cell],
-  }
-}
-
-// What a cell was before these changes. It's none unless the cell is as they left it.
-spec fn rewound(changes: [Change], cell: Int, plot: Plot) -> Plot? {
-  last = changes.last() else return plot
-  rewound(changes[..changes.size - 1], cell, try last.rewound(cell, plot))
-}
-
-spec fn Change.rewound(self, cell: Int, plot: Plot) -> Plot? {
-  match self {
-    :planted(at, runners) if at == cell => if plot.stems > 0 and plot.runners == runners {
-      Plot { ..plot, stems: 0 }
-    } else {
-      none
-    }
-    :cleared(at, stems, _) if at == cell => if plot.stems == 0 and plot.is_habitable {
-      Plot { ..plot, stems }
-    } else {
-      none
-    }
-    :raked(at, bed, grains) if at == cell => if plot.bed + grains == bed
-        and 0 < grains <= plot.afloat {
-      Plot { ..plot, bed, afloat: plot.afloat - grains }
-    } else {
-      none
-    }
-    :built(screen) | :cut(screen) if not screen.lasts(plot.now) => none
-    else => plot
-  }
-}
-
-// Whether this record leads back from `flat` to just where the `earlier` one led from `before`.
-spec fn Record.leads_back(self, earlier: Record, flat: Flat, before: Flat) -> Bool {
-  identical(@earlier_screens, earlier.earlier_screens)
-    and every cell in 0..flat.stands.size {
-      rewound(@changes, cell, plot_of(flat, cell))
-        == rewound(earlier.changes, cell, plot_of(before, cell))
-    }
-    and if @changes.is_empty() {
-      earlier.changes.is_empty() and identical(flat.screens, before.screens)
-    }
-}
-
-// Whether it has gained all that was done since then, at the price that was paid.
-pub spec fn Record.follows(self, earlier: Record, flat: Flat, before: Flat, paid: Int) -> Bool {
-  @leads_back(earlier, flat, before)
-    and spent(@changes) == spent(earlier.changes) + max(paid, 0)
-    and earned(@changes) == earned(earlier.changes) + max(-paid, 0)
-}
-
-spec fn Change.is_in(self, cell: Int) -> Bool {
-  match self {
-    :planted(at, _) | :cleared(at, _, _) | :raked(at, _, _) => at == cell
-    :built(_) | :cut(_) => false
-  }
-}
-
-// Whether mud has moved only from a cell's water to its own bed.
-spec fn has_only_settled(flat: Flat, before: Flat) -> Bool {
-  every cell, grains in flat.mud.afloat {
-    0 <= before.mud.afloat[cell] - grains == flat.mud.bed[cell] - before.mud.bed[cell]
-  }
-}
-
 pub fn Step.is_on_offer(self, now: Int) -> Bool { now < @ended_at + tide.ticks_per_tide }
 
 pub fn Step.take_back(self, edit flat: Flat, edit bundles: Bundles) -> Undone {
@@ -220,20 +139,97 @@ fn refill(edit flat: Flat, cell: Int, bed: Size, grains: Size) -> Bool {
   can_fill
 }
 
+// The rest of this file is only for the proofs.
+
+pub spec fn spent(changes: [Change]) -> Int { changes.sum(change => max(change.cost(), 0)) }
+
+spec fn earned(changes: [Change]) -> Int { changes.sum(change => max(-change.cost(), 0)) }
+
+// All that a change or its undoing goes by in one cell.
+spec data Plot { now: Int, stems: Int, runners: Int, is_habitable: Bool, bed: Int, afloat: Int }
+
+spec fn plot_of(flat: Flat, cell: Int) -> Plot {
+  stand = flat.stands[cell]
+  Plot {
+    now: flat.now,
+    stems: stand.stems,
+    runners: stand.runners,
+    is_habitable: 2 <= stand.flooding.quarters() <= 30,
+    bed: flat.mud.bed[cell],
+    afloat: flat.mud.afloat[cell],
+  }
+}
+
+// What a cell was before these changes. It's none unless the cell is as they left it.
+spec fn rewound(changes: [Change], cell: Int, plot: Plot) -> Plot? {
+  last = changes.last() else return plot
+  rewound(changes[..changes.size - 1], cell, try last.rewound(cell, plot))
+}
+
+spec fn Change.rewound(self, cell: Int, plot: Plot) -> Plot? {
+  match self {
+    :planted(at, runners) if at == cell => {
+      if plot.stems == 0 or plot.runners != runners { return none }
+      Plot { ..plot, stems: 0 }
+    }
+    :cleared(at, stems, _) if at == cell => {
+      if plot.stems > 0 or not plot.is_habitable { return none }
+      Plot { ..plot, stems }
+    }
+    :raked(at, bed, grains) if at == cell => {
+      if plot.bed + grains != bed or not (0 < grains <= plot.afloat) { return none }
+      Plot { ..plot, bed, afloat: plot.afloat - grains }
+    }
+    :built(screen) | :cut(screen) if not screen.lasts(plot.now) => none
+    else => plot
+  }
+}
+
+// Whether this record leads back from `flat` to just where the `earlier` one led from `before`.
+spec fn Record.leads_back(self, earlier: Record, flat: Flat, before: Flat) -> Bool {
+  identical(@earlier_screens, earlier.earlier_screens)
+    and every cell in 0..flat.stands.size {
+      rewound(@changes, cell, plot_of(flat, cell))
+        == rewound(earlier.changes, cell, plot_of(before, cell))
+    }
+    and if @changes.is_empty() {
+      earlier.changes.is_empty() and identical(flat.screens, before.screens)
+    }
+}
+
+// Whether it has gained all that was done since then, at the price that was paid.
+pub spec fn Record.follows(self, earlier: Record, flat: Flat, before: Flat, paid: Int) -> Bool {
+  @leads_back(earlier, flat, before)
+    and spent(@changes) == spent(earlier.changes) + max(paid, 0)
+    and earned(@changes) == earned(earlier.changes) + max(-paid, 0)
+}
+
+spec fn Change.is_in(self, cell: Int) -> Bool {
+  match self {
+    :planted(at, _) | :cleared(at, _, _) | :raked(at, _, _) => at == cell
+    :built(_) | :cut(_) => false
+  }
+}
+
+// Whether mud has moved only from a cell's water to its own bed.
+spec fn has_only_settled(flat: Flat, before: Flat) -> Bool {
+  every cell, grains in flat.mud.afloat {
+    0 <= before.mud.afloat[cell] - grains == flat.mud.bed[cell] - before.mud.bed[cell]
+  }
+}
+
 // The page never calls this. It's here for its claim, that with no time passed, any drag and its
 // Undo leave the marsh and the bundles exactly as they were.
 pub fn drag_and_undo(moves: [Stroke], release: Stroke, edit flat: Flat, edit bundles: Bundles) {
   claim identical(flat, old flat) and bundles == old bundles
 
+  spec blank = Record { earlier_screens: flat.screens }
   var held: Drag? = none
   for move in moves {
     invariant flat.is_same_moment(old flat) and flat.mud.has_same_accounts(old flat.mud)
     invariant match held {
-      some(drag) => drag.record.leads_back(
-        Record { earlier_screens: (old flat).screens },
-        flat,
-        old flat,
-      ) and old bundles - bundles == spent(drag.record.changes) - earned(drag.record.changes)
+      some(drag) => drag.record.leads_back(blank, flat, old flat)
+        and old bundles - bundles == spent(drag.record.changes) - earned(drag.record.changes)
       none => identical(flat, old flat) and bundles == old bundles
     }
 
