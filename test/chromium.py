@@ -33,7 +33,7 @@ def open_tab(width, height, is_phone, first_script=SKIP_DRAWING):
     # Chromium reads its commands from descriptor 3, and answers on 4.
     shell = ["sh", "-c", 'exec "$@" 3<&0 4>&1 </dev/null >/dev/null 2>&1', "sh"]
     with tempfile.TemporaryDirectory(ignore_cleanup_errors=True) as profile:
-        command = [*shell, program, *FLAGS, f"--user-data-dir={profile}"]
+        command = [*shell, program, *FLAGS, "--window-size=1000,1000", f"--user-data-dir={profile}"]
         with subprocess.Popen(command, stdin=subprocess.PIPE, stdout=subprocess.PIPE) as browser:
             try:
                 tab = Tab(browser)

@@ -45,3 +45,89 @@ with open_tab(390, 800, is_phone=True) as tab:
     spread(tab, 195, 400, 140, 308)
     assert 2.1 < village_width(tab) / before < 2.3, "a pinch on the map didn't zoom it"
     assert buttons_on_screen(tab) == buttons and tab.bundles() == "2,500"
+
+
+def double_tap(tab, x, y):
+    for _ in range(2):
+        tab.touch("Start", (x, y))
+        tab.touch("End")
+
+
+def tap_and_slide(tab, x, y):
+    tab.touch("Start", (x, y))
+    tab.touch("End")
+    tab.slide(((x, y), (x, y + 90)))
+
+
+def scroll_and_spread(tab, x, y):
+    tab.touch("Start", (x, y))
+    tab.touch("Move", (x, y - 30))
+    tab.slide(((x, y - 30), (x, y - 60)), ((x, y + 10), (x, y + 120)))
+
+
+GESTURES = {
+    "a pinch": lambda tab, x, y: spread(tab, x, y, 8, 200),
+    "a pinch with one finger on the map":
+        lambda tab, x, y: tab.slide(((x, y), (x, y)), ((195, 420), (195 + 150, 420))),
+    "a scroll that becomes a pinch": scroll_and_spread,
+    "a double tap": double_tap,
+    "a double tap that slides": tap_and_slide,
+    "a trackpad's pinch": lambda tab, x, y: tab.send(
+        "Input.synthesizePinchGesture", x=x, y=y, scaleFactor=2, relativeSpeed=4000,
+        gestureSourceType="mouse"),
+}
+
+
+def show_notice(tab):
+    tab.click("Reeds")
+    tab.slide(((180, 420), (200, 420)))
+    tab.click("Undo")
+
+
+# Each thing that a finger can land on, and how to bring it up.
+SURFACES = {
+    "canvas": None,
+    ".toolbar .hint": None,
+    ".toolbar .undo": None,
+    ".time-controls button": None,
+    ".pilot-controls button": None,
+    "[role=menu]": lambda tab: tab.click("House: none"),
+    ".help p": lambda tab: tab.click("Help"),
+    ".confirm h2": lambda tab: tab.click("New bay"),
+    ".toast": show_notice,
+}
+
+
+def try_gestures(tab, where, find_place):
+    for name, gesture in GESTURES.items():
+        gesture(tab, *find_place())
+
+        # The page hears of its zoom a few frames late.
+        for _ in range(3):
+            tab.settle()
+        assert tab.ask("visualViewport.scale") == 1, f"{name} on {where} enlarged the page"
+
+
+def middle_of(tab, selector):
+    if not tab.boxes(selector):
+        tab.send("Input.dispatchKeyEvent", type="keyDown", key="Escape", windowsVirtualKeyCode=27)
+        SURFACES[selector](tab)
+    box = tab.boxes(selector)[0]
+    return box["x"] + box["width"] / 2, box["y"] + box["height"] / 2
+
+
+def outside_dialog(tab):
+    middle_of(tab, ".confirm h2")
+    return 195, 100
+
+
+with open_tab(390, 800, is_phone=True) as tab:
+    tab.wait_for(".toolbar")
+    for selector in SURFACES:
+        try_gestures(tab, selector, lambda: middle_of(tab, selector))
+    try_gestures(tab, "a dialog's backdrop", lambda: outside_dialog(tab))
+
+    # Before its script has run, the page is empty, and nothing can stop a trackpad.
+    del GESTURES["a trackpad's pinch"]
+    tab.ask("document.body.replaceChildren()")
+    try_gestures(tab, "the empty page", lambda: (195, 400))
