@@ -3,6 +3,8 @@
 
 :root { --radius: 10px; --font-size: 14px; --font-heading: Georgia, "Times New Roman", serif; }
 html, body { margin: 0; height: 100%; overflow: hidden; background: #10323c; }
+/* A pinch on the map is the map's, so nothing could shrink a page that had been enlarged. */
+*, ::backdrop { touch-action: pan-y; }
 canvas { position: fixed; inset: 0; width: 100%; height: 100%; touch-action: none; outline-offset: -2px; }
 
 .panel {

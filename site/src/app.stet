@@ -17,7 +17,12 @@ import ./session
 const config = site.Config { wasm: ["site/src/world"] }
 
 view Page() {
-  <main class="dark" on.keydown={help.hear(event)}>
+  // A pinch on a trackpad comes as the wheel with Ctrl, and would enlarge the page.
+  <main
+    class="dark"
+    on.keydown={help.hear(event)}
+    on.wheel={if event.ctrl { event.prevent_default() }}
+  >
     <MapCanvas/>
     if session.report is some(report) {
       <Labels homes={report.homes}/>
