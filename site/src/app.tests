@@ -1570,3 +1570,62 @@ test "in any window the tools, Undo and the bundles fit their panel" {
     }
   }
 }
+
+// The first bay, paused, with the Sickle in hand and the mouse over a fringe of reeds.
+fn open_to_mow() -> BrowserTab {
+  tab = open_paused()
+  tab.press("3")
+  tab.point_at(css("canvas"), 312.5, 102.5)
+  tab
+}
+
+fn expect_whole_undo(tab: BrowserTab, mown: Int) {
+  expect bundles(tab) == 2500 + mown
+  tab.press("control+z")
+  expect bundles(tab) == 2500
+  expect tab.texts(css(".toast > span")).last()
+    == "Undid Sickle: {mown} bundles repaid. That was the whole drag."
+}
+
+test "a key that's brushed during a drag by the mouse leaves it one drag" {
+  set_time_limit(480s)
+  (tab, canvas) = (open_to_mow(), css("canvas"))
+  for key in ["space", "enter", "shift+right"] {
+    tab.point_at(canvas, 312.5, 102.5)
+    tab.pointer_down()
+    tab.point_at(canvas, 392.5, 102.5)
+    tab.press(key)
+    tab.point_at(canvas, 412.5, 102.5)
+    tab.pointer_up()
+    expect_whole_undo(tab, 86)
+  }
+}
+
+fn begin_mowing_by_keys(tab: BrowserTab) {
+  tab.focus(css("canvas"))
+  tab.key_down("shift")
+  for _ in 0..8 { tab.press("right") }
+}
+
+test "a nudge of the mouse leaves a drag by the keys whole, and then the ring follows the mouse" {
+  set_time_limit(480s)
+  (tab, canvas) = (open_to_mow(), css("canvas"))
+  begin_mowing_by_keys(tab)
+  tab.point_at(canvas, 313.5, 102.5)
+  for _ in 0..2 { tab.press("down") }
+  tab.key_up("shift")
+  expect_whole_undo(tab, 75)
+
+  tab.point_at(canvas, 300.0, 225.0)
+  look(tab)
+  expect color(tab, 62.4, 45.0).r > 200  // This is on the ring.
+}
+
+test "Enter leaves a drag by the keys whole" {
+  set_time_limit(480s)
+  tab = open_to_mow()
+  begin_mowing_by_keys(tab)
+  for key in ["enter", "right", "right"] { tab.press(key) }
+  tab.key_up("shift")
+  expect_whole_undo(tab, 86)
+}
