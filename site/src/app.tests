@@ -1629,3 +1629,83 @@ test "Enter leaves a drag by the keys whole" {
   tab.key_up("shift")
   expect_whole_undo(tab, 86)
 }
+
+// Something that may happen during a drag, and that's neither a new press nor a change of tool.
+type Stray = key(Text) | nudge | leave_map | release_old_press | zoom | lose_gpu
+
+fn strays_for(hand: Hand) -> List<Stray> {
+  var strays: List<Stray> = [:key("enter"), :key("space"), :key("control+z"), :lose_gpu]
+  if hand != :keys { strays += [:key("up"), :key("shift+down"), :key("shift")] }
+  if hand is not :mouse(_) { strays += [:nudge, :leave_map, :release_old_press] }
+  if hand == :keys { strays.push(:zoom) }
+  strays
+}
+
+fn befall(tab: BrowserTab, stray: Stray, moment: Int) {
+  match stray {
+    :key(name) => tab.press(name)
+    :nudge => tab.point_at(css("canvas"), 500.0 + F64(moment), 300.0)
+    :leave_map => {
+      tab.point_at(css("canvas"), 500.0, 300.0)
+      tab.hover("Hurry")
+    }
+    :release_old_press => if moment == 1 {
+      tab.point_at(css("canvas"), 500.0, 300.0)
+      tab.pointer_up()
+    }
+    :zoom => {
+      tab.point_at(css("canvas"), 900.0, 450.0)
+      for _ in 0..4 { tab.scroll_by(css("canvas"), 0.0, -200.0) }
+    }
+    :lose_gpu => if moment == 1 { tab.lose_gpu(missing_for: 1s) } else { wait(3s) }
+  }
+}
+
+// Mows twenty cells east, and meets the stray at the start, twice on the way and at the end.
+fn mow_despite(tab: BrowserTab, hand: Hand, stray: Stray) {
+  canvas = css("canvas")
+  if stray == :release_old_press {
+    tab.hover(css(".hint"))
+    tab.pointer_down()
+  }
+
+  tab.point_at(canvas, 312.5, 102.5)
+  tab.press_in(canvas, "0")
+  for moment, arrows in [1, 3, 3, 3] {
+    x = 322.5 + 30.0 * F64(moment)
+    match (hand, moment) {
+      (:mouse(_), 0) => tab.pointer_down()
+      (:mouse(_), _) => tab.point_at(canvas, x, 102.5)
+      (:finger, 0) => tab.finger_down(canvas, 312.5, 102.5)
+      (:finger, _) => tab.finger_move(canvas, x, 102.5)
+      (:keys, _) => {
+        if moment == 0 { tab.key_down("shift") }
+        for _ in 0..arrows { tab.press("right") }
+      }
+    }
+
+    // The readout is of the ring's cell.
+    before = readout(tab)
+    befall(tab, stray, moment)
+    expect stray == :lose_gpu or (stray, readout(tab)) == (stray, before)
+  }
+
+  match hand {
+    :mouse(_) => tab.pointer_up()
+    :finger => tab.finger_up()
+    :keys => tab.key_up("shift")
+  }
+
+  tab.press("0")
+}
+
+test "whatever began a drag keeps it to the end, and one Undo takes it all back" {
+  set_time_limit(900s)
+  (tab, hand) = (open_to_mow(), each(Hand.mouse(99.0), :finger, :keys))
+  tab.press("c")
+  for stray in strays_for(hand) {
+    mow_despite(tab, hand, stray)
+    expect (stray, bundles(tab)) == (stray, 2586)
+    expect_whole_undo(tab, 86)
+  }
+}
