@@ -1709,3 +1709,37 @@ test "whatever began a drag keeps it to the end, and one Undo takes it all back"
     expect_whole_undo(tab, 86)
   }
 }
+
+test "the keys don't move the ring of a drag by the mouse" {
+  set_time_limit(480s)
+  tab = open_paused()
+  tab.press("3")
+  tab.point_at(css("canvas"), 300.0, 225.0)
+  tab.pointer_down()
+  for key in ["left", "shift+left"] { tab.press(key) }
+  look(tab)
+  expect color(tab, 62.4, 45.0).r > 200  // This is on the ring.
+}
+
+test "a new press or a change of tool ends a drag by the keys, though Shift is still held" {
+  set_time_limit(480s)
+  (tab, canvas, ending) = (open_to_mow(), css("canvas"), each("mouse", "finger", "tool"))
+  begin_mowing_by_keys(tab)
+  mown = bundles(tab)
+  match ending {
+    "mouse" => drag(tab, 82.5, 82.5, 20.5)
+    "finger" => {
+      tab.finger_down(canvas, 412.5, 102.5)
+      tab.finger_up()
+    }
+    else => {
+      tab.tap("Screen")
+      tab.press_in(canvas, "enter")
+    }
+  }
+
+  tab.key_up("shift")
+  expect mown > 2500 and bundles(tab) != mown
+  tab.press("control+z")
+  expect bundles(tab) == mown
+}

@@ -79,15 +79,22 @@ pub fn read_at(place: Vec2?) {
 }
 
 // The stroke is made at the next frame. It's part of the same drag as the one before, unless the
-// tool has been let go, changed or moved in between.
+// tool has been let go, changed or moved in between. No drag starts without a GPU, but one that has
+// started goes on.
 pub fn drag_tool(from: Vec2, to: Vec2) {
-  if @tool is some(tool) and @has_gpu == true {
+  if @tool is some(tool) and (@has_gpu == true or @held_stroke is not none) {
     if @held_stroke is some(last) and (last.tool != tool or last.to != from) { let_go() }
     stroke = Stroke { tool, from, to, is_held: true }
     @requests.push(:draw(stroke))
     @held_stroke = stroke
     @has_used_tool = true
   }
+}
+
+// Where the drag that's under way has got to. It's over once the tool is changed or aimed elsewhere.
+pub fn dragged_to() -> Vec2? {
+  last = try @held_stroke
+  if last.tool == @tool and last.to == @aimed_at { last.to } else { none }
 }
 
 pub fn let_go() {

@@ -11,12 +11,14 @@ const shortest_first_stroke = 1.5
 // An arrow key moves the tool's ring by this many cells.
 const key_step = 2.0
 
+// A pointer that's holding the tool down, and where its next stroke starts.
+data Grip { pointer: Int, at: Vec2, has_drawn: Bool = false }
+
 var pointers = gestures.Pointers.new()
-var stroke_start: Vec2? = none
-var has_drawn = false
+var grip: Grip? = none
 
 // A drag begins at the press, though the marsh hears of it only at its first stroke.
-pub live is_tool_pressed = @stroke_start is not none
+pub live is_tool_pressed = @grip is not none
 
 pub view MapCanvas() {
   <canvas
@@ -39,26 +41,32 @@ pub view MapCanvas() {
 
 fn place_of(event: PointerEvent) -> Vec2 { session.window.place_at(event.x, event.y) }
 
+// Whatever began a drag keeps it to the end. A drag that no pointer is holding is the keys'.
+fn may_steer(event: PointerEvent) -> Bool {
+  if @grip is some(grip) { grip.pointer == event.id } else { session.dragged_to() is none }
+}
+
 // One finger or the main button uses the tool. Any other button, or a second finger, moves the map.
 fn press(event: PointerEvent) {
   @pointers.press(event)
   session.read_at(place_of(event))
   session.let_go()
   uses_tool = session.tool is not none and event.button == 0 and @pointers.count() == 1
-  @stroke_start = if uses_tool { place_of(event) } else { none }
-  @has_drawn = false
+  @grip = if uses_tool { Grip { pointer: event.id, at: place_of(event) } } else { none }
 }
 
 fn move(event: PointerEvent) {
   here = place_of(event)
-  session.aim(here)
-  session.read_at(here)
+  if may_steer(event) {
+    session.aim(here)
+    session.read_at(here)
+  }
+
   motion = @pointers.move(event) else return
-  if @stroke_start is some(start) {
-    if not @has_drawn and (here - start).length() < shortest_first_stroke { return }
-    session.drag_tool(start, here)
-    @stroke_start = here
-    @has_drawn = true
+  if @grip is some(grip) {
+    if not grip.has_drawn and (here - grip.at).length() < shortest_first_stroke { return }
+    session.drag_tool(grip.at, here)
+    @grip = Grip { ..grip, at: here, has_drawn: true }
   } else {
     move_map(motion, event)
   }
@@ -66,11 +74,12 @@ fn move(event: PointerEvent) {
 
 fn move_map(motion: gestures.Motion, event: PointerEvent) {
   session.move_map(motion)
-  session.read_at(place_of(event))
+  if may_steer(event) { session.read_at(place_of(event)) }
 }
 
 // A finger leaves whenever it lifts, and its cell's figures stay to be read.
 fn leave(event: PointerEvent) {
+  if not may_steer(event) { return }
   session.aim(none)
   if not event.touch { session.read_at(none) }
 }
@@ -78,40 +87,47 @@ fn leave(event: PointerEvent) {
 // Every press with a tool makes at least one stroke. With none, a tap on a house picks it.
 fn lift(event: PointerEvent) {
   is_tap = @pointers.lift(event) and event.button == 0
-  if @stroke_start is some(start) {
-    session.drag_tool(start, place_of(event))
+  if not may_steer(event) { return }
+  if @grip is some(grip) {
+    session.drag_tool(grip.at, place_of(event))
   } else if is_tap and session.tool is none {
     if session.window.house_at(event.x, event.y) is some(house) { session.pick(house) }
   }
 
   session.let_go()
-  @stroke_start = none
+  @grip = none
 }
 
 fn cancel(event: PointerEvent) {
   @pointers.cancel(event)
+  if not may_steer(event) { return }
   session.let_go()
-  @stroke_start = none
+  @grip = none
 }
 
-// With a tool in hand, the arrows move its ring and drag it while Shift is held, and Enter or Space
-// dabs with it. With none, the arrows move the map.
+// With a tool in hand, the keys work it, unless a pointer is. With none, the arrows move the map.
 fn hear(key: KeyEvent) {
   is_for_tool = session.tool is not none and not (key.ctrl or key.alt or key.meta)
   if is_for_tool and heading_of(key.key) is some(heading) {
     key.prevent_default()
-    from = session.window.in_view_or_middle(session.aimed_at)
-    to = (from + heading * key_step).max(Vec2.zero()).min(bay.size)
-    session.aim(to)
-    session.read_at(to)
-    session.move_map(session.window.motion_to_show(to))
-    if heading == Vec2.zero() {
-      if not key.repeat { dab(to) }
-    } else if key.shift {
-      session.drag_tool(from, to)
-    }
+    if @grip is none { work_tool(key, heading) }
   } else if gestures.key(key, session.window.width, session.window.height) is some(motion) {
     session.move_map(motion)
+  }
+}
+
+// The arrows move the ring, and drag the tool while Shift is held. Between drags, Enter or Space
+// dabs with it.
+fn work_tool(key: KeyEvent, heading: Vec2) {
+  from = session.dragged_to() else session.window.in_view_or_middle(session.aimed_at)
+  to = (from + heading * key_step).max(Vec2.zero()).min(bay.size)
+  session.aim(to)
+  session.read_at(to)
+  session.move_map(session.window.motion_to_show(to))
+  if heading == Vec2.zero() {
+    if not key.repeat and session.dragged_to() is none { dab(to) }
+  } else if key.shift {
+    session.drag_tool(from, to)
   }
 }
 
@@ -123,7 +139,7 @@ fn dab(at: Vec2) {
 
 // No key ends a drag that the pointer is making.
 fn end_key_drag() {
-  if @stroke_start is none { session.let_go() }
+  if @grip is none { session.let_go() }
 }
 
 table heading_of(key: Str) -> Vec2? {
