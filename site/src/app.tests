@@ -1743,3 +1743,34 @@ test "a new press or a change of tool ends a drag by the keys, though Shift is s
   tab.press("control+z")
   expect bundles(tab) == mown
 }
+
+// The page has its canvas, and the map will take two seconds to show.
+fn open_loading() -> BrowserTab {
+  tab = open_blank_tab()
+  tab.add_gpu()
+  tab.resize(960, 600)
+  tab.set_frame_rate(10)
+  tab.lose_gpu(missing_for: 1s)
+  tab.visit("/")
+  tab.set_gpu_drawing(false)
+  tab
+}
+
+fn pause_as_map_shows(tab: BrowserTab) {
+  expect tab.count(css(".toolbar")) == 0
+  expect becomes_true(3s, () => tab.count(css(".toolbar")) == 1)
+  tab.press("p")
+}
+
+test "a press that begins before the map shows plants nothing, and the next one does" {
+  set_time_limit(480s)
+  (tab, canvas) = (open_loading(), css("canvas"))
+  tab.point_at(canvas, 400.0, 200.0)
+  tab.pointer_down()
+  pause_as_map_shows(tab)
+  if each(false, true) { tab.point_at(canvas, 420.0, 200.0) }
+  tab.pointer_up()
+  expect bundles(tab) == 2500 and not can_undo(tab)
+  drag(tab, 80.0, 84.0, 40.0)
+  expect bundles(tab) == 2445
+}
