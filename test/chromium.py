@@ -75,11 +75,14 @@ class Tab:
         assert "exceptionDetails" not in reply, reply
         return reply["result"].get("value")
 
-    def wait_for(self, selector):
+    def wait_until(self, code):
         deadline = time.monotonic() + 240
-        while not self.boxes(selector):
-            assert time.monotonic() < deadline, f"there's no {selector}"
+        while not self.ask(f"Boolean({code})"):
+            assert time.monotonic() < deadline, f"it never held that {code}"
             time.sleep(0.02)
+
+    def wait_for(self, selector):
+        self.wait_until(f"document.querySelector({json.dumps(selector)})")
 
     def settle(self):
         self.ask("new Promise(requestAnimationFrame).then(() => new Promise(requestAnimationFrame))")
