@@ -24,7 +24,7 @@ view Page() {
     on.wheel={if event.ctrl { event.prevent_default() }}
   >
     <MapCanvas/>
-    if session.report is some(report) {
+    if session.shown_at is not none and session.report is some(report) {
       <Labels homes={report.homes}/>
       if session.way is some(way) { <WayMarks way={way}/> }
       <Almanac now={report.now} thriving={report.thriving()} houses={report.homes.size}/>

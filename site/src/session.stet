@@ -46,6 +46,9 @@ pub var can_undo = false
 pub var chart_kind: ChartKind? = none
 pub var reading: Reading? = none
 
+// When the map first showed, on the clock that stamps events.
+pub var shown_at: F64? = none
+
 // The picked house's place in the village, and its way, once a frame has found that.
 pub var picked: Int? = none
 pub var way: Way? = none
@@ -77,6 +80,9 @@ pub fn read_at(place: Vec2?) {
     @read_cell = bay.grid.nearest_cell(at)
   }
 }
+
+// A busy page hears of an event late, so this goes by the event's own time stamp.
+pub fn had_shown_by(time_stamp: F64) -> Bool { @shown_at is some(shown) and shown <= time_stamp }
 
 // The stroke is made at the next frame. It's part of the same drag as the one before, unless the
 // tool has been let go, changed or moved in between. No drag starts without a GPU, but one that has
@@ -135,6 +141,14 @@ task find_gpu {
 
     await sleep(2s)
   }
+}
+
+// A GPU can take seconds over its first frame. It answers a read only once that's done.
+task await_first_picture {
+  run while @report is not none and @has_gpu == true and @shown_at is none
+
+  _ = await gpu.Buffer.of([u32(0)]).read()
+  @shown_at = browser.window.performance.now()
 }
 
 // The world isn't kept on the GPU, so while there's none it just waits.

@@ -51,7 +51,8 @@ fn press(event: PointerEvent) {
   @pointers.press(event)
   session.read_at(place_of(event))
   session.let_go()
-  uses_tool = session.tool is not none and event.button == 0 and @pointers.count() == 1
+  has_tool = session.tool is not none and session.had_shown_by(event.time_stamp)
+  uses_tool = has_tool and event.button == 0 and @pointers.count() == 1
   @grip = if uses_tool { Grip { pointer: event.id, at: place_of(event) } } else { none }
 }
 
@@ -110,7 +111,7 @@ fn hear(key: KeyEvent) {
   is_for_tool = session.tool is not none and not (key.ctrl or key.alt or key.meta)
   if is_for_tool and heading_of(key.key) is some(heading) {
     key.prevent_default()
-    if @grip is none { work_tool(key, heading) }
+    if @grip is none and session.had_shown_by(key.time_stamp) { work_tool(key, heading) }
   } else if gestures.key(key, session.window.width, session.window.height) is some(motion) {
     session.move_map(motion)
   }
