@@ -1283,7 +1283,7 @@ fn expect_panels_to_fit(tab: BrowserTab, width: Int, height: Int, house: Int) {
     expect boxes.count(other => other.overlaps(box)) == 1
   }
 
-  expect not tab.overflows_horizontally(css(".chart-key"))
+  expect not tab.overflows_horizontally(css(".chart-key, .house-card"))
   expect not tab.bounding_box(css(".house-card")).overlaps(house_on_screen(tab, house))
 }
 
@@ -1773,4 +1773,21 @@ test "a press that begins before the map shows plants nothing, and the next one 
   expect bundles(tab) == 2500 and not can_undo(tab)
   drag(tab, 80.0, 84.0, 40.0)
   expect bundles(tab) == 2445
+}
+
+test "on a small phone held sideways, each card says it all, clear of its house and the panels" {
+  set_time_limit(480s)
+  (tab, (width, height)) = (open_paused(), each((568, 320), (600, 400)))
+  in_full = card_of(tab, "Bittern")
+  tab.resize(width, height)
+  expect card(tab) == in_full
+  for _ in ["no chart", "Water"] {
+    for house, site in bay.sites {
+      pick_from_list(tab, site.name)
+      tab.point_at(css("canvas"), F64(width) / 2.0, F64(height) / 2.0)
+      expect_panels_to_fit(tab, width, height, house)
+    }
+
+    tab.press("c")
+  }
 }
