@@ -36,9 +36,8 @@ def open_tab(width, height, is_phone, first_script=SKIP_DRAWING):
         command = [*shell, program, *FLAGS, "--window-size=1000,1000", f"--user-data-dir={profile}"]
         with subprocess.Popen(command, stdin=subprocess.PIPE, stdout=subprocess.PIPE) as browser:
             try:
-                tab = Tab(browser)
-                tab.send("Emulation.setDeviceMetricsOverride",
-                         width=width, height=height, deviceScaleFactor=1, mobile=is_phone)
+                tab = Tab(browser, is_phone)
+                tab.resize(width, height)
                 tab.send("Emulation.setTouchEmulationEnabled", enabled=is_phone, maxTouchPoints=5)
                 tab.send("Page.enable")
                 tab.send("Page.addScriptToEvaluateOnNewDocument", source=first_script)
@@ -49,7 +48,8 @@ def open_tab(width, height, is_phone, first_script=SKIP_DRAWING):
 
 
 class Tab:
-    def __init__(self, browser):
+    def __init__(self, browser, is_phone):
+        self.is_phone = is_phone
         self.browser, self.unread, self.last_id, self.session = browser, b"", 0, {}
         target = self.send("Target.createTarget", url="about:blank")
         self.session = self.send("Target.attachToTarget", flatten=True, **target)
@@ -75,6 +75,10 @@ class Tab:
         assert "exceptionDetails" not in reply, reply
         return reply["result"].get("value")
 
+    def resize(self, width, height):
+        self.send("Emulation.setDeviceMetricsOverride",
+                  width=width, height=height, deviceScaleFactor=1, mobile=self.is_phone)
+
     def wait_until(self, code):
         deadline = time.monotonic() + 240
         while not self.ask(f"Boolean({code})"):
@@ -95,10 +99,17 @@ class Tab:
         self.settle()
         return self.ask("document.querySelector('.bundles b').textContent")
 
-    def click(self, name):
-        self.ask(f"""[...document.querySelectorAll('button')]
-          .find(it => (it.ariaLabel ?? it.textContent) == {json.dumps(name)}).click()""")
+    def click(self, *names):
+        """Clicks the buttons or items whose names begin so."""
+        for name in names:
+            self.ask(f"""[...document.querySelectorAll('button, [role=menuitemradio]')]
+              .find(it => (it.ariaLabel ?? it.textContent).startsWith({json.dumps(name)})).click()""")
         self.settle()
+
+    def press_on_map(self, key, **when):
+        self.ask("document.querySelector('canvas').focus()")
+        for kind in ("keyDown", "keyUp"):
+            self.send("Input.dispatchKeyEvent", type=kind, key=key, **when)
 
     def touch(self, phase, *fingers):
         points = [{"id": k, "x": x, "y": y} for k, (x, y) in enumerate(fingers)]

@@ -36,12 +36,6 @@ def send_pointer(tab, is_phone, phase, x, **when):
         tab.send("Input.dispatchMouseEvent", type=kind, x=x, y=200, button="left", **when)
 
 
-def send_enter(tab, **when):
-    tab.ask("document.querySelector('canvas').focus()")
-    for kind in ("keyDown", "keyUp"):
-        tab.send("Input.dispatchKeyEvent", type=kind, key="Enter", **when)
-
-
 def expect_untouched(tab, is_phone, when):
     """Ends the press that's under way, and then checks that a fresh one works."""
     for phase in ("Move", "End"):
@@ -57,7 +51,7 @@ for is_phone in (False, True):
         with open_tab(960, 600, is_phone, HOLD + holds) as tab:
             tab.wait_for("canvas")
             tab.wait_until(has_come)
-            send_enter(tab)
+            tab.press_on_map("Enter")
             for phase in ("Start", "End", "Start"):
                 send_pointer(tab, is_phone, phase, 400)
             tab.ask("go_on()")
@@ -72,6 +66,6 @@ for is_phone in (False, True):
         tab.ask("go_on()")
         tab.wait_for(".toolbar")
         tab.click("Pause")
-        send_enter(tab, timestamp=early)
+        tab.press_on_map("Enter", timestamp=early)
         send_pointer(tab, is_phone, "Start", 400, timestamp=early)
         expect_untouched(tab, is_phone, "the page was too busy to hear")

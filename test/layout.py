@@ -1,0 +1,91 @@
+#!/usr/bin/env -S python3 -B
+"""The panels fit every window that README.md says they do, with the most that they can say.
+
+A touch screen has bigger buttons, so each size is tried with and without one.
+"""
+import itertools
+import json
+from concurrent.futures import ThreadPoolExecutor
+
+from chromium import open_tab
+
+# The smallest windows, and those on each side of the sizes at which the style sheet changes.
+SIDEWAYS = itertools.product([568, 600, 601, 715, 760, 761], [320, 480, 481])
+UPRIGHT = itertools.product([360, 500, 501, 567], [600])
+SIZES = [*SIDEWAYS, *UPRIGHT, (600, 400), (568, 900), (390, 760), (960, 600)]
+
+HOUSES = ["Heron", "Bittern", "Curlew", "Teal", "Avocet", "Snipe", "Egret"]
+
+# It would take days of play to make a card or a readout this long, so their words are put in.
+LONGEST = {
+    ".house-card p:not(.muted)": "188 marks · tightest cell 10¾ h",
+    ".house-card .muted": "Its way is 188 cells long, and 888¾ h short",
+    ".house-card ul": "[x] Rake 188 shallow marks.\n[x] Cut 188 screened marks.\n"
+    "It needs shelter, and had 10¾ h of waves.\n"
+    "Abandoned. Its family waits for shelter and for three hours of reach.",
+    ".readout p:nth-child(1)": "Water 0 h, screened",
+    ".readout p:nth-child(2)": "Waves 10¾ h",
+    ".readout p:nth-child(3)": "Mud 188 cm higher",
+    ".readout p:nth-child(4)": "Flooded 10¾ h",
+    ".readout p:nth-child(5)": "Reeds can't live here",
+}
+
+
+def put_words_in(tab, words):
+    """Gives the elements of each selector other words, as soon as they're drawn."""
+    tab.ask(f"""new MutationObserver(() => {{
+      for (const [selector, text] of Object.entries({json.dumps(words)}))
+        for (const it of document.querySelectorAll(selector + ':not([title])'))
+          Object.assign(it, {{ title: text, innerText: text }})
+    }}).observe(document, {{ subtree: true, childList: true }})""")
+
+
+def overlap(a, b):
+    return (a["left"] < b["right"] and b["left"] < a["right"]
+            and a["top"] < b["bottom"] and b["top"] < a["bottom"])
+
+
+def is_on_screen(box, width, height):
+    return 0 <= box["left"] and box["right"] <= width and 0 <= box["top"] and box["bottom"] <= height
+
+
+def house_box(tab, house):
+    """Goes by the labels, since Heron's is 30 cells below Bittern's."""
+    labels = tab.boxes(".label")
+    cell = (labels[0]["y"] - labels[1]["y"]) / 30
+    x, y = labels[house]["x"] + labels[house]["width"] / 2, labels[house]["y"] - 6.2 * cell
+    reach = 3.3 * cell
+    return {"left": x - reach, "right": x + reach, "top": y - reach, "bottom": y + reach}
+
+
+def faults_of_card(tab, width, height, house):
+    panels = tab.boxes(".panel")
+    if not all(is_on_screen(panel, width, height) for panel in panels):
+        yield "a panel is off the screen"
+    if any(overlap(a, b) for a, b in itertools.combinations(panels, 2)):
+        yield "two panels overlap"
+    if overlap(tab.boxes(".house-card")[0], house_box(tab, house)):
+        yield "the card covers its house"
+
+
+def find_faults(is_phone):
+    faults = set()
+    with open_tab(960, 600, is_phone) as tab:
+        tab.wait_for(".toolbar")
+        put_words_in(tab, LONGEST)
+        tab.click("Pause", "Chart:")
+        tab.press_on_map("ArrowLeft")  # This gives the readout a cell.
+        for width, height in SIZES:
+            tab.resize(width, height)
+            for house, name in enumerate(HOUSES):
+                tab.click("House:", name)
+                tab.settle()
+                assert len(tab.boxes(".readout p")) == 5
+                faults |= {f"{width} by {height}{' by touch' * is_phone}: {fault}"
+                           for fault in faults_of_card(tab, width, height, house)}
+    return faults
+
+
+with ThreadPoolExecutor() as pool:
+    faults = set().union(*pool.map(find_faults, [False, True]))
+assert not faults, "\n".join(["", *sorted(faults)])
