@@ -29,9 +29,12 @@ canvas { position: fixed; inset: 0; width: 100%; height: 100%; touch-action: non
 .tide path { fill: rgb(110 200 215 / 0.2); stroke: #6ec8d7; stroke-width: 1.5; }
 .tide circle { fill: #fff4cf; }
 
+/* A touch screen has bigger buttons, so what's near them goes by their size. These are narrowed if the rest of their row needs the room. */
+main { --rest-of-row: 25.5rem; --time-button: clamp(2rem, (100vw - var(--rest-of-row)) / 5, var(--control-height)); }
 .time-controls { top: 10px; right: 10px; display: flex; gap: 2px; padding: 5px; }
+.time-controls > button { width: var(--time-button); }
 
-.pilot-controls { top: 10px; right: 14.2rem; display: flex; gap: 2px; padding: 5px; }
+.pilot-controls { top: 10px; right: calc(5 * var(--time-button) + 4.2rem); display: flex; gap: 2px; padding: 5px; }
 .pilot-controls > button { width: 5.9rem; padding-inline: 0.3rem; }
 
 .chart-key { width: 15.6rem; font-size: 0.72rem; line-height: 1.35; pointer-events: none; }
@@ -52,7 +55,7 @@ canvas { position: fixed; inset: 0; width: 100%; height: 100%; touch-action: non
 .house-card svg { display: inline; width: 0.7rem; margin-right: 0.3rem; vertical-align: -0.08rem; }
 .chart-key, .house-card.aside { inset: var(--first-place); }
 .house-card, main:has(.house-card.aside) .chart-key { inset: var(--second-place); }
-main { --first-place: 7.2rem auto auto 10px; --second-place: 3.8rem 10px auto auto; }
+main { --first-place: 7.2rem auto auto 10px; --second-place: calc(var(--control-height) + 1.8rem) 10px auto auto; }
 
 .ledger { bottom: 10px; left: 10px; display: block; width: 13.5rem; font-size: 0.7rem; pointer-events: none; }
 .ledger div { display: flex; justify-content: space-between; }
@@ -108,21 +111,31 @@ main { --first-place: 7.2rem auto auto 10px; --second-place: 3.8rem 10px auto au
   .label { padding: 0 0.25rem; border-radius: 0.4rem; font-size: 0.55rem; text-align: center; }
   .label small { font-size: 0.5rem; }
 }
-@media (max-width: 760px) { .ledger { bottom: 7.4rem; } }
+@media (max-width: 760px) {
+  .pilot-controls { right: calc(5 * var(--time-button) + 2rem); }
+  .ledger { bottom: 7.4rem; }
+}
 @media (min-width: 601px) { main:has(.house-card) .toasts { --toasts-inset: auto 10px 7.4rem auto; } }
-@media (max-width: 600px) {
-  .pilot-controls { top: 3.8rem; right: 10px; }
-  main { --second-place: auto auto 7.4rem 10px; }
-  main:has(.house-card) .ledger { display: none; }
+@media (max-width: 600px) { main:has(.house-card) .ledger { display: none; } }
+@media (max-width: 567px) {
+  main { --rest-of-row: 18.5rem; --second-place: auto auto 7.4rem 10px; }
+  .pilot-controls { top: calc(var(--control-height) + 1.8rem); right: 10px; }
 }
 @media (max-width: 500px) {
   .time-controls { top: 7.2rem; right: auto; left: 10px; }
   .pilot-controls { top: 7.2rem; }
-  main { --first-place: 10.3rem auto auto 10px; }
+  main { --rest-of-row: 9.75rem; --first-place: calc(var(--control-height) + 8.3rem) auto auto 10px; }
   .house-card, .chart-key { width: calc(100vw - 20px); padding-block: 0.35rem; }
   .readout { display: flex; flex-wrap: wrap; column-gap: 0.9rem; }
 }
-@media (max-height: 480px) and (min-width: 620px) { main { --first-place: auto auto 10px 10px; } }
+/* On a small phone held sideways the card is narrower, so that a house fits between its two places. */
+@media (min-width: 568px) and (max-width: 600px), (min-width: 568px) and (max-width: 714px) and (max-height: 480px) {
+  .almanac { max-width: calc(100vw - 20rem); }
+  .house-card, .chart-key { max-width: 35vw; padding: 0.35rem 0.55rem; line-height: 1.25; }
+  .house-card :is(p, li), .chart-key h2 { text-wrap: balance; }
+  .readout { display: flex; flex-wrap: wrap; column-gap: 0.9rem; }
+}
+@media (max-height: 480px) and (min-width: 568px) { main { --first-place: auto auto 10px 10px; } }
 @media (max-height: 480px) {
   .ledger, .almanac h1, .toolbar .hint { display: none; }
   .toolbar { width: 21.5rem; }

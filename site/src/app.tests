@@ -1313,7 +1313,8 @@ test "a finger on a phone turns on Water, picks Teal, reads a cell and drops Tea
 
 test "in any window the panels fit, and the card moves aside as its house is dragged under it" {
   set_time_limit(480s)
-  (width, height) = each((960, 600), (390, 800), (390, 664), (560, 700), (700, 500), (844, 390))
+  (width, height) =
+    each((960, 600), (390, 800), (390, 664), (560, 700), (700, 500), (844, 390), (568, 320))
   (tab, canvas) = (open_marsh(), css("canvas"))
   tab.resize(width, height)
   for key in ["p", "c", "5"] { tab.press(key) }
