@@ -1792,3 +1792,29 @@ test "on a small phone held sideways, each card says it all, clear of its house 
     tab.press("c")
   }
 }
+
+test "on an upright phone, Undo's notices cover no button, nor the houses' count or the storm's" {
+  set_time_limit(480s)
+  (tab, canvas) = (open_paused(), css("canvas"))
+  tab.resize(390, 760)
+  if each(false, true) {
+    tab.press("c")
+    pick_from_list(tab, "Teal")
+  }
+
+  for shown in 1..=2 {
+    wait(100ms)
+    tab.finger_down(canvas, 150.0, 380.0)
+    tab.finger_move(canvas, 230.0, 380.0)
+    tab.finger_up()
+    expect can_undo(tab)
+    tab.tap("Undo")
+    wait(500ms)
+    notices = tab.bounding_boxes(css(".toast"))
+    expect notices.size == shown and not tab.overflows_horizontally(css(".toast"))
+    for notice in notices {
+      expect_inside(notice, BoundingBox { x: 0.0, y: 0.0, width: 390.0, height: 760.0 })
+      expect not tab.bounding_boxes(css(".panel button, .outlook")).any(box => box.overlaps(notice))
+    }
+  }
+}
