@@ -1,5 +1,5 @@
 #!/usr/bin/env -S python3 -B
-"""The panels fit every window that README.md says they do, with the most that they can say.
+"""The panels and notices fit every window that README.md says they do, with the most that they can say.
 
 A touch screen has bigger buttons, so each size is tried with and without one.
 """
@@ -7,7 +7,7 @@ import itertools
 import json
 from concurrent.futures import ThreadPoolExecutor
 
-from chromium import open_tab
+from chromium import SKIP_DRAWING, open_tab
 
 # The smallest windows, and those on each side of the sizes at which the style sheet changes.
 SIDEWAYS = itertools.product([568, 600, 601, 715, 760, 761], [320, 480, 481])
@@ -16,7 +16,7 @@ SIZES = [*SIDEWAYS, *UPRIGHT, (600, 400), (568, 900), (390, 760), (960, 600)]
 
 HOUSES = ["Heron", "Bittern", "Curlew", "Teal", "Avocet", "Snipe", "Egret"]
 
-# It would take days of play to make a card or a readout this long, so their words are put in.
+# It would take days of play to make everything this long, so their words are put in.
 LONGEST = {
     ".house-card p:not(.muted)": "188 marks · tightest cell 10¾ h",
     ".house-card .muted": "Its way is 188 cells long, and 888¾ h short",
@@ -28,7 +28,14 @@ LONGEST = {
     ".readout p:nth-child(3)": "Mud 188 cm higher",
     ".readout p:nth-child(4)": "Flooded 10¾ h",
     ".readout p:nth-child(5)": "Reeds can't live here",
+    ".toast > span": "A storm is coming. Reeds or screens to the south of a house will shelter it.",
 }
+
+# With no long timers, a notice stays.
+KEEP_NOTICES = """
+const set_timeout = setTimeout;
+setTimeout = (run, delay, ...rest) => delay > 50 ? 0 : set_timeout(run, delay, ...rest);
+"""
 
 
 def put_words_in(tab, words):
@@ -68,22 +75,47 @@ def faults_of_card(tab, width, height, house):
         yield "the card covers its house"
 
 
+def faults_of_notices(tab, width, height):
+    notices = tab.boxes(".toast")
+    assert len(notices) == 3, "that's as many as can show at once"
+    if not all(is_on_screen(notice, width, height) for notice in notices):
+        yield "a notice is off the screen"
+    kept_clear = tab.boxes(".panel button, .outlook, .confirm button, [role=menuitemradio]")
+    if any(overlap(*pair) for pair in itertools.product(notices, kept_clear)):
+        yield "a notice covers a button or the outlook"
+
+
+def faults_in_window(tab, width, height):
+    tab.resize(width, height)
+    for house, name in enumerate(HOUSES):
+        tab.click("House:", name)
+        tab.settle()
+        assert len(tab.boxes(".readout p")) == 5
+        yield from faults_of_card(tab, width, height, house)
+
+    yield from faults_of_notices(tab, width, height)
+    tab.click("House:", HOUSES[-1])
+    assert not tab.boxes(".house-card")
+    yield from faults_of_notices(tab, width, height)
+
+    # An upright phone has room for them beside the list of houses and New bay's dialog too.
+    if width < height and height >= 760:
+        for opener, closer in [("House:", "House:"), ("New bay", "Cancel")]:
+            tab.click(opener)
+            yield from faults_of_notices(tab, width, height)
+            tab.click(closer)
+
+
 def find_faults(is_phone):
-    faults = set()
-    with open_tab(960, 600, is_phone) as tab:
+    with open_tab(960, 600, is_phone, KEEP_NOTICES + SKIP_DRAWING) as tab:
         tab.wait_for(".toolbar")
         put_words_in(tab, LONGEST)
         tab.click("Pause", "Chart:")
-        tab.press_on_map("ArrowLeft")  # This gives the readout a cell.
-        for width, height in SIZES:
-            tab.resize(width, height)
-            for house, name in enumerate(HOUSES):
-                tab.click("House:", name)
-                tab.settle()
-                assert len(tab.boxes(".readout p")) == 5
-                faults |= {f"{width} by {height}{' by touch' * is_phone}: {fault}"
-                           for fault in faults_of_card(tab, width, height, house)}
-    return faults
+        for _ in range(3):
+            tab.press_on_map("Enter")  # This also gives the readout a cell.
+            tab.click("Undo")
+        return {f"{width} by {height}{' by touch' * is_phone}: {fault}"
+                for width, height in SIZES for fault in faults_in_window(tab, width, height)}
 
 
 with ThreadPoolExecutor() as pool:
