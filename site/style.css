@@ -99,7 +99,8 @@ main { --first-place: 7.2rem auto auto 10px; --second-place: calc(var(--control-
 .screened { fill: #000; stroke: #fff; stroke-width: 1; }
 
 .almanac .outlook { margin-top: 0.2rem; color: #ecd389; }
-.toasts { --toasts-inset: 4rem 10px auto auto; }
+.toasts { --toasts-inset: 4rem 10px auto auto; --over-toolbar: auto 10px 7.4rem auto; }
+main:has(.house-card) .toasts { --toasts-inset: var(--over-toolbar); }
 
 .help h2 { outline: none; }
 .help p, .help details { margin-block: 0.7rem; }
@@ -110,13 +111,16 @@ main { --first-place: 7.2rem auto auto 10px; --second-place: calc(var(--control-
   .pilot-controls > button { width: 3.1rem; padding: 0.1rem 0; line-height: 1.1; }
   .label { padding: 0 0.25rem; border-radius: 0.4rem; font-size: 0.55rem; text-align: center; }
   .label small { font-size: 0.5rem; }
+  .toast { margin-top: 4px; padding-block: 0.3em; font-size: 0.8rem; line-height: 1.25; }
 }
 @media (max-width: 760px) {
   .pilot-controls { right: calc(5 * var(--time-button) + 2rem); }
   .ledger { bottom: 7.4rem; }
 }
-@media (min-width: 601px) { main:has(.house-card) .toasts { --toasts-inset: auto 10px 7.4rem auto; } }
-@media (max-width: 600px) { main:has(.house-card) .ledger { display: none; } }
+@media (max-width: 600px) {
+  .toasts { --toasts-inset: var(--over-toolbar); }
+  main:has(.house-card) .ledger { display: none; }
+}
 @media (max-width: 567px) {
   main { --rest-of-row: 18.5rem; --second-place: auto auto 7.4rem 10px; }
   .pilot-controls { top: calc(var(--control-height) + 1.8rem); right: 10px; }
@@ -126,6 +130,7 @@ main { --first-place: 7.2rem auto auto 10px; --second-place: calc(var(--control-
   .pilot-controls { top: 7.2rem; }
   main { --rest-of-row: 9.75rem; --first-place: calc(var(--control-height) + 8.3rem) auto auto 10px; }
   .house-card, .chart-key { width: calc(100vw - 20px); padding-block: 0.35rem; }
+  .toasts { width: calc(100vw - 20px); }
   .readout { display: flex; flex-wrap: wrap; column-gap: 0.9rem; }
 }
 /* On a small phone held sideways the card is narrower, so that a house fits between its two places. */
@@ -139,4 +144,5 @@ main { --first-place: 7.2rem auto auto 10px; --second-place: calc(var(--control-
 @media (max-height: 480px) {
   .ledger, .almanac h1, .toolbar .hint { display: none; }
   .toolbar { width: 21.5rem; }
+  .toasts { --over-toolbar: auto 10px 4.4rem auto; }
 }

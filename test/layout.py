@@ -80,7 +80,7 @@ def faults_of_notices(tab, width, height):
     assert len(notices) == 3, "that's as many as can show at once"
     if not all(is_on_screen(notice, width, height) for notice in notices):
         yield "a notice is off the screen"
-    kept_clear = tab.boxes(".panel button, .outlook, .confirm button, [role=menuitemradio]")
+    kept_clear = tab.boxes(".panel button, .outlook, .confirm-buttons button, [role=menuitemradio]")
     if any(overlap(*pair) for pair in itertools.product(notices, kept_clear)):
         yield "a notice covers a button or the outlook"
 
