@@ -1818,3 +1818,11 @@ test "on an upright phone, Undo's notices cover no button, nor the houses' count
     }
   }
 }
+
+test "the help says that Space works as Enter does" {
+  set_time_limit(480s)
+  tab = open_marsh()
+  tab.press("?")
+  tab.click(css(".help summary"))
+  expect tab.has_text(css(".help"), "press Enter or Space to use it on the spot")
+}

@@ -75,7 +75,7 @@ pub view HelpSheet() {
       <details>
         <summary>"Keys"</summary>
         <p>
-          "Tab to the map, and the arrows move the tool. Hold Shift to drag it, or press Enter to use it on the spot. + and − zoom."
+          "Tab to the map, and the arrows move the tool. Hold Shift to drag it, or press Enter or Space to use it on the spot. + and − zoom."
         </p>
         <shortcuts.Sheet commands={commands}/>
       </details>
