@@ -1,5 +1,7 @@
 # Reviews
 
+The bugs that these two reviews found have been fixed, and so has the notice that covered a phone's buttons. The owner has settled their other questions as the game plays, and README.md has the results.
+
 ## 2027-01-09, at 0ae8d8b
 
 **Tried in Chromium:** keys pressed during a drag by the mouse, the mouse moved during a drag by the keys, a release over the toolbar, the wheel and a hidden tab in mid-drag, Undo twice, Undo behind a dialog and while the GPU was away, and a pinch after a slip on a phone. Long zigzags of all four tools, one until the bundles ran out, were undone exactly while paused.

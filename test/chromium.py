@@ -9,9 +9,13 @@ import tempfile
 import threading
 import time
 
-FLAGS = """--headless --no-sandbox --remote-debugging-pipe --enable-unsafe-webgpu
+FLAGS = """--headless --remote-debugging-pipe --enable-unsafe-webgpu
   --enable-unsafe-swiftshader --enable-features=Vulkan --use-vulkan=swiftshader
-  --use-webgpu-adapter=swiftshader --use-angle=swiftshader""".split()
+  --use-webgpu-adapter=swiftshader --use-angle=swiftshader --window-size=1000,1000""".split()
+
+# Chromium can't have its sandbox as root.
+if os.geteuid() == 0 or os.environ.get("STET_NO_BROWSER_SANDBOX"):
+    FLAGS.append("--no-sandbox")
 
 # Drawing in software is slow.
 SKIP_DRAWING = "GPURenderPassEncoder.prototype.draw = () => {}"
@@ -33,7 +37,7 @@ def open_tab(width, height, is_phone, first_script=SKIP_DRAWING):
     # Chromium reads its commands from descriptor 3, and answers on 4.
     shell = ["sh", "-c", 'exec "$@" 3<&0 4>&1 </dev/null >/dev/null 2>&1', "sh"]
     with tempfile.TemporaryDirectory(ignore_cleanup_errors=True) as profile:
-        command = [*shell, program, *FLAGS, "--window-size=1000,1000", f"--user-data-dir={profile}"]
+        command = [*shell, program, *FLAGS, f"--user-data-dir={profile}"]
         with subprocess.Popen(command, stdin=subprocess.PIPE, stdout=subprocess.PIPE) as browser:
             try:
                 tab = Tab(browser, is_phone)

@@ -11,7 +11,7 @@ from chromium import SKIP_DRAWING, open_tab
 
 # The smallest windows, and those on each side of the sizes at which the style sheet changes.
 SIDEWAYS = itertools.product([568, 600, 601, 715, 760, 761], [320, 480, 481])
-UPRIGHT = itertools.product([360, 500, 501, 567], [600])
+UPRIGHT = [(width, 600) for width in (360, 500, 501, 567)]
 SIZES = [*SIDEWAYS, *UPRIGHT, (600, 400), (568, 900), (390, 760), (960, 600)]
 
 HOUSES = ["Heron", "Bittern", "Curlew", "Teal", "Avocet", "Snipe", "Egret"]

@@ -1,5 +1,5 @@
 #!/usr/bin/env -S python3 -B
-"""No pinch leaves a button off a phone's screen."""
+"""No pinch or double tap leaves a button off a phone's screen."""
 from chromium import open_tab
 
 
