@@ -97,7 +97,8 @@ pub fn drag_tool(from: Vec2, to: Vec2) {
   }
 }
 
-// Where the drag that's under way has got to. It's over once the tool is changed or aimed elsewhere.
+// Where the drag that's under way has got to. It's over once the tool is changed or aimed
+// elsewhere.
 pub fn dragged_to() -> Vec2? {
   last = try @held_stroke
   if last.tool == @tool and last.to == @aimed_at { last.to } else { none }
