@@ -1,6 +1,6 @@
 // A household's canoe, which goes to the market and back whenever the water lets it.
 import shading { Vec2, vec2 }
-import ./routes { Chart, Waters }
+import ./routes { RouteTree, Waters }
 import ./tide
 
 const ticks_per_cell = 4
@@ -34,8 +34,8 @@ pub spec fn Canoe.is_moored(self) -> Bool {
   @cell == @home and @errand == :at_home and @way.is_empty()
 }
 
-// Sets a waiting canoe on its way, if the chart has one.
-pub fn Canoe.plan(edit self, chart: Chart, waters: Waters) {
+// Sets a waiting canoe on its way, if the tree has one.
+pub fn Canoe.plan(edit self, tree: RouteTree, waters: Waters) {
   // A canoe is hauled home only when it has been stuck for over a tide, and then has no cargo.
   claim if @cell != old @cell {
     waters.now - old @last_moved > 1440 and @cell == @home and @errand == :at_home
@@ -46,12 +46,12 @@ pub fn Canoe.plan(edit self, chart: Chart, waters: Waters) {
 
   // One that sets out is bound for the market.
   claim if not old @is_under_way() and @is_under_way() and @errand != :homebound {
-    @way.last() == chart.goal
+    @way.last() == tree.goal
   }
 
   waited = waters.now - @last_moved
   if @is_under_way() or waited < ticks_in_port { return }
-  if @find_way(chart, waters.depth) is some(way) {
+  if @find_way(tree, waters.depth) is some(way) {
     @way = way
     if @errand == :at_home { @errand = :outbound }
   } else if waited > patience {
@@ -59,12 +59,12 @@ pub fn Canoe.plan(edit self, chart: Chart, waters: Waters) {
   }
 }
 
-// The chart only leads to the market. So the way home follows it until it meets the route from
+// The tree only leads to the market. So the way home follows it until it meets the route from
 // home, and goes back along that.
-fn Canoe.find_way(self, chart: Chart, depth: [F32]) -> List<Int>? {
-  outward = try chart.route(@cell, depth)
+fn Canoe.find_way(self, tree: RouteTree, depth: [F32]) -> List<Int>? {
+  outward = try tree.route(@cell, depth)
   if @errand != :homebound { return outward }
-  homeward = (try chart.route(@home, depth)).reversed()
+  homeward = (try tree.route(@home, depth)).reversed()
   fork = try outward.find_where(cell => homeward.has(cell))
   outward[..fork] + homeward[(try homeward.find(outward[fork]))..]
 }

@@ -11,7 +11,7 @@ fn run(edit canoe: Canoe, from: Int, to: Int, bar: F32) -> Int {
   var cargoes = 0
   for now in from..to {
     waters = Waters { now, grid: channel, depth }
-    if now % 30 == 0 { canoe.plan(Chart(channel, depth, market), waters) }
+    if now % 30 == 0 { canoe.plan(RouteTree(channel, depth, market), waters) }
     cargoes += Int(canoe.tick(waters))
   }
 

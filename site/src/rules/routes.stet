@@ -42,19 +42,20 @@ pub spec fn is_reachable(grid: Grid, depth: [F32], start: Int, goal: Int) -> Boo
   any way: List<Int> { joins(way, grid, start, goal) and is_afloat(way, depth) }
 }
 
-// For every cell from which a canoe can reach the goal, the next cell on its way there.
-pub type Chart { pub readonly grid: Grid, pub readonly goal: Int, next: List<Int> }
+// All the routes to one goal. For each cell from which a canoe can get there, it has the next cell
+// on the way.
+pub type RouteTree { pub readonly grid: Grid, pub readonly goal: Int, next: List<Int> }
 
 const unreached = -1
 
-// Whether the chart has all the water that's joined to its goal at these depths.
-pub spec fn Chart.is_drawn_from(self, depth: [F32]) -> Bool {
+// Whether the tree has all the water that's joined to its goal at these depths.
+pub spec fn RouteTree.is_grown_from(self, depth: [F32]) -> Bool {
   leads_on(@next, @grid, depth, @goal) and every cell, onward in @next {
     onward == unreached or is_explored(@next, @grid, depth, cell)
   }
 }
 
-// Each charted cell is deep enough, and leads to a charted cell that's beside it.
+// Each cell in the tree is deep enough, and leads to another that's beside it.
 spec fn leads_on(next: [Int], grid: Grid, depth: [F32], goal: Int) -> Bool {
   next.size == depth.size
     and 0 <= goal < next.size
@@ -69,50 +70,51 @@ spec fn leads_on(next: [Int], grid: Grid, depth: [F32], goal: Int) -> Bool {
     }
 }
 
-// Every deep cell beside this one is charted.
+// Every deep cell beside this one is in the tree.
 spec fn is_explored(next: [Int], grid: Grid, depth: [F32], cell: Int) -> Bool {
   every other, onward in next {
     if floats(other, depth) and grid.share_a_side(other, cell) { onward != unreached }
   }
 }
 
-data Reach { cell: Int, effort: F32 }
+// The end of a branch that's still growing, and how hard it is to paddle from there to the goal.
+data Tip { cell: Int, effort: F32 }
 
-fn is_easier(a: Reach, b: Reach) -> Bool { a.effort < b.effort }
+fn is_easier(a: Tip, b: Tip) -> Bool { a.effort < b.effort }
 
 // Searches outward from the goal, easiest water first.
-pub fn Chart.new(grid: Grid, depth: [F32], goal: Int) -> Chart {
+pub fn RouteTree.new(grid: Grid, depth: [F32], goal: Int) -> RouteTree {
   require depth.size == grid.size()
-  claim result.grid == grid and result.goal == goal and result.is_drawn_from(depth)
+  claim result.grid == grid and result.goal == goal and result.is_grown_from(depth)
 
-  var next = List.filled(grid.size(), unreached), frontier = Heap<Reach>()
+  var next = List.filled(grid.size(), unreached), frontier = Heap<Tip>()
   next[goal] = goal
-  frontier.push(Reach { cell: goal, effort: 0 }, is_easier)
+  frontier.push(Tip { cell: goal, effort: 0 }, is_easier)
   while frontier.pop(is_easier) is some(here) {
-    // Each charted cell is explored or is waiting in the frontier, so at the end all are explored.
+    // Each cell in the tree is explored or waits in the frontier, so at the end all are explored.
     invariant leads_on(next, grid, depth, goal)
-    invariant every reach in frontier.items() {
-      0 <= reach.cell < next.size and next[reach.cell] != unreached
+    invariant every tip in frontier.items() {
+      0 <= tip.cell < next.size and next[tip.cell] != unreached
     }
 
     invariant every cell, onward in next {
       onward == unreached
         or is_explored(next, grid, depth, cell)
-        or any reach in frontier.items() { reach.cell == cell }
+        or any tip in frontier.items() { tip.cell == cell }
     }
 
     steps = [1, -1, grid.columns, -grid.columns]
     for k, step in steps {
       invariant leads_on(next, grid, depth, goal) and next[here.cell] != unreached
-      invariant every reach in frontier.items() {
-        0 <= reach.cell < next.size and next[reach.cell] != unreached
+      invariant every tip in frontier.items() {
+        0 <= tip.cell < next.size and next[tip.cell] != unreached
       }
 
       invariant every cell, onward in next {
         onward == unreached
           or cell == here.cell
           or is_explored(next, grid, depth, cell)
-          or any reach in frontier.items() { reach.cell == cell }
+          or any tip in frontier.items() { tip.cell == cell }
       }
 
       invariant every done in steps[..k] {
@@ -124,40 +126,40 @@ pub fn Chart.new(grid: Grid, depth: [F32], goal: Int) -> Chart {
       cell = here.cell + step
       if floats(cell, depth) and next[cell] == unreached and grid.are_neighbors(cell, here.cell) {
         next[cell] = here.cell
-        frontier.push(Reach { cell, effort: here.effort + effort(depth[cell]) }, is_easier)
+        frontier.push(Tip { cell, effort: here.effort + effort(depth[cell]) }, is_easier)
       }
     }
   }
 
-  Chart { grid, goal, next }
+  RouteTree { grid, goal, next }
 }
 
 // Paddlers would rather keep to a creek than risk the shallows.
 fn effort(depth: F32) -> F32 { 1 + 3 / (depth * depth) }
 
-// The way from a cell to the goal, if the chart has one and it's open at these depths.
-pub fn Chart.route(self, start: Int, depth: [F32]) -> List<Int>? {
+// The way from a cell to the goal, if the tree has one and it's open at these depths.
+pub fn RouteTree.route(self, start: Int, depth: [F32]) -> List<Int>? {
   claim if result is some(cells) {
     joins(cells, @grid, start, @goal) and is_afloat(cells, depth)
   }
 
-  // A chart of these very depths finds a route whenever there is one.
-  claim if @is_drawn_from(depth) {
+  // A tree that was grown from these very depths finds a route whenever there is one.
+  claim if @is_grown_from(depth) {
     (result is not none) == is_reachable(@grid, depth, start, @goal)
   }
 
   prove every way: List<Int> {
-    if @is_drawn_from(depth) and joins(way, @grid, start, @goal) and is_afloat(way, depth) {
+    if @is_grown_from(depth) and joins(way, @grid, start, @goal) and is_afloat(way, depth) {
       @next[start] != unreached
     }
   } by {
-    way_is_charted(self, depth, way, 0)
+    way_is_in_tree(self, depth, way, 0)
   }
 
   var cells: List<Int> = [start], here = start
   while here != @goal {
     invariant cells.first() == start and cells.last() == here
-    invariant if @is_drawn_from(depth) and is_reachable(@grid, depth, start, @goal) {
+    invariant if @is_grown_from(depth) and is_reachable(@grid, depth, start, @goal) {
       floats(here, depth)
         and @next[here] != unreached
         and is_afloat(cells, depth)
@@ -172,12 +174,12 @@ pub fn Chart.route(self, start: Int, depth: [F32]) -> List<Int>? {
   if is_open(cells, @grid, depth) { cells } else { none }
 }
 
-// Working back from the goal, each cell of an open way is beside a charted one, and so is charted.
-proof fn way_is_charted(chart: Chart, depth: [F32], way: [Int], k: Int) {
-  require chart.is_drawn_from(depth), 0 <= k < way.size, way.last() == chart.goal
-  require is_afloat(way, depth), is_unbroken(way, chart.grid)
-  claim chart.next[way[k]] != unreached
+// Working back from the goal, each cell of an open way is beside the tree, and so is in it.
+proof fn way_is_in_tree(tree: RouteTree, depth: [F32], way: [Int], k: Int) {
+  require tree.is_grown_from(depth), 0 <= k < way.size, way.last() == tree.goal
+  require is_afloat(way, depth), is_unbroken(way, tree.grid)
+  claim tree.next[way[k]] != unreached
   decreases way.size - k
 
-  if k + 1 < way.size { way_is_charted(chart, depth, way, k + 1) }
+  if k + 1 < way.size { way_is_in_tree(tree, depth, way, k + 1) }
 }

@@ -6,7 +6,7 @@ fn depths(map: Str) -> List<F32> {
 }
 
 fn route_on(map: Str, start: Int, goal: Int) -> List<Int>? {
-  Chart(pond, depths(map), goal).route(start, depths(map))
+  RouteTree(pond, depths(map), goal).route(start, depths(map))
 }
 
 test "a route follows a creek round a bank" {
@@ -23,9 +23,9 @@ test "a route can't cut a corner, or wrap round the edge of the map" {
   expect route_on("0009 9000 0000 0000", 3, 4) is none
 }
 
-test "a route that was charted at high water doesn't count once it has dried" {
-  chart = Chart(pond, depths("9999 0000 0000 0000"), 3)
-  expect chart.route(0, depths("9939 0000 0000 0000")) is none
+test "a route that was found at high water doesn't count once it has dried" {
+  tree = RouteTree(pond, depths("9999 0000 0000 0000"), 3)
+  expect tree.route(0, depths("9939 0000 0000 0000")) is none
 }
 
 test "a canoe takes a deep creek rather than a shallow short cut" {
@@ -45,8 +45,8 @@ test "a route is found whenever a slow flood fill finds one" (soundings: [u8; 16
     }
   }
 
-  chart = Chart(pond, depth, goal)
+  tree = RouteTree(pond, depth, goal)
   for start in 0..16 {
-    expect (chart.route(start, depth) is not none) == joined[start]
+    expect (tree.route(start, depth) is not none) == joined[start]
   }
 }

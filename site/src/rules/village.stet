@@ -2,7 +2,7 @@
 import shading { Vec2 }
 import ./canoe { Canoe }
 import ./grid { Grid }
-import ./routes { Chart, Waters }
+import ./routes { RouteTree, Waters }
 import ./tide
 import ./tide_log { TideLog }
 import ./upkeep { Fortunes, Soundness, Standing }
@@ -94,14 +94,14 @@ pub fn Village.tick(edit self, waters: Waters, exposure: [F32]) -> Int {
   claim @has_logged_waves(old self, waters.now, exposure)
   claim @has_paddled_afloat(old self, waters.depth)
 
-  // A chart is costly, so within a quarter one is drawn only when a route has dried.
+  // A search is costly, so within a quarter there's one only when a route has dried.
   is_new_quarter = waters.now % tide.ticks_per_quarter == 0
   if is_new_quarter or @houses.any(house => not routes.is_open(house.route, @grid, waters.depth)) {
-    chart = Chart(waters.grid, waters.depth, waters.grid.nearest_cell(@market))
+    tree = RouteTree(waters.grid, waters.depth, waters.grid.nearest_cell(@market))
     for edit house in @houses {
-      house.take_soundings(chart, waters)
+      house.take_soundings(tree, waters)
       if not is_new_quarter { continue }
-      house.send_canoe(chart, waters)
+      house.send_canoe(tree, waters)
       house.face_weather(waters.now, exposure[waters.grid.nearest_cell(house.site.at)])
     }
   }
@@ -132,14 +132,14 @@ fn House.fortunes(self) -> Fortunes {
   Fortunes { reach: @reach.quarters(), is_sheltered: @waves.quarters() == 0 }
 }
 
-fn House.take_soundings(edit self, chart: Chart, waters: Waters) {
-  proved require chart.grid == waters.grid and chart.is_drawn_from(waters.depth)
+fn House.take_soundings(edit self, tree: RouteTree, waters: Waters) {
+  proved require tree.grid == waters.grid and tree.is_grown_from(waters.depth)
   spec door = waters.grid.nearest_cell((old @site).at)
-  spec is_reachable = routes.is_reachable(waters.grid, waters.depth, door, chart.goal)
+  spec is_reachable = routes.is_reachable(waters.grid, waters.depth, door, tree.goal)
   claim @has_sounded(old self, waters.now, is_reachable)
   claim identical(self, House { ..old self, route: @route, reach: @reach })
   claim routes.is_afloat(@route, waters.depth)
-  claim @route.is_empty() or routes.joins(@route, waters.grid, door, chart.goal)
+  claim @route.is_empty() or routes.joins(@route, waters.grid, door, tree.goal)
 
   if waters.now % tide.ticks_per_quarter == 0 {
     @reach.record(not @route.is_empty())
@@ -147,14 +147,14 @@ fn House.take_soundings(edit self, chart: Chart, waters: Waters) {
     return
   }
 
-  @route = chart.route(waters.grid.nearest_cell(@site.at), waters.depth) else []
+  @route = tree.route(waters.grid.nearest_cell(@site.at), waters.depth) else []
 }
 
-fn House.send_canoe(edit self, chart: Chart, waters: Waters) {
+fn House.send_canoe(edit self, tree: RouteTree, waters: Waters) {
   claim identical(self, House { ..old self, canoe: @canoe })
   claim @canoe.cell == old @canoe.cell or @canoe.is_moored()
 
-  if @soundness > 0 { @canoe.plan(chart, waters) } else { @canoe = moored_at(@site, waters.grid) }
+  if @soundness > 0 { @canoe.plan(tree, waters) } else { @canoe = moored_at(@site, waters.grid) }
 }
 
 fn House.face_weather(edit self, now: Int, exposure: F32) {
