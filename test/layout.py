@@ -22,7 +22,7 @@ LONGEST = {
     ".house-card .muted": "Its way is 188 cells long, and 888¾ h short",
     ".house-card ul": "[x] Rake 188 shallow marks.\n[x] Cut 188 screened marks.\n"
     "It needs shelter, and had 10¾ h of waves.\n"
-    "Abandoned. Its family waits for shelter and for three hours of reach.",
+    "Abandoned. Its family waits for shelter and for three hours of radius.",
     ".readout p:nth-child(1)": "Water 0 h, screened",
     ".readout p:nth-child(2)": "Waves 10¾ h",
     ".readout p:nth-child(3)": "Mud 188 cm higher",
@@ -61,8 +61,8 @@ def house_box(tab, house):
     labels = tab.boxes(".label")
     cell = (labels[0]["y"] - labels[1]["y"]) / 30
     x, y = labels[house]["x"] + labels[house]["width"] / 2, labels[house]["y"] - 6.2 * cell
-    reach = 3.3 * cell
-    return {"left": x - reach, "right": x + reach, "top": y - reach, "bottom": y + reach}
+    radius = 3.3 * cell
+    return {"left": x - radius, "right": x + radius, "top": y - radius, "bottom": y + radius}
 
 
 def faults_of_card(tab, width, height, house):

@@ -35,7 +35,7 @@ pub fn Viewport.pixel_of(self, place: Vec2) -> (F64, F64) {
   (drawn_at(uv.x, @zoom.x, @zoom.scale, across), drawn_at(uv.y, @zoom.y, @zoom.scale, down))
 }
 
-// How many pixels a house reaches from its middle. A small one counts as a fingertip's worth.
+// In pixels. A small house counts as a fingertip's worth.
 fn Viewport.house_radius(self) -> F64 { max(4.0 * @width / F64(@camera().size.x), 16.0) }
 
 pub fn Viewport.house_box(self, at: Vec2) -> Rect {

@@ -13,8 +13,8 @@ pub fn add_boat(edit all: List<Mark>, boat: Boat, sky: Sky) {
 
   // Lines that get longer as they get thinner make a hull that's pointed at both ends.
   for k in 0..4 {
-    reach = ahead * (0.8 + F32(k) * 0.55)
-    all.push(line(at - reach, at + reach, 0.66 - F32(k) * 0.16, lit(hull, sky)))
+    half_length = ahead * (0.8 + F32(k) * 0.55)
+    all.push(line(at - half_length, at + half_length, 0.66 - F32(k) * 0.16, lit(hull, sky)))
   }
 
   all.push(line(at - ahead * 1.2, at + ahead * 1.2, 0.36, lit(hull * 0.15, sky)))

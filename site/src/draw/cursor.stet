@@ -1,4 +1,4 @@
-// The ring that shows how far a tool reaches. Round the reeds' ring, dots mark where they'd live.
+// The ring that shows where a tool works. Round the reeds' ring, dots mark where they'd live.
 import gpu
 import graphics { RenderPass }
 import shading { Quad, Rgba, Vec2, abs, fract, rgb, smoothstep }

@@ -4,7 +4,7 @@ import ./flat { Flat }
 import ./grid { Grid, hair }
 import ./undo { Record, Step }
 
-// `radius` is how far a tool reaches, in cells.
+// `radius` is that of the tool's ring, in cells.
 pub table Tool | radius: F32 {
   reeds        | 3.2
   screen       | 1.0
@@ -99,9 +99,9 @@ spec fn cells_lowered(flat: Flat, before: Flat) -> Int {
   range_list(0, flat.mud.bed.size).count(cell => flat.mud.bed[cell] < before.mud.bed[cell])
 }
 
-fn Stroke.reach(self) -> F32 { @tool.radius + hair }
+fn Stroke.radius(self) -> F32 { @tool.radius + hair }
 
-fn Stroke.cells(self, grid: Grid) -> List<Int> { grid.cells_near(@from, @to, @reach()) }
+fn Stroke.cells(self, grid: Grid) -> List<Int> { grid.cells_near(@from, @to, @radius()) }
 
 fn Drag.plant(edit self, stroke: Stroke, edit flat: Flat, edit bundles: Bundles) {
   claim @record.follows(old @record, flat, old flat, old bundles - bundles)
@@ -136,7 +136,7 @@ fn Drag.mow(edit self, stroke: Stroke, edit flat: Flat, edit bundles: Bundles) {
   }
 
   spec mown = flat
-  for at, screen in flat.pull_screens(stroke.from, stroke.to, stroke.reach()) {
+  for at, screen in flat.pull_screens(stroke.from, stroke.to, stroke.radius()) {
     invariant @record.follows(
       old @record,
       if at == 0 { mown } else { flat },
@@ -180,7 +180,7 @@ fn Drag.rake(edit self, stroke: Stroke, edit flat: Flat, edit bundles: Bundles) 
     }
   }
 
-  @raked.retain(cell => (flat.grid.center(cell) - stroke.to).length() <= stroke.reach() + tremor)
+  @raked.retain(cell => (flat.grid.center(cell) - stroke.to).length() <= stroke.radius() + tremor)
 }
 
 // Returns whether the cell gave any mud.
