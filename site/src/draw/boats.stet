@@ -1,13 +1,13 @@
 // A canoe, seen from above, with its paddler, its cargo and its wake.
 import shading { Rgb, Vec2, rgb, sin, white }
 import ../report { Boat }
-import ./marks { Mark, dot, line }
+import ./lines { Line, dot, line }
 import ./sky { Sky }
 
 const hull = rgb(0.62, 0.07, 0.03)
 const straw = rgb(0.95, 0.8, 0.42)
 
-pub fn add_boat(edit all: List<Mark>, boat: Boat, sky: Sky) {
+pub fn add_boat(edit all: List<Line>, boat: Boat, sky: Sky) {
   (at, ahead) = (boat.at, boat.heading)
   if boat.is_under_way { add_wake_and_paddle(edit all, at, ahead, sky) }
 
@@ -27,7 +27,7 @@ pub fn add_boat(edit all: List<Mark>, boat: Boat, sky: Sky) {
   all.push(dot(at + ahead * 2, 0.35, rgb(1, 0.7, 0.2).with_alpha(sky.night)))
 }
 
-fn add_wake_and_paddle(edit all: List<Mark>, at: Vec2, ahead: Vec2, sky: Sky) {
+fn add_wake_and_paddle(edit all: List<Line>, at: Vec2, ahead: Vec2, sky: Sky) {
   side = ahead.perpendicular()
   for spread in [side * 1.6, side * -1.6] {
     all.push(

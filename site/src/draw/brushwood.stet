@@ -1,10 +1,10 @@
 // A brush screen is three woven rails between two stakes, which fade as they rot.
 import shading { black, rgb, vec2, white }
 import ../rules/screens { Screen }
-import ./marks { Mark, line }
+import ./lines { Line, line }
 import ./sky { Sky }
 
-pub fn add_screen(edit all: List<Mark>, screen: Screen, now: Int, sky: Sky) {
+pub fn add_screen(edit all: List<Line>, screen: Screen, now: Int, sky: Sky) {
   solidity = screen.strength(now).sqrt()
   all.push(line(screen.from + 0.4, screen.to + 0.4, 0.45, black.with_alpha(0.25 * solidity)))
   for rail in 0..3 {
@@ -22,6 +22,6 @@ pub fn add_screen(edit all: List<Mark>, screen: Screen, now: Int, sky: Sky) {
 }
 
 // A pale edge, so that a screen shows on a chart's darkest colors.
-pub fn outline(screen: Screen) -> Mark {
+pub fn outline(screen: Screen) -> Line {
   line(screen.from - vec2(0, 0.2), screen.to - vec2(0, 0.2), 0.9, white.with_alpha(0.7))
 }

@@ -10,7 +10,7 @@ import ../rules/grid
 import ../rules/tide { quarters_per_tide }
 import ../rules/upkeep { reach_to_thrive }
 import ./fields { Fields }
-import ./marks { Mark, line }
+import ./lines { Line, line }
 import ./sky { Sky }
 
 pub data Sheet { kind: ChartKind, figures: List<F32>, read_cell: Int? }
@@ -75,7 +75,7 @@ fn cell_under(at: Vec2) -> Int {
 }
 
 // A box round the cell that the readout is about.
-pub fn Sheet.read_box(self, sky: Sky) -> List<Mark> {
+pub fn Sheet.read_box(self, sky: Sky) -> List<Line> {
   middle = bay.grid.center(@read_cell else return [])
   corners = [vec2(-0.5, -0.5), vec2(0.5, -0.5), vec2(0.5, 0.5), vec2(-0.5, 0.5)]
   [(black, sky.pixel * 1.4), (white, sky.pixel * 0.6)].flat_map(((color, radius)) => {

@@ -1,9 +1,9 @@
 // Streaks of rain, which cross the whole picture in a storm.
 import shading { Camera2d, fract, random, rgba, vec2 }
-import ./marks { Mark, line }
+import ./lines { Line, line }
 import ./sky { Sky }
 
-pub fn streaks(camera: Camera2d, sky: Sky) -> List<Mark> {
+pub fn streaks(camera: Camera2d, sky: Sky) -> List<Line> {
   slant = vec2(0.35, 1)
   List.filled_by((sky.storm * 500).to_int_clamped(0, 500), k => {
     uv = (vec2(random(2 * k), random(2 * k + 1)) + slant * (sky.time * 1.3)).map(fract)

@@ -6,17 +6,17 @@ import ../report { Home }
 import ../rules/bay
 import ../rules/pilot { Way }
 import ../rules/tide
-import ./marks { Mark, dot, line }
+import ./lines { Line, dot, line }
 import ./sky { Sky }
 
 const dial_radius = 5.6
 
-pub fn add_trail(edit all: List<Mark>, home: Home) {
+pub fn add_trail(edit all: List<Line>, home: Home) {
   for point in home.trail { all.push(dot(point, 0.26, rgba(1, 0.9, 0.55, 0.8))) }
 }
 
 // Its white edge sets it off from any ground, by day or night.
-pub fn way_line(way: Way, sky: Sky) -> List<Mark> {
+pub fn way_line(way: Way, sky: Sky) -> List<Line> {
   (stops, radius) = (way.cells.map(cell => bay.grid.center(cell)), max(0.16, sky.pixel * 1.2))
   [(white, radius + sky.pixel * 0.8), (srgb(0xd6009a), radius)].flat_map(((color, width)) => {
     List.filled_by(stops.size - 1, k => line(stops[k], stops[k + 1], width, color.opaque()))
@@ -24,7 +24,7 @@ pub fn way_line(way: Way, sky: Sky) -> List<Mark> {
 }
 
 // The dial goes round once a tide, with low water at the bottom. A bead marks the present.
-pub fn add_dial(edit all: List<Mark>, home: Home, now: Int) {
+pub fn add_dial(edit all: List<Line>, home: Home, now: Int) {
   for quarter, was_open in home.dial {
     (from, to) = (on_dial(home, F32(quarter) / 48), on_dial(home, F32(quarter + 1) / 48))
     all.push(

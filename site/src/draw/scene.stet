@@ -12,7 +12,7 @@ import ./cursor { Cursor }
 import ./fields { Fields }
 import ./ground
 import ./huts
-import ./marks { Mark }
+import ./lines { Line }
 import ./plants { Plants }
 import ./rain
 import ./reach
@@ -46,20 +46,20 @@ pub fn Scene.draw(
     @plants.draw(edit pass, fields, sky)
     if sheet is some(shown) {
       shown.draw(edit pass, fields, sea_level, sky)
-      marks.draw(edit pass, report.screens.map(brushwood.outline), sky)
+      lines.draw(edit pass, report.screens.map(brushwood.outline), sky)
     }
 
-    marks.draw(edit pass, small_things(report, sky), sky)
+    lines.draw(edit pass, small_things(report, sky), sky)
     huts.draw(edit pass, report.homes, sky)
-    marks.draw(edit pass, rain.streaks(camera, sky), sky)
-    if way is some(shown) { marks.draw(edit pass, reach.way_line(shown, sky), sky) }
-    if sheet is some(shown) { marks.draw(edit pass, shown.read_box(sky), sky) }
+    lines.draw(edit pass, rain.streaks(camera, sky), sky)
+    if way is some(shown) { lines.draw(edit pass, reach.way_line(shown, sky), sky) }
+    if sheet is some(shown) { lines.draw(edit pass, shown.read_box(sky), sky) }
     if pointer is some(ring) { ring.draw(edit pass, fields, sky) }
   })
 }
 
-fn small_things(report: Report, sky: Sky) -> List<Mark> {
-  var all = List<Mark>()
+fn small_things(report: Report, sky: Sky) -> List<Line> {
+  var all = List<Line>()
   for screen in report.screens { brushwood.add_screen(edit all, screen, report.now, sky) }
   for home in report.homes { reach.add_trail(edit all, home) }
   for home in report.homes { reach.add_dial(edit all, home, report.now) }
