@@ -10,6 +10,7 @@ import ./panels/controls { PilotControls, TimeControls }
 import ./panels/help { HelpSheet }
 import ./panels/labels { Labels }
 import ./panels/map { MapCanvas }
+import ./panels/shortcuts
 import ./panels/toolbar { Toolbar }
 import ./panels/way_marks { WayMarks }
 import ./session
@@ -20,7 +21,7 @@ view Page() {
   // A pinch on a trackpad comes as the wheel with Ctrl, and would enlarge the page.
   <main
     class="dark"
-    on.keydown={help.hear(event)}
+    on.keydown={shortcuts.hear(event)}
     on.wheel={if event.ctrl { event.prevent_default() }}
   >
     <MapCanvas/>

@@ -1,42 +1,10 @@
-// The keyboard's shortcuts, and the sheet that says how to play.
+// The sheet that says how to play.
 import widgets/dialog
-import widgets/shortcuts { Command }
-import ../rules/tools { Tool }
-import ../session { Pace }
-import ./toolbar
+import ./shortcuts { ShortcutList }
 
-type Order = pick(Tool?) | undo | toggle(Pace) | step_chart | drop_house | explain
-
-const commands: List<Command<Order>> = [
-  Command { id: Order.pick(Tool.reeds), label: "Plant reeds", keys: "1" },
-  Command { id: Order.pick(Tool.screen), label: "Set screens", keys: "2" },
-  Command { id: Order.pick(Tool.sickle), label: "Cut", keys: "3" },
-  Command { id: Order.pick(Tool.rake), label: "Rake mud", keys: "4" },
-  Command { id: Order.pick(none), label: "Move the map", keys: "5" },
-  Command { id: Order.undo, label: "Undo the last drag", keys: "mod+z" },
-  Command { id: Order.toggle(:paused), label: "Pause", keys: "p" },
-  Command { id: Order.toggle(:fast), label: "Hurry", keys: "h" },
-  Command { id: Order.step_chart, label: "Next chart", keys: "c" },
-  Command { id: Order.drop_house, label: "Drop the picked house", keys: "escape" },
-  Command { id: Order.explain, label: "Show this sheet", keys: "?" },
-]
-
-var listener = shortcuts.Listener()
 var is_open = false
 
 pub fn open() { @is_open = true }
-
-pub fn hear(key: KeyEvent) {
-  order = @listener.press(key, commands) else return
-  match order {
-    :pick(tool) => session.choose(tool)
-    :undo => toolbar.undo()
-    :toggle(pace) => session.set_pace(if session.pace == pace { :normal } else { pace })
-    :step_chart => session.step_chart()
-    :drop_house => session.pick(none)
-    :explain => open()
-  }
-}
 
 pub view HelpSheet() {
   if @is_open {
@@ -77,7 +45,7 @@ pub view HelpSheet() {
         <p>
           "Tab to the map, and the arrows move the tool. Hold Shift to drag it, or press Enter or Space to use it on the spot. + and − zoom."
         </p>
-        <shortcuts.Sheet commands={commands}/>
+        <ShortcutList/>
       </details>
       <button class="primary" on.click={@is_open = false}>"Back to the marsh"</button>
     </dialog.Dialog>
