@@ -4,8 +4,8 @@ import ../report { Home }
 import ../rules/needs
 import ../rules/pilot { Way }
 import ../session
-import ./labels { hours }
 import ./way_marks { MarkShape }
+import ./wording { hours }
 
 pub view Card(home: Home, way: Way) {
   // The card has two places, and goes to the other whenever it finds itself over its house.

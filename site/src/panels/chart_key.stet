@@ -1,7 +1,7 @@
 // The legend of the chart that's on, and the readout of one cell.
 import ../charts { ChartKind, Reading }
 import ../draw/chart { color_of, mud_range }
-import ./labels { hours }
+import ./wording { hours }
 
 table title(kind: ChartKind) -> Str {
   :water => "Hours with 40 cm in the last tide"

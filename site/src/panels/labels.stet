@@ -4,15 +4,7 @@ import ../report { Home }
 import ../rules/bay
 import ../rules/upkeep { Standing }
 import ../session
-
-const fractions: List<Text> = ["", "¼", "½", "¾"]
-
-pub fn hours(quarters: Int) -> Text {
-  if 0 < quarters < 4 { return "{fractions[quarters]} h" }
-  "{quarters / 4}{fractions[quarters % 4]} h"
-}
-
-expect [0, 1, 4, 23, 48].map(hours) == ["0 h", "¼ h", "1 h", "5¾ h", "12 h"]
+import ./wording { hours }
 
 table describe(standing: Standing) -> Str {
   :thriving  => "thriving"

@@ -5,7 +5,7 @@ import ../report { Report }
 import ../rules/tide
 import ../rules/undo { Undone }
 import ../rules/weather
-import ./toolbar { tool_name }
+import ./wording { tool_name }
 
 pub fn announce(before: Report, after: Report) {
   for headline in headlines(before, after) { toasts.show(headline) }

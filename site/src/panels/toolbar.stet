@@ -3,13 +3,7 @@ import icons { Icon }
 import ../rules/tools { Tool }
 import ../session
 import ./map
-
-pub table tool_name(tool: Tool) -> Str {
-  :reeds  => "Reeds"
-  :screen => "Screen"
-  :sickle => "Sickle"
-  :rake   => "Rake"
-}
+import ./wording { tool_name }
 
 table tool_icon(tool: Tool) -> icons.Drawing {
   :reeds  => icons.sprout
