@@ -2,7 +2,7 @@ import math { tau }
 import test_tabs {
   BoundingBox, BrowserTab, TestColor, becomes_true, css, open_blank_tab, open_tab, role, wait,
 }
-import ./helpers { Replay, replay_until }
+import ./plain_model { Replay, replay_until }
 import ./rules/bay
 import ./rules/flat { Flat }
 import ./world

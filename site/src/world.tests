@@ -1,7 +1,7 @@
 // Whole games, watched by an auditor who holds the world to the README's rules by plain means.
 import random
 import shading { Vec2, vec2 }
-import ./helpers { Diary, brush_of, cell_at, joined_to_market }
+import ./plain_model { Diary, brush_of, cell_at, joined_to_market }
 import ./report { Home }
 import ./rules/grid { Grid }
 import ./rules/tools { Tool }
