@@ -26,11 +26,12 @@ pub fn reading(flat: Flat, cell: Int) -> Reading {
   claim result.flooded == flat.stands[cell].flooding.quarters()
   claim result.is_habitable == (30 <= result.flooded * 15 <= 450)
 
+  is_screened = flat.has_screen_in(cell)
   Reading {
-    water: flat.open_quarters()[cell],
-    is_screened: flat.closed_cells()[cell],
+    water: if is_screened { 0 } else { flat.logbook.water[cell].quarters() },
+    is_screened,
     waves: flat.logbook.waves[cell].quarters(),
-    risen: flat.mud.rises()[cell],
+    risen: flat.mud.rise(cell),
     flooded: flat.stands[cell].flooding.quarters(),
     is_habitable: flat.stands[cell].is_habitable(),
   }

@@ -181,6 +181,12 @@ fn close_off(edit depths: [F32], cells: [Int]) {
   for cell in cells { depths[cell] = 0 }
 }
 
+pub fn Flat.has_screen_in(self, cell: Int) -> Bool {
+  claim result == @is_closed(cell)
+
+  @screens.any(screen => screen.cells(@grid).has(cell))
+}
+
 pub fn Flat.closed_cells(self) -> List<Bool> {
   claim result.size == @grid.columns * @grid.rows
   claim every cell, is_closed in result { is_closed == @is_closed(cell) }

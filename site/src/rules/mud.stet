@@ -30,13 +30,15 @@ pub fn Mud.new(grid: Grid, bed: [Size]) -> Mud {
   Mud { grid, bed, afloat: List.filled(bed.size, 0), opening_bed: bed, at_start: bed.sum() }
 }
 
-// How many grains each cell's bed has gained since the ledger began.
+// How many grains a cell's bed has gained since the ledger began.
+pub fn Mud.rise(self, cell: Int) -> Int { Int(@bed[cell]) - @opening_bed[cell] }
+
 pub fn Mud.rises(self) -> List<Int> {
   claim result.size == @bed.size
     and every cell, rise in result { @opening_bed[cell] + rise == @bed[cell] }
   claim result.sum() == @bed.sum() - @at_start
 
-  List.filled_by(@bed.size, cell => Int(@bed[cell]) - @opening_bed[cell])
+  List.filled_by(@bed.size, cell => @rise(cell))
 }
 
 // Drops grains from a cell's water onto its bed.
