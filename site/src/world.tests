@@ -3,6 +3,7 @@ import random
 import shading { Vec2, vec2 }
 import ./plain_model { Diary, brush_of, cell_at, joined_to_market }
 import ./report { Home }
+import ./rules/fixtures { living, strokes_through, with_stops }
 import ./rules/grid { Grid }
 import ./rules/tools { Tool }
 import ./rules/village { House, Site }
@@ -339,11 +340,8 @@ fn at_first_high_water() -> World {
   world
 }
 
-// Drags through each of these places in turn, in one press.
 fn World.drag_through(edit self, tool: Tool, places: [Vec2]) {
-  for k in 1..places.size {
-    @apply(Stroke { tool, from: places[k - 1], to: places[k], is_held: k < places.size - 1 })
-  }
+  for stroke in strokes_through(tool, places) { @apply(stroke) }
 }
 
 // What one press of the rake takes from each cell.
@@ -489,7 +487,7 @@ test "a canoe goes round a screen, but one that's shut in waits and is hauled ho
 test "a line of screens has no gap, at any angle or speed" (ends: [u8; 2], stops: List<u8>) {
   var world = sound()
   (from, to) = (vec2(0, F32(ends[0]) / 14 + 5), vec2(16, F32(ends[1]) / 14 + 5))
-  world.drag_through(:screen, [from] + stops.sorted().map(k => from.mix(to, F32(k) / 256)) + [to])
+  world.drag_through(:screen, with_stops(from, to, stops))
   world.advance(30)
   expect has_routes(world) == [false]
 }
@@ -669,8 +667,6 @@ test "the same play gives the marsh that it gave before there were charts, whate
 
 const teal_cell = vec2(94.5, 44.5)
 
-fn World.living(self) -> Int { @flat.stands.count(stand => stand.stems > 0) }
-
 fn World.plant_east_of_teal(edit self) {
   @drag_through(:reeds, [teal_cell, teal_cell + vec2(10, 0)])
 }
@@ -695,10 +691,10 @@ test "cuttings from noon are pulled at 18:00, and the cargo, the hours and the c
   world.plant_east_of_teal()
   expect world.bundles == 2500 - 95
   world.advance(720)
-  (before, living) = (world.report(), world.living())
+  (before, reedy) = (world.report(), living(world.flat))
   expect before.bundles == 2485
   expect world.undo() == Undone { tool: :reeds, gain: 95, is_whole: true }
-  expect world.living() == living - 95 and world.report() == Report { ..before, bundles: 2580 }
+  expect living(world.flat) == reedy - 95 and world.report() == Report { ..before, bundles: 2580 }
 }
 
 test "Undo is on offer from a drag's release until a tide has passed, and only once" {
@@ -727,9 +723,9 @@ test "mown reeds stand again, and what they earned is repaid, which is nothing w
   set_time_limit(480s)
   (day, cells, before, after) = each((1, 92, 2500, 2586), (5, 113, 4000, 4000))
   var world = on_day(day)
-  (flat, living) = (copy world.flat, world.living())
+  (flat, reedy) = (copy world.flat, living(world.flat))
   world.drag_through(:sickle, [bittern_cell + vec2(0, -10), bittern_cell + vec2(20, -10)])
-  expect (living - world.living(), world.bundles) == (cells, after)
+  expect (reedy - living(world.flat), world.bundles) == (cells, after)
   expect world.undo() == Undone { tool: :sickle, gain: before - after, is_whole: true }
   expect world.flat == flat and world.bundles == before
 }
@@ -779,11 +775,11 @@ test "a cut screen comes back and rots when it would have, and after that it sta
 test "a raking that's undone at once gives 39 cells their mud back, and 13 their reeds" {
   set_time_limit(240s)
   var world = at_first_high_water()
-  (flat, before, chart, living) =
-    (copy world.flat, world.report(), world.chart(:mud), world.living())
+  (flat, before, chart, reedy) =
+    (copy world.flat, world.report(), world.chart(:mud), living(world.flat))
   cuts = world.rake_through([bittern_cell, bittern_cell + vec2(0, 10)])
   expect cuts.size == 39 and cuts.all((_, grains) => grains == 150_000)
-  expect (living - world.living(), world.bundles) == (13, 2461)
+  expect (reedy - living(world.flat), world.bundles) == (13, 2461)
   expect world.undo() == Undone { tool: :rake, gain: 39, is_whole: true } and world.bundles == 2500
   expect world.flat == flat and world.report() == before and world.chart(:mud) == chart
 }
@@ -794,7 +790,7 @@ test "an hour after raking, a cell gets back only what its own water holds, up t
   bed = copy world.flat.mud.bed
   cuts = world.rake_through([bittern_cell, bittern_cell + vec2(0, 10)])
   world.advance(120)
-  (mud, living) = (copy world.flat.mud, world.living())
+  (mud, reedy) = (copy world.flat.mud, living(world.flat))
   undone = world.undo() else panic("Undo is on offer")
 
   var refilled = 0
@@ -806,7 +802,7 @@ test "an hour after raking, a cell gets back only what its own water holds, up t
   }
 
   expect 0 < refilled < 39 and undone == Undone { tool: :rake, gain: refilled, is_whole: false }
-  expect world.living() == living + 13 and cuts.any((cell, _) => mud.bed[cell] > bed[cell])
+  expect living(world.flat) == reedy + 13 and cuts.any((cell, _) => mud.bed[cell] > bed[cell])
 }
 
 // Makes a drag and undoes it this many ticks later, and checks each cell against the README. It

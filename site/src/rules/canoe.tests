@@ -1,13 +1,12 @@
-import ./grid { Grid }
+import ./fixtures { channel, with_bar }
 
-const channel = Grid { columns: 3, rows: 20 }
 const market = 58
 
 fn moored() -> Canoe { Canoe(1, channel.center(1)) }
 
-// Runs a canoe in a channel that has a bar across row 10, and counts the cargoes that it lands.
+// Runs a canoe in the channel, with a bar of this depth, and counts the cargoes that it lands.
 fn run(edit canoe: Canoe, from: Int, to: Int, bar: F32) -> Int {
-  depth = List.filled_by(channel.size(), cell => if cell / 3 == 10 { bar } else { 1 })
+  depth = with_bar(bar)
   var cargoes = 0
   for now in from..to {
     waters = Waters { now, grid: channel, depth }

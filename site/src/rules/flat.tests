@@ -1,4 +1,4 @@
-const beach = Grid { columns: 21, rows: 60 }
+import ./fixtures { beach, living, slope }
 
 // A level flat that shelves into the sea.
 fn bare_beach() -> Flat {
@@ -59,9 +59,9 @@ test "a new flat has the heights that it was given, but none below the rock" {
   for cell, height in expected { expect (flat.ground[cell] - height).abs() < 0.00001 }
 }
 
-// A slope that runs from below low water to above high water, with cuttings tried in every cell.
+// The slope, with cuttings tried in every cell.
 fn planted_slope() -> Flat {
-  var flat = Flat(beach, List.filled_by(beach.size(), cell => 1.3 - F32(cell) * 0.0022))
+  var flat = Flat(beach, slope())
   for cell in 0..beach.size() { flat.plant(cell, 500) }
   flat
 }
@@ -85,7 +85,7 @@ test "reeds live, and cuttings take, just where the last tide's real depths suit
   }
 
   expect [15, 30, 450, 465].all(minutes => floodings_seen.has(minutes))
-  expect flat.stands.count(stand => stand.stems > 0) > 300
+  expect living(flat) > 300
 }
 
 test "by a stopwatch, no reeds are more than a quarter of an hour outside their range" {

@@ -1,3 +1,4 @@
+import ./fixtures { living, strokes_through, with_stops }
 import ./screens
 
 const shore = Grid { columns: 20, rows: 30 }
@@ -9,11 +10,9 @@ fn new_shore() -> Flat {
 
 fn dab(tool: Tool, x: F32, y: F32) -> Stroke { Stroke { tool, from: vec2(x, y), to: vec2(x, y) } }
 
-// Drags through each of these places in turn, in one press.
 fn drag_through(tool: Tool, places: [Vec2], edit flat: Flat, edit bundles: Bundles) {
   var held: Drag? = none
-  for k in 1..places.size {
-    stroke = Stroke { tool, from: places[k - 1], to: places[k], is_held: k < places.size - 1 }
+  for stroke in strokes_through(tool, places) {
     _ = stroke.apply(edit flat, edit bundles, edit held)
   }
 }
@@ -21,8 +20,6 @@ fn drag_through(tool: Tool, places: [Vec2], edit flat: Flat, edit bundles: Bundl
 fn Stroke.draw(self, edit flat: Flat, edit bundles: Bundles) {
   drag_through(@tool, [@from, @to], edit flat, edit bundles)
 }
-
-fn living(flat: Flat) -> Int { flat.stands.count(stand => stand.stems > 0) }
 
 test "planting costs a bundle for each new cell, and stops when they run out" {
   var flat = new_shore(), bundles: Bundles = 40
@@ -93,11 +90,6 @@ test "the sickle pulls up only the screens that it touches" {
   for x in [5, 15] { dab(:screen, F32(x), 15).draw(edit flat, edit bundles) }
   dab(:sickle, 5, 15).draw(edit flat, edit bundles)
   expect flat.screens.map(screen => screen.from.x) == [14]
-}
-
-// The ends of a straight drag, with stops at these 256ths of the way between them.
-fn with_stops(from: Vec2, to: Vec2, stops: [u8]) -> List<Vec2> {
-  [from] + stops.sorted().map(stop => from.mix(to, F32(stop) / 256)) + [to]
 }
 
 // A shore with grown reeds and a row of screens, after one drag.

@@ -1,12 +1,6 @@
 import shading { Vec2, vec2 }
+import ./fixtures { beach, slope }
 import ./grid { Grid }
-
-const beach = Grid { columns: 21, rows: 60 }
-
-// From above high water to below low water.
-fn slope() -> List<F32> {
-  List.filled_by(beach.size(), cell => 1.3 - F32(cell) * 0.0022)
-}
 
 data Marsh { flat: Flat, bundles: Bundles, held: Drag? = none }
 

@@ -1,17 +1,12 @@
 import shading { vec2 }
+import ./fixtures { channel, with_bar }
 
-const channel = Grid { columns: 3, rows: 20 }
-
+// The bar lies between its two houses.
 fn hamlet() -> Village {
   Village(channel, vec2(1.5, 19.5), [
     Site { name: "Far", at: vec2(1.5, 0.5) },
     Site { name: "Near", at: vec2(1.5, 15.5) },
   ])
-}
-
-// Deep water, apart from a bar of this depth that lies between the two houses.
-fn with_bar(bar: F32) -> List<F32> {
-  List.filled_by(channel.size(), cell => if cell / 3 == 10 { bar } else { 1 })
 }
 
 fn run(edit village: Village, from: Int, to: Int, bar: F32, exposure: F32 = 0) {
