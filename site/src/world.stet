@@ -17,10 +17,11 @@ const opening_tick = 150
 
 const bundles_in_a_cargo = 80
 
+// Only the tests' auditor reads its fields from outside.
 pub unique type World {
-  flat: Flat,
-  village: Village,
-  bundles: Bundles = 2500,
+  pub readonly flat: Flat,
+  pub readonly village: Village,
+  pub readonly bundles: Bundles = 2500,
   drag: Drag? = none,
   last_step: Step? = none,
 }
