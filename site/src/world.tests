@@ -8,6 +8,67 @@ import ./rules/grid { Grid }
 import ./rules/tools { Tool }
 import ./rules/village { Site }
 
+// ---- Worlds to start from, and places in them ----
+
+// A bay that's small enough to play for months. It runs from dry land down to a deep sea.
+fn cove() -> World {
+  grid = Grid { columns: 16, rows: 28 }
+  heights = List.filled_by(grid.size(), k => 1.5 - F32(k / 16) * 0.12 + F32(k * 7 % 5) * 0.04)
+  sites = [Site { name: "High", at: vec2(0.5, 8) }, Site { name: "Low", at: vec2(15.5, 15) }]
+  World { flat: Flat(grid, heights), village: Village(grid, vec2(8, 26), sites) }
+}
+
+// A sea that never gets shallow, with a house at one end and the market at the other.
+fn sound() -> World {
+  grid = Grid { columns: 16, rows: 28 }
+  village = Village(grid, vec2(8.5, 25.5), [Site { name: "Far", at: vec2(8.5, 2.5) }])
+  World { flat: Flat(grid, List.filled(grid.size(), -3)), village }
+}
+
+// The first bay at 06:00 on this day, if nobody has touched it.
+fn on_day(day: Int) -> World {
+  var world = new(1)
+  world.advance((day - 1) * 2880 - 150)
+  world
+}
+
+fn at_first_high_water() -> World {
+  var world = new(1)
+  world.advance(720 - 150)
+  world
+}
+
+const curlew = vec2(71, 68)
+const teal_cell = vec2(94.5, 44.5)
+const bittern_cell = vec2(62.5, 30.5)
+
+// The corners of two fences, about their middles.
+const square: List<Vec2> = [vec2(-4, -4), vec2(4, -4), vec2(4, 4), vec2(-4, 4)]
+const diamond: List<Vec2> = [vec2(0, -6), vec2(6, 0), vec2(0, 6), vec2(-6, 0)]
+
+// ---- Using the tools ----
+
+fn World.drag_through(edit self, tool: Tool, places: [Vec2]) {
+  for stroke in strokes_through(tool, places) { @apply(stroke) }
+}
+
+// What one press of the rake takes from each cell.
+fn World.rake_through(edit self, places: [Vec2]) -> Map<Int, Int> {
+  bed = copy @flat.mud.bed
+  @drag_through(:rake, places)
+  cuts_since(self, bed)
+}
+
+fn World.plant_east_of_teal(edit self) {
+  @drag_through(:reeds, [teal_cell, teal_cell + vec2(10, 0)])
+}
+
+fn Game.fence(edit self, middle: Vec2, corners: [Vec2]) {
+  for k, corner in corners {
+    @draw(Stroke { tool: :screen, from: middle + corner, to: middle + corners[(k + 1) % 4] })
+  }
+}
+
 // Draws a stroke with each tool in every hour and a half. Some run off the map.
 fn Game.scribble(edit self, tides: Int, seed: Int) {
   var rng = random.new(seed)
@@ -22,13 +83,54 @@ fn Game.scribble(edit self, tides: Int, seed: Int) {
   }
 }
 
-// A bay that's small enough to play for months. It runs from dry land down to a deep sea.
-fn cove() -> World {
-  grid = Grid { columns: 16, rows: 28 }
-  heights = List.filled_by(grid.size(), k => 1.5 - F32(k / 16) * 0.12 + F32(k * 7 % 5) * 0.04)
-  sites = [Site { name: "High", at: vec2(0.5, 8) }, Site { name: "Low", at: vec2(15.5, 15) }]
-  World { flat: Flat(grid, heights), village: Village(grid, vec2(8, 26), sites) }
+// Two days of the first bay, with a stroke every three hours. `look` is called every five ticks.
+fn after_two_days(look: fn(World)) -> World {
+  var world = new(1)
+  for k in 0..16 {
+    from = bay.sites[k % 7].at + vec2(-3, 4)
+    world.apply(Stroke { tool: Tool.all[k % 4], from, to: from + vec2(7, 5) })
+    for _ in 0..72 {
+      world.advance(5)
+      look(world)
+    }
+  }
+
+  world
 }
+
+// ---- Reading a world ----
+
+fn Game.quarters(self) -> List<Int> { @world.report().homes.map(home => home.quarters()) }
+
+fn World.reading_at(self, at: Vec2) -> Reading { @reading(cell_at(@flat, at)) }
+
+fn World.cubic_meters_charted(self) -> F64 { @chart(:mud).sum(meters => F64(meters) * 16) }
+
+fn World.cubic_meters_added(self) -> F64 { F64(@report().mud.added_to_bed) * 16 / 1e6 }
+
+fn World.way_of(self, name: Str) -> Way {
+  var guide = Pilot()
+  @way(bay.sites.find_where(site => site.name == name) else panic("no such house"), edit guide)
+}
+
+fn World.marks_of(self, way: Way) -> List<(Int, Int, Int)> {
+  way.marks.map(mark => (mark.cell % 192, mark.cell / 192, @reading(mark.cell).water))
+}
+
+fn World.fingerprint(self) -> (Int, Int, Int, List<Int>) {
+  bed = @flat.mud.bed
+  weighted = List.filled_by(bed.size, cell => cell * bed[cell]).sum()
+  (weighted, @flat.mud.to_sea, @bundles, @report().homes.map(home => home.quarters()))
+}
+
+fn World.look_at_everything(self, edit guide: Pilot) {
+  turn = @flat.now / 5
+  _ = @chart(ChartKind.all[turn % 3])
+  _ = @reading(turn)
+  if turn % 3 == 0 { _ = @way(turn / 9 % 7, edit guide) }
+}
+
+// ---- Whole games ----
 
 // A stroke's ends are in eighths of a cell, from a little outside the cove's corner.
 type Move = draw(Tool, [u8; 4]) | wait(u8) | undo
@@ -79,24 +181,7 @@ test "the rules hold in a whole bay through three storms, while its first screen
   expect days_old.max() == 7
 }
 
-const curlew = vec2(71, 68)
-
-fn at_first_high_water() -> World {
-  var world = new(1)
-  world.advance(720 - 150)
-  world
-}
-
-fn World.drag_through(edit self, tool: Tool, places: [Vec2]) {
-  for stroke in strokes_through(tool, places) { @apply(stroke) }
-}
-
-// What one press of the rake takes from each cell.
-fn World.rake_through(edit self, places: [Vec2]) -> Map<Int, Int> {
-  bed = copy @flat.mud.bed
-  @drag_through(:rake, places)
-  cuts_since(self, bed)
-}
+// ---- The rake ----
 
 test "raking 30 cells south from Curlew takes 15 cm from 132 cells, for 132 bundles" {
   set_time_limit(240s)
@@ -123,16 +208,7 @@ test "the last 20 bundles rake the southern end of a northward drag, and then no
   expect world.rake_through([curlew + vec2(0, 30), curlew]).is_empty()
 }
 
-const square: List<Vec2> = [vec2(-4, -4), vec2(4, -4), vec2(4, 4), vec2(-4, 4)]
-const diamond: List<Vec2> = [vec2(0, -6), vec2(6, 0), vec2(0, 6), vec2(-6, 0)]
-
-fn Game.fence(edit self, middle: Vec2, corners: [Vec2]) {
-  for k, corner in corners {
-    @draw(Stroke { tool: :screen, from: middle + corner, to: middle + corners[(k + 1) % 4] })
-  }
-}
-
-fn Game.quarters(self) -> List<Int> { @world.report().homes.map(home => home.quarters()) }
+// ---- Screens, routes and canoes ----
 
 test "a house that's fenced in has no hours, dots or cargo, until a side is cut" {
   set_time_limit(480s)
@@ -185,13 +261,6 @@ test "reeds don't close a route" {
   teal = game.world.village.houses[3]
   expect teal.route.count(cell => game.world.flat.stands[cell].stems == 1000) > 10
   expect teal.reach.was(0)
-}
-
-// A sea that never gets shallow, with a house at one end and the market at the other.
-fn sound() -> World {
-  grid = Grid { columns: 16, rows: 28 }
-  village = Village(grid, vec2(8.5, 25.5), [Site { name: "Far", at: vec2(8.5, 2.5) }])
-  World { flat: Flat(grid, List.filled(grid.size(), -3)), village }
 }
 
 test "a screen on the house or the market closes it, to the very tick when it has rotted" {
@@ -257,6 +326,8 @@ test "a fence that's drawn from corner to corner has no gap, however it's turned
   expect has_routes(world) == [false]
 }
 
+// ---- The charts and the pilot's way ----
+
 test "a screen takes its cells' hours at once, and they're back once it's cut or has rotted" {
   set_time_limit(240s)
   var world = sound()
@@ -275,19 +346,6 @@ test "a screen takes its cells' hours at once, and they're back once it's cut or
   expect world.reading(cell) is Reading { water: 48, is_screened: false, .. }
 }
 
-// The first bay at 06:00 on this day, if nobody has touched it.
-fn on_day(day: Int) -> World {
-  var world = new(1)
-  world.advance((day - 1) * 2880 - 150)
-  world
-}
-
-fn World.reading_at(self, at: Vec2) -> Reading { @reading(cell_at(@flat, at)) }
-
-fn World.cubic_meters_charted(self) -> F64 { @chart(:mud).sum(meters => F64(meters) * 16) }
-
-fn World.cubic_meters_added(self) -> F64 { F64(@report().mud.added_to_bed) * 16 / 1e6 }
-
 test "on day 5 two houses have waves, and the Mud chart adds up, before and after a tap of the rake" {
   set_time_limit(480s)
   var world = on_day(5)
@@ -304,15 +362,6 @@ test "on day 5 two houses have waves, and the Mud chart adds up, before and afte
   world.apply(Stroke { tool: :rake, from: sea, to: sea })
   expect world.reading_at(sea) == Reading { ..before, risen: before.risen - 150_000 }
   expect (world.cubic_meters_charted() - world.cubic_meters_added()).abs() < 0.01
-}
-
-fn World.way_of(self, name: Str) -> Way {
-  var guide = Pilot()
-  @way(bay.sites.find_where(site => site.name == name) else panic("no such house"), edit guide)
-}
-
-fn World.marks_of(self, way: Way) -> List<(Int, Int, Int)> {
-  way.marks.map(mark => (mark.cell % 192, mark.cell / 192, @reading(mark.cell).water))
 }
 
 test "as the game opens, Bittern's way is 26¼ h short, and Heron's has no marks" {
@@ -374,34 +423,6 @@ test "on day 12 Snipe is held back by a cell to its southwest, and Avocet's way 
   expect world.way_of("Avocet").marks.is_empty()
 }
 
-// Two days of the first bay, with a stroke every three hours. `look` is called every five ticks.
-fn after_two_days(look: fn(World)) -> World {
-  var world = new(1)
-  for k in 0..16 {
-    from = bay.sites[k % 7].at + vec2(-3, 4)
-    world.apply(Stroke { tool: Tool.all[k % 4], from, to: from + vec2(7, 5) })
-    for _ in 0..72 {
-      world.advance(5)
-      look(world)
-    }
-  }
-
-  world
-}
-
-fn World.fingerprint(self) -> (Int, Int, Int, List<Int>) {
-  bed = @flat.mud.bed
-  weighted = List.filled_by(bed.size, cell => cell * bed[cell]).sum()
-  (weighted, @flat.mud.to_sea, @bundles, @report().homes.map(home => home.quarters()))
-}
-
-fn World.look_at_everything(self, edit guide: Pilot) {
-  turn = @flat.now / 5
-  _ = @chart(ChartKind.all[turn % 3])
-  _ = @reading(turn)
-  if turn % 3 == 0 { _ = @way(turn / 9 % 7, edit guide) }
-}
-
 test "the same play gives the marsh that it gave before there were charts, whatever is looked at" {
   set_time_limit(480s)
   var guide = Pilot()
@@ -412,11 +433,7 @@ test "the same play gives the marsh that it gave before there were charts, whate
     == (970_772_406_827_042, 12_765_883_535, 3314, [26, 7, 27, 22, 26, 17, 16])
 }
 
-const teal_cell = vec2(94.5, 44.5)
-
-fn World.plant_east_of_teal(edit self) {
-  @drag_through(:reeds, [teal_cell, teal_cell + vec2(10, 0)])
-}
+// ---- Undo ----
 
 test "a planting that's undone leaves the game as if no tool had been used, even two days on" {
   set_time_limit(480s)
@@ -463,8 +480,6 @@ test "Undo is on offer from a drag's release until a tide has passed, and only o
   expect world.flat.stands[10 * 16 + 3].stems > 0
   expect (world.flat.stands[10 * 16 + 12].stems > 0) == (ticks == 1440)
 }
-
-const bittern_cell = vec2(62.5, 30.5)
 
 test "mown reeds stand again, and what they earned is repaid, which is nothing with a full store" {
   set_time_limit(480s)
