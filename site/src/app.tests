@@ -1,6 +1,20 @@
 import math { tau }
-import test_tabs {
-  BoundingBox, BrowserTab, TestColor, becomes_true, css, open_blank_tab, open_tab, role, wait,
+import test_tabs { BoundingBox, BrowserTab, TestColor, becomes_true, css, open_tab, wait }
+import ./page_tests/helpers/checks { expect_inside, expect_panels_to_fit, expect_whole_undo }
+import ./page_tests/helpers/opening {
+  open_at_high_water, open_loading, open_marsh, open_paused, open_to_mow,
+}
+import ./page_tests/helpers/picture {
+  color, color_of_cell, count_near, is_gold, is_green, is_magenta, is_mud, is_red, is_water, look,
+  pass,
+}
+import ./page_tests/helpers/playing {
+  Hand, card_of, drag, drag_by, drag_down, drag_round_curlew, drag_south, pick_from_list, read_cell,
+  tap_house,
+}
+import ./page_tests/helpers/reading {
+  bundles, can_undo, card, cells_of, cells_raked, cubic_meters_afloat, has_notice, house_on_screen,
+  minutes_in, number_in, picked, pressed, readout, text, ticks_into_tide,
 }
 import ./plain_model { Replay, replay_until }
 import ./rules/bay
@@ -8,38 +22,6 @@ import ./rules/flat { Flat }
 import ./world
 
 with test_tabs
-
-// The window is 960 by 600, so a cell is five pixels wide.
-fn open_marsh(playing_for: Duration = 500ms) -> BrowserTab {
-  tab = open_blank_tab()
-  tab.add_gpu()
-  tab.resize(960, 600)
-  tab.set_frame_rate(10)
-  tab.visit("/")
-  tab.set_gpu_drawing(false)
-  wait(playing_for)
-  tab
-}
-
-// Drawing in software is slow, so it's only turned on for a moment before each look.
-fn pass(tab: BrowserTab, time: Duration) {
-  tab.set_gpu_drawing(false)
-  wait(time)
-  look(tab)
-}
-
-fn look(tab: BrowserTab) {
-  tab.set_gpu_drawing(true)
-  wait(100ms)
-}
-
-fn color(tab: BrowserTab, column: F64, row: F64) -> TestColor {
-  tab.color_at(css("canvas"), column * 5.0, row * 5.0)
-}
-
-fn is_water(seen: TestColor) -> Bool { seen.b > seen.r + 15 and seen.g > seen.r }
-
-fn is_mud(seen: TestColor) -> Bool { seen.r > seen.g > seen.b }
 
 test "the tide comes in over the mud" {
   set_time_limit(480s)
@@ -50,24 +32,12 @@ test "the tide comes in over the mud" {
   expect count_near(tab, 60.0, 45.0, is_water) > 20
 }
 
-// How many of 25 points, a cell apart round this one, have a color of this kind.
-fn count_near(tab: BrowserTab, column: F64, row: F64, is_kind: fn(TestColor) -> Bool) -> Int {
-  var count = 0
-  for k in 0..25 {
-    count += Int(is_kind(color(tab, column + F64(k % 5 - 2), row + F64(k / 5 - 2))))
-  }
-
-  count
-}
-
 test "there are woods on the shore" {
   set_time_limit(480s)
   tab = open_marsh()
   look(tab)
   expect count_near(tab, 8.0, 8.0, seen => seen.r < 50 and seen.g > seen.r + 20) > 2
 }
-
-fn text(tab: BrowserTab, selector: Str) -> Text { tab.texts(css(selector)).join("|") }
 
 test "the clock runs, pauses and hurries, and the ledger adds up" {
   set_time_limit(480s)
@@ -122,15 +92,6 @@ test "the wheel zooms in on the middle of the flat" {
   // The bottom of the window was all sea.
   expect [20.0, 60.0, 100.0, 140.0].any(column => is_mud(color(tab, column, 117.0)))
 }
-
-fn drag(tab: BrowserTab, from_column: F64, to_column: F64, row: F64) {
-  tab.point_at(css("canvas"), from_column * 5.0, row * 5.0)
-  tab.pointer_down()
-  tab.point_at(css("canvas"), to_column * 5.0, row * 5.0)
-  tab.pointer_up()
-}
-
-fn is_green(seen: TestColor) -> Bool { seen.g > seen.r + 10 and seen.g > seen.b + 30 }
 
 test "reeds appear where they're planted, at a cost, and go where they're cut" {
   set_time_limit(480s)
@@ -239,8 +200,6 @@ test "a screen appears where it's set" {
   expect text(tab, ".bundles") == "2,440 bundles"
 }
 
-fn is_gold(seen: TestColor) -> Bool { seen.r > 225 and seen.g > 195 and seen.b < seen.r - 40 }
-
 test "the map shows the houses, their hours and their routes, and the market" {
   set_time_limit(480s)
   tab = open_marsh()
@@ -257,18 +216,6 @@ test "the map shows the houses, their hours and their routes, and the market" {
 
   // The routes come together at the market.
   expect [73.0, 78.0, 83.0].sum(column => count_near(tab, column + 0.5, 106.5, is_gold)) > 0
-}
-
-// How many ticks have gone by since low water, going by the bead on the almanac's curve.
-fn ticks_into_tide(tab: BrowserTab) -> Int {
-  across = tab.attribute(css(".tide circle"), "cx")?.to_float() else panic("the bead has no place")
-  (across * 30.0).round().to_int_clamped()
-}
-
-// Reads a time such as "5¾ h".
-fn minutes_in(shown: Str) -> Int {
-  hours = shown.replace("¼", ".25").replace("½", ".5").replace("¾", ".75").replace(" h", "")
-  (("0{hours}".to_float() else panic("that isn't a time")) * 60.0).to_int_clamped()
 }
 
 test "the hours and the dials are those of a flood fill, and the mud's figures are the ledger's" {
@@ -331,8 +278,6 @@ test "a quarter of a tide takes six seconds" {
   expect (ticks_into_tide(tab) - start - 360).abs() <= 1
 }
 
-fn is_red(seen: TestColor) -> Bool { seen.r > seen.g + 70 }
-
 test "a canoe leaves its mooring on the flood, and canoes bring bundles home" {
   set_time_limit(480s)
   tab = open_marsh()
@@ -379,8 +324,6 @@ test "a storm brings rain over the woods, and foam on the sea" {
   expect text(tab, ".outlook").ends_with("Storm!")
   expect count_pale(tab, 2.0, 2.0) > 2 and count_pale(tab, 500.0, 520.0) > 80
 }
-
-fn has_notice(tab: BrowserTab, notice: Str) -> Bool { text(tab, ".toast").contains(notice) }
 
 // How many of nine points on Avocet's roof have the color of straw.
 fn thatch_left(tab: BrowserTab) -> Int {
@@ -432,13 +375,6 @@ test "storms wreck a house, which is told and shown, and a screen brings a famil
   expect not has_notice(tab, "come back")
   expect becomes_true(10s, () => has_notice(tab, "A family has come back to Avocet."))
   expect tab.texts(css(".label small"))[4].ends_with("40% sound")
-}
-
-fn drag_down(tab: BrowserTab, column: F32, from_row: F32, to_row: F32) {
-  tab.point_at(css("canvas"), F64(column) * 5.0, F64(from_row) * 5.0)
-  tab.pointer_down()
-  tab.point_at(css("canvas"), F64(column) * 5.0, F64(to_row) * 5.0)
-  tab.pointer_up()
 }
 
 // Plants both sides of a lane under each house, and cuts the lane.
@@ -497,8 +433,6 @@ test "keys pick tools and open the help, and the panels fit a phone" {
     expect boxes.count(other => other.overlaps(box)) == 1
   }
 }
-
-fn pressed(tab: BrowserTab, panel: Str) -> Text { tab.name_of(css("{panel} [aria-pressed=true]")) }
 
 test "each tool has its own key, and two more toggle the pace" {
   set_time_limit(480s)
@@ -687,34 +621,6 @@ test "every press uses the tool, however far it goes, at any zoom, by mouse or b
   expect ignored == []
 }
 
-// The first bay, paused at its first high water.
-fn open_at_high_water() -> BrowserTab {
-  tab = open_marsh()
-  tab.click("Hurry")
-  wait(1800ms)
-  tab.click("Pause")
-  expect text(tab, ".clock") == "Day 1, 12:00 · high water"
-  tab
-}
-
-// Drags due south from Curlew, in equal moves.
-fn drag_south(tab: BrowserTab, cells: F64, moves: Int) {
-  tab.point_at(css("canvas"), 355.0, 340.0)
-  tab.pointer_down()
-  for k in 1..=moves {
-    tab.point_at(css("canvas"), 355.0, 340.0 + 5.0 * cells * F64(k) / F64(moves))
-  }
-
-  tab.pointer_up()
-  wait(200ms)
-}
-
-fn number_in(shown: Str) -> Int {
-  shown.cut(' ').0.replace(",", "").to_int() else panic("that isn't a number")
-}
-
-fn cubic_meters_afloat(tab: BrowserTab) -> Int { number_in(tab.texts(css(".ledger dd"))[2]) }
-
 test "a drag of 30 cells rakes 15 cm deep and sets 15 screens, quickly or slowly" {
   set_time_limit(480s)
   (tab, moves) = (open_at_high_water(), each(1, 20))
@@ -755,39 +661,6 @@ test "the rake's price is given, a dry flat is free, and it stops when the bundl
   expect cells_raked(tab, before) == 4
 }
 
-// The mouse goes so many pixels in each move, and a finger takes eight moves.
-type Hand = mouse(F64) | finger | keys
-
-// Drags straight from the middle of the window, by so many pixels.
-fn drag_by(tab: BrowserTab, hand: Hand, across: F64, down: F64) {
-  (canvas, pixels) = (css("canvas"), across.hypot(down))
-  tab.point_at(canvas, 480.0, 300.0)
-  match hand {
-    :mouse(step) => {
-      tab.pointer_down()
-      for k in 1..=(pixels / step).ceil().to_int_clamped() {
-        share = min(F64(k) * step / pixels, 1.0)
-        tab.point_at(canvas, 480.0 + across * share, 300.0 + down * share)
-      }
-
-      tab.pointer_up()
-    }
-    :finger => {
-      tab.finger_down(canvas, 480.0, 300.0)
-      tab.finger_move(canvas, 480.0 + across, 300.0 + down)
-      tab.finger_up()
-    }
-    :keys => {
-      tab.focus(canvas)
-      tab.key_down("shift")
-      for _ in 0..(across / 10.0).to_int_clamped() { tab.press("right") }
-      tab.key_up("shift")
-    }
-  }
-
-  wait(100ms)
-}
-
 // What's in the store and in the water after each drag, with each tool in turn. Planting again
 // shows what the sickle cleared.
 fn work_of_drags(hand: Hand, drags: [(F64, F64)]) -> List<(Int, Int)> {
@@ -818,12 +691,6 @@ test "a straight drag of any tool does the same at any speed, by mouse, finger o
   }
 
   expect work_of_drags(:keys, drags[..1]) == quickly[..5]
-}
-
-// How many cells have been raked since the water held this much, at 2.4 cubic meters each.
-fn cells_raked(tab: BrowserTab, before: Int) -> Int {
-  wait(200ms)
-  (F64(cubic_meters_afloat(tab) - before) / 2.4).round().to_int_clamped()
 }
 
 test "a drag lasts until Shift or the pointer is let go, and a held key is one press" {
@@ -928,10 +795,6 @@ fn open_cells(flat: Flat) -> List<Int> {
   })
 }
 
-fn color_of_cell(tab: BrowserTab, cell: Int) -> TestColor {
-  color(tab, F64(cell % 192) + 0.5, F64(cell / 192) + 0.5)
-}
-
 test "Water breaks at six hours, Waves at full shelter, and Mud between risen and fallen" {
   set_time_limit(480s)
   tab = open_marsh()
@@ -979,16 +842,6 @@ test "a chart looks the same by night at high water, and shows houses, reeds and
   expect List.filled_by(40, k => color(tab, 56.0 + F64(k) * 0.2, 45.2)).any(is_green)
 }
 
-fn readout(tab: BrowserTab) -> Text {
-  wait(100ms)
-  text(tab, ".readout p")
-}
-
-fn read_cell(tab: BrowserTab, column: F64, row: F64) -> Text {
-  tab.point_at(css("canvas"), column * 5.0 + 2.0, row * 5.0 + 2.0)
-  readout(tab)
-}
-
 test "the readout gives the figures of the cell under the pointer, on any chart" {
   set_time_limit(480s)
   tab = open_marsh()
@@ -1033,30 +886,6 @@ test "a rake or a screen shows in the readout at once, even when paused" {
     expect readout(tab).starts_with(water)
   }
 }
-
-fn pick_from_list(tab: BrowserTab, name: Str) {
-  tab.click(css(".pilot-controls [aria-haspopup]"))
-  tab.click(role(:menuitemradio, name))
-  wait(100ms)
-}
-
-// This is "House" while none is picked, and then nothing of a way may be left.
-fn picked(tab: BrowserTab) -> Text {
-  wait(100ms)
-  name = text(tab, ".pilot-controls [aria-haspopup]")
-  expect tab.count(css(".ring")) == Int(name != "House")
-  name
-}
-
-// The column and row under the middle of each of these shapes.
-fn cells_of(tab: BrowserTab, selector: Str) -> List<(Int, Int)> {
-  tab.bounding_boxes(css(selector)).map(box => {
-    (x, y) = (box.x + box.width / 2.0, box.y + box.height / 2.0)
-    ((x / 5.0).to_int_clamped(), (y / 5.0).to_int_clamped())
-  })
-}
-
-fn is_magenta(seen: TestColor) -> Bool { seen.r > 180 and seen.g < 90 and seen.b > 120 }
 
 test "a picked house's way is drawn with or without a chart, with its marks and its ring" {
   set_time_limit(480s)
@@ -1156,16 +985,6 @@ test "a new bay drops the picked house, and the charts are its own" {
   expect minutes_in(tab.texts(css(".readout b"))[0]) >= minutes_in(tab.texts(css(".label b"))[3])
 }
 
-fn card(tab: BrowserTab) -> List<Text> {
-  wait(100ms)
-  tab.texts(css(".house-card :is(h2, p, li)"))
-}
-
-fn card_of(tab: BrowserTab, name: Str) -> List<Text> {
-  pick_from_list(tab, name)
-  card(tab)
-}
-
 test "as the game opens, Bittern's card names marks and waves, and Heron's a way that wasn't all open" {
   set_time_limit(480s)
   tab = open_marsh(playing_for: 300ms)
@@ -1186,11 +1005,6 @@ test "as the game opens, Bittern's card names marks and waves, and Heron's a way
   expect heron[..2] == ["Heron 4¾ h", "No marks · tightest cell 6 h"]
   expect heron[3..]
     == ["The way wasn't all open at once.", "It needs shelter, and had 4½ h of waves."]
-}
-
-fn drag_round_curlew(tab: BrowserTab) {
-  for row in [64.0, 72.0] { drag(tab, 67.0, 75.0, row) }
-  for column in [F32(67), 75] { drag_down(tab, column, 64, 72) }
 }
 
 test "the cards and readouts on day 5 say what holds each house back" {
@@ -1264,33 +1078,6 @@ test "on day 12 Snipe's ring is to its southwest, and Avocet's family waits only
   for awaited in ["shelter and for three hours of reach", "three hours of reach"] {
     expect becomes_true(6s, () => card(tab).last() == "Abandoned. Its family waits for {awaited}.")
   }
-}
-
-// Where a house is in the window, and how wide a cell is, going by the labels.
-fn house_on_screen(tab: BrowserTab, house: Int) -> BoundingBox {
-  labels = tab.bounding_boxes(css(".label"))
-  cell = (labels[0].y - labels[1].y) / 30.0
-  (x, y) = (labels[house].x + labels[house].width / 2.0, labels[house].y - 6.2 * cell)
-  BoundingBox { x: x - 3.3 * cell, y: y - 3.3 * cell, width: 6.6 * cell, height: 6.6 * cell }
-}
-
-fn expect_panels_to_fit(tab: BrowserTab, width: Int, height: Int, house: Int) {
-  wait(200ms)
-  boxes = tab.bounding_boxes(css(".panel"))
-  for box in boxes {
-    expect box.x >= 0.0 and box.x + box.width <= F64(width)
-    expect box.y >= 0.0 and box.y + box.height <= F64(height)
-    expect boxes.count(other => other.overlaps(box)) == 1
-  }
-
-  expect not tab.overflows_horizontally(css(".chart-key, .house-card"))
-  expect not tab.bounding_box(css(".house-card")).overlaps(house_on_screen(tab, house))
-}
-
-fn tap_house(tab: BrowserTab, house: Int) {
-  box = house_on_screen(tab, house)
-  tab.finger_down(css("canvas"), box.x + box.width / 2.0 + 1.0, box.y + box.height / 2.0 + 1.0)
-  tab.finger_up()
 }
 
 test "a finger on a phone turns on Water, picks Teal, reads a cell and drops Teal" {
@@ -1396,22 +1183,6 @@ test "two days end the same, whatever is shown or picked on the way" {
   plain = figures_after_two_days(false)
   expect plain[0].starts_with("Day 3,") and plain[4].contains("Mud")
   expect figures_after_two_days(true) == plain
-}
-
-fn open_paused() -> BrowserTab {
-  tab = open_marsh(playing_for: 300ms)
-  tab.click("Pause")
-  tab
-}
-
-fn bundles(tab: BrowserTab) -> Int {
-  wait(100ms)
-  number_in(text(tab, ".bundles"))
-}
-
-fn can_undo(tab: BrowserTab) -> Bool {
-  wait(100ms)
-  not tab.is_disabled("Undo")
 }
 
 test "Undo pulls a planting off the map, refunds it and says so" {
@@ -1532,11 +1303,6 @@ test "the keyboard alone takes back the whole of a drag that it made" {
   expect bundles(tab) == before < 2500 and has_notice(tab, "That was the whole drag.")
 }
 
-fn expect_inside(inner: BoundingBox, outer: BoundingBox) {
-  expect inner.x >= outer.x and inner.x + inner.width <= outer.x + outer.width
-  expect inner.y >= outer.y and inner.y + inner.height <= outer.y + outer.height
-}
-
 test "a finger on a phone takes back a drag and keeps its tool, and the notice is on the screen" {
   set_time_limit(480s)
   (tab, canvas) = (open_marsh(), css("canvas"))
@@ -1570,22 +1336,6 @@ test "in any window the tools, Undo and the bundles fit their panel" {
       expect box.width >= 40.0 and boxes.count(other => other.overlaps(box)) == 1
     }
   }
-}
-
-// The first bay, paused, with the Sickle in hand and the mouse over a fringe of reeds.
-fn open_to_mow() -> BrowserTab {
-  tab = open_paused()
-  tab.press("3")
-  tab.point_at(css("canvas"), 312.5, 102.5)
-  tab
-}
-
-fn expect_whole_undo(tab: BrowserTab, mown: Int) {
-  expect bundles(tab) == 2500 + mown
-  tab.press("control+z")
-  expect bundles(tab) == 2500
-  expect tab.texts(css(".toast > span")).last()
-    == "Undid Sickle: {mown} bundles repaid. That was the whole drag."
 }
 
 test "a key that's brushed during a drag by the mouse leaves it one drag" {
@@ -1743,18 +1493,6 @@ test "a new press or a change of tool ends a drag by the keys, though Shift is s
   expect mown > 2500 and bundles(tab) != mown
   tab.press("control+z")
   expect bundles(tab) == mown
-}
-
-// The page has its canvas, and the map will take two seconds to show.
-fn open_loading() -> BrowserTab {
-  tab = open_blank_tab()
-  tab.add_gpu()
-  tab.resize(960, 600)
-  tab.set_frame_rate(10)
-  tab.lose_gpu(missing_for: 1s)
-  tab.visit("/")
-  tab.set_gpu_drawing(false)
-  tab
 }
 
 fn pause_as_map_shows(tab: BrowserTab) {
