@@ -2,15 +2,15 @@ import math { tau }
 import test_tabs { BoundingBox, BrowserTab, TestColor, becomes_true, css, open_tab, wait }
 import ./page_tests/helpers/checks { expect_inside, expect_panels_to_fit, expect_whole_undo }
 import ./page_tests/helpers/opening {
-  open_at_high_water, open_loading, open_marsh, open_paused, open_to_mow,
+  fringe, open_at_high_water, open_loading, open_marsh, open_paused, open_to_mow,
 }
 import ./page_tests/helpers/picture {
   color, color_of_cell, count_near, is_gold, is_green, is_magenta, is_mud, is_red, is_water, look,
   pass,
 }
 import ./page_tests/helpers/playing {
-  Hand, card_of, drag, drag_by, drag_down, drag_round_curlew, drag_south, pick_from_list, read_cell,
-  tap_house,
+  Device, at_cell, at_house, at_pixel, card_of, dab, drag, drag_round, lift, pick_from_list, point,
+  put_down, read_cell, scroll_to_zoom, slide,
 }
 import ./page_tests/helpers/reading {
   bundles, can_undo, card, cells_of, cells_raked, cubic_meters_afloat, has_notice, house_on_screen,
@@ -86,7 +86,7 @@ test "the marsh outlasts a GPU that's lost and found while the tab is hidden" {
 test "the wheel zooms in on the middle of the flat" {
   set_time_limit(480s)
   tab = open_marsh()
-  for _ in 0..4 { tab.scroll_by(css("canvas"), 0.0, -200.0) }
+  scroll_to_zoom(tab, 4)
   look(tab)
 
   // The bottom of the window was all sea.
@@ -96,7 +96,7 @@ test "the wheel zooms in on the middle of the flat" {
 test "reeds appear where they're planted, at a cost, and go where they're cut" {
   set_time_limit(480s)
   tab = open_marsh()
-  drag(tab, 56.0, 64.0, 45.0)
+  drag(tab, at_cell(56, 45), at_cell(64, 45))
   look(tab)
   expect count_near(tab, 60.0, 45.0, is_green) > 20 and not is_green(color(tab, 60.0, 52.5))
   expect text(tab, ".bundles") == "2,420 bundles"
@@ -104,7 +104,7 @@ test "reeds appear where they're planted, at a cost, and go where they're cut" {
 
   tab.click("Sickle")
   expect text(tab, ".hint") == "Drag to clear a way. Grown reeds give bundles back."
-  drag(tab, 54.0, 66.0, 45.0)
+  drag(tab, at_cell(54, 45), at_cell(66, 45))
   look(tab)
   expect is_mud(color(tab, 60.0, 44.5))
 }
@@ -118,7 +118,7 @@ test "however the GPU comes and goes, the player's marsh is still drawn and its 
   (sees_loss, sees_return) = (each(true, false), each(true, false))
   tab = open_marsh()
   tab.click("Pause")
-  drag(tab, 56.0, 64.0, 45.0)
+  drag(tab, at_cell(56, 45), at_cell(64, 45))
   wait(200ms)
   start = ticks_into_tide(tab)
   for absence in [0s, 5s] {
@@ -180,7 +180,7 @@ test "green dots mark the bare ground where reeds would live, but only for the r
   places = places_for_dots(replay_until(ticks_into_tide(tab)))
   expect Ground.all.all(ground => places.any(place => place.2 == ground))
 
-  tab.point_at(css("canvas"), 100.0, 460.0)
+  point(tab, at_pixel(100, 460))
   plain = colors_with_tool(tab, "5", places)
   for k, seen in colors_with_tool(tab, "1", places) {
     is_greener = seen.g - seen.r > plain[k].g - plain[k].r + 10
@@ -194,7 +194,7 @@ test "a screen appears where it's set" {
   set_time_limit(480s)
   tab = open_marsh()
   tab.click("Screen")
-  drag(tab, 55.0, 65.0, 45.0)
+  drag(tab, at_cell(55, 45), at_cell(65, 45))
   look(tab)
   expect color(tab, 60.0, 44.9).b < 70 and color(tab, 60.0, 48.0).b > 90
   expect text(tab, ".bundles") == "2,440 bundles"
@@ -369,7 +369,7 @@ test "storms wreck a house, which is told and shown, and a screen brings a famil
   }
 
   tab.click("Screen")
-  drag(tab, 111.0, 127.0, 75.0)
+  drag(tab, at_cell(111, 75), at_cell(127, 75))
   tab.set_gpu_drawing(false)
   tab.click("Hurry")
   expect not has_notice(tab, "come back")
@@ -380,11 +380,14 @@ test "storms wreck a house, which is told and shown, and a screen brings a famil
 // Plants both sides of a lane under each house, and cuts the lane.
 fn plant_lanes(tab: BrowserTab) {
   for site in bay.sites {
-    (column, row) = (site.at.x, site.at.y)
+    (column, row) = (F64(site.at.x), F64(site.at.y))
     tab.press("1")
-    for aside in [F32(-5), 5] { drag_down(tab, column + aside, row - 12, min(row + 24, 92)) }
+    for side in [column - 5, column + 5] {
+      drag(tab, at_cell(side, row - 12), at_cell(side, min(row + 24, 92)))
+    }
+
     tab.press("3")
-    drag_down(tab, column, row - 12, 96)
+    drag(tab, at_cell(column, row - 12), at_cell(column, 96))
   }
 }
 
@@ -392,7 +395,7 @@ fn plant_lanes(tab: BrowserTab) {
 fn rake_lanes(tab: BrowserTab) {
   tab.click("Pause")
   tab.click("Rake")
-  for k in [2, 4, 6, 1] { drag_down(tab, bay.sites[k].at.x, bay.sites[k].at.y, 100) }
+  for k in [2, 4, 6, 1] { drag(tab, at_house(k), at_cell(F64(bay.sites[k].at.x), 100)) }
   tab.click("Hurry")
 }
 
@@ -402,8 +405,8 @@ test "lanes of reeds, two screens and some raking make the whole village thrive 
   tab.click("Pause")
   plant_lanes(tab)
   tab.click("Screen")
-  drag(tab, 67.0, 75.0, 73.0)
-  drag(tab, 115.0, 123.0, 76.0)
+  drag(tab, at_cell(67, 73), at_cell(75, 73))
+  drag(tab, at_cell(115, 76), at_cell(123, 76))
   tab.click("Hurry")
   wait(11600ms)  // The second day's first ebb has begun.
   rake_lanes(tab)
@@ -475,11 +478,9 @@ fn work_of_each_tool(uses_keys: Bool) -> List<Text> {
         tab.press(key)
       }
     } else {
-      drag(tab, 94.0, 94.0, 60.0)
-      drag(tab, 94.0, 96.0, 64.0)
-      tab.pointer_down()
-      tab.point_at(css("canvas"), 480.0, 310.0)
-      tab.pointer_up()
+      dab(tab, at_cell(94, 60))
+      drag(tab, at_cell(94, 64), at_cell(96, 64))
+      drag(tab, at_cell(96, 64), at_cell(96, 62))
     }
 
     wait(200ms)
@@ -538,7 +539,7 @@ test "the browser asks before a reload loses the player's work, and only if ther
   tab = open_marsh()
   tab.reload()
   wait(500ms)
-  drag(tab, 56.0, 64.0, 45.0)
+  drag(tab, at_cell(56, 45), at_cell(64, 45))
   tab.click("New bay")
   tab.click("Start again")
   wait(200ms)
@@ -546,7 +547,7 @@ test "the browser asks before a reload loses the player's work, and only if ther
   wait(500ms)
   expect tab.browser_messages() == []
 
-  drag(tab, 56.0, 64.0, 45.0)
+  drag(tab, at_cell(56, 45), at_cell(64, 45))
   wait(200ms)
   tab.reload()
   expect tab.browser_messages() == ["Leave site?"]
@@ -556,12 +557,12 @@ test "a tap sets one screen, and the hint says when the bundles won't buy anothe
   set_time_limit(480s)
   tab = open_marsh()
   tab.click("Screen")
-  drag(tab, 60.0, 60.0, 45.0)
+  dab(tab, at_cell(60, 45))
   wait(200ms)
   expect text(tab, ".bundles") == "2,488 bundles" and text(tab, ".hint").starts_with("Drag to set")
 
   // Each of these rows takes fifty screens.
-  for row in 80..85 { drag(tab, 50.0, 150.0, F64(row)) }
+  for row in 80..85 { drag(tab, at_cell(50, F64(row)), at_cell(150, F64(row))) }
   wait(200ms)
   expect text(tab, ".bundles") == "4 bundles"
   expect text(tab, ".hint") == "You're out of bundles. Canoes bring more from the market."
@@ -576,7 +577,7 @@ test "the hint and the help say to leave a way round, and a house with none read
   expect tab.has_text(css(".help"), "leave a way round")
   tab.click("Back to the marsh")
 
-  drag_round_curlew(tab)
+  drag_round(tab, 2)
   tab.click("Hurry")
   wait(9600ms)
   expect tab.texts(css(".label b")).map(shown => shown == "0 h") == List.filled_by(7, k => k == 2)
@@ -586,36 +587,29 @@ test "a short drag sets a screen when the map is zoomed in" {
   set_time_limit(480s)
   tab = open_marsh()
   tab.click("Screen")
-  for _ in 0..8 { tab.scroll_by(css("canvas"), 0.0, -200.0) }
-  drag(tab, 96.0, 99.0, 60.0)
+  scroll_to_zoom(tab, 8)
+  drag(tab, at_cell(96, 60), at_cell(99, 60))
   wait(200ms)
   expect text(tab, ".bundles") == "2,488 bundles"
 }
 
 test "every press uses the tool, however far it goes, at any zoom, by mouse or by finger" {
   set_time_limit(480s)
-  (tab, canvas) = (open_marsh(), css("canvas"))
+  tab = open_marsh()
   tab.click("Pause")
   tab.click("Screen")
   var ignored = List<(Int, F64)>()
   for zoom in 0..3 {
     for pixels in [0.0, 1.0, 3.0, 5.0, 8.0, 12.0, 18.0, 27.0, 40.0] {
-      for is_finger in [false, true] {
+      for device in [Device.mouse, :finger] {
         before = text(tab, ".bundles")
-        if is_finger {
-          tab.finger_down(canvas, 480.0, 300.0)
-          tab.finger_move(canvas, 480.0 + pixels, 300.0)
-          tab.finger_up()
-        } else {
-          drag(tab, 96.0, 96.0 + pixels / 5.0, 60.0)
-        }
-
+        drag(tab, at_pixel(480, 300), at_pixel(480 + pixels, 300), using: device)
         wait(100ms)
         if text(tab, ".bundles") == before { ignored.push((zoom, pixels)) }
       }
     }
 
-    for _ in 0..3 { tab.scroll_by(canvas, 0.0, -200.0) }
+    scroll_to_zoom(tab, 3)
   }
 
   expect ignored == []
@@ -623,16 +617,18 @@ test "every press uses the tool, however far it goes, at any zoom, by mouse or b
 
 test "a drag of 30 cells rakes 15 cm deep and sets 15 screens, quickly or slowly" {
   set_time_limit(480s)
-  (tab, moves) = (open_at_high_water(), each(1, 20))
+  (tab, mouse) = (open_at_high_water(), each(Device.mouse, :slow_mouse(7.5)))
   before = cubic_meters_afloat(tab)
   tab.click("Rake")
-  drag_south(tab, 30.0, moves)
+  drag(tab, at_house(2), at_house(2, south: 30), using: mouse)
+  wait(200ms)
 
   // That's 15 cm from each of 132 cells, which are 16 square meters.
   expect cubic_meters_afloat(tab) - before is 316 | 317
   expect text(tab, ".bundles") == "2,368 bundles"
   tab.click("Screen")
-  drag_south(tab, 30.0, moves)
+  drag(tab, at_house(2), at_house(2, south: 30), using: mouse)
+  wait(200ms)
   expect text(tab, ".bundles") == "2,188 bundles"
 }
 
@@ -645,32 +641,33 @@ test "the rake's price is given, a dry flat is free, and it stops when the bundl
   tab.press("?")
   expect tab.has_text(css(".help"), "costs a bundle for each cell that gives mud")
   tab.click("Back to the marsh")
-  drag(tab, 56.0, 68.0, 52.0)
+  drag(tab, at_cell(56, 52), at_cell(68, 52))
   wait(200ms)
   expect text(tab, ".bundles") == "2,500 bundles"
 
   // These 208 screens leave four bundles.
   tab.click("Screen")
-  for row in 40..44 { drag(tab, 44.0, 148.0, F64(row)) }
+  for row in 40..44 { drag(tab, at_cell(44, F64(row)), at_cell(148, F64(row))) }
   tab.click("Rake")
   before = cubic_meters_afloat(tab)
-  drag(tab, 60.0, 90.0, 115.0)
+  drag(tab, at_cell(60, 115), at_cell(90, 115))
   expect cells_raked(tab, before) == 4 and text(tab, ".bundles") == "0 bundles"
   expect text(tab, ".hint") == "You're out of bundles. Canoes bring more from the market."
-  drag(tab, 60.0, 90.0, 115.0)
+  drag(tab, at_cell(60, 115), at_cell(90, 115))
   expect cells_raked(tab, before) == 4
 }
 
 // What's in the store and in the water after each drag, with each tool in turn. Planting again
 // shows what the sickle cleared.
-fn work_of_drags(hand: Hand, drags: [(F64, F64)]) -> List<(Int, Int)> {
+fn work_of_drags(device: Device, drags: [(F64, F64)]) -> List<(Int, Int)> {
   tab = open_at_high_water()
   var figures = List<(Int, Int)>()
   for (across, down) in drags {
     for tool in ["1", "3", "1", "2", "4"] {
       tab.press(tool)
       before = number_in(text(tab, ".bundles"))
-      drag_by(tab, hand, across, down)
+      drag(tab, at_pixel(480, 300), at_pixel(480 + across, 300 + down), using: device)
+      wait(100ms)
       bundles = number_in(text(tab, ".bundles"))
       screens = max((across.hypot(down) / 10.0).round().to_int_clamped(), 1)
       expect tool != "2" or before - bundles == 12 * screens
@@ -685,9 +682,9 @@ fn work_of_drags(hand: Hand, drags: [(F64, F64)]) -> List<(Int, Int)> {
 test "a straight drag of any tool does the same at any speed, by mouse, finger or keys" {
   set_time_limit(900s)
   drags = [(30.0, 0.0), (0.0, -11.0), (-9.0, 12.0), (-26.0, -26.0), (2.0, 0.0)]
-  quickly = work_of_drags(:mouse(99.0), drags)
-  for hand in [Hand.mouse(2.0), :mouse(7.5), :finger] {
-    expect work_of_drags(hand, drags) == quickly
+  quickly = work_of_drags(:mouse, drags)
+  for device in [Device.slow_mouse(2.0), :slow_mouse(7.5), :finger] {
+    expect work_of_drags(device, drags) == quickly
   }
 
   expect work_of_drags(:keys, drags[..1]) == quickly[..5]
@@ -695,15 +692,12 @@ test "a straight drag of any tool does the same at any speed, by mouse, finger o
 
 test "a drag lasts until Shift or the pointer is let go, and a held key is one press" {
   set_time_limit(480s)
-  (tab, canvas) = (open_at_high_water(), css("canvas"))
+  tab = open_at_high_water()
   before = cubic_meters_afloat(tab)
-  tab.press_in(canvas, "4")
-  tab.point_at(canvas, 480.0, 440.0)
+  tab.press_in(css("canvas"), "4")
 
   // The ring holds 12 cells, and comes over 8 more with each arrow.
-  tab.key_down("shift")
-  for _ in 0..2 { tab.press("right") }
-  tab.key_up("shift")
+  drag(tab, at_pixel(480, 440), at_pixel(500, 440), using: :keys)
   expect cells_raked(tab, before) == 28
   tab.press("shift+right")
   expect cells_raked(tab, before) == 48
@@ -712,18 +706,17 @@ test "a drag lasts until Shift or the pointer is let go, and a held key is one p
   tab.key_up("enter")
   expect cells_raked(tab, before) == 60
 
-  tab.point_at(canvas, 480.0, 400.0)
-  tab.pointer_down()
-  tab.point_at(canvas, 490.0, 400.0)
+  put_down(tab, at_pixel(480, 400))
+  point(tab, at_pixel(490, 400))
   tab.press("4")
-  tab.point_at(canvas, 500.0, 400.0)
+  point(tab, at_pixel(500, 400))
   expect cells_raked(tab, before) == 88
 
   // Another tool starts a drag of its own.
   bundles = number_in(text(tab, ".bundles"))
   tab.press("2")
-  tab.point_at(canvas, 520.0, 400.0)
-  tab.pointer_up()
+  point(tab, at_pixel(520, 400))
+  lift(tab)
   expect cells_raked(tab, before) == 88 and number_in(text(tab, ".bundles")) == bundles - 24
 }
 
@@ -731,10 +724,10 @@ test "with no tool, a drag moves the map and spends nothing" {
   set_time_limit(480s)
   tab = open_marsh()
   tab.click("Move")
-  for _ in 0..2 { tab.scroll_by(css("canvas"), 0.0, -200.0) }
+  scroll_to_zoom(tab, 2)
   wait(200ms)
   before = tab.bounding_boxes(css(".label"))[3].x
-  drag(tab, 100.0, 110.0, 50.0)
+  drag(tab, at_cell(100, 50), at_cell(110, 50))
   wait(200ms)
   expect (tab.bounding_boxes(css(".label"))[3].x - before - 50.0).abs() < 1.0
   expect text(tab, ".bundles") == "2,500 bundles"
@@ -828,9 +821,9 @@ test "a chart looks the same by night at high water, and shows houses, reeds and
   set_time_limit(480s)
   tab = open_marsh()
   tab.press("c")
-  drag(tab, 56.0, 64.0, 45.0)
+  drag(tab, at_cell(56, 45), at_cell(64, 45))
   tab.click("Screen")
-  drag(tab, 100.0, 110.0, 102.0)
+  drag(tab, at_cell(100, 102), at_cell(110, 102))
   look(tab)
   expect text(tab, ".bundles") == "2,360 bundles"
   (sea, roof) = (color(tab, 30.5, 118.5), color(tab, 71.0, 66.4))
@@ -877,12 +870,12 @@ test "a rake or a screen shows in the readout at once, even when paused" {
   for key in ["c", "4"] { tab.press(key) }
   expect read_cell(tab, 60.0, 116.0).starts_with("Water 12 h|")
   before = tab.texts(css(".readout b"))
-  drag(tab, 60.5, 60.5, 116.5)
+  dab(tab, at_cell(60.5, 116.5))
   expect readout(tab).starts_with("Water 12 h|")
   expect centimeters_in(tab.texts(css(".readout b"))[2]) == centimeters_in(before[2]) - 15
   for (key, water) in [("2", "Water 0 h, screened|"), ("3", "Water 12 h|")] {
     tab.press(key)
-    drag(tab, 60.5, 60.5, 116.5)
+    dab(tab, at_cell(60.5, 116.5))
     expect readout(tab).starts_with(water)
   }
 }
@@ -920,8 +913,7 @@ test "marks lie over the picked house and its label, and can be raked there" {
   tab.click("Rake")
   for mark in [marks[0], on_label else panic("no mark is on the label")] {
     before = number_in(text(tab, ".bundles"))
-    column = (mark.x + mark.width / 2.0) / 5.0
-    drag(tab, column, column, (mark.y + mark.height / 2.0) / 5.0)
+    dab(tab, at_pixel(mark.x + mark.width / 2.0, mark.y + mark.height / 2.0))
     expect picked(tab) == "Curlew" and number_in(text(tab, ".bundles")) == before - 9
   }
 }
@@ -929,25 +921,25 @@ test "marks lie over the picked house and its label, and can be raked there" {
 test "a tap with Move picks a house, but a drag doesn't, and a tap with Reeds plants" {
   set_time_limit(480s)
   tab = open_marsh()
-  drag(tab, 94.0, 94.0, 44.0)
+  dab(tab, at_cell(94, 44))
   expect picked(tab) == "House" and number_in(text(tab, ".bundles")) < 2500
   tab.click("Move")
   for (column, row, name) in [
     (94.0, 44.0, "Teal"), (105.0, 44.0, "Teal"), (73.0, 66.0, "Curlew"), (71.0, 68.0, "House"),
   ] {
-    drag(tab, column, column, row)
+    dab(tab, at_cell(column, row))
     expect picked(tab) == name
   }
 
-  tab.scroll_by(css("canvas"), 0.0, -200.0)
+  scroll_to_zoom(tab, 1)
   wait(200ms)
   label = tab.bounding_boxes(css(".label"))[3]
   cell = (tab.bounding_boxes(css(".label"))[3].y - tab.bounding_boxes(css(".label"))[1].y) / 14.0
-  (column, row) = ((label.x + label.width / 2.0) / 5.0, (label.y - 6.2 * cell) / 5.0)
-  drag(tab, column, column + 6.0, row)
+  (x, y) = (label.x + label.width / 2.0, label.y - 6.2 * cell)
+  drag(tab, at_pixel(x, y), at_pixel(x + 30, y))
   expect picked(tab) == "House"
   expect (tab.bounding_boxes(css(".label"))[3].x - label.x - 30.0).abs() < 1.0
-  drag(tab, column + 6.0, column + 6.0, row)
+  dab(tab, at_pixel(x + 30, y))
   expect picked(tab) == "Teal"
 }
 
@@ -1035,7 +1027,7 @@ test "the cards and readouts on day 5 say what holds each house back" {
   ]
 
   tab.press("2")
-  drag_round_curlew(tab)
+  drag_round(tab, 2)
   fenced = card(tab)
   expect fenced[1] == "2 marks · tightest cell 0 h"
     and fenced[3..] == ["Cut 2 screened marks.", curlew[3]]
@@ -1046,7 +1038,7 @@ test "the cards and readouts on day 5 say what holds each house back" {
   }
 
   tab.press("3")
-  drag_round_curlew(tab)
+  drag_round(tab, 2)
   expect card(tab) == curlew and tab.count(css(".way-marks g")) == 0
 }
 
@@ -1072,12 +1064,16 @@ test "on day 12 Snipe's ring is to its southwest, and Avocet's family waits only
 
   // A fence takes its hours away sooner than it clears its record of waves.
   tab.press("2")
-  for side in [67.0, 75.0] { drag(tab, 115.0, 123.0, side) }
-  for side in [F32(115), 123] { drag_down(tab, side, 67, 75) }
+  drag_round(tab, 4)
   tab.press("h")
   for awaited in ["shelter and for three hours of reach", "three hours of reach"] {
     expect becomes_true(6s, () => card(tab).last() == "Abandoned. Its family waits for {awaited}.")
   }
+}
+
+fn tap_house(tab: BrowserTab, house: Int) {
+  box = house_on_screen(tab, house)
+  dab(tab, at_pixel(box.x + box.width / 2.0 + 1.0, box.y + box.height / 2.0 + 1.0), using: :finger)
 }
 
 test "a finger on a phone turns on Water, picks Teal, reads a cell and drops Teal" {
@@ -1090,8 +1086,7 @@ test "a finger on a phone turns on Water, picks Teal, reads a cell and drops Tea
   expect picked(tab) == "Teal"
     and card(tab)[0] == "Teal 4 h"
     and readout(tab).starts_with("Water 4")
-  tab.finger_down(css("canvas"), 100.0, 515.0)
-  tab.finger_up()
+  dab(tab, at_pixel(100, 515), using: :finger)
   expect picked(tab) == "Teal" and readout(tab).starts_with("Water 12 h|Waves 12 h|")
   expect_panels_to_fit(tab, 390, 800, 3)
   tap_house(tab, 3)
@@ -1102,7 +1097,7 @@ test "in any window the panels fit, and the card moves aside as its house is dra
   set_time_limit(480s)
   (width, height) =
     each((960, 600), (390, 800), (390, 664), (560, 700), (700, 500), (844, 390), (568, 320))
-  (tab, canvas) = (open_marsh(), css("canvas"))
+  tab = open_marsh()
   tab.resize(width, height)
   for key in ["p", "c", "5"] { tab.press(key) }
   for house, site in bay.sites {
@@ -1111,21 +1106,13 @@ test "in any window the panels fit, and the card moves aside as its house is dra
   }
 
   pick_from_list(tab, "Curlew")
-  for _ in 0..8 { tab.press_in(canvas, "+") }
+  for _ in 0..8 { tab.press_in(css("canvas"), "+") }
   for _ in 0..2 {
     wait(200ms)
     (curlew, place) = (house_on_screen(tab, 2), tab.bounding_box(css(".house-card")))
     (x, y) = (F64(width) / 2.0, F64(height) / 2.0)
-    for _ in 0..4 {
-      tab.finger_down(canvas, x, y)
-      tab.finger_move(
-        canvas,
-        x + (place.x + 60.0 - curlew.x) / 4.0,
-        y + (place.y + 20.0 - curlew.y) / 4.0,
-      )
-      tab.finger_up()
-    }
-
+    to = at_pixel(x + (place.x + 60.0 - curlew.x) / 4.0, y + (place.y + 20.0 - curlew.y) / 4.0)
+    for _ in 0..4 { drag(tab, at_pixel(x, y), to, using: :finger) }
     expect_panels_to_fit(tab, width, height, 2)
     expect house_on_screen(tab, 2).overlaps(place)
   }
@@ -1158,15 +1145,14 @@ fn figures_after_two_days(is_looking: Bool) -> List<Text> {
   tab = open_marsh()
   tab.press("h")
   for k in 0..8 {
-    site = bay.sites[k % 7]
     if is_looking {
       tab.press("c")
       tab.press("5")
-      drag_down(tab, site.at.x, site.at.y, site.at.y)
+      dab(tab, at_house(k % 7))
     }
 
     tab.press("{k % 4 + 1}")
-    drag_down(tab, site.at.x + 2, site.at.y, site.at.y + 12)
+    drag(tab, at_house(k % 7, east: 2), at_house(k % 7, east: 2, south: 12))
     wait(2400ms)
     expect tab.count(css(".house-card")) == Int(is_looking)
   }
@@ -1188,7 +1174,7 @@ test "two days end the same, whatever is shown or picked on the way" {
 test "Undo pulls a planting off the map, refunds it and says so" {
   set_time_limit(480s)
   tab = open_paused()
-  drag(tab, 94.5, 104.5, 44.5)
+  drag(tab, at_cell(94.5, 44.5), at_cell(104.5, 44.5))
   look(tab)
   expect bundles(tab) == 2402 and count_near(tab, 103.0, 44.0, is_green) > 20
   tab.click("Undo")
@@ -1201,15 +1187,15 @@ test "Ctrl+Z or ⌘Z takes back the drag that has just ended, even before the ne
   set_time_limit(480s)
   tab = open_paused()
   tab.press("3")
-  drag(tab, 62.5, 82.5, 20.5)
+  drag(tab, at_cell(62.5, 20.5), at_cell(82.5, 20.5))
   expect bundles(tab) == 2586
   tab.press(each("control+z", "meta+z"))
   expect bundles(tab) == 2500 and has_notice(tab, "Undid Sickle: 86 bundles repaid.")
 
   tab.press("2")
-  for row in [45.0, 50.0] { drag(tab, 60.0, 60.0, row) }
+  for row in [45.0, 50.0] { dab(tab, at_cell(60, row)) }
   tab.press("control+z")
-  drag(tab, 55.0, 65.0, 55.0)
+  drag(tab, at_cell(55, 55), at_cell(65, 55))
   expect bundles(tab) == 2500 - 12 - 60 and can_undo(tab)
 }
 
@@ -1218,14 +1204,14 @@ test "the ledger, the readout and the pilot's way follow an Undo at once, even w
   tab = open_at_high_water()
   for key in ["c", "c", "c", "4"] { tab.press(key) }
   before = [text(tab, ".ledger"), read_cell(tab, 62.0, 35.0)]
-  drag_down(tab, 62.5, 30.5, 40.5)
+  drag(tab, at_cell(62.5, 30.5), at_cell(62.5, 40.5))
   expect bundles(tab) == 2461 and read_cell(tab, 62.0, 35.0) != before[1]
   tab.click("Undo")
   expect bundles(tab) == 2500 and [text(tab, ".ledger"), read_cell(tab, 62.0, 35.0)] == before
 
   open = card_of(tab, "Curlew")
   tab.press("2")
-  drag(tab, 71.5, 71.5, 68.5)
+  dab(tab, at_cell(71.5, 68.5))
   expect card(tab) != open and tab.count(css(".way-marks .screened")) > 0
   tab.click("Undo")
   expect card(tab) == open and tab.count(css(".way-marks .screened")) == 0
@@ -1236,17 +1222,17 @@ test "Undo is dimmed at first, once it's used, after twelve hours and in a new b
   tab = open_paused()
   expect not can_undo(tab)
   tab.press("2")
-  drag(tab, 60.0, 60.0, 60.0)
+  dab(tab, at_cell(60, 60))
   tab.press("1")
-  drag(tab, 56.0, 64.0, 45.0)
-  drag(tab, 60.0, 60.0, 117.0)
+  drag(tab, at_cell(56, 45), at_cell(64, 45))
+  dab(tab, at_cell(60, 117))
   expect bundles(tab) == 2408
   tab.click("Undo")
   expect bundles(tab) == 2488 and not can_undo(tab) and tab.is_focused("Undo")
   tab.press("control+z")
   expect bundles(tab) == 2488 and tab.count(css(".toast")) == 1
 
-  drag(tab, 56.0, 64.0, 45.0)
+  drag(tab, at_cell(56, 45), at_cell(64, 45))
   expect can_undo(tab)
   start = ticks_into_tide(tab)
   tab.press("h")
@@ -1258,7 +1244,7 @@ test "Undo is dimmed at first, once it's used, after twelve hours and in a new b
   tab.press("control+z")
   expect bundles(tab) == store
 
-  drag(tab, 100.0, 110.0, 45.0)
+  drag(tab, at_cell(100, 45), at_cell(110, 45))
   expect can_undo(tab)
   tab.click("New bay")
   tab.click("Start again")
@@ -1269,18 +1255,17 @@ test "Undo is dimmed at first, once it's used, after twelve hours and in a new b
 
 test "from a press to its release, Undo is dimmed and its key does nothing" {
   set_time_limit(480s)
-  (tab, canvas) = (open_paused(), css("canvas"))
+  tab = open_paused()
   tab.press("2")
-  drag(tab, 60.0, 60.0, 45.0)
-  tab.point_at(canvas, 300.0, 300.0)
-  tab.pointer_down()
+  dab(tab, at_cell(60, 45))
+  put_down(tab, at_pixel(300, 300))
   for (x, store) in [(300.0, 2488), (320.0, 2464), (340.0, 2440)] {
-    tab.point_at(canvas, x, 300.0)
+    point(tab, at_pixel(x, 300))
     tab.press("control+z")
     expect not can_undo(tab) and bundles(tab) == store
   }
 
-  tab.pointer_up()
+  lift(tab)
   expect can_undo(tab)
   tab.press("control+z")
   expect bundles(tab) == 2488
@@ -1305,13 +1290,11 @@ test "the keyboard alone takes back the whole of a drag that it made" {
 
 test "a finger on a phone takes back a drag and keeps its tool, and the notice is on the screen" {
   set_time_limit(480s)
-  (tab, canvas) = (open_marsh(), css("canvas"))
+  tab = open_marsh()
   tab.resize(390, 664)
   for button in ["Pause", "Screen"] { tab.tap(button) }
   wait(100ms)
-  tab.finger_down(canvas, 150.0, 330.0)
-  tab.finger_move(canvas, 230.0, 330.0)
-  tab.finger_up()
+  drag(tab, at_pixel(150, 330), at_pixel(230, 330), using: :finger)
   expect bundles(tab) == 2260
   tab.tap("Undo")
   expect bundles(tab) == 2500 and pressed(tab, ".toolbar") == "Screen"
@@ -1340,34 +1323,32 @@ test "in any window the tools, Undo and the bundles fit their panel" {
 
 test "a key that's brushed during a drag by the mouse leaves it one drag" {
   set_time_limit(480s)
-  (tab, canvas) = (open_to_mow(), css("canvas"))
+  tab = open_to_mow()
   for key in ["space", "enter", "shift+right"] {
-    tab.point_at(canvas, 312.5, 102.5)
-    tab.pointer_down()
-    tab.point_at(canvas, 392.5, 102.5)
+    put_down(tab, fringe)
+    point(tab, at_pixel(392.5, 102.5))
     tab.press(key)
-    tab.point_at(canvas, 412.5, 102.5)
-    tab.pointer_up()
+    point(tab, at_pixel(412.5, 102.5))
+    lift(tab)
     expect_whole_undo(tab, 86)
   }
 }
 
 fn begin_mowing_by_keys(tab: BrowserTab) {
-  tab.focus(css("canvas"))
-  tab.key_down("shift")
-  for _ in 0..8 { tab.press("right") }
+  put_down(tab, fringe, using: :keys)
+  slide(tab, fringe, at_pixel(392.5, 102.5), using: :keys)
 }
 
 test "a nudge of the mouse leaves a drag by the keys whole, and then the ring follows the mouse" {
   set_time_limit(480s)
-  (tab, canvas) = (open_to_mow(), css("canvas"))
+  tab = open_to_mow()
   begin_mowing_by_keys(tab)
-  tab.point_at(canvas, 313.5, 102.5)
+  point(tab, at_pixel(313.5, 102.5))
   for _ in 0..2 { tab.press("down") }
   tab.key_up("shift")
   expect_whole_undo(tab, 75)
 
-  tab.point_at(canvas, 300.0, 225.0)
+  point(tab, at_pixel(300, 225))
   look(tab)
   expect color(tab, 62.4, 45.0).r > 200  // This is on the ring.
 }
@@ -1384,56 +1365,50 @@ test "Enter leaves a drag by the keys whole" {
 // Something that may happen during a drag, and that's neither a new press nor a change of tool.
 type Stray = key(Text) | nudge | leave_map | release_old_press | zoom | lose_gpu
 
-fn strays_for(hand: Hand) -> List<Stray> {
+fn strays_for(device: Device) -> List<Stray> {
   var strays: List<Stray> = [:key("enter"), :key("space"), :key("control+z"), :lose_gpu]
-  if hand != :keys { strays += [:key("up"), :key("shift+down"), :key("shift")] }
-  if hand is not :mouse(_) { strays += [:nudge, :leave_map, :release_old_press] }
-  if hand == :keys { strays.push(:zoom) }
+  if device != :keys { strays += [:key("up"), :key("shift+down"), :key("shift")] }
+  if device != :mouse { strays += [:nudge, :leave_map, :release_old_press] }
+  if device == :keys { strays.push(:zoom) }
   strays
 }
 
 fn befall(tab: BrowserTab, stray: Stray, moment: Int) {
   match stray {
     :key(name) => tab.press(name)
-    :nudge => tab.point_at(css("canvas"), 500.0 + F64(moment), 300.0)
+    :nudge => point(tab, at_pixel(500.0 + F64(moment), 300))
     :leave_map => {
-      tab.point_at(css("canvas"), 500.0, 300.0)
+      point(tab, at_pixel(500, 300))
       tab.hover("Hurry")
     }
     :release_old_press => if moment == 1 {
-      tab.point_at(css("canvas"), 500.0, 300.0)
-      tab.pointer_up()
+      point(tab, at_pixel(500, 300))
+      lift(tab)
     }
     :zoom => {
-      tab.point_at(css("canvas"), 900.0, 450.0)
-      for _ in 0..4 { tab.scroll_by(css("canvas"), 0.0, -200.0) }
+      point(tab, at_pixel(900, 450))
+      scroll_to_zoom(tab, 4)
     }
     :lose_gpu => if moment == 1 { tab.lose_gpu(missing_for: 1s) } else { wait(3s) }
   }
 }
 
 // Mows twenty cells east, and meets the stray at the start, twice on the way and at the end.
-fn mow_despite(tab: BrowserTab, hand: Hand, stray: Stray) {
-  canvas = css("canvas")
+fn mow_despite(tab: BrowserTab, device: Device, stray: Stray) {
   if stray == :release_old_press {
     tab.hover(css(".hint"))
     tab.pointer_down()
   }
 
-  tab.point_at(canvas, 312.5, 102.5)
-  tab.press_in(canvas, "0")
-  for moment, arrows in [1, 3, 3, 3] {
-    x = 322.5 + 30.0 * F64(moment)
-    match (hand, moment) {
-      (:mouse(_), 0) => tab.pointer_down()
-      (:mouse(_), _) => tab.point_at(canvas, x, 102.5)
-      (:finger, 0) => tab.finger_down(canvas, 312.5, 102.5)
-      (:finger, _) => tab.finger_move(canvas, x, 102.5)
-      (:keys, _) => {
-        if moment == 0 { tab.key_down("shift") }
-        for _ in 0..arrows { tab.press("right") }
-      }
-    }
+  point(tab, fringe)
+  tab.press_in(css("canvas"), "0")
+  put_down(tab, fringe, using: device)
+
+  // A drag by the keys begins only with its first arrow.
+  var at = fringe
+  for moment, x in [if device == :keys { 322.5 } else { 312.5 }, 352.5, 382.5, 412.5] {
+    if x > at.x { slide(tab, at, at_pixel(x, at.y), using: device) }
+    at.x = x
 
     // The readout is of the ring's cell.
     before = readout(tab)
@@ -1441,21 +1416,16 @@ fn mow_despite(tab: BrowserTab, hand: Hand, stray: Stray) {
     expect stray == :lose_gpu or (stray, readout(tab)) == (stray, before)
   }
 
-  match hand {
-    :mouse(_) => tab.pointer_up()
-    :finger => tab.finger_up()
-    :keys => tab.key_up("shift")
-  }
-
+  lift(tab, using: device)
   tab.press("0")
 }
 
 test "whatever began a drag keeps it to the end, and one Undo takes it all back" {
   set_time_limit(900s)
-  (tab, hand) = (open_to_mow(), each(Hand.mouse(99.0), :finger, :keys))
+  (tab, device) = (open_to_mow(), each(Device.mouse, :finger, :keys))
   tab.press("c")
-  for stray in strays_for(hand) {
-    mow_despite(tab, hand, stray)
+  for stray in strays_for(device) {
+    mow_despite(tab, device, stray)
     expect (stray, bundles(tab)) == (stray, 2586)
     expect_whole_undo(tab, 86)
   }
@@ -1465,8 +1435,7 @@ test "the keys don't move the ring of a drag by the mouse" {
   set_time_limit(480s)
   tab = open_paused()
   tab.press("3")
-  tab.point_at(css("canvas"), 300.0, 225.0)
-  tab.pointer_down()
+  put_down(tab, at_pixel(300, 225))
   for key in ["left", "shift+left"] { tab.press(key) }
   look(tab)
   expect color(tab, 62.4, 45.0).r > 200  // This is on the ring.
@@ -1474,18 +1443,15 @@ test "the keys don't move the ring of a drag by the mouse" {
 
 test "a new press or a change of tool ends a drag by the keys, though Shift is still held" {
   set_time_limit(480s)
-  (tab, canvas, ending) = (open_to_mow(), css("canvas"), each("mouse", "finger", "tool"))
+  (tab, ending) = (open_to_mow(), each("mouse", "finger", "tool"))
   begin_mowing_by_keys(tab)
   mown = bundles(tab)
   match ending {
-    "mouse" => drag(tab, 82.5, 82.5, 20.5)
-    "finger" => {
-      tab.finger_down(canvas, 412.5, 102.5)
-      tab.finger_up()
-    }
+    "mouse" => dab(tab, at_cell(82.5, 20.5))
+    "finger" => dab(tab, at_cell(82.5, 20.5), using: :finger)
     else => {
       tab.tap("Screen")
-      tab.press_in(canvas, "enter")
+      tab.press_in(css("canvas"), "enter")
     }
   }
 
@@ -1503,14 +1469,13 @@ fn pause_as_map_shows(tab: BrowserTab) {
 
 test "a press that begins before the map shows plants nothing, and the next one does" {
   set_time_limit(480s)
-  (tab, canvas) = (open_loading(), css("canvas"))
-  tab.point_at(canvas, 400.0, 200.0)
-  tab.pointer_down()
+  tab = open_loading()
+  put_down(tab, at_pixel(400, 200))
   pause_as_map_shows(tab)
-  if each(false, true) { tab.point_at(canvas, 420.0, 200.0) }
-  tab.pointer_up()
+  if each(false, true) { point(tab, at_pixel(420, 200)) }
+  lift(tab)
   expect bundles(tab) == 2500 and not can_undo(tab)
-  drag(tab, 80.0, 84.0, 40.0)
+  drag(tab, at_cell(80, 40), at_cell(84, 40))
   expect bundles(tab) == 2445
 }
 
@@ -1523,7 +1488,7 @@ test "on a small phone held sideways, each card says it all, clear of its house 
   for _ in ["no chart", "Water"] {
     for house, site in bay.sites {
       pick_from_list(tab, site.name)
-      tab.point_at(css("canvas"), F64(width) / 2.0, F64(height) / 2.0)
+      point(tab, at_pixel(F64(width) / 2.0, F64(height) / 2.0))
       expect_panels_to_fit(tab, width, height, house)
     }
 
@@ -1533,7 +1498,7 @@ test "on a small phone held sideways, each card says it all, clear of its house 
 
 test "on an upright phone, Undo's notices cover no button, nor the houses' count or the storm's" {
   set_time_limit(480s)
-  (tab, canvas) = (open_paused(), css("canvas"))
+  tab = open_paused()
   tab.resize(390, 760)
   if each(false, true) {
     tab.press("c")
@@ -1542,9 +1507,7 @@ test "on an upright phone, Undo's notices cover no button, nor the houses' count
 
   for shown in 1..=2 {
     wait(100ms)
-    tab.finger_down(canvas, 150.0, 380.0)
-    tab.finger_move(canvas, 230.0, 380.0)
-    tab.finger_up()
+    drag(tab, at_pixel(150, 380), at_pixel(230, 380), using: :finger)
     expect can_undo(tab)
     tab.tap("Undo")
     wait(500ms)

@@ -1,5 +1,6 @@
 // Ways to open the first bay for a test.
-import test_tabs { BrowserTab, css, open_blank_tab, wait }
+import test_tabs { BrowserTab, open_blank_tab, wait }
+import ./playing { at_pixel, point }
 import ./reading { text }
 
 // The window is 960 by 600, so a cell is five pixels wide.
@@ -29,11 +30,14 @@ pub fn open_paused() -> BrowserTab {
   tab
 }
 
-// The first bay, paused, with the Sickle in hand and the mouse over a fringe of reeds.
+// A fringe of grown reeds runs east from here.
+pub const fringe = at_pixel(312.5, 102.5)
+
+// The first bay, paused, with the Sickle in hand and the mouse over the fringe.
 pub fn open_to_mow() -> BrowserTab {
   tab = open_paused()
   tab.press("3")
-  tab.point_at(css("canvas"), 312.5, 102.5)
+  point(tab, fringe)
   tab
 }
 

@@ -1,75 +1,93 @@
 // What a player does.
 import test_tabs { BrowserTab, css, role, wait }
-import ./reading { card, house_on_screen, readout }
+import ../../rules/bay
+import ./reading { card, readout }
 
-pub fn drag(tab: BrowserTab, from_column: F64, to_column: F64, row: F64) {
-  tab.point_at(css("canvas"), from_column * 5.0, row * 5.0)
-  tab.pointer_down()
-  tab.point_at(css("canvas"), to_column * 5.0, row * 5.0)
-  tab.pointer_up()
+// A place in the window, in pixels.
+pub data Spot { x: F64, y: F64 }
+
+pub fn at_pixel(x: F64, y: F64) -> Spot { Spot { x, y } }
+
+// This and `at_house` go by the map's cells, so it mustn't be zoomed in, nor the window resized.
+pub fn at_cell(column: F64, row: F64) -> Spot { at_pixel(column * 5, row * 5) }
+
+pub fn at_house(house: Int, east: F64 = 0, south: F64 = 0) -> Spot {
+  at = bay.sites[house].at.to_f64()
+  at_cell(at.x + east, at.y + south)
 }
 
-pub fn drag_down(tab: BrowserTab, column: F32, from_row: F32, to_row: F32) {
-  tab.point_at(css("canvas"), F64(column) * 5.0, F64(from_row) * 5.0)
-  tab.pointer_down()
-  tab.point_at(css("canvas"), F64(column) * 5.0, F64(to_row) * 5.0)
-  tab.pointer_up()
+// The mouse gets anywhere in one move, a slow one goes so many pixels in each, and a finger takes
+// eight. The keys only go east, by ten pixels a press.
+pub type Device = mouse | slow_mouse(F64) | finger | keys
+
+pub fn drag(tab: BrowserTab, from: Spot, to: Spot, using: Device = :mouse) {
+  put_down(tab, from, using: using)
+  slide(tab, from, to, using: using)
+  lift(tab, using: using)
 }
 
-// Drags due south from Curlew, in equal moves.
-pub fn drag_south(tab: BrowserTab, cells: F64, moves: Int) {
-  tab.point_at(css("canvas"), 355.0, 340.0)
-  tab.pointer_down()
-  for k in 1..=moves {
-    tab.point_at(css("canvas"), 355.0, 340.0 + 5.0 * cells * F64(k) / F64(moves))
-  }
-
-  tab.pointer_up()
-  wait(200ms)
+// A click or a tap.
+pub fn dab(tab: BrowserTab, at: Spot, using: Device = :mouse) {
+  put_down(tab, at, using: using)
+  lift(tab, using: using)
 }
 
-// The mouse goes so many pixels in each move, and a finger takes eight moves.
-pub type Hand = mouse(F64) | finger | keys
-
-// Drags straight from the middle of the window, by so many pixels.
-pub fn drag_by(tab: BrowserTab, hand: Hand, across: F64, down: F64) {
-  (canvas, pixels) = (css("canvas"), across.hypot(down))
-  tab.point_at(canvas, 480.0, 300.0)
-  match hand {
-    :mouse(step) => {
+// These three are the parts of a drag, for a test that does something on the way.
+pub fn put_down(tab: BrowserTab, at: Spot, using: Device = :mouse) {
+  match using {
+    :mouse | :slow_mouse(_) => {
+      point(tab, at)
       tab.pointer_down()
-      for k in 1..=(pixels / step).ceil().to_int_clamped() {
-        share = min(F64(k) * step / pixels, 1.0)
-        tab.point_at(canvas, 480.0 + across * share, 300.0 + down * share)
-      }
-
-      tab.pointer_up()
     }
-    :finger => {
-      tab.finger_down(canvas, 480.0, 300.0)
-      tab.finger_move(canvas, 480.0 + across, 300.0 + down)
-      tab.finger_up()
-    }
+    :finger => tab.finger_down(css("canvas"), at.x, at.y)
     :keys => {
-      tab.focus(canvas)
+      point(tab, at)
+      tab.focus(css("canvas"))
       tab.key_down("shift")
-      for _ in 0..(across / 10.0).to_int_clamped() { tab.press("right") }
-      tab.key_up("shift")
     }
   }
-
-  wait(100ms)
 }
 
-pub fn drag_round_curlew(tab: BrowserTab) {
-  for row in [64.0, 72.0] { drag(tab, 67.0, 75.0, row) }
-  for column in [F32(67), 75] { drag_down(tab, column, 64, 72) }
+pub fn slide(tab: BrowserTab, from: Spot, to: Spot, using: Device = :mouse) {
+  (across, down) = (to.x - from.x, to.y - from.y)
+  match using {
+    :mouse => point(tab, to)
+    :slow_mouse(step) => for k in 1..=(across.hypot(down) / step).ceil().to_int_clamped() {
+      share = min(F64(k) * step / across.hypot(down), 1.0)
+      point(tab, at_pixel(from.x + across * share, from.y + down * share))
+    }
+    :finger => tab.finger_move(css("canvas"), to.x, to.y)
+    :keys => {
+      expect across >= 0.0 and down == 0.0
+      for _ in 0..(across / 10.0).to_int_clamped() { tab.press("right") }
+    }
+  }
 }
 
-pub fn tap_house(tab: BrowserTab, house: Int) {
-  box = house_on_screen(tab, house)
-  tab.finger_down(css("canvas"), box.x + box.width / 2.0 + 1.0, box.y + box.height / 2.0 + 1.0)
-  tab.finger_up()
+pub fn lift(tab: BrowserTab, using: Device = :mouse) {
+  match using {
+    :mouse | :slow_mouse(_) => tab.pointer_up()
+    :finger => tab.finger_up()
+    :keys => tab.key_up("shift")
+  }
+}
+
+// Moves the mouse, with its button up or down.
+pub fn point(tab: BrowserTab, at: Spot) { tab.point_at(css("canvas"), at.x, at.y) }
+
+pub fn scroll_to_zoom(tab: BrowserTab, turns: Int) {
+  for _ in 0..turns { tab.scroll_by(css("canvas"), 0.0, -200.0) }
+}
+
+// Makes four drags, along the sides of a square.
+pub fn drag_round(tab: BrowserTab, house: Int) {
+  for south in [-4.0, 4.0] {
+    drag(tab, at_house(house, east: -4, south: south), at_house(house, east: 4, south: south))
+  }
+
+  for east in [-4.0, 4.0] {
+    drag(tab, at_house(house, east: east, south: -4), at_house(house, east: east, south: 4))
+  }
 }
 
 pub fn pick_from_list(tab: BrowserTab, name: Str) {
@@ -84,6 +102,6 @@ pub fn card_of(tab: BrowserTab, name: Str) -> List<Text> {
 }
 
 pub fn read_cell(tab: BrowserTab, column: F64, row: F64) -> Text {
-  tab.point_at(css("canvas"), column * 5.0 + 2.0, row * 5.0 + 2.0)
+  point(tab, at_cell(column + 0.4, row + 0.4))
   readout(tab)
 }
