@@ -10,7 +10,7 @@ import ./page_tests/helpers/picture {
 }
 import ./page_tests/helpers/playing {
   Device, at_cell, at_house, at_pixel, card_of, dab, drag, drag_round, lift, pick_from_list, point,
-  put_down, read_cell, scroll_to_zoom, slide,
+  put_down, read_cell, scroll_to_zoom, slide, start_new_bay,
 }
 import ./page_tests/helpers/reading {
   bundles, can_undo, card, cells_of, cells_raked, cubic_meters_afloat, has_notice, house_on_screen,
@@ -41,8 +41,7 @@ test "there are woods on the shore" {
 
 test "the clock runs, pauses and hurries, and the ledger adds up" {
   set_time_limit(480s)
-  tab = open_marsh()
-  tab.click("Pause")
+  tab = open_paused()
   wait(3s)
   expect text(tab, ".clock") == "Day 1, 07:00 · flood"
   tab.click("Hurry")
@@ -65,8 +64,7 @@ test "the marsh outlasts a lost GPU, and a new bay starts the clock again" {
   pass(tab, 2500ms)
   expect text(tab, ".clock") == "Day 1, 09:00 · flood" and is_water(color(tab, 60.0, 117.0))
 
-  tab.click("New bay")
-  tab.click("Start again")
+  start_new_bay(tab)
   pass(tab, 300ms)
   expect text(tab, ".clock") == "Day 1, 07:00 · flood"
 }
@@ -99,7 +97,7 @@ test "reeds appear where they're planted, at a cost, and go where they're cut" {
   drag(tab, at_cell(56, 45), at_cell(64, 45))
   look(tab)
   expect count_near(tab, 60.0, 45.0, is_green) > 20 and not is_green(color(tab, 60.0, 52.5))
-  expect text(tab, ".bundles") == "2,420 bundles"
+  expect bundles(tab) == 2420
   expect color(tab, 67.2, 45.0).r > 200  // This is on the cursor's ring.
 
   tab.click("Sickle")
@@ -116,8 +114,7 @@ fn set_in_view(tab: BrowserTab, is_in_view: Bool) {
 test "however the GPU comes and goes, the player's marsh is still drawn and its tide still runs" {
   set_time_limit(480s)
   (sees_loss, sees_return) = (each(true, false), each(true, false))
-  tab = open_marsh()
-  tab.click("Pause")
+  tab = open_paused()
   drag(tab, at_cell(56, 45), at_cell(64, 45))
   wait(200ms)
   start = ticks_into_tide(tab)
@@ -175,8 +172,7 @@ fn colors_with_tool(tab: BrowserTab, key: Str, places: [(F64, F64, Ground)]) -> 
 
 test "green dots mark the bare ground where reeds would live, but only for the reeds' tool" {
   set_time_limit(480s)
-  tab = open_marsh()
-  tab.click("Pause")
+  tab = open_paused()
   places = places_for_dots(replay_until(ticks_into_tide(tab)))
   expect Ground.all.all(ground => places.any(place => place.2 == ground))
 
@@ -197,7 +193,7 @@ test "a screen appears where it's set" {
   drag(tab, at_cell(55, 45), at_cell(65, 45))
   look(tab)
   expect color(tab, 60.0, 44.9).b < 70 and color(tab, 60.0, 48.0).b > 90
-  expect text(tab, ".bundles") == "2,440 bundles"
+  expect bundles(tab) == 2440
 }
 
 test "the map shows the houses, their hours and their routes, and the market" {
@@ -287,7 +283,7 @@ test "a canoe leaves its mooring on the flood, and canoes bring bundles home" {
   expect not is_red(color(tab, 72.9, 71.8))
   tab.set_gpu_drawing(false)
   tab.click("Hurry")
-  expect becomes_true(10s, () => text(tab, ".bundles") == "2,580 bundles")
+  expect becomes_true(10s, () => bundles(tab) == 2580)
 }
 
 test "lamps are lit at night, and a storm is forecast, darkens the day and does damage" {
@@ -401,8 +397,7 @@ fn rake_lanes(tab: BrowserTab) {
 
 test "lanes of reeds, two screens and some raking make the whole village thrive in two days" {
   set_time_limit(900s)
-  tab = open_marsh()
-  tab.click("Pause")
+  tab = open_paused()
   plant_lanes(tab)
   tab.click("Screen")
   drag(tab, at_cell(67, 73), at_cell(75, 73))
@@ -459,8 +454,7 @@ test "reeds can be planted with the keyboard alone" {
   set_time_limit(480s)
   tab = open_marsh()
   for key in ["tab", "up", "enter"] { tab.press(key) }
-  wait(200ms)
-  expect text(tab, ".bundles") == "2,468 bundles"
+  expect bundles(tab) == 2468
 }
 
 // What's left in the store and what's in the water, after a dab and a drag with each tool in turn.
@@ -483,8 +477,7 @@ fn work_of_each_tool(uses_keys: Bool) -> List<Text> {
       drag(tab, at_cell(96, 64), at_cell(96, 62))
     }
 
-    wait(200ms)
-    figures.push("{text(tab, ".bundles")} {text(tab, ".ledger dd")}")
+    figures.push("{bundles(tab)} {text(tab, ".ledger dd")}")
   }
 
   tab.close()
@@ -518,8 +511,7 @@ test "the keyboard's ring reaches each corner of a zoomed map, and the window fo
 
 test "a new bay is a different bay, and the marsh is kept if the player thinks again" {
   set_time_limit(480s)
-  tab = open_marsh()
-  tab.click("Pause")
+  tab = open_paused()
   (ticks, hours) = (ticks_into_tide(tab), text(tab, ".label b"))
   expect ticks > 150
 
@@ -528,8 +520,7 @@ test "a new bay is a different bay, and the marsh is kept if the player thinks a
   wait(500ms)
   expect ticks_into_tide(tab) == ticks and text(tab, ".label b") == hours
 
-  tab.click("New bay")
-  tab.click("Start again")
+  start_new_bay(tab)
   wait(500ms)
   expect ticks_into_tide(tab) == 150 and text(tab, ".label b") != hours
 }
@@ -540,8 +531,7 @@ test "the browser asks before a reload loses the player's work, and only if ther
   tab.reload()
   wait(500ms)
   drag(tab, at_cell(56, 45), at_cell(64, 45))
-  tab.click("New bay")
-  tab.click("Start again")
+  start_new_bay(tab)
   wait(200ms)
   tab.reload()
   wait(500ms)
@@ -558,13 +548,11 @@ test "a tap sets one screen, and the hint says when the bundles won't buy anothe
   tab = open_marsh()
   tab.click("Screen")
   dab(tab, at_cell(60, 45))
-  wait(200ms)
-  expect text(tab, ".bundles") == "2,488 bundles" and text(tab, ".hint").starts_with("Drag to set")
+  expect bundles(tab) == 2488 and text(tab, ".hint").starts_with("Drag to set")
 
   // Each of these rows takes fifty screens.
   for row in 80..85 { drag(tab, at_cell(50, F64(row)), at_cell(150, F64(row))) }
-  wait(200ms)
-  expect text(tab, ".bundles") == "4 bundles"
+  expect bundles(tab) == 4
   expect text(tab, ".hint") == "You're out of bundles. Canoes bring more from the market."
 }
 
@@ -589,23 +577,20 @@ test "a short drag sets a screen when the map is zoomed in" {
   tab.click("Screen")
   scroll_to_zoom(tab, 8)
   drag(tab, at_cell(96, 60), at_cell(99, 60))
-  wait(200ms)
-  expect text(tab, ".bundles") == "2,488 bundles"
+  expect bundles(tab) == 2488
 }
 
 test "every press uses the tool, however far it goes, at any zoom, by mouse or by finger" {
   set_time_limit(480s)
-  tab = open_marsh()
-  tab.click("Pause")
+  tab = open_paused()
   tab.click("Screen")
   var ignored = List<(Int, F64)>()
   for zoom in 0..3 {
     for pixels in [0.0, 1.0, 3.0, 5.0, 8.0, 12.0, 18.0, 27.0, 40.0] {
       for device in [Device.mouse, :finger] {
-        before = text(tab, ".bundles")
+        before = bundles(tab)
         drag(tab, at_pixel(480, 300), at_pixel(480 + pixels, 300), using: device)
-        wait(100ms)
-        if text(tab, ".bundles") == before { ignored.push((zoom, pixels)) }
+        if bundles(tab) == before { ignored.push((zoom, pixels)) }
       }
     }
 
@@ -625,25 +610,22 @@ test "a drag of 30 cells rakes 15 cm deep and sets 15 screens, quickly or slowly
 
   // That's 15 cm from each of 132 cells, which are 16 square meters.
   expect cubic_meters_afloat(tab) - before is 316 | 317
-  expect text(tab, ".bundles") == "2,368 bundles"
+  expect bundles(tab) == 2368
   tab.click("Screen")
   drag(tab, at_house(2), at_house(2, south: 30), using: mouse)
-  wait(200ms)
-  expect text(tab, ".bundles") == "2,188 bundles"
+  expect bundles(tab) == 2188
 }
 
 test "the rake's price is given, a dry flat is free, and it stops when the bundles run out" {
   set_time_limit(480s)
-  tab = open_marsh()
-  tab.click("Pause")
+  tab = open_paused()
   tab.click("Rake")
   expect text(tab, ".hint").ends_with("It costs a bundle a cell.")
   tab.press("?")
   expect tab.has_text(css(".help"), "costs a bundle for each cell that gives mud")
   tab.click("Back to the marsh")
   drag(tab, at_cell(56, 52), at_cell(68, 52))
-  wait(200ms)
-  expect text(tab, ".bundles") == "2,500 bundles"
+  expect bundles(tab) == 2500
 
   // These 208 screens leave four bundles.
   tab.click("Screen")
@@ -651,7 +633,7 @@ test "the rake's price is given, a dry flat is free, and it stops when the bundl
   tab.click("Rake")
   before = cubic_meters_afloat(tab)
   drag(tab, at_cell(60, 115), at_cell(90, 115))
-  expect cells_raked(tab, before) == 4 and text(tab, ".bundles") == "0 bundles"
+  expect cells_raked(tab, before) == 4 and bundles(tab) == 0
   expect text(tab, ".hint") == "You're out of bundles. Canoes bring more from the market."
   drag(tab, at_cell(60, 115), at_cell(90, 115))
   expect cells_raked(tab, before) == 4
@@ -665,13 +647,12 @@ fn work_of_drags(device: Device, drags: [(F64, F64)]) -> List<(Int, Int)> {
   for (across, down) in drags {
     for tool in ["1", "3", "1", "2", "4"] {
       tab.press(tool)
-      before = number_in(text(tab, ".bundles"))
+      before = bundles(tab)
       drag(tab, at_pixel(480, 300), at_pixel(480 + across, 300 + down), using: device)
-      wait(100ms)
-      bundles = number_in(text(tab, ".bundles"))
+      after = bundles(tab)
       screens = max((across.hypot(down) / 10.0).round().to_int_clamped(), 1)
-      expect tool != "2" or before - bundles == 12 * screens
-      figures.push((bundles, cubic_meters_afloat(tab)))
+      expect tool != "2" or before - after == 12 * screens
+      figures.push((after, cubic_meters_afloat(tab)))
     }
   }
 
@@ -713,11 +694,11 @@ test "a drag lasts until Shift or the pointer is let go, and a held key is one p
   expect cells_raked(tab, before) == 88
 
   // Another tool starts a drag of its own.
-  bundles = number_in(text(tab, ".bundles"))
+  store = bundles(tab)
   tab.press("2")
   point(tab, at_pixel(520, 400))
   lift(tab)
-  expect cells_raked(tab, before) == 88 and number_in(text(tab, ".bundles")) == bundles - 24
+  expect cells_raked(tab, before) == 88 and bundles(tab) == store - 24
 }
 
 test "with no tool, a drag moves the map and spends nothing" {
@@ -730,7 +711,7 @@ test "with no tool, a drag moves the map and spends nothing" {
   drag(tab, at_cell(100, 50), at_cell(110, 50))
   wait(200ms)
   expect (tab.bounding_boxes(css(".label"))[3].x - before - 50.0).abs() < 1.0
-  expect text(tab, ".bundles") == "2,500 bundles"
+  expect bundles(tab) == 2500
 }
 
 test "two fingers zoom the map and use no tool, even once one has lifted" {
@@ -750,7 +731,7 @@ test "two fingers zoom the map and use no tool, even once one has lifted" {
     expect (box.x + box.width / 2.0 - 530.0 - (F64(bay.sites[k].at.x) - 96.0) * 10.0).abs() < 1.0
   }
 
-  expect text(tab, ".bundles") == "2,500 bundles"
+  expect bundles(tab) == 2500
 }
 
 test "a browser with no GPU is told so" {
@@ -790,8 +771,7 @@ fn open_cells(flat: Flat) -> List<Int> {
 
 test "Water breaks at six hours, Waves at full shelter, and Mud between risen and fallen" {
   set_time_limit(480s)
-  tab = open_marsh()
-  tab.click("Pause")
+  tab = open_paused()
   flat = replay_until(ticks_into_tide(tab)).flat
   (cells, hours, rises) = (open_cells(flat), flat.open_quarters(), flat.mud.rises())
   expect cells.any(cell => hours[cell] == 23) and cells.any(cell => hours[cell] == 24)
@@ -825,7 +805,7 @@ test "a chart looks the same by night at high water, and shows houses, reeds and
   tab.click("Screen")
   drag(tab, at_cell(100, 102), at_cell(110, 102))
   look(tab)
-  expect text(tab, ".bundles") == "2,360 bundles"
+  expect bundles(tab) == 2360
   (sea, roof) = (color(tab, 30.5, 118.5), color(tab, 71.0, 66.4))
   tab.click("Hurry")
   pass(tab, 6700ms)
@@ -837,8 +817,7 @@ test "a chart looks the same by night at high water, and shows houses, reeds and
 
 test "the readout gives the figures of the cell under the pointer, on any chart" {
   set_time_limit(480s)
-  tab = open_marsh()
-  tab.click("Pause")
+  tab = open_paused()
   Replay { flat, flooding, .. } = replay_until(ticks_into_tide(tab))
   expect read_cell(tab, 62.0, 30.0) == ""
   for (column, row) in [(62, 30), (90, 100), (30, 30)] {
@@ -912,9 +891,9 @@ test "marks lie over the picked house and its label, and can be raked there" {
   on_label = marks.first_where(mark => mark.y > label.y + 5.0 and mark.overlaps(label))
   tab.click("Rake")
   for mark in [marks[0], on_label else panic("no mark is on the label")] {
-    before = number_in(text(tab, ".bundles"))
+    before = bundles(tab)
     dab(tab, at_pixel(mark.x + mark.width / 2.0, mark.y + mark.height / 2.0))
-    expect picked(tab) == "Curlew" and number_in(text(tab, ".bundles")) == before - 9
+    expect picked(tab) == "Curlew" and bundles(tab) == before - 9
   }
 }
 
@@ -922,7 +901,7 @@ test "a tap with Move picks a house, but a drag doesn't, and a tap with Reeds pl
   set_time_limit(480s)
   tab = open_marsh()
   dab(tab, at_cell(94, 44))
-  expect picked(tab) == "House" and number_in(text(tab, ".bundles")) < 2500
+  expect picked(tab) == "House" and bundles(tab) < 2500
   tab.click("Move")
   for (column, row, name) in [
     (94.0, 44.0, "Teal"), (105.0, 44.0, "Teal"), (73.0, 66.0, "Curlew"), (71.0, 68.0, "House"),
@@ -965,13 +944,12 @@ test "the keyboard alone turns on Water, picks Teal, reads a cell and drops Teal
 
 test "a new bay drops the picked house, and the charts are its own" {
   set_time_limit(480s)
-  tab = open_marsh()
-  for key in ["p", "c"] { tab.press(key) }
+  tab = open_paused()
+  tab.press("c")
   pick_from_list(tab, "Teal")
   before = read_cell(tab, 94.0, 44.0)
   expect picked(tab) == "Teal"
-  tab.click("New bay")
-  tab.click("Start again")
+  start_new_bay(tab)
   wait(300ms)
   expect picked(tab) == "House" and read_cell(tab, 94.0, 44.0) != before
   expect minutes_in(tab.texts(css(".readout b"))[0]) >= minutes_in(tab.texts(css(".label b"))[3])
@@ -979,8 +957,7 @@ test "a new bay drops the picked house, and the charts are its own" {
 
 test "as the game opens, Bittern's card names marks and waves, and Heron's a way that wasn't all open" {
   set_time_limit(480s)
-  tab = open_marsh(playing_for: 300ms)
-  tab.click("Pause")
+  tab = open_paused()
   expect ticks_into_tide(tab) < 180
   bittern = card_of(tab, "Bittern")
   marks = tab.count(css(".way-marks .shallow"))
@@ -1097,9 +1074,9 @@ test "in any window the panels fit, and the card moves aside as its house is dra
   set_time_limit(480s)
   (width, height) =
     each((960, 600), (390, 800), (390, 664), (560, 700), (700, 500), (844, 390), (568, 320))
-  tab = open_marsh()
+  tab = open_paused()
   tab.resize(width, height)
-  for key in ["p", "c", "5"] { tab.press(key) }
+  for key in ["c", "5"] { tab.press(key) }
   for house, site in bay.sites {
     pick_from_list(tab, site.name)
     expect_panels_to_fit(tab, width, height, house)
@@ -1246,8 +1223,7 @@ test "Undo is dimmed at first, once it's used, after twelve hours and in a new b
 
   drag(tab, at_cell(100, 45), at_cell(110, 45))
   expect can_undo(tab)
-  tab.click("New bay")
-  tab.click("Start again")
+  start_new_bay(tab)
   wait(200ms)
   tab.press("control+z")
   expect not can_undo(tab) and bundles(tab) == 2500

@@ -90,6 +90,11 @@ pub fn drag_round(tab: BrowserTab, house: Int) {
   }
 }
 
+pub fn start_new_bay(tab: BrowserTab) {
+  tab.click("New bay")
+  tab.click("Start again")
+}
+
 pub fn pick_from_list(tab: BrowserTab, name: Str) {
   tab.click(css(".pilot-controls [aria-haspopup]"))
   tab.click(role(:menuitemradio, name))

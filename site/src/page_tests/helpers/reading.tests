@@ -28,7 +28,9 @@ pub fn ticks_into_tide(tab: BrowserTab) -> Int {
 
 pub fn bundles(tab: BrowserTab) -> Int {
   wait(100ms)
-  number_in(text(tab, ".bundles"))
+  shown = text(tab, ".bundles")
+  expect shown == "{number_in(shown).with_commas()} bundles"
+  number_in(shown)
 }
 
 pub fn can_undo(tab: BrowserTab) -> Bool {
