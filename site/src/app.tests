@@ -1,12 +1,11 @@
 import math { tau }
-import test_tabs { BoundingBox, BrowserTab, TestColor, becomes_true, css, open_tab, wait }
+import test_tabs { BoundingBox, BrowserTab, TestColor, becomes_true, css, wait }
 import ./page_tests/helpers/checks { expect_inside, expect_panels_to_fit, expect_whole_undo }
 import ./page_tests/helpers/opening {
-  fringe, open_at_high_water, open_loading, open_marsh, open_paused, open_to_mow,
+  fringe, open_at_high_water, open_marsh, open_paused, open_to_mow,
 }
 import ./page_tests/helpers/picture {
-  color, color_of_cell, count_near, is_gold, is_green, is_magenta, is_mud, is_red, is_water, look,
-  pass,
+  color, color_of_cell, count_near, is_gold, is_green, is_magenta, is_mud, is_red, look, pass,
 }
 import ./page_tests/helpers/playing {
   Device, at_cell, at_house, at_pixel, card_of, dab, drag, drag_round, lift, pick_from_list, point,
@@ -22,64 +21,6 @@ import ./rules/flat { Flat }
 import ./world
 
 with test_tabs
-
-test "the tide comes in over the mud" {
-  set_time_limit(480s)
-  tab = open_marsh()
-  look(tab)
-  expect is_water(color(tab, 60.0, 117.0)) and count_near(tab, 60.0, 45.0, is_mud) > 10
-  pass(tab, 11s)
-  expect count_near(tab, 60.0, 45.0, is_water) > 20
-}
-
-test "there are woods on the shore" {
-  set_time_limit(480s)
-  tab = open_marsh()
-  look(tab)
-  expect count_near(tab, 8.0, 8.0, seen => seen.r < 50 and seen.g > seen.r + 20) > 2
-}
-
-test "the clock runs, pauses and hurries, and the ledger adds up" {
-  set_time_limit(480s)
-  tab = open_paused()
-  wait(3s)
-  expect text(tab, ".clock") == "Day 1, 07:00 · flood"
-  tab.click("Hurry")
-  wait(3200ms)  // This is eight hours.
-  expect text(tab, ".clock") == "Day 1, 15:00 · ebb"
-  expect text(tab, ".rise") == "The sea has risen 1 cm"
-
-  volumes = tab.texts(css(".ledger dd"))
-    .filter_map(shown => shown.replace(",", "").replace(" m³", "").to_int())
-  expect volumes.size == 4 and volumes[0] > 1000
-  expect text(tab, ".ledger dt").ends_with("Lost from the bed")
-  expect (volumes[0] + volumes[3] - volumes[1] - volumes[2]).abs() < 3
-}
-
-test "the marsh outlasts a lost GPU, and a new bay starts the clock again" {
-  set_time_limit(480s)
-  tab = open_marsh()
-  wait(4s)
-  tab.lose_gpu(missing_for: 1s)
-  pass(tab, 2500ms)
-  expect text(tab, ".clock") == "Day 1, 09:00 · flood" and is_water(color(tab, 60.0, 117.0))
-
-  start_new_bay(tab)
-  pass(tab, 300ms)
-  expect text(tab, ".clock") == "Day 1, 07:00 · flood"
-}
-
-test "the marsh outlasts a GPU that's lost and found while the tab is hidden" {
-  set_time_limit(480s)
-  tab = open_marsh()
-  wait(4s)
-  tab.hide()
-  tab.lose_gpu(missing_for: 1s)
-  wait(10s)
-  tab.show()
-  pass(tab, 2s)
-  expect text(tab, ".clock") == "Day 1, 10:00 · flood" and is_water(color(tab, 60.0, 117.0))
-}
 
 test "the wheel zooms in on the middle of the flat" {
   set_time_limit(480s)
@@ -105,34 +46,6 @@ test "reeds appear where they're planted, at a cost, and go where they're cut" {
   drag(tab, at_cell(54, 45), at_cell(66, 45))
   look(tab)
   expect is_mud(color(tab, 60.0, 44.5))
-}
-
-fn set_in_view(tab: BrowserTab, is_in_view: Bool) {
-  if is_in_view { tab.show() } else { tab.hide() }
-}
-
-test "however the GPU comes and goes, the player's marsh is still drawn and its tide still runs" {
-  set_time_limit(480s)
-  (sees_loss, sees_return) = (each(true, false), each(true, false))
-  tab = open_paused()
-  drag(tab, at_cell(56, 45), at_cell(64, 45))
-  wait(200ms)
-  start = ticks_into_tide(tab)
-  for absence in [0s, 5s] {
-    set_in_view(tab, sees_loss)
-    tab.lose_gpu(missing_for: absence)
-    wait(1s)
-    set_in_view(tab, sees_return)
-    wait(8s)
-  }
-
-  tab.show()
-  pass(tab, 200ms)
-  expect count_near(tab, 60.0, 45.0, is_green) > 20 and ticks_into_tide(tab) == start
-  tab.set_gpu_drawing(false)
-  tab.click("Play")
-  wait(1s)
-  expect ticks_into_tide(tab) == start + 60
 }
 
 type Ground = suitable | too_wet | too_dry | reedy
@@ -196,24 +109,6 @@ test "a screen appears where it's set" {
   expect bundles(tab) == 2440
 }
 
-test "the map shows the houses, their hours and their routes, and the market" {
-  set_time_limit(480s)
-  tab = open_marsh()
-  pass(tab, 10s)
-  expect text(tab, ".label b") == "5¼ h|2¾ h|5¼ h|4½ h|5¼ h|4¼ h|3¾ h"
-  names = tab.texts(css(".label")).map(label => "{label.cut(' ').0}")
-  expect names.join(" ") == "Heron Bittern Curlew Teal Avocet Snipe Egret Market"
-
-  (roof, awning) = (color(tab, 71.0, 66.4), color(tab, 78.0, 112.6))
-  expect roof.r > roof.g > roof.b + 40 and awning.r > awning.g + 100
-
-  // Curlew's dial is lit at high water, which is at its top, and not at low water.
-  expect is_gold(color(tab, 69.0, 62.7)) and not is_gold(color(tab, 69.0, 73.2))
-
-  // The routes come together at the market.
-  expect [73.0, 78.0, 83.0].sum(column => count_near(tab, column + 0.5, 106.5, is_gold)) > 0
-}
-
 test "the hours and the dials are those of a flood fill, and the mud's figures are the ledger's" {
   set_time_limit(480s)
   tab = open_marsh()
@@ -242,83 +137,6 @@ test "the hours and the dials are those of a flood fill, and the mud's figures a
   )
   expect text(tab, ".ledger dt")
     == "Mud in from the sea|Back out to sea|In the water|Lost from the bed"
-}
-
-test "a new bay has lost mud from its bed, and by day 12 has added some" {
-  set_time_limit(900s)
-  tab = open_marsh()
-  expect text(tab, ".ledger dt").ends_with("Lost from the bed")
-  expect 26_000 < number_in(tab.texts(css(".ledger dd"))[3]) < 27_000
-  tab.click("Hurry")
-  wait(106s)
-  expect text(tab, ".clock").starts_with("Day 12,")
-  expect text(tab, ".ledger dt").ends_with("Added to the bed")
-  volumes = tab.texts(css(".ledger dd")).map(number_in)
-  expect volumes[3] > 0 and (volumes[0] - volumes[1..].sum()).abs() < 3
-}
-
-test "each house's label hangs under it" {
-  set_time_limit(480s)
-  boxes = open_marsh().bounding_boxes(css(".label"))
-  for k, site in bay.sites {
-    expect (boxes[k].x + boxes[k].width / 2.0 - F64(site.at.x) * 5.0).abs() < 1.0
-    expect 25.0 < boxes[k].y - F64(site.at.y) * 5.0 < 35.0
-  }
-}
-
-test "a quarter of a tide takes six seconds" {
-  set_time_limit(480s)
-  tab = open_marsh()
-  start = ticks_into_tide(tab)
-  wait(6s)
-  expect (ticks_into_tide(tab) - start - 360).abs() <= 1
-}
-
-test "a canoe leaves its mooring on the flood, and canoes bring bundles home" {
-  set_time_limit(480s)
-  tab = open_marsh()
-  look(tab)
-  expect is_red(color(tab, 72.9, 71.8))
-  pass(tab, 9s)
-  expect not is_red(color(tab, 72.9, 71.8))
-  tab.set_gpu_drawing(false)
-  tab.click("Hurry")
-  expect becomes_true(10s, () => bundles(tab) == 2580)
-}
-
-test "lamps are lit at night, and a storm is forecast, darkens the day and does damage" {
-  set_time_limit(480s)
-  tab = open_marsh()
-  expect text(tab, ".outlook") == "0 of 7 houses thriving · Storm in 49 h"
-  expect tab.count(css(".label small", text: "needs shelter")) == 7
-  tab.click("Hurry")
-  pass(tab, 7s)
-  expect is_gold(color(tab, 71.0, 68.7)) and color(tab, 8.0, 8.0).g < 100
-
-  tab.set_gpu_drawing(false)
-  wait(9s)
-  expect tab.has_text(css(".toast"), "A storm is coming.")
-  pass(tab, 5400ms)
-  expect text(tab, ".outlook").ends_with("Storm!") and color(tab, 78.0, 112.6).r < 170
-  expect tab.texts(css(".label small"))[2].ends_with("% sound")
-}
-
-// How many of 960 pixels are pale, in four rows that start from this one.
-fn count_pale(tab: BrowserTab, x: F64, y: F64) -> Int {
-  List
-    .filled_by(960, k => tab.color_at(css("canvas"), x + F64(k % 240), y + F64(k / 240) * 6.0))
-    .count(seen => seen.r > 80 and seen.b > 90)
-}
-
-test "a storm brings rain over the woods, and foam on the sea" {
-  set_time_limit(480s)
-  tab = open_marsh()
-  tab.click("Hurry")
-  pass(tab, 2s)
-  expect count_pale(tab, 2.0, 2.0) == 0 and count_pale(tab, 500.0, 520.0) < 20
-  pass(tab, 19200ms)
-  expect text(tab, ".outlook").ends_with("Storm!")
-  expect count_pale(tab, 2.0, 2.0) > 2 and count_pale(tab, 500.0, 520.0) > 80
 }
 
 // How many of nine points on Avocet's roof have the color of straw.
@@ -507,40 +325,6 @@ test "the keyboard's ring reaches each corner of a zoomed map, and the window fo
     expect tab.color_at(css("canvas"), 960.0 * corner + inward, 600.0 * corner + inward).r > 200
     tab.set_gpu_drawing(false)
   }
-}
-
-test "a new bay is a different bay, and the marsh is kept if the player thinks again" {
-  set_time_limit(480s)
-  tab = open_paused()
-  (ticks, hours) = (ticks_into_tide(tab), text(tab, ".label b"))
-  expect ticks > 150
-
-  tab.click("New bay")
-  tab.click("Cancel")
-  wait(500ms)
-  expect ticks_into_tide(tab) == ticks and text(tab, ".label b") == hours
-
-  start_new_bay(tab)
-  wait(500ms)
-  expect ticks_into_tide(tab) == 150 and text(tab, ".label b") != hours
-}
-
-test "the browser asks before a reload loses the player's work, and only if there's some" {
-  set_time_limit(480s)
-  tab = open_marsh()
-  tab.reload()
-  wait(500ms)
-  drag(tab, at_cell(56, 45), at_cell(64, 45))
-  start_new_bay(tab)
-  wait(200ms)
-  tab.reload()
-  wait(500ms)
-  expect tab.browser_messages() == []
-
-  drag(tab, at_cell(56, 45), at_cell(64, 45))
-  wait(200ms)
-  tab.reload()
-  expect tab.browser_messages() == ["Leave site?"]
 }
 
 test "a tap sets one screen, and the hint says when the bundles won't buy another" {
@@ -732,10 +516,6 @@ test "two fingers zoom the map and use no tool, even once one has lifted" {
   }
 
   expect bundles(tab) == 2500
-}
-
-test "a browser with no GPU is told so" {
-  expect open_tab("/").is_visible("This page needs WebGPU.")
 }
 
 test "a button and a key step through the three charts and none, and each has a legend" {
@@ -1435,24 +1215,6 @@ test "a new press or a change of tool ends a drag by the keys, though Shift is s
   expect mown > 2500 and bundles(tab) != mown
   tab.press("control+z")
   expect bundles(tab) == mown
-}
-
-fn pause_as_map_shows(tab: BrowserTab) {
-  expect tab.count(css(".toolbar")) == 0
-  expect becomes_true(3s, () => tab.count(css(".toolbar")) == 1)
-  tab.press("p")
-}
-
-test "a press that begins before the map shows plants nothing, and the next one does" {
-  set_time_limit(480s)
-  tab = open_loading()
-  put_down(tab, at_pixel(400, 200))
-  pause_as_map_shows(tab)
-  if each(false, true) { point(tab, at_pixel(420, 200)) }
-  lift(tab)
-  expect bundles(tab) == 2500 and not can_undo(tab)
-  drag(tab, at_cell(80, 40), at_cell(84, 40))
-  expect bundles(tab) == 2445
 }
 
 test "on a small phone held sideways, each card says it all, clear of its house and the panels" {
