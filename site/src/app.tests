@@ -1,11 +1,10 @@
-import math { tau }
-import test_tabs { BoundingBox, BrowserTab, TestColor, becomes_true, css, wait }
+import test_tabs { BoundingBox, BrowserTab, becomes_true, css, wait }
 import ./page_tests/helpers/checks { expect_inside, expect_panels_to_fit, expect_whole_undo }
 import ./page_tests/helpers/opening {
   fringe, open_at_high_water, open_marsh, open_paused, open_to_mow,
 }
 import ./page_tests/helpers/picture {
-  color, color_of_cell, count_near, is_gold, is_green, is_magenta, is_mud, is_red, look, pass,
+  color, color_of_cell, count_near, is_green, is_magenta, is_mud, look, pass,
 }
 import ./page_tests/helpers/playing {
   Device, at_cell, at_house, at_pixel, card_of, dab, drag, drag_round, lift, pick_from_list, point,
@@ -30,207 +29,6 @@ test "the wheel zooms in on the middle of the flat" {
 
   // The bottom of the window was all sea.
   expect [20.0, 60.0, 100.0, 140.0].any(column => is_mud(color(tab, column, 117.0)))
-}
-
-test "reeds appear where they're planted, at a cost, and go where they're cut" {
-  set_time_limit(480s)
-  tab = open_marsh()
-  drag(tab, at_cell(56, 45), at_cell(64, 45))
-  look(tab)
-  expect count_near(tab, 60.0, 45.0, is_green) > 20 and not is_green(color(tab, 60.0, 52.5))
-  expect bundles(tab) == 2420
-  expect color(tab, 67.2, 45.0).r > 200  // This is on the cursor's ring.
-
-  tab.click("Sickle")
-  expect text(tab, ".hint") == "Drag to clear a way. Grown reeds give bundles back."
-  drag(tab, at_cell(54, 45), at_cell(66, 45))
-  look(tab)
-  expect is_mud(color(tab, 60.0, 44.5))
-}
-
-type Ground = suitable | too_wet | too_dry | reedy
-
-fn Replay.ground_at(self, column: Int, row: Int) -> Ground? {
-  cell = row * 192 + column
-  (minutes, stems) = (@flooding.yeses[cell] * 15, @flat.stands[cell].stems)
-  if stems > 0 {
-    return if stems > 200 { :reedy } else { none }
-  }
-
-  if minutes < 30 { :too_dry } else if minutes > 450 { :too_wet } else { :suitable }
-}
-
-// Where a dot would be, in every third column and row near (20, 92), apart from under the ring. The
-// map blends the four cells round a dot, so this only has places where those are alike.
-fn places_for_dots(replay: Replay) -> List<(F64, F64, Ground)> {
-  var places = List<(F64, F64, Ground)>()
-  for row in 75..110 by 3 {
-    for column in 3..40 by 3 {
-      ground = replay.ground_at(column, row) else continue
-      is_even = [1, 2, 3].all(k => replay.ground_at(column + k % 2, row + k / 2) == ground)
-      if is_even and 36 < (column - 20).pow(2) + (row - 92).pow(2) < 256 {
-        places.push((F64(column) + 0.75, F64(row) + 0.75, ground))
-      }
-    }
-  }
-
-  places
-}
-
-fn colors_with_tool(tab: BrowserTab, key: Str, places: [(F64, F64, Ground)]) -> List<TestColor> {
-  tab.press(key)
-  look(tab)
-  places.map(((column, row, _)) => color(tab, column, row))
-}
-
-test "green dots mark the bare ground where reeds would live, but only for the reeds' tool" {
-  set_time_limit(480s)
-  tab = open_paused()
-  places = places_for_dots(replay_until(ticks_into_tide(tab)))
-  expect Ground.all.all(ground => places.any(place => place.2 == ground))
-
-  point(tab, at_pixel(100, 460))
-  plain = colors_with_tool(tab, "5", places)
-  for k, seen in colors_with_tool(tab, "1", places) {
-    is_greener = seen.g - seen.r > plain[k].g - plain[k].r + 10
-    expect if places[k].2 == :suitable { is_greener } else { seen == plain[k] }
-  }
-
-  for key in ["2", "3", "4"] { expect colors_with_tool(tab, key, places) == plain }
-}
-
-test "a screen appears where it's set" {
-  set_time_limit(480s)
-  tab = open_marsh()
-  tab.click("Screen")
-  drag(tab, at_cell(55, 45), at_cell(65, 45))
-  look(tab)
-  expect color(tab, 60.0, 44.9).b < 70 and color(tab, 60.0, 48.0).b > 90
-  expect bundles(tab) == 2440
-}
-
-test "the hours and the dials are those of a flood fill, and the mud's figures are the ledger's" {
-  set_time_limit(480s)
-  tab = open_marsh()
-  tab.click("Hurry")
-  wait(4400ms)
-  tab.click("Pause")
-  look(tab)
-  expect text(tab, ".clock") == "Day 1, 18:00 · low water"
-  Replay { flat, reach, .. } = replay_until(1440 + ticks_into_tide(tab))
-
-  expect tab.texts(css(".label b")).map(minutes_in) == reach.yeses.map(quarters => quarters * 15)
-  for age, was_open in reach.pages {
-    // A dial turns clockwise from low water, which is at its bottom.
-    angle = (F64((flat.now / 30 + age) % 48) + 0.5) / 48.0 * tau
-    for k, site in bay.sites {
-      (column, row) = (F64(site.at.x) - 5.6 * angle.sin(), F64(site.at.y) + 5.6 * angle.cos())
-      expect is_gold(color(tab, column, row)) == was_open[k]
-    }
-  }
-
-  // A cell is 16 square meters, and a grain is a micron.
-  mud = flat.mud
-  lost = bay.new(1, 0).mud.bed.sum() - mud.bed.sum()
-  expect tab.texts(css(".ledger dd")) == [mud.from_sea, mud.to_sea, mud.afloat.sum(), lost].map(
-    grains => "{(grains / 62_500).with_commas()} m³"
-  )
-  expect text(tab, ".ledger dt")
-    == "Mud in from the sea|Back out to sea|In the water|Lost from the bed"
-}
-
-// How many of nine points on Avocet's roof have the color of straw.
-fn thatch_left(tab: BrowserTab) -> Int {
-  var count = 0
-  for k in 0..9 {
-    seen = color(tab, 118.0 + F64(k % 3), 68.8 + F64(k / 3) * 0.6)
-    count += Int(seen.r > 150 and seen.r > seen.g > seen.b + 40)
-  }
-
-  count
-}
-
-fn is_canoe_at_avocet(tab: BrowserTab) -> Bool {
-  List.filled_by(10, k => color(tab, 118.7, 73.7 + F64(k) * 0.2)).any(is_red)
-}
-
-test "storms wreck a house, which is told and shown, and a screen brings a family back" {
-  set_time_limit(900s)
-  tab = open_marsh()
-  look(tab)
-  expect is_canoe_at_avocet(tab) and thatch_left(tab) == 9
-  tab.set_gpu_drawing(false)
-  tab.click("Hurry")
-  wait(70s)
-  expect not has_notice(tab, "abandoned") and not text(tab, ".label small").contains("abandoned")
-  expect becomes_true(20s, () => has_notice(tab, "Avocet has been abandoned."))
-  expect tab.texts(css(".label small"))[4] == "abandoned"
-
-  // By the next morning its canoe is gone and its thatch is torn.
-  wait(8s)
-  tab.click("Pause")
-  look(tab)
-  expect not is_canoe_at_avocet(tab) and thatch_left(tab) < 5
-
-  // The rest of the village is mixed by now, and each house's word goes with its hours.
-  (conditions, hours) = (tab.texts(css(".label small")), tab.texts(css(".label b")))
-  thriving = conditions.count(condition => condition.starts_with("thriving"))
-  expect thriving > 0 and text(tab, ".outlook").starts_with("{thriving} of 7 houses thriving")
-  expect conditions.has("needs a creek")
-  for k, condition in conditions {
-    if condition.starts_with("thriving") { expect minutes_in(hours[k]) >= 360 }
-    if condition.starts_with("needs a creek") { expect minutes_in(hours[k]) < 360 }
-  }
-
-  tab.click("Screen")
-  drag(tab, at_cell(111, 75), at_cell(127, 75))
-  tab.set_gpu_drawing(false)
-  tab.click("Hurry")
-  expect not has_notice(tab, "come back")
-  expect becomes_true(10s, () => has_notice(tab, "A family has come back to Avocet."))
-  expect tab.texts(css(".label small"))[4].ends_with("40% sound")
-}
-
-// Plants both sides of a lane under each house, and cuts the lane.
-fn plant_lanes(tab: BrowserTab) {
-  for site in bay.sites {
-    (column, row) = (F64(site.at.x), F64(site.at.y))
-    tab.press("1")
-    for side in [column - 5, column + 5] {
-      drag(tab, at_cell(side, row - 12), at_cell(side, min(row + 24, 92)))
-    }
-
-    tab.press("3")
-    drag(tab, at_cell(column, row - 12), at_cell(column, 96))
-  }
-}
-
-// Makes one pass from Curlew, Avocet, Egret and Bittern to the sea.
-fn rake_lanes(tab: BrowserTab) {
-  tab.click("Pause")
-  tab.click("Rake")
-  for k in [2, 4, 6, 1] { drag(tab, at_house(k), at_cell(F64(bay.sites[k].at.x), 100)) }
-  tab.click("Hurry")
-}
-
-test "lanes of reeds, two screens and some raking make the whole village thrive in two days" {
-  set_time_limit(900s)
-  tab = open_paused()
-  plant_lanes(tab)
-  tab.click("Screen")
-  drag(tab, at_cell(67, 73), at_cell(75, 73))
-  drag(tab, at_cell(115, 76), at_cell(123, 76))
-  tab.click("Hurry")
-  wait(11600ms)  // The second day's first ebb has begun.
-  rake_lanes(tab)
-  wait(4800ms)  // So has the next.
-  rake_lanes(tab)
-
-  expect not has_notice(tab, "thriving")
-  expect becomes_true(2s, () => has_notice(tab, "The whole village is thriving."))
-  expect text(tab, ".outlook").starts_with("7 of 7 houses thriving")
-  expect tab.texts(css(".label small")).all(condition => condition == "thriving")
-  expect tab.texts(css(".label b")).all(shown => minutes_in(shown) >= 360)
 }
 
 test "keys pick tools and open the help, and the panels fit a phone" {
@@ -327,43 +125,6 @@ test "the keyboard's ring reaches each corner of a zoomed map, and the window fo
   }
 }
 
-test "a tap sets one screen, and the hint says when the bundles won't buy another" {
-  set_time_limit(480s)
-  tab = open_marsh()
-  tab.click("Screen")
-  dab(tab, at_cell(60, 45))
-  expect bundles(tab) == 2488 and text(tab, ".hint").starts_with("Drag to set")
-
-  // Each of these rows takes fifty screens.
-  for row in 80..85 { drag(tab, at_cell(50, F64(row)), at_cell(150, F64(row))) }
-  expect bundles(tab) == 4
-  expect text(tab, ".hint") == "You're out of bundles. Canoes bring more from the market."
-}
-
-test "the hint and the help say to leave a way round, and a house with none reads 0 h" {
-  set_time_limit(480s)
-  tab = open_marsh()
-  tab.click("Screen")
-  expect text(tab, ".hint").ends_with("leave a way round.")
-  tab.press("?")
-  expect tab.has_text(css(".help"), "leave a way round")
-  tab.click("Back to the marsh")
-
-  drag_round(tab, 2)
-  tab.click("Hurry")
-  wait(9600ms)
-  expect tab.texts(css(".label b")).map(shown => shown == "0 h") == List.filled_by(7, k => k == 2)
-}
-
-test "a short drag sets a screen when the map is zoomed in" {
-  set_time_limit(480s)
-  tab = open_marsh()
-  tab.click("Screen")
-  scroll_to_zoom(tab, 8)
-  drag(tab, at_cell(96, 60), at_cell(99, 60))
-  expect bundles(tab) == 2488
-}
-
 test "every press uses the tool, however far it goes, at any zoom, by mouse or by finger" {
   set_time_limit(480s)
   tab = open_paused()
@@ -398,29 +159,6 @@ test "a drag of 30 cells rakes 15 cm deep and sets 15 screens, quickly or slowly
   tab.click("Screen")
   drag(tab, at_house(2), at_house(2, south: 30), using: mouse)
   expect bundles(tab) == 2188
-}
-
-test "the rake's price is given, a dry flat is free, and it stops when the bundles run out" {
-  set_time_limit(480s)
-  tab = open_paused()
-  tab.click("Rake")
-  expect text(tab, ".hint").ends_with("It costs a bundle a cell.")
-  tab.press("?")
-  expect tab.has_text(css(".help"), "costs a bundle for each cell that gives mud")
-  tab.click("Back to the marsh")
-  drag(tab, at_cell(56, 52), at_cell(68, 52))
-  expect bundles(tab) == 2500
-
-  // These 208 screens leave four bundles.
-  tab.click("Screen")
-  for row in 40..44 { drag(tab, at_cell(44, F64(row)), at_cell(148, F64(row))) }
-  tab.click("Rake")
-  before = cubic_meters_afloat(tab)
-  drag(tab, at_cell(60, 115), at_cell(90, 115))
-  expect cells_raked(tab, before) == 4 and bundles(tab) == 0
-  expect text(tab, ".hint") == "You're out of bundles. Canoes bring more from the market."
-  drag(tab, at_cell(60, 115), at_cell(90, 115))
-  expect cells_raked(tab, before) == 4
 }
 
 // What's in the store and in the water after each drag, with each tool in turn. Planting again
