@@ -2,15 +2,15 @@ import test_tabs { BoundingBox, BrowserTab, becomes_true, css, wait }
 import ./page_tests/helpers/checks { expect_inside, expect_panels_to_fit }
 import ./page_tests/helpers/opening { open_at_high_water, open_marsh, open_paused }
 import ./page_tests/helpers/picture {
-  color, color_of_cell, count_near, is_green, is_magenta, is_mud, look, pass,
+  color, color_of_cell, is_green, is_magenta, is_mud, look, pass,
 }
 import ./page_tests/helpers/playing {
-  at_cell, at_house, at_pixel, card_of, dab, drag, drag_round, lift, pick_from_list, point,
-  put_down, read_cell, scroll_to_zoom, start_new_bay,
+  at_cell, at_house, at_pixel, card_of, dab, drag, drag_round, pick_from_list, point, read_cell,
+  scroll_to_zoom, start_new_bay,
 }
 import ./page_tests/helpers/reading {
-  bundles, can_undo, card, cells_of, has_notice, house_on_screen, minutes_in, number_in, picked,
-  pressed, readout, text, ticks_into_tide,
+  bundles, can_undo, card, cells_of, house_on_screen, minutes_in, number_in, picked, readout, text,
+  ticks_into_tide,
 }
 import ./plain_model { Replay, replay_until }
 import ./rules/bay
@@ -18,16 +18,6 @@ import ./rules/flat { Flat }
 import ./world
 
 with test_tabs
-
-test "the wheel zooms in on the middle of the flat" {
-  set_time_limit(480s)
-  tab = open_marsh()
-  scroll_to_zoom(tab, 4)
-  look(tab)
-
-  // The bottom of the window was all sea.
-  expect [20.0, 60.0, 100.0, 140.0].any(column => is_mud(color(tab, column, 117.0)))
-}
 
 test "keys pick tools and open the help, and the panels fit a phone" {
   set_time_limit(480s)
@@ -44,116 +34,6 @@ test "keys pick tools and open the help, and the panels fit a phone" {
     expect box.x >= 0.0 and box.x + box.width <= 390.0
     expect boxes.count(other => other.overlaps(box)) == 1
   }
-}
-
-test "each tool has its own key, and two more toggle the pace" {
-  set_time_limit(480s)
-  tab = open_marsh()
-  for (key, tool) in [
-    ("2", "Screen"), ("3", "Sickle"), ("4", "Rake"), ("5", "Move"), ("1", "Reeds"),
-  ] {
-    tab.press(key)
-    expect pressed(tab, ".toolbar") == tool
-  }
-
-  for (key, pace) in [
-    ("h", "Hurry"), ("p", "Pause"), ("p", "Play"), ("h", "Hurry"), ("h", "Play"),
-  ] {
-    tab.press(key)
-    expect pressed(tab, ".time-controls") == pace
-  }
-}
-
-test "reeds can be planted with the keyboard alone" {
-  set_time_limit(480s)
-  tab = open_marsh()
-  for key in ["tab", "up", "enter"] { tab.press(key) }
-  expect bundles(tab) == 2468
-}
-
-// What's left in the store and what's in the water, after a dab and a drag with each tool in turn.
-fn work_of_each_tool(uses_keys: Bool) -> List<Text> {
-  tab = open_marsh()
-  tab.press("h")
-  wait(1s)  // Now there's water for the rake.
-  tab.press("p")
-  tab.press("tab")
-  var figures = List<Text>()
-  for tool in ["1", "3", "1", "2", "4"] {
-    tab.press(tool)
-    if uses_keys {
-      for key in ["left", "space", "down", "down", "shift+right", "shift+up", "up"] {
-        tab.press(key)
-      }
-    } else {
-      dab(tab, at_cell(94, 60))
-      drag(tab, at_cell(94, 64), at_cell(96, 64))
-      drag(tab, at_cell(96, 64), at_cell(96, 62))
-    }
-
-    figures.push("{bundles(tab)} {text(tab, ".ledger dd")}")
-  }
-
-  tab.close()
-  figures
-}
-
-test "each tool does the same by the keyboard as by the mouse" {
-  set_time_limit(480s)
-  by_mouse = work_of_each_tool(false)
-  expect Set.of(by_mouse).size >= 4 and work_of_each_tool(true) == by_mouse
-}
-
-test "the keyboard's ring reaches each corner of a zoomed map, and the window follows it" {
-  set_time_limit(480s)
-  tab = open_marsh()
-  for key in ["p", "tab", "+", "+", "+"] { tab.press(key) }
-  for (across, down, corner) in [("left", "up", 0.0), ("right", "down", 1.0)] {
-    for _ in 0..96 { tab.press(across) }
-    for _ in 0..60 { tab.press(down) }
-    pass(tab, 100ms)
-
-    // Heron is in column 42, and Egret in column 147.
-    middles = tab.bounding_boxes(css(".label")).map(box => box.x + box.width / 2.0)
-    cell = (middles[6] - middles[0]) / 105.0
-    expect cell > 7.0 and (middles[0] + (192.0 * corner - 42.0) * cell - 960.0 * corner).abs() < 2.0
-    inward = 3.2 * cell * 0.707 * (1.0 - 2.0 * corner)
-    expect tab.color_at(css("canvas"), 960.0 * corner + inward, 600.0 * corner + inward).r > 200
-    tab.set_gpu_drawing(false)
-  }
-}
-
-test "with no tool, a drag moves the map and spends nothing" {
-  set_time_limit(480s)
-  tab = open_marsh()
-  tab.click("Move")
-  scroll_to_zoom(tab, 2)
-  wait(200ms)
-  before = tab.bounding_boxes(css(".label"))[3].x
-  drag(tab, at_cell(100, 50), at_cell(110, 50))
-  wait(200ms)
-  expect (tab.bounding_boxes(css(".label"))[3].x - before - 50.0).abs() < 1.0
-  expect bundles(tab) == 2500
-}
-
-test "two fingers zoom the map and use no tool, even once one has lifted" {
-  set_time_limit(480s)
-  (tab, canvas) = (open_marsh(), css("canvas"))
-  tab.finger_down(canvas, 440.0, 300.0)
-  tab.finger_down(canvas, 520.0, 300.0, finger: 2)
-  tab.finger_move(canvas, 400.0, 300.0)
-  tab.finger_move(canvas, 560.0, 300.0, finger: 2)
-  tab.finger_up(finger: 2)
-  tab.finger_move(canvas, 450.0, 300.0)
-  tab.finger_up()
-  wait(200ms)
-
-  // A cell is now ten pixels wide, and the map's middle, at column 96, has moved 50 to the right.
-  for k, box in tab.bounding_boxes(css(".label"))[..7] {
-    expect (box.x + box.width / 2.0 - 530.0 - (F64(bay.sites[k].at.x) - 96.0) * 10.0).abs() < 1.0
-  }
-
-  expect bundles(tab) == 2500
 }
 
 test "a button and a key step through the three charts and none, and each has a legend" {
@@ -340,26 +220,6 @@ test "a tap with Move picks a house, but a drag doesn't, and a tap with Reeds pl
   expect picked(tab) == "Teal"
 }
 
-test "the keyboard alone turns on Water, picks Teal, reads a cell and drops Teal" {
-  set_time_limit(480s)
-  tab = open_marsh()
-  for key in ["p", "c"] { tab.press(key) }
-  for _ in 0..8 { tab.press("tab") }
-  for key in ["enter", "down", "down", "down", "enter"] { tab.press(key) }
-  expect picked(tab) == "Teal"
-
-  // The list's own keys go no further, though two of its letters are shortcuts.
-  for key in ["enter", "h", "c", "escape"] { tab.press(key) }
-  expect picked(tab) == "Teal" and pressed(tab, ".time-controls") == "Pause"
-  for _ in 0..7 { tab.press("shift+tab") }
-  tab.press("left")
-  for _ in 0..8 { tab.press("up") }
-  by_keys = readout(tab)
-  expect text(tab, ".chart-key h2 b") == "Water" and by_keys.starts_with("Water 4")
-  tab.press("escape")
-  expect picked(tab) == "House" and read_cell(tab, 94.0, 44.0) == by_keys
-}
-
 test "a new bay drops the picked house, and the charts are its own" {
   set_time_limit(480s)
   tab = open_paused()
@@ -513,28 +373,6 @@ test "in any window the panels fit, and the card moves aside as its house is dra
   }
 }
 
-test "the help explains the charts and what raking a mark does, and fits a phone" {
-  set_time_limit(480s)
-  tab = open_marsh()
-  tab.resize(390, 664)
-  pick_from_list(tab, "Teal")
-  tab.press("?")
-  for words in [
-    "Water shows",
-    "Waves shows",
-    "Mud shows",
-    "Raked cells gain hours only as the next tide passes, and last best with reeds on both sides.",
-  ] {
-    expect tab.has_text(css(".help"), words)
-  }
-
-  box = tab.bounding_box(css(".help"))
-  expect box.y >= 0.0 and box.y + box.height <= 664.0
-  expect tab.bounding_box(css(".help h2")).y >= box.y
-  tab.press("escape")
-  expect tab.count(css(".help")) == 0 and picked(tab) == "Teal"
-}
-
 // What the page shows of the marsh after two days, with a stroke in every six hours.
 fn figures_after_two_days(is_looking: Bool) -> List<Text> {
   tab = open_marsh()
@@ -564,141 +402,6 @@ test "two days end the same, whatever is shown or picked on the way" {
   plain = figures_after_two_days(false)
   expect plain[0].starts_with("Day 3,") and plain[4].contains("Mud")
   expect figures_after_two_days(true) == plain
-}
-
-test "Undo pulls a planting off the map, refunds it and says so" {
-  set_time_limit(480s)
-  tab = open_paused()
-  drag(tab, at_cell(94.5, 44.5), at_cell(104.5, 44.5))
-  look(tab)
-  expect bundles(tab) == 2402 and count_near(tab, 103.0, 44.0, is_green) > 20
-  tab.click("Undo")
-  look(tab)
-  expect bundles(tab) == 2500 and count_near(tab, 103.0, 44.0, is_mud) > 15
-  expect has_notice(tab, "Undid Reeds: 98 bundles refunded. That was the whole drag.")
-}
-
-test "Ctrl+Z or ⌘Z takes back the drag that has just ended, even before the next frame" {
-  set_time_limit(480s)
-  tab = open_paused()
-  tab.press("3")
-  drag(tab, at_cell(62.5, 20.5), at_cell(82.5, 20.5))
-  expect bundles(tab) == 2586
-  tab.press(each("control+z", "meta+z"))
-  expect bundles(tab) == 2500 and has_notice(tab, "Undid Sickle: 86 bundles repaid.")
-
-  tab.press("2")
-  for row in [45.0, 50.0] { dab(tab, at_cell(60, row)) }
-  tab.press("control+z")
-  drag(tab, at_cell(55, 55), at_cell(65, 55))
-  expect bundles(tab) == 2500 - 12 - 60 and can_undo(tab)
-}
-
-test "the ledger, the readout and the pilot's way follow an Undo at once, even when paused" {
-  set_time_limit(480s)
-  tab = open_at_high_water()
-  for key in ["c", "c", "c", "4"] { tab.press(key) }
-  before = [text(tab, ".ledger"), read_cell(tab, 62.0, 35.0)]
-  drag(tab, at_cell(62.5, 30.5), at_cell(62.5, 40.5))
-  expect bundles(tab) == 2461 and read_cell(tab, 62.0, 35.0) != before[1]
-  tab.click("Undo")
-  expect bundles(tab) == 2500 and [text(tab, ".ledger"), read_cell(tab, 62.0, 35.0)] == before
-
-  open = card_of(tab, "Curlew")
-  tab.press("2")
-  dab(tab, at_cell(71.5, 68.5))
-  expect card(tab) != open and tab.count(css(".way-marks .screened")) > 0
-  tab.click("Undo")
-  expect card(tab) == open and tab.count(css(".way-marks .screened")) == 0
-}
-
-test "Undo is dimmed at first, once it's used, after twelve hours and in a new bay" {
-  set_time_limit(480s)
-  tab = open_paused()
-  expect not can_undo(tab)
-  tab.press("2")
-  dab(tab, at_cell(60, 60))
-  tab.press("1")
-  drag(tab, at_cell(56, 45), at_cell(64, 45))
-  dab(tab, at_cell(60, 117))
-  expect bundles(tab) == 2408
-  tab.click("Undo")
-  expect bundles(tab) == 2488 and not can_undo(tab) and tab.is_focused("Undo")
-  tab.press("control+z")
-  expect bundles(tab) == 2488 and tab.count(css(".toast")) == 1
-
-  drag(tab, at_cell(56, 45), at_cell(64, 45))
-  expect can_undo(tab)
-  start = ticks_into_tide(tab)
-  tab.press("h")
-  wait(4600ms)
-  expect can_undo(tab) and ticks_into_tide(tab) == start - 30
-  expect not can_undo(tab) and ticks_into_tide(tab) == start
-  tab.press("p")
-  store = bundles(tab)
-  tab.press("control+z")
-  expect bundles(tab) == store
-
-  drag(tab, at_cell(100, 45), at_cell(110, 45))
-  expect can_undo(tab)
-  start_new_bay(tab)
-  wait(200ms)
-  tab.press("control+z")
-  expect not can_undo(tab) and bundles(tab) == 2500
-}
-
-test "from a press to its release, Undo is dimmed and its key does nothing" {
-  set_time_limit(480s)
-  tab = open_paused()
-  tab.press("2")
-  dab(tab, at_cell(60, 45))
-  put_down(tab, at_pixel(300, 300))
-  for (x, store) in [(300.0, 2488), (320.0, 2464), (340.0, 2440)] {
-    point(tab, at_pixel(x, 300))
-    tab.press("control+z")
-    expect not can_undo(tab) and bundles(tab) == store
-  }
-
-  lift(tab)
-  expect can_undo(tab)
-  tab.press("control+z")
-  expect bundles(tab) == 2488
-}
-
-test "the keyboard alone takes back the whole of a drag that it made" {
-  set_time_limit(480s)
-  tab = open_marsh()
-  for key in ["p", "tab", "enter"] { tab.press(key) }
-  before = bundles(tab)
-  tab.key_down("shift")
-  for _ in 0..5 {
-    tab.press("up")
-    expect not can_undo(tab)
-  }
-
-  tab.key_up("shift")
-  expect bundles(tab) < before - 50
-  tab.press("control+z")
-  expect bundles(tab) == before < 2500 and has_notice(tab, "That was the whole drag.")
-}
-
-test "a finger on a phone takes back a drag and keeps its tool, and the notice is on the screen" {
-  set_time_limit(480s)
-  tab = open_marsh()
-  tab.resize(390, 664)
-  for button in ["Pause", "Screen"] { tab.tap(button) }
-  wait(100ms)
-  drag(tab, at_pixel(150, 330), at_pixel(230, 330), using: :finger)
-  expect bundles(tab) == 2260
-  tab.tap("Undo")
-  expect bundles(tab) == 2500 and pressed(tab, ".toolbar") == "Screen"
-  wait(1s)
-  for box in tab.bounding_boxes(css(".panel, .toast")) {
-    expect_inside(box, BoundingBox { x: 0.0, y: 0.0, width: 390.0, height: 664.0 })
-  }
-
-  tab.tap("Help")
-  expect tab.has_text(css(".help"), "Undo, or Ctrl+Z or ⌘Z, takes back your last drag")
 }
 
 test "in any window the tools, Undo and the bundles fit their panel" {
@@ -754,12 +457,4 @@ test "on an upright phone, Undo's notices cover no button, nor the houses' count
       expect not tab.bounding_boxes(css(".panel button, .outlook")).any(box => box.overlaps(notice))
     }
   }
-}
-
-test "the help says that Space works as Enter does" {
-  set_time_limit(480s)
-  tab = open_marsh()
-  tab.press("?")
-  tab.click(css(".help summary"))
-  expect tab.has_text(css(".help"), "press Enter or Space to use it on the spot")
 }

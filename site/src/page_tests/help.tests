@@ -1,0 +1,37 @@
+// The sheet that says how to play.
+import test_tabs { css }
+import ./helpers/opening { open_marsh }
+import ./helpers/playing { pick_from_list }
+import ./helpers/reading { picked }
+
+with test_tabs
+
+test "the help explains the charts and what raking a mark does, and fits a phone" {
+  set_time_limit(480s)
+  tab = open_marsh()
+  tab.resize(390, 664)
+  pick_from_list(tab, "Teal")
+  tab.press("?")
+  for words in [
+    "Water shows",
+    "Waves shows",
+    "Mud shows",
+    "Raked cells gain hours only as the next tide passes, and last best with reeds on both sides.",
+  ] {
+    expect tab.has_text(css(".help"), words)
+  }
+
+  box = tab.bounding_box(css(".help"))
+  expect box.y >= 0.0 and box.y + box.height <= 664.0
+  expect tab.bounding_box(css(".help h2")).y >= box.y
+  tab.press("escape")
+  expect tab.count(css(".help")) == 0 and picked(tab) == "Teal"
+}
+
+test "the help says that Space works as Enter does" {
+  set_time_limit(480s)
+  tab = open_marsh()
+  tab.press("?")
+  tab.click(css(".help summary"))
+  expect tab.has_text(css(".help"), "press Enter or Space to use it on the spot")
+}
