@@ -1,9 +1,10 @@
+// The panels and notices in windows of several sizes. test/layout.py tries many more.
 import test_tabs { BoundingBox, css, wait }
-import ./page_tests/helpers/checks { expect_inside, expect_panels_to_fit }
-import ./page_tests/helpers/opening { open_marsh, open_paused }
-import ./page_tests/helpers/playing { at_pixel, card_of, drag, pick_from_list, point }
-import ./page_tests/helpers/reading { can_undo, card, house_on_screen, text }
-import ./rules/bay
+import ../rules/bay
+import ./helpers/checks { expect_inside, expect_panels_to_fit }
+import ./helpers/opening { open_marsh, open_paused }
+import ./helpers/playing { at_pixel, card_of, drag, pick_from_list, point }
+import ./helpers/reading { can_undo, card, house_on_screen, text }
 
 with test_tabs
 
@@ -21,6 +22,20 @@ test "keys pick tools and open the help, and the panels fit a phone" {
   for box in boxes {
     expect box.x >= 0.0 and box.x + box.width <= 390.0
     expect boxes.count(other => other.overlaps(box)) == 1
+  }
+}
+
+test "in any window the tools, Undo and the bundles fit their panel" {
+  set_time_limit(480s)
+  tab = open_paused()
+  for (width, height) in [(960, 600), (360, 640), (390, 800), (700, 500), (844, 390)] {
+    tab.resize(width, height)
+    wait(100ms)
+    boxes = tab.bounding_boxes(css(".toolbar :is(button, .bundles)"))
+    for box in boxes {
+      expect_inside(box, tab.bounding_box(css(".toolbar")))
+      expect box.width >= 40.0 and boxes.count(other => other.overlaps(box)) == 1
+    }
   }
 }
 
@@ -46,20 +61,6 @@ test "in any window the panels fit, and the card moves aside as its house is dra
     for _ in 0..4 { drag(tab, at_pixel(x, y), to, using: :finger) }
     expect_panels_to_fit(tab, width, height, 2)
     expect house_on_screen(tab, 2).overlaps(place)
-  }
-}
-
-test "in any window the tools, Undo and the bundles fit their panel" {
-  set_time_limit(480s)
-  tab = open_paused()
-  for (width, height) in [(960, 600), (360, 640), (390, 800), (700, 500), (844, 390)] {
-    tab.resize(width, height)
-    wait(100ms)
-    boxes = tab.bounding_boxes(css(".toolbar :is(button, .bundles)"))
-    for box in boxes {
-      expect_inside(box, tab.bounding_box(css(".toolbar")))
-      expect box.width >= 40.0 and boxes.count(other => other.overlaps(box)) == 1
-    }
   }
 }
 
