@@ -6,7 +6,9 @@ import ./helpers/picture { color, look }
 import ./helpers/playing {
   Device, at_cell, at_house, at_pixel, dab, drag, lift, point, put_down, scroll_to_zoom, slide,
 }
-import ./helpers/reading { bundles, cells_raked, cubic_meters_afloat, readout }
+import ./helpers/reading {
+  bundles, can_undo, cells_raked, cubic_meters_afloat, has_notice, readout,
+}
 
 with test_tabs
 
@@ -29,6 +31,15 @@ fn work_of_drags(device: Device, drags: [(F64, F64)]) -> List<(Int, Int)> {
 
   tab.close()
   figures
+}
+
+// Mows twenty cells east, and presses these keys after sixteen.
+fn mow_by_mouse_pressing(tab: BrowserTab, keys: [Str]) {
+  put_down(tab, fringe)
+  point(tab, at_pixel(392.5, 102.5))
+  for key in keys { tab.press(key) }
+  point(tab, at_pixel(412.5, 102.5))
+  lift(tab)
 }
 
 fn begin_mowing_by_keys(tab: BrowserTab) {
@@ -175,11 +186,7 @@ test "a key that's brushed during a drag by the mouse leaves it one drag" {
   set_time_limit(480s)
   tab = open_to_mow()
   for key in ["space", "enter", "shift+right"] {
-    put_down(tab, fringe)
-    point(tab, at_pixel(392.5, 102.5))
-    tab.press(key)
-    point(tab, at_pixel(412.5, 102.5))
-    lift(tab)
+    mow_by_mouse_pressing(tab, [key])
     expect_whole_undo(tab, 86)
   }
 }
@@ -246,4 +253,57 @@ test "a new press or a change of tool ends a drag by the keys, though Shift is s
   expect mown > 2500 and bundles(tab) != mown
   tab.press("control+z")
   expect bundles(tab) == mown
+}
+
+test "a touch that's interrupted keeps what it has mown, and mows nothing if it hasn't moved" {
+  set_time_limit(480s)
+  tab = open_to_mow()
+  put_down(tab, fringe, using: :finger)
+  tab.cancel_touch()
+  expect bundles(tab) == 2500 and not can_undo(tab)
+
+  put_down(tab, fringe, using: :finger)
+  slide(tab, fringe, at_pixel(392.5, 102.5), using: :finger)
+  tab.cancel_touch()
+  expect_whole_undo(tab, 68)
+}
+
+test "a drag by the keys ends when the map loses the focus, though Shift is still held" {
+  set_time_limit(480s)
+  tab = open_to_mow()
+  begin_mowing_by_keys(tab)
+  expect not can_undo(tab)
+  tab.focus("Hurry")
+  expect bundles(tab) == 2568 and can_undo(tab)
+
+  tab.focus(css("canvas"))
+  for _ in 0..2 { tab.press("right") }
+  lift(tab, using: :keys)
+  expect bundles(tab) == 2586
+  tab.click("Undo")
+  expect bundles(tab) == 2568
+}
+
+test "after a change of tool the mouse makes a new drag, and Undo takes back only that" {
+  set_time_limit(480s)
+  tab = open_to_mow()
+  mow_by_mouse_pressing(tab, ["2"])
+  expect bundles(tab) == 2544
+  tab.click("Undo")
+  expect bundles(tab) == 2568 and not can_undo(tab)
+  expect has_notice(tab, "Undid Screen: 24 bundles refunded. That was the whole drag.")
+}
+
+test "after a change to Move the mouse mows no more, and Undo takes back what it had" {
+  set_time_limit(480s)
+  tab = open_to_mow()
+  mow_by_mouse_pressing(tab, ["5"])
+  expect_whole_undo(tab, 68)
+}
+
+test "a tool that's changed back before it has moved goes on with its drag" {
+  set_time_limit(480s)
+  tab = open_to_mow()
+  mow_by_mouse_pressing(tab, ["2", "3"])
+  expect_whole_undo(tab, 86)
 }

@@ -1,8 +1,8 @@
 // The sheet that says how to play.
 import test_tabs { css }
-import ./helpers/opening { open_marsh }
-import ./helpers/playing { pick_from_list }
-import ./helpers/reading { picked }
+import ./helpers/opening { fringe, open_marsh, open_to_mow }
+import ./helpers/playing { at_pixel, drag, pick_from_list }
+import ./helpers/reading { bundles, picked, pressed }
 
 with test_tabs
 
@@ -34,4 +34,15 @@ test "the help says that Space works as Enter does" {
   tab.press("?")
   tab.click(css(".help summary"))
   expect tab.has_text(css(".help"), "press Enter or Space to use it on the spot")
+}
+
+test "no shortcut works while the help is open" {
+  set_time_limit(480s)
+  tab = open_to_mow()
+  drag(tab, fringe, at_pixel(412.5, 102.5))
+  tab.click("Help")
+  expect tab.count(css(".help")) == 1
+  for key in ["control+z", "1", "h", "escape"] { tab.press(key) }
+  expect tab.count(css(".help")) == 0 and bundles(tab) == 2586
+  expect pressed(tab, ".toolbar") == "Sickle" and pressed(tab, ".time-controls") == "Pause"
 }

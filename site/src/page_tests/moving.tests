@@ -1,10 +1,11 @@
 // Zooming and moving the map.
 import test_tabs { css, wait }
 import ../rules/bay
-import ./helpers/opening { open_marsh }
+import ./helpers/checks { expect_map_to_have_moved }
+import ./helpers/opening { open_marsh, open_to_mow }
 import ./helpers/picture { color, is_mud, look }
 import ./helpers/playing { at_cell, drag, scroll_to_zoom }
-import ./helpers/reading { bundles }
+import ./helpers/reading { bundles, cell_width, house_on_screen }
 
 with test_tabs
 
@@ -24,10 +25,10 @@ test "with no tool, a drag moves the map and spends nothing" {
   tab.click("Move")
   scroll_to_zoom(tab, 2)
   wait(200ms)
-  before = tab.bounding_boxes(css(".label"))[3].x
+  teal = house_on_screen(tab, 3)
   drag(tab, at_cell(100, 50), at_cell(110, 50))
   wait(200ms)
-  expect (tab.bounding_boxes(css(".label"))[3].x - before - 50.0).abs() < 1.0
+  expect_map_to_have_moved(tab, teal, 50, 0)
   expect bundles(tab) == 2500
 }
 
@@ -49,4 +50,22 @@ test "two fingers zoom the map and use no tool, even once one has lifted" {
   }
 
   expect bundles(tab) == 2500
+}
+
+test "with no tool, the arrows move the map, Enter does nothing, and + and - zoom within limits" {
+  set_time_limit(480s)
+  tab = open_to_mow()
+  tab.click("Move")
+  for _ in 0..3 { tab.press_in(css("canvas"), "+") }
+  wait(100ms)
+  teal = house_on_screen(tab, 3)
+  for key in ["right", "down", "enter"] { tab.press(key) }
+  expect bundles(tab) == 2500
+  expect_map_to_have_moved(tab, teal, -96, -60)
+
+  for (key, limit) in [("+", 30.0), ("-", 5.0)] {
+    for _ in 0..20 { tab.press(key) }
+    wait(100ms)
+    expect (cell_width(tab) - limit).abs() < 0.01
+  }
 }

@@ -1,8 +1,8 @@
 // Picking a house, and its way and card.
-import test_tabs { BrowserTab, becomes_true, css, wait }
+import test_tabs { BoundingBox, BrowserTab, becomes_true, css, wait }
 import ../world
-import ./helpers/checks { expect_panels_to_fit }
-import ./helpers/opening { open_at_high_water, open_marsh, open_paused }
+import ./helpers/checks { expect_inside, expect_panels_to_fit }
+import ./helpers/opening { open_at_high_water, open_marsh, open_paused, open_to_mow }
 import ./helpers/picture { color_of_cell, is_magenta, look }
 import ./helpers/playing {
   at_cell, at_pixel, card_of, dab, drag, drag_round, pick_from_list, read_cell, scroll_to_zoom,
@@ -203,4 +203,16 @@ test "on day 12 Snipe's ring is to its southwest, and Avocet's family waits only
   for awaited in ["shelter and for three hours of reach", "three hours of reach"] {
     expect becomes_true(6s, () => card(tab).last() == "Abandoned. Its family waits for {awaited}.")
   }
+}
+
+test "a tool works through the card, and its house stays picked" {
+  set_time_limit(480s)
+  tab = open_to_mow()
+  pick_from_list(tab, "Bittern")
+  expect_inside(
+    BoundingBox { x: 740.0, y: 115.0, width: 0.0, height: 0.0 },
+    tab.bounding_box(css(".house-card")),
+  )
+  dab(tab, at_pixel(740, 115))
+  expect bundles(tab) == 2514 and picked(tab) == "Bittern"
 }

@@ -1,12 +1,15 @@
 // When Undo is on offer, and what the page shows after it.
 import test_tabs { BoundingBox, css, wait }
-import ./helpers/checks { expect_inside }
-import ./helpers/opening { open_at_high_water, open_marsh, open_paused }
+import ./helpers/checks { expect_inside, expect_map_to_have_moved }
+import ./helpers/opening { fringe, open_at_high_water, open_marsh, open_paused, open_to_mow }
 import ./helpers/picture { count_near, is_green, is_mud, look }
 import ./helpers/playing {
-  at_cell, at_pixel, card_of, dab, drag, lift, point, put_down, read_cell, start_new_bay,
+  at_cell, at_pixel, card_of, dab, drag, lift, point, put_down, read_cell, scroll_to_zoom,
+  start_new_bay,
 }
-import ./helpers/reading { bundles, can_undo, card, has_notice, pressed, text, ticks_into_tide }
+import ./helpers/reading {
+  bundles, can_undo, card, has_notice, house_on_screen, pressed, text, ticks_into_tide,
+}
 
 with test_tabs
 
@@ -143,4 +146,21 @@ test "a finger on a phone takes back a drag and keeps its tool, and the notice i
 
   tab.tap("Help")
   expect tab.has_text(css(".help"), "Undo, or Ctrl+Z or ⌘Z, takes back your last drag")
+}
+
+test "Undo is on offer while the map is being moved" {
+  set_time_limit(480s)
+  tab = open_to_mow()
+  drag(tab, fringe, at_pixel(412.5, 102.5))
+  expect bundles(tab) == 2586
+  tab.click("Move")
+  scroll_to_zoom(tab, 2)
+  wait(100ms)
+  teal = house_on_screen(tab, 3)
+  put_down(tab, at_pixel(500, 250))
+  point(tab, at_pixel(550, 250))
+  expect can_undo(tab)
+  tab.press("control+z")
+  expect bundles(tab) == 2500
+  expect_map_to_have_moved(tab, teal, 50, 0)
 }

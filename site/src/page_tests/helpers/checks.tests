@@ -27,3 +27,9 @@ pub fn expect_panels_to_fit(tab: BrowserTab, width: Int, height: Int, house: Int
   expect not tab.overflows_horizontally(css(".chart-key, .house-card"))
   expect not tab.bounding_box(css(".house-card")).overlaps(house_on_screen(tab, house))
 }
+
+// `teal` is where Teal was on the screen, and the rest are pixels.
+pub fn expect_map_to_have_moved(tab: BrowserTab, teal: BoundingBox, across: F64, down: F64) {
+  now = house_on_screen(tab, 3)
+  expect (now.x - teal.x - across).abs() < 1.0 and (now.y - teal.y - down).abs() < 1.0
+}

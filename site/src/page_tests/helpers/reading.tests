@@ -72,10 +72,14 @@ pub fn cells_of(tab: BrowserTab, selector: Str) -> List<(Int, Int)> {
   })
 }
 
-// Where a house is in the window, and how wide a cell is, going by the labels.
-pub fn house_on_screen(tab: BrowserTab, house: Int) -> BoundingBox {
+// These go by the labels. Heron's is 30 cells below Bittern's, and each hangs 6.2 under its house.
+pub fn cell_width(tab: BrowserTab) -> F64 {
   labels = tab.bounding_boxes(css(".label"))
-  cell = (labels[0].y - labels[1].y) / 30.0
+  (labels[0].y - labels[1].y) / 30.0
+}
+
+pub fn house_on_screen(tab: BrowserTab, house: Int) -> BoundingBox {
+  (labels, cell) = (tab.bounding_boxes(css(".label")), cell_width(tab))
   (x, y) = (labels[house].x + labels[house].width / 2.0, labels[house].y - 6.2 * cell)
   BoundingBox { x: x - 3.3 * cell, y: y - 3.3 * cell, width: 6.6 * cell, height: 6.6 * cell }
 }
