@@ -115,9 +115,21 @@ class Tab:
         for kind in ("keyDown", "keyUp"):
             self.send("Input.dispatchKeyEvent", type=kind, key=key, **when)
 
-    def touch(self, phase, *fingers):
+    def mouse(self, phase, place, button="left", **when):
+        """Takes the same phases as `touch`: Start, Move and End."""
+        kind = {"Start": "mousePressed", "Move": "mouseMoved", "End": "mouseReleased"}[phase]
+        self.send("Input.dispatchMouseEvent", type=kind, x=place[0], y=place[1], button=button, **when)
+
+    def touch(self, phase, *fingers, **when):
         points = [{"id": k, "x": x, "y": y} for k, (x, y) in enumerate(fingers)]
-        self.send("Input.dispatchTouchEvent", type=f"touch{phase}", touchPoints=points)
+        self.send("Input.dispatchTouchEvent", type=f"touch{phase}", touchPoints=points, **when)
+
+    def pointer(self, phase, place, **when):
+        """Uses one finger on a phone, and otherwise the mouse."""
+        if self.is_phone:
+            self.touch(phase, *([] if phase == "End" else [place]), **when)
+        else:
+            self.mouse(phase, place, **when)
 
     def slide(self, *paths):
         """Slides a finger along each path, which is a start and an end."""

@@ -27,22 +27,13 @@ STAGES = {
 }
 
 
-def send_pointer(tab, is_phone, phase, x, **when):
-    if is_phone:
-        points = [] if phase == "End" else [{"x": x, "y": 200}]
-        tab.send("Input.dispatchTouchEvent", type=f"touch{phase}", touchPoints=points, **when)
-    else:
-        kind = {"Start": "mousePressed", "Move": "mouseMoved", "End": "mouseReleased"}[phase]
-        tab.send("Input.dispatchMouseEvent", type=kind, x=x, y=200, button="left", **when)
-
-
-def expect_untouched(tab, is_phone, when):
+def expect_untouched(tab, when):
     """Ends the press that's under way, and then checks that a fresh one works."""
     for phase in ("Move", "End"):
-        send_pointer(tab, is_phone, phase, 420)
+        tab.pointer(phase, (420, 200))
     assert tab.bundles() == "2,500", f"a tool was used while {when}"
     for phase in ("Start", "End"):
-        send_pointer(tab, is_phone, phase, 400)
+        tab.pointer(phase, (400, 200))
     assert tab.bundles() != "2,500", "a fresh press did nothing"
 
 
@@ -53,11 +44,11 @@ for is_phone in (False, True):
             tab.wait_until(has_come)
             tab.press_on_map("Enter")
             for phase in ("Start", "End", "Start"):
-                send_pointer(tab, is_phone, phase, 400)
+                tab.pointer(phase, (400, 200))
             tab.ask("go_on()")
             tab.wait_for(".toolbar")
             tab.click("Pause")
-            expect_untouched(tab, is_phone, stage)
+            expect_untouched(tab, stage)
 
     # A page that's busy loading hears of a press only afterward.
     with open_tab(960, 600, is_phone, HOLD + "hold(GPU.prototype, 'requestAdapter')") as tab:
@@ -67,5 +58,5 @@ for is_phone in (False, True):
         tab.wait_for(".toolbar")
         tab.click("Pause")
         tab.press_on_map("Enter", timestamp=early)
-        send_pointer(tab, is_phone, "Start", 400, timestamp=early)
-        expect_untouched(tab, is_phone, "the page was too busy to hear")
+        tab.pointer("Start", (400, 200), timestamp=early)
+        expect_untouched(tab, "the page was too busy to hear")

@@ -20,33 +20,6 @@ def village_width(tab):
     return labels[6]["x"] - labels[0]["x"]
 
 
-with open_tab(390, 800, is_phone=True) as tab:
-    tab.wait_for(".toolbar")
-    tab.click("Pause")
-    buttons = buttons_on_screen(tab)
-    assert len(buttons) == 13
-
-    tab.click("Help")
-    spread(tab, 195, 400, 140, 200)
-    tab.slide(((195, 600), (195, 300)))
-    assert tab.ask("document.querySelector('.help').scrollTop") > 0, "the help didn't scroll"
-    tab.click("Back to the marsh")
-    assert buttons_on_screen(tab) == buttons, "a pinch on the help lost a button"
-
-    tab.click("New bay")
-    spread(tab, 195, 400, 140, 308)
-    tab.click("Cancel")
-    assert buttons_on_screen(tab) == buttons, "a pinch on New bay's dialog lost a button"
-
-    spread(tab, 195, 745, 140, 308)
-    assert buttons_on_screen(tab) == buttons, "a pinch on the toolbar lost a button"
-
-    before = village_width(tab)
-    spread(tab, 195, 400, 140, 308)
-    assert 2.1 < village_width(tab) / before < 2.3, "a pinch on the map didn't zoom it"
-    assert buttons_on_screen(tab) == buttons and tab.bundles() == "2,500"
-
-
 def double_tap(tab, x, y):
     for _ in range(2):
         tab.touch("Start", (x, y))
@@ -121,8 +94,33 @@ def outside_dialog(tab):
     return 195, 100
 
 
-with open_tab(390, 800, is_phone=True) as tab:
-    tab.wait_for(".toolbar")
+def check_that_buttons_stay_on_screen(tab):
+    tab.click("Pause")
+    buttons = buttons_on_screen(tab)
+    assert len(buttons) == 13
+
+    tab.click("Help")
+    spread(tab, 195, 400, 140, 200)
+    tab.slide(((195, 600), (195, 300)))
+    assert tab.ask("document.querySelector('.help').scrollTop") > 0, "the help didn't scroll"
+    tab.click("Back to the marsh")
+    assert buttons_on_screen(tab) == buttons, "a pinch on the help lost a button"
+
+    tab.click("New bay")
+    spread(tab, 195, 400, 140, 308)
+    tab.click("Cancel")
+    assert buttons_on_screen(tab) == buttons, "a pinch on New bay's dialog lost a button"
+
+    spread(tab, 195, 745, 140, 308)
+    assert buttons_on_screen(tab) == buttons, "a pinch on the toolbar lost a button"
+
+    before = village_width(tab)
+    spread(tab, 195, 400, 140, 308)
+    assert 2.1 < village_width(tab) / before < 2.3, "a pinch on the map didn't zoom it"
+    assert buttons_on_screen(tab) == buttons and tab.bundles() == "2,500"
+
+
+def check_that_nothing_enlarges_the_page(tab):
     for selector in SURFACES:
         try_gestures(tab, selector, lambda: middle_of(tab, selector))
     try_gestures(tab, "a dialog's backdrop", lambda: outside_dialog(tab))
@@ -131,3 +129,9 @@ with open_tab(390, 800, is_phone=True) as tab:
     del GESTURES["a trackpad's pinch"]
     tab.ask("document.body.replaceChildren()")
     try_gestures(tab, "the empty page", lambda: (195, 400))
+
+
+for check in (check_that_buttons_stay_on_screen, check_that_nothing_enlarges_the_page):
+    with open_tab(390, 800, is_phone=True) as phone:
+        phone.wait_for(".toolbar")
+        check(phone)
