@@ -3,6 +3,7 @@ import site
 import widgets/dialog
 import widgets/toasts
 import widgets/tooltips
+import ./display
 import ./panels/almanac { Almanac, MudLedger }
 import ./panels/card { Card }
 import ./panels/chart_key { ChartKey }
@@ -25,7 +26,7 @@ view Page() {
     on.wheel={if event.ctrl { event.prevent_default() }}
   >
     <MapCanvas/>
-    if session.shown_at is not none and session.report is some(report) {
+    if display.has_shown and session.report is some(report) {
       <Labels homes={report.homes}/>
       if session.way is some(way) { <WayMarks way={way}/> }
       <Almanac now={report.now} thriving={report.thriving()} houses={report.homes.size}/>
@@ -38,7 +39,7 @@ view Page() {
       <Toolbar bundles={report.bundles}/>
       <MudLedger mud={report.mud}/>
     }
-    if session.has_gpu == false { <p class="panel no-gpu">"This page needs WebGPU."</p> }
+    if display.has_gpu == false { <p class="panel no-gpu">"This page needs WebGPU."</p> }
     <HelpSheet/>
     <toasts.ToastList/>
     <tooltips.Tooltips/>

@@ -1,11 +1,11 @@
 // The running game: it moves the world on as time passes, and draws it on each frame.
 import browser
-import gpu
 import graphics
 import router
 import shading { Vec2 }
 import extra/gestures { Motion }
 import ./charts { ChartKind, Reading }
+import ./display
 import ./draw/chart { Sheet }
 import ./draw/cursor { Cursor }
 import ./draw/scene { Scene }
@@ -29,8 +29,6 @@ type Request = draw(Stroke) | undo
 // A hidden tab gets no frames, and a slow device gets few. The world doesn't make up for more.
 const longest_frame_seconds = 0.1
 
-var screen: HTMLCanvasElement? = none
-var scene: Scene? = none
 var seed = 1
 var requests: List<Request> = []
 var held_stroke: Stroke? = none
@@ -38,7 +36,6 @@ var has_used_tool = false
 var read_cell: Int? = none
 pub var aimed_at: Vec2? = none
 pub var tool: Tool? = Tool.reeds
-pub var has_gpu: Bool? = none
 pub var pace = Pace.normal
 pub var window = Viewport {}
 pub var report: Report? = none
@@ -46,14 +43,9 @@ pub var can_undo = false
 pub var chart_kind: ChartKind? = none
 pub var reading: Reading? = none
 
-// When the map first showed, on the clock that stamps events.
-pub var shown_at: F64? = none
-
 // The picked house's place in the village, and its way, once a frame has found that.
 pub var picked: Int? = none
 pub var way: Way? = none
-
-pub fn show_on(canvas: HTMLCanvasElement) { @screen = canvas }
 
 pub fn set_pace(chosen: Pace) { @pace = chosen }
 
@@ -81,14 +73,11 @@ pub fn read_at(place: Vec2?) {
   }
 }
 
-// A busy page hears of an event late, so this goes by the event's own time stamp.
-pub fn had_shown_by(time_stamp: F64) -> Bool { @shown_at is some(shown) and shown <= time_stamp }
-
 // The stroke is made at the next frame. It's part of the same drag as the one before, unless the
 // tool has been let go, changed or moved in between. No drag starts without a GPU, but one that has
 // started goes on.
 pub fn drag_tool(from: Vec2, to: Vec2) {
-  if @tool is some(tool) and (@has_gpu == true or @held_stroke is not none) {
+  if @tool is some(tool) and (display.has_gpu == true or @held_stroke is not none) {
     if @held_stroke is some(last) and (last.tool != tool or last.to != from) { let_go() }
     stroke = Stroke { tool, from, to, is_held: true }
     @requests.push(:draw(stroke))
@@ -128,33 +117,9 @@ task warn_before_leaving {
   await router.ask_before_leaving("Leave? This marsh will be lost.")
 }
 
-// A browser may take its GPU away, as after a long sleep, and then have none for a while. The
-// scene's buffers go with it, so only this task makes a scene, and it keeps it no longer.
-task find_gpu {
-  loop {
-    @has_gpu = await gpu.start()
-    if @has_gpu == true {
-      @scene = Scene()
-      await gpu.lost()
-      @scene = none
-      @has_gpu = none
-    }
-
-    await sleep(2s)
-  }
-}
-
-// A GPU can take seconds over its first frame. It answers a read only once that's done.
-task await_first_picture {
-  run while @report is not none and @has_gpu == true and @shown_at is none
-
-  _ = await gpu.Buffer.of([u32(0)]).read()
-  @shown_at = browser.window.performance.now()
-}
-
 // The world isn't kept on the GPU, so while there's none it just waits.
 task play {
-  run while @screen is some(canvas)
+  run while display.canvas is some(canvas)
   restart on @seed
 
   var marsh = world.new(@seed), guide = world.new_pilot()
@@ -163,7 +128,7 @@ task play {
     now = await Window.next_frame()
     seconds = min((now - last_frame) / 1000.0, longest_frame_seconds)
     last_frame = now
-    picture = @scene else continue
+    picture = display.scene else continue
     if @pace != :paused { seconds_played += seconds }
 
     ticks_due += seconds * @pace.ticks_a_second
@@ -190,6 +155,7 @@ fn show(marsh: World, picture: Scene, canvas: HTMLCanvasElement, time: F32) {
   sheet = @chart_kind.map(kind => Sheet { kind, figures: marsh.chart(kind), read_cell: @read_cell })
   @reading = if sheet is none { none } else { @read_cell.map(cell => marsh.reading(cell)) }
   picture.draw(canvas, @window.camera(), latest, marsh.survey(), sheet, @way, tool_cursor(), time)
+  display.note_frame()
   if @report is some(previous) and previous.now < latest.now { news.announce(previous, latest) }
   @report = latest
   @can_undo = marsh.can_undo()

@@ -2,6 +2,7 @@
 import browser
 import shading { Vec2, vec2 }
 import extra/gestures
+import ../display
 import ../rules/bay
 import ../session
 
@@ -25,7 +26,7 @@ pub view MapCanvas() {
     role="img"
     aria-label="A map of a tidal bay, with its reeds, its creeks and a village on stilts"
     tabindex="0"
-    on.mount={session.show_on(element)}
+    on.mount={display.show_on(element)}
     on.pointerdown={press(event)}
     on.pointermove={move(event)}
     on.pointerup={lift(event)}
@@ -51,7 +52,7 @@ fn press(event: PointerEvent) {
   @pointers.press(event)
   session.read_at(place_of(event))
   session.let_go()
-  has_tool = session.tool is not none and session.had_shown_by(event.time_stamp)
+  has_tool = session.tool is not none and display.had_shown_by(event.time_stamp)
   uses_tool = has_tool and event.button == 0 and @pointers.count() == 1
   @grip = if uses_tool { Grip { pointer: event.id, at: place_of(event) } } else { none }
 }
@@ -111,7 +112,7 @@ fn hear(key: KeyEvent) {
   is_for_tool = session.tool is not none and not (key.ctrl or key.alt or key.meta)
   if is_for_tool and heading_of(key.key) is some(heading) {
     key.prevent_default()
-    if @grip is none and session.had_shown_by(key.time_stamp) { work_tool(key, heading) }
+    if @grip is none and display.had_shown_by(key.time_stamp) { work_tool(key, heading) }
   } else if gestures.key(key, session.window.width, session.window.height) is some(motion) {
     session.move_map(motion)
   }
