@@ -15,6 +15,7 @@ import ./panels/shortcuts
 import ./panels/toolbar { Toolbar }
 import ./panels/way_marks { WayMarks }
 import ./session
+import ./viewing
 
 const config = site.Config { wasm: ["site/src/world"] }
 
@@ -28,12 +29,12 @@ view Page() {
     <MapCanvas/>
     if display.has_shown and session.report is some(report) {
       <Labels homes={report.homes}/>
-      if session.way is some(way) { <WayMarks way={way}/> }
+      if viewing.way is some(way) { <WayMarks way={way}/> }
       <Almanac now={report.now} thriving={report.thriving()} houses={report.homes.size}/>
       <TimeControls/>
       <PilotControls/>
-      if session.chart_kind is some(kind) { <ChartKey kind={kind} reading={session.reading}/> }
-      if session.picked is some(house) and session.way is some(way) {
+      if viewing.chart_kind is some(kind) { <ChartKey kind={kind} reading={viewing.reading}/> }
+      if viewing.picked is some(house) and viewing.way is some(way) {
         <Card key={house} home={report.homes[house]} way={way}/>
       }
       <Toolbar bundles={report.bundles}/>

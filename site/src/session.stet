@@ -3,18 +3,13 @@ import browser
 import graphics
 import router
 import shading { Vec2 }
-import extra/gestures { Motion }
-import ./charts { ChartKind, Reading }
 import ./display
-import ./draw/chart { Sheet }
 import ./draw/cursor { Cursor }
 import ./draw/scene { Scene }
 import ./panels/news
 import ./report as reports { Report }
-import ./rules/bay
-import ./rules/pilot { Way }
 import ./rules/tools { Stroke, Tool }
-import ./viewport { Viewport }
+import ./viewing
 import ./world { World }
 
 pub table Pace | label: Str | ticks_a_second: F64 {
@@ -33,45 +28,18 @@ var seed = 1
 var requests: List<Request> = []
 var held_stroke: Stroke? = none
 var has_used_tool = false
-var read_cell: Int? = none
 pub var aimed_at: Vec2? = none
 pub var tool: Tool? = Tool.reeds
 pub var pace = Pace.normal
-pub var window = Viewport {}
 pub var report: Report? = none
 pub var can_undo = false
-pub var chart_kind: ChartKind? = none
-pub var reading: Reading? = none
-
-// The picked house's place in the village, and its way, once a frame has found that.
-pub var picked: Int? = none
-pub var way: Way? = none
 
 pub fn set_pace(chosen: Pace) { @pace = chosen }
 
 // With no tool, a drag moves the map.
 pub fn choose(chosen: Tool?) { @tool = chosen }
 
-// After the last chart comes none.
-pub fn step_chart() {
-  @chart_kind = ChartKind.all.get(@chart_kind.map(kind => Int(kind) + 1) else 0)
-}
-
-// Picking the same house again drops it.
-pub fn pick(house: Int?) {
-  @picked = if house == @picked { none } else { house }
-  @way = none
-}
-
 pub fn aim(at: Vec2?) { @aimed_at = at }
-
-// Chooses the cell that the readout is about. The window may show more than the map has cells for.
-pub fn read_at(place: Vec2?) {
-  @read_cell = none
-  if place is some(at) and 0 <= at.x <= bay.size.x and 0 <= at.y <= bay.size.y {
-    @read_cell = bay.grid.nearest_cell(at)
-  }
-}
 
 // The stroke is made at the next frame. It's part of the same drag as the one before, unless the
 // tool has been let go, changed or moved in between. No drag starts without a GPU, but one that has
@@ -101,13 +69,11 @@ pub fn let_go() {
 // It waits its turn behind any strokes, and then the marsh decides whether it's on offer.
 pub fn undo() { @requests.push(:undo) }
 
-pub fn move_map(motion: Motion) { @window.follow(motion) }
-
 pub fn start_new_bay() {
   @seed += 1 + Random.below(1_000_000)
   @held_stroke = none
   @has_used_tool = false
-  pick(none)
+  viewing.pick(none)
 }
 
 // Nothing is saved.
@@ -142,19 +108,15 @@ task play {
     }
 
     marsh.advance(ticks)
-    @way = @picked.map(house => marsh.way(house, edit guide))
+    graphics.resize_to_display(canvas)
+    viewing.refresh(canvas, marsh, edit guide)
     show(marsh, picture, canvas, F32(seconds_played))
   }
 }
 
 fn show(marsh: World, picture: Scene, canvas: HTMLCanvasElement, time: F32) {
-  graphics.resize_to_display(canvas)
-  (width, height) = (F64(max(canvas.client_width, 1)), F64(max(canvas.client_height, 1)))
-  @window = Viewport { ..@window, width, height }
-  latest = marsh.report()
-  sheet = @chart_kind.map(kind => Sheet { kind, figures: marsh.chart(kind), read_cell: @read_cell })
-  @reading = if sheet is none { none } else { @read_cell.map(cell => marsh.reading(cell)) }
-  picture.draw(canvas, @window.camera(), latest, marsh.survey(), sheet, @way, tool_cursor(), time)
+  (latest, camera, sheet) = (marsh.report(), viewing.window.camera(), viewing.sheet(marsh))
+  picture.draw(canvas, camera, latest, marsh.survey(), sheet, viewing.way, tool_cursor(), time)
   display.note_frame()
   if @report is some(previous) and previous.now < latest.now { news.announce(previous, latest) }
   @report = latest
@@ -167,6 +129,6 @@ fn tool_cursor() -> Cursor? {
     at: try @aimed_at,
     radius: held.radius,
     shows_habitat: held == :reeds,
-    is_on_chart: @chart_kind is not none,
+    is_on_chart: viewing.chart_kind is not none,
   }
 }

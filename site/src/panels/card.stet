@@ -3,7 +3,7 @@ import page
 import ../report { Home }
 import ../rules/needs
 import ../rules/pilot { Way }
-import ../session
+import ../viewing
 import ./way_marks { MarkShape }
 import ./wording { hours }
 
@@ -11,10 +11,10 @@ pub view Card(home: Home, way: Way) {
   // The card has two places, and goes to the other whenever it finds itself over its house.
   var is_aside = false
   live wanted = needs.of(home.standing, home.quarters(), home.waves, way.marks)
-  live house = session.window.house_box(home.at)
+  live house = viewing.window.house_box(home.at)
 
   task keep_clear {
-    restart on @house, @wanted, session.window
+    restart on @house, @wanted, viewing.window
 
     await next_draw()
     if page.rect(".house-card") is some(card) and card.overlaps(@house) {

@@ -4,6 +4,7 @@ import widgets/dialog
 import widgets/menus
 import ../rules/bay
 import ../session { Pace }
+import ../viewing
 import ./help
 
 table pace_icon(pace: Pace) -> icons.Drawing {
@@ -35,8 +36,8 @@ pub view TimeControls() {
 }
 
 pub view PilotControls() {
-  shown = session.chart_kind.map(kind => kind.label)
-  picked = session.picked.map(house => bay.sites[house].name)
+  shown = viewing.chart_kind.map(kind => kind.label)
+  picked = viewing.picked.map(house => bay.sites[house].name)
 
   <div class="panel pilot-controls" role="group" aria-label="Pilot">
     <button
@@ -45,7 +46,7 @@ pub view PilotControls() {
       aria-label="Chart: {shown else "none"}"
       data-tip="Next chart"
       data-tip-keys="C"
-      on.click={session.step_chart()}
+      on.click={viewing.step_chart()}
     >
       <Icon name={icons.map}/>{shown else "Chart"}
     </button>
@@ -56,7 +57,7 @@ pub view PilotControls() {
     >
       view label() { <Icon name={icons.house}/>{picked else "House"} }
       for house, site in bay.sites key house {
-        <menus.RadioItem checked={session.picked == house} on.click={session.pick(house)}>
+        <menus.RadioItem checked={viewing.picked == house} on.click={viewing.pick(house)}>
           {site.name}
         </menus.RadioItem>
       }

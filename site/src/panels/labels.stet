@@ -3,7 +3,7 @@ import shading { Vec2, vec2 }
 import ../report { Home }
 import ../rules/bay
 import ../rules/upkeep { Standing }
-import ../session
+import ../viewing
 import ./wording { hours }
 
 table describe(standing: Standing) -> Str {
@@ -29,7 +29,7 @@ pub view Labels(homes: List<Home>) {
 }
 
 view Label(at: Vec2, children: view()) {
-  (x, y) = session.window.pixel_of(at)
+  (x, y) = viewing.window.pixel_of(at)
 
   <p class="label" style.left="{x}px" style.top="{y}px">children()</p>
 }

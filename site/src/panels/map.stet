@@ -5,6 +5,7 @@ import extra/gestures
 import ../display
 import ../rules/bay
 import ../session
+import ../viewing
 
 // A press becomes a drag after this many cells. Until then it may be the start of a pinch.
 const shortest_first_stroke = 1.5
@@ -40,7 +41,7 @@ pub view MapCanvas() {
   ></canvas>
 }
 
-fn place_of(event: PointerEvent) -> Vec2 { session.window.place_at(event.x, event.y) }
+fn place_of(event: PointerEvent) -> Vec2 { viewing.window.place_at(event.x, event.y) }
 
 // Whatever began a drag keeps it to the end. A drag that no pointer is holding is the keys'.
 fn may_steer(event: PointerEvent) -> Bool {
@@ -50,7 +51,7 @@ fn may_steer(event: PointerEvent) -> Bool {
 // One finger or the main button uses the tool. Any other button, or a second finger, moves the map.
 fn press(event: PointerEvent) {
   @pointers.press(event)
-  session.read_at(place_of(event))
+  viewing.read_at(place_of(event))
   session.let_go()
   has_tool = session.tool is not none and display.had_shown_by(event.time_stamp)
   uses_tool = has_tool and event.button == 0 and @pointers.count() == 1
@@ -61,7 +62,7 @@ fn move(event: PointerEvent) {
   here = place_of(event)
   if may_steer(event) {
     session.aim(here)
-    session.read_at(here)
+    viewing.read_at(here)
   }
 
   motion = @pointers.move(event) else return
@@ -75,15 +76,15 @@ fn move(event: PointerEvent) {
 }
 
 fn move_map(motion: gestures.Motion, event: PointerEvent) {
-  session.move_map(motion)
-  if may_steer(event) { session.read_at(place_of(event)) }
+  viewing.move_map(motion)
+  if may_steer(event) { viewing.read_at(place_of(event)) }
 }
 
 // A finger leaves whenever it lifts, and its cell's figures stay to be read.
 fn leave(event: PointerEvent) {
   if not may_steer(event) { return }
   session.aim(none)
-  if not event.touch { session.read_at(none) }
+  if not event.touch { viewing.read_at(none) }
 }
 
 // Every press with a tool makes at least one stroke. With none, a tap on a house picks it.
@@ -93,7 +94,7 @@ fn lift(event: PointerEvent) {
   if @grip is some(grip) {
     session.drag_tool(grip.at, place_of(event))
   } else if is_tap and session.tool is none {
-    if session.window.house_at(event.x, event.y) is some(house) { session.pick(house) }
+    if viewing.window.house_at(event.x, event.y) is some(house) { viewing.pick(house) }
   }
 
   session.let_go()
@@ -113,19 +114,19 @@ fn hear(key: KeyEvent) {
   if is_for_tool and heading_of(key.key) is some(heading) {
     key.prevent_default()
     if @grip is none and display.had_shown_by(key.time_stamp) { work_tool(key, heading) }
-  } else if gestures.key(key, session.window.width, session.window.height) is some(motion) {
-    session.move_map(motion)
+  } else if gestures.key(key, viewing.window.width, viewing.window.height) is some(motion) {
+    viewing.move_map(motion)
   }
 }
 
 // The arrows move the ring, and drag the tool while Shift is held. Between drags, Enter or Space
 // dabs with it.
 fn work_tool(key: KeyEvent, heading: Vec2) {
-  from = session.dragged_to() else session.window.in_view_or_middle(session.aimed_at)
+  from = session.dragged_to() else viewing.window.in_view_or_middle(session.aimed_at)
   to = (from + heading * key_step).max(Vec2.zero()).min(bay.size)
   session.aim(to)
-  session.read_at(to)
-  session.move_map(session.window.motion_to_show(to))
+  viewing.read_at(to)
+  viewing.move_map(viewing.window.motion_to_show(to))
   if heading == Vec2.zero() {
     if not key.repeat and session.dragged_to() is none { dab(to) }
   } else if key.shift {

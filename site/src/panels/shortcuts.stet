@@ -3,6 +3,7 @@
 import widgets/shortcuts { Command, Listener, Sheet }
 import ../rules/tools { Tool }
 import ../session { Pace }
+import ../viewing
 import ./help
 import ./toolbar
 
@@ -30,8 +31,8 @@ pub fn hear(key: KeyEvent) {
     :choose(tool) => session.choose(tool)
     :undo => toolbar.undo()
     :toggle(pace) => session.set_pace(if session.pace == pace { :normal } else { pace })
-    :step_chart => session.step_chart()
-    :drop_house => session.pick(none)
+    :step_chart => viewing.step_chart()
+    :drop_house => viewing.pick(none)
     :explain => help.open()
   }
 }

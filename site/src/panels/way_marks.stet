@@ -2,12 +2,12 @@
 // since they have to lie over the labels too.
 import ../rules/bay
 import ../rules/pilot { Way }
-import ../session
+import ../viewing
 
 pub view WayMarks(way: Way) {
   // However small the cells are drawn, a mark is big enough to see.
-  camera = session.window.camera()
-  pixel = F64(camera.size.x) / session.window.width
+  camera = viewing.window.camera()
+  pixel = F64(camera.size.x) / viewing.window.width
   (size, radius) = (max(0.85, 5.0 * pixel), max(1.1, 8.0 * pixel))
   (corner, ring) = (camera.top_left, bay.grid.center(way.tightest).to_f64())
 
