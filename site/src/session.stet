@@ -2,13 +2,12 @@
 import browser
 import graphics
 import router
-import shading { Vec2 }
 import ./display
 import ./draw/cursor { Cursor }
 import ./draw/scene { Scene }
+import ./hand
 import ./panels/news
 import ./report as reports { Report }
-import ./rules/tools { Stroke, Tool }
 import ./viewing
 import ./world { World }
 
@@ -18,67 +17,24 @@ pub table Pace | label: Str | ticks_a_second: F64 {
   fast         | "Hurry"    | 300.0
 }
 
-// What the player has asked of the marsh since the last frame.
-type Request = draw(Stroke) | undo
-
 // A hidden tab gets no frames, and a slow device gets few. The world doesn't make up for more.
 const longest_frame_seconds = 0.1
 
 var seed = 1
-var requests: List<Request> = []
-var held_stroke: Stroke? = none
-var has_used_tool = false
-pub var aimed_at: Vec2? = none
-pub var tool: Tool? = Tool.reeds
 pub var pace = Pace.normal
 pub var report: Report? = none
-pub var can_undo = false
 
 pub fn set_pace(chosen: Pace) { @pace = chosen }
 
-// With no tool, a drag moves the map.
-pub fn choose(chosen: Tool?) { @tool = chosen }
-
-pub fn aim(at: Vec2?) { @aimed_at = at }
-
-// The stroke is made at the next frame. It's part of the same drag as the one before, unless the
-// tool has been let go, changed or moved in between. No drag starts without a GPU, but one that has
-// started goes on.
-pub fn drag_tool(from: Vec2, to: Vec2) {
-  if @tool is some(tool) and (display.has_gpu == true or @held_stroke is not none) {
-    if @held_stroke is some(last) and (last.tool != tool or last.to != from) { let_go() }
-    stroke = Stroke { tool, from, to, is_held: true }
-    @requests.push(:draw(stroke))
-    @held_stroke = stroke
-    @has_used_tool = true
-  }
-}
-
-// Where the drag that's under way has got to. It's over once the tool is changed or aimed
-// elsewhere.
-pub fn dragged_to() -> Vec2? {
-  last = try @held_stroke
-  if last.tool == @tool and last.to == @aimed_at { last.to } else { none }
-}
-
-pub fn let_go() {
-  last = @held_stroke.take() else return
-  @requests.push(:draw(Stroke { tool: last.tool, from: last.to, to: last.to }))
-}
-
-// It waits its turn behind any strokes, and then the marsh decides whether it's on offer.
-pub fn undo() { @requests.push(:undo) }
-
 pub fn start_new_bay() {
   @seed += 1 + Random.below(1_000_000)
-  @held_stroke = none
-  @has_used_tool = false
+  hand.forget_bay()
   viewing.pick(none)
 }
 
 // Nothing is saved.
 task warn_before_leaving {
-  run while @has_used_tool
+  run while hand.has_used_tool
 
   await router.ask_before_leaving("Leave? This marsh will be lost.")
 }
@@ -100,7 +56,7 @@ task play {
     ticks_due += seconds * @pace.ticks_a_second
     ticks = ticks_due.to_int_clamped()
     ticks_due -= F64(ticks)
-    for request in replace(edit @requests, []) {
+    for request in hand.take_requests() {
       match request {
         :draw(stroke) => marsh.apply(stroke)
         :undo => if marsh.undo() is some(undone) { news.announce_undo(undone) }
@@ -120,13 +76,13 @@ fn show(marsh: World, picture: Scene, canvas: HTMLCanvasElement, time: F32) {
   display.note_frame()
   if @report is some(previous) and previous.now < latest.now { news.announce(previous, latest) }
   @report = latest
-  @can_undo = marsh.can_undo()
+  hand.note_offer(marsh.can_undo())
 }
 
 fn tool_cursor() -> Cursor? {
-  held = try @tool
+  held = try hand.tool
   Cursor {
-    at: try @aimed_at,
+    at: try hand.ring,
     radius: held.radius,
     shows_habitat: held == :reeds,
     is_on_chart: viewing.chart_kind is not none,

@@ -1,11 +1,11 @@
 // The keys that work anywhere on the page. Those that need the map to have the focus are in
 // map.stet.
 import widgets/shortcuts { Command, Listener, Sheet }
+import ../hand
 import ../rules/tools { Tool }
 import ../session { Pace }
 import ../viewing
 import ./help
-import ./toolbar
 
 type Order = choose(Tool?) | undo | toggle(Pace) | step_chart | drop_house | explain
 
@@ -28,8 +28,8 @@ var listener = Listener()
 pub fn hear(key: KeyEvent) {
   order = @listener.press(key, commands) else return
   match order {
-    :choose(tool) => session.choose(tool)
-    :undo => toolbar.undo()
+    :choose(tool) => hand.choose(tool)
+    :undo => hand.undo()
     :toggle(pace) => session.set_pace(if session.pace == pace { :normal } else { pace })
     :step_chart => viewing.step_chart()
     :drop_house => viewing.pick(none)

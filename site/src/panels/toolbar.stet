@@ -1,8 +1,7 @@
 // The player's tools.
 import icons { Icon }
+import ../hand
 import ../rules/tools { Tool }
-import ../session
-import ./map
 import ./wording { tool_name }
 
 table tool_icon(tool: Tool) -> icons.Drawing {
@@ -30,33 +29,29 @@ fn hint(chosen: Tool?, bundles: Int) -> Str {
   advice(tool)
 }
 
-pub fn undo() {
-  if not map.is_tool_pressed { session.undo() }
-}
-
 pub view Toolbar(bundles: Int) {
   <div class="panel toolbar">
     <div role="group" aria-label="Tools">
       for tool in Tool.all {
-        <button class="ghost" aria-pressed={session.tool == tool} on.click={session.choose(tool)}>
+        <button class="ghost" aria-pressed={hand.tool == tool} on.click={hand.choose(tool)}>
           <Icon name={tool_icon(tool)}/>{tool_name(tool)}
         </button>
       }
-      <button class="ghost" aria-pressed={session.tool is none} on.click={session.choose(none)}>
+      <button class="ghost" aria-pressed={hand.tool is none} on.click={hand.choose(none)}>
         <Icon name={icons.hand}/>"Move"
       </button>
       // It isn't `disabled`, which would take the focus from a keyboard that had just used it.
       <button
         class="ghost undo"
-        aria-disabled={not session.can_undo or map.is_tool_pressed}
+        aria-disabled={not hand.can_undo}
         data-tip="Take back the last drag"
         data-tip-keys="Ctrl+Z or ⌘Z"
-        on.click={undo()}
+        on.click={hand.undo()}
       >
         <Icon name={icons.undo_2}/>"Undo"
       </button>
       <p class="bundles"><b>{bundles.with_commas()}</b>" bundles"</p>
     </div>
-    <p class="hint">{hint(session.tool, bundles)}</p>
+    <p class="hint">{hint(hand.tool, bundles)}</p>
   </div>
 }
