@@ -5,8 +5,8 @@ import ../plain_model { Replay, replay_until }
 import ../rules/bay
 import ./helpers/opening { open_marsh, open_paused }
 import ./helpers/picture { color, is_gold, is_red, look }
-import ./helpers/playing { at_cell, at_house, drag, drag_round }
-import ./helpers/reading { has_notice, minutes_in, text, ticks_into_tide }
+import ./helpers/playing { at_cell, at_house, at_pixel, drag, drag_round }
+import ./helpers/reading { bundles, has_notice, minutes_in, text, ticks_into_tide }
 
 with test_tabs
 
@@ -147,4 +147,22 @@ test "lanes of reeds, two screens and some raking make the whole village thrive 
   expect text(tab, ".outlook").starts_with("7 of 7 houses thriving")
   expect tab.texts(css(".label small")).all(condition => condition == "thriving")
   expect tab.texts(css(".label b")).all(shown => minutes_in(shown) >= 360)
+}
+
+test "README's first try: reeds across Heron's label make it thrive by the second evening" {
+  set_time_limit(480s)
+  tab = open_marsh()
+  tab.press("p")
+  expect text(tab, ".outlook").starts_with("0 of 7 houses thriving") and bundles(tab) == 2500
+  expect tab.texts(css(".label small"))[0] == "needs shelter"
+  label = tab.bounding_boxes(css(".label"))[0]
+  middle = label.y + label.height / 2.0
+  drag(tab, at_pixel(label.x, middle), at_pixel(label.x + label.width, middle))
+  expect 80 < 2500 - bundles(tab) < 120
+
+  tab.press("h")
+  wait(14s)
+  expect text(tab, ".clock").starts_with("Day 2, 18:00")
+  expect tab.texts(css(".label small"))[0] == "thriving"
+  expect text(tab, ".outlook").starts_with("1 of 7 houses thriving")
 }
