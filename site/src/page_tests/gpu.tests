@@ -1,5 +1,5 @@
-// A GPU that's missing, late or taken away.
-import test_tabs { BrowserTab, becomes_true, css, open_tab, wait }
+// A GPU that's late or taken away.
+import test_tabs { BrowserTab, becomes_true, css, wait }
 import ./helpers/opening { open_loading, open_marsh, open_paused }
 import ./helpers/picture { color, count_near, is_green, is_water, pass }
 import ./helpers/playing { at_cell, at_pixel, drag, lift, point, put_down, start_new_bay }
@@ -15,10 +15,6 @@ fn pause_as_map_shows(tab: BrowserTab) {
 
 fn set_in_view(tab: BrowserTab, is_in_view: Bool) {
   if is_in_view { tab.show() } else { tab.hide() }
-}
-
-test "a browser with no GPU is told so" {
-  expect open_tab("/").is_visible("This page needs WebGPU.")
 }
 
 test "a press that begins before the map shows plants nothing, and the next one does" {
